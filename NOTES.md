@@ -1,0 +1,26 @@
+# Notes
+
+## Open questions about the spec
+- **What about records that were never loaded?** The session can't see them, so the rules below
+  cover the records that it was told of. The caller loads whatever refers to a record before
+  deleting that record, and the database's own constraints catch the rest.
+- **What happens to a record that still refers to a deleted one?** The plan is refused, and names
+  both. Deleting it too, or emptying its field, would lose data that nobody asked to lose.
+- **Is a new record that requires itself a loop?** We take it as a loop of one, and refuse it, though
+  most databases would accept it when the caller supplies the key.
+- **What about a loop of required references among deleted records?** No order of single deletes
+  keeps it valid, so it's refused and named too. A record that refers to itself can be deleted.
+- **What's the net effect of deleting a record and creating one with the same key?** One update, or
+  nothing if they're alike. References to the old record now mean the new one. Loaded fields that the
+  new one leaves out become null, but columns that were never loaded keep their values. To get a real
+  delete and insert, save in between.
+
+## Rules that must always hold
+1. No write leaves a reference to a missing record, or a required reference empty.
+2. Once the writes are done, the database holds just what the session showed. No edit is lost.
+3. Only net changes are written. A record that was created and deleted, or changed and changed back,
+   produces no write.
+4. A loop of required references among new records is refused, with its members named, before any
+   write is handed out. A loop that has an optional reference in it is never refused.
+5. A reference to a new record is written with the key that the database gave that record.
+6. A save that fails loses nothing, and what has been saved isn't written again.
