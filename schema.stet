@@ -1,0 +1,112 @@
+// Says how each table's records are identified, and which of their fields refer to other records.
+// Other fields needn't be declared.
+
+// A field that holds the key of a record in the table `to`.
+pub data Reference { field: Text, to: Text, is_required: Bool }
+
+// A reference that may never be null.
+pub fn Reference.required(field: Str, to: Str) -> Reference {
+  Reference { field, to, is_required: true }
+}
+
+// A reference that may be null, so a loop can be broken there.
+pub fn Reference.optional(field: Str, to: Str) -> Reference {
+  Reference { field, to, is_required: false }
+}
+
+// The database makes a generated key, unless the new record comes with one. A supplied key may have
+// several fields, and they may be required references, as in a table that joins two others.
+pub type PrimaryKey = generated(Text) | supplied(List<Text>)
+
+pub data Table { name: Text, key: PrimaryKey, references: List<Reference> = [] }
+
+pub fn Table.key_fields(self) -> List<Text> {
+  match @key {
+    :generated(field) => [field]
+    :supplied(fields) => fields
+  }
+}
+
+// The position of a field among the table's references, if it's one of them.
+pub fn Table.slot_of(self, field: Str) -> Size? {
+  @references.find_where(reference => reference.field == field)
+}
+
+pub table SchemaFault   | explanation: Str {
+  repeated_table        | "is declared twice"
+  no_key                | "has no key field"
+  repeated_field        | "is declared twice"
+  unknown_target        | "refers to a table that isn't declared"
+  composite_target      | "refers to a table whose key has several fields"
+  optional_key          | "is part of the key, so it can't be an optional reference"
+  generated_reference   | "is generated, so it can't be a reference"
+  key_defined_by_itself | "has a key that refers to a loop of other keys"
+}
+
+pub data BadSchema { table_name: Text, field: Text? = none, fault: SchemaFault }
+
+pub BadSchema is Shown {
+  fn text(self) -> Text {
+    place = if @field is some(field) { "{@table_name}.{field}" } else { @table_name }
+    "{place} {@fault.explanation}"
+  }
+}
+
+// Tables that have been checked against each other.
+pub type Schema { tables: Map<Text, Table> }
+
+pub fn Schema.new(tables: [Table]) -> Schema fails BadSchema {
+  var schema = Schema { tables: Map() }
+  for table in tables {
+    if schema.tables.put(table.name, table) is not none {
+      fail BadSchema { table_name: table.name, fault: :repeated_table }
+    }
+
+    if table.key_fields().is_empty() { fail BadSchema { table_name: table.name, fault: :no_key } }
+  }
+
+  for table in tables { schema.check_fields(table) }
+  for table in tables {
+    if schema.has_endless_key(table) {
+      fail BadSchema { table_name: table.name, fault: :key_defined_by_itself }
+    }
+  }
+
+  schema
+}
+
+fn Schema.check_fields(self, table: Table) fails BadSchema {
+  for at, field in table.key_fields() {
+    if table.key_fields()[..at].has(field) {
+      fail BadSchema { table_name: table.name, field, fault: :repeated_field }
+    }
+  }
+
+  for slot, reference in table.references {
+    if @fault_in_reference(table, slot) is some(fault) {
+      fail BadSchema { table_name: table.name, field: reference.field, fault }
+    }
+  }
+}
+
+fn Schema.fault_in_reference(self, table: Table, slot: Size) -> SchemaFault? {
+  reference = table.references[slot]
+  if table.slot_of(reference.field) != slot { return :repeated_field }
+  target = @tables.get(reference.to) else return :unknown_target
+  if target.key_fields().size > 1 { return :composite_target }
+  if not table.key_fields().has(reference.field) { return none }
+  if table.key is :generated(_) { return :generated_reference }
+  if reference.is_required { none } else { :optional_key }
+}
+
+// A key that's a reference takes its value from its target's key, so that chain has to end.
+fn Schema.has_endless_key(self, start: Table) -> Bool {
+  var name = copy start.name
+  for _ in 0..@tables.size {
+    table = @tables[name]
+    slot = table.slot_of(table.key_fields()[0]) else return false
+    name = table.references[slot].to
+  }
+
+  true
+}
