@@ -27,6 +27,14 @@ pub fn Table.key_fields(self) -> List<Text> {
   }
 }
 
+// The position of a field in the table's key, if it's part of it.
+pub fn Table.key_position(self, field: Str) -> Size? {
+  match @key {
+    :generated(name) => if name == field { 0 } else { none }
+    :supplied(names) => names.find_where(name => name == field)
+  }
+}
+
 // The position of a field among the table's references, if it's one of them.
 pub fn Table.slot_of(self, field: Str) -> Size? {
   @references.find_where(reference => reference.field == field)
@@ -53,7 +61,7 @@ pub BadSchema is Shown {
 }
 
 // Tables that have been checked against each other.
-pub type Schema { tables: Map<Text, Table> }
+pub type Schema { pub readonly tables: Map<Text, Table> }
 
 pub fn Schema.new(tables: [Table]) -> Schema fails BadSchema {
   var schema = Schema { tables: Map() }
@@ -77,7 +85,7 @@ pub fn Schema.new(tables: [Table]) -> Schema fails BadSchema {
 
 fn Schema.check_fields(self, table: Table) fails BadSchema {
   for at, field in table.key_fields() {
-    if table.key_fields()[..at].has(field) {
+    if table.key_position(field) != at {
       fail BadSchema { table_name: table.name, field, fault: :repeated_field }
     }
   }
@@ -94,7 +102,7 @@ fn Schema.fault_in_reference(self, table: Table, slot: Size) -> SchemaFault? {
   if table.slot_of(reference.field) != slot { return :repeated_field }
   target = @tables.get(reference.to) else return :unknown_target
   if target.key_fields().size > 1 { return :composite_target }
-  if not table.key_fields().has(reference.field) { return none }
+  if table.key_position(reference.field) is none { return none }
   if table.key is :generated(_) { return :generated_reference }
   if reference.is_required { none } else { :optional_key }
 }

@@ -4,6 +4,7 @@
 pub module
 
 import ./schema
+import ./session
 import ./value
 
 pub type Value = value.Value
@@ -15,3 +16,9 @@ pub type PrimaryKey = schema.PrimaryKey
 pub type Reference = schema.Reference
 pub type BadSchema = schema.BadSchema
 pub type SchemaFault = schema.SchemaFault
+
+pub type Session = session.Session
+pub type Record = session.Record
+pub type Status = session.Status
+pub type Rejected = session.Rejected
+pub type Reason = session.Reason

@@ -1,0 +1,120 @@
+// A session keeps two images of each record: what the database holds, and what the caller wants it
+// to hold. It keeps no log of edits, so the writes that it plans are always the net ones.
+
+part session/keys, session/loading
+
+import ./ordering { Link, Links }
+import ./schema { Schema, Table }
+import ./value { Field, Value }
+
+// Stands for one record. It works with the session that it came from, and with those that `save`
+// makes from that one.
+pub type Record { index: Size }
+
+pub Record is Equal
+
+// `values` has the fields that are neither references nor part of the key. `links` has one item for
+// each of the table's references, and its targets are indexes of entries.
+type Image { values: Map<Text, Value>, links: Links }
+
+// An entry with neither image only reserves its key, so that a key always means the same record.
+// The key is none until the database has generated it.
+type Entry {
+  table: Size,
+  key: Key?,
+  stored: Image? = none,
+  wanted: Image? = none,
+  is_loaded: Bool = false,
+}
+
+pub type Session { schema: Schema, entries: List<Entry>, by_key: Map<(Size, Key), Size> }
+
+// A record that's `not_loaded` is known to be stored, but only its key is known. One that's
+// `absent` is neither stored nor going to be.
+pub type Status = new | unchanged | changed | deleted | not_loaded | absent
+
+pub table Reason | explanation: Str {
+  unknown_table  | "isn't a declared table"
+  repeated_field | "is given twice"
+  missing_field  | "has to be given a value"
+  wrong_key_size | "has a different number of key fields"
+  bad_key        | "is a key, so it can't be null or a float"
+  duplicate_key  | "would be both a new record and one that already exists"
+}
+
+// A call that was turned down, and changed nothing. The subject names a table, a record or a field.
+pub data Rejected { subject: Text, reason: Reason }
+
+pub Rejected is Shown {
+  fn text(self) -> Text { "{@subject} {@reason.explanation}" }
+}
+
+fn rejected_field(table: Table, field: Str, reason: Reason) -> Rejected {
+  Rejected { subject: "{table.name}.{field}", reason }
+}
+
+pub fn Session.new(take schema: Schema) -> Session {
+  Session { schema, entries: [], by_key: Map() }
+}
+
+// A field's value, with the session's edits. It's none if the record doesn't exist, the field was
+// never loaded or set, or it holds a key that hasn't been generated yet.
+pub fn Session.get(self, record: Record, field: Str) -> Value? {
+  entry = @entries[record.index]
+  image = try entry.wanted
+  table = @table_of(record.index)
+  if table.key_position(field) is some(position) { return @known_value((try entry.key)[position]) }
+  slot = table.slot_of(field) else return image.values.get(field)
+  if not entry.is_loaded { return none }
+  target = image.links[slot].target else return :null
+  @known_value(:key_of(target))
+}
+
+// The record that a field refers to, in the cases where there's one to know.
+pub fn Session.target(self, record: Record, field: Str) -> Record? {
+  image = try @entries[record.index].wanted
+  slot = try @table_of(record.index).slot_of(field)
+  Record { index: try image.links[slot].target }
+}
+
+pub fn Session.status(self, record: Record) -> Status {
+  entry = @entries[record.index]
+  stored = entry.stored else return if entry.wanted is none { :absent } else { :new }
+  wanted = entry.wanted else return :deleted
+  if not entry.is_loaded { return :not_loaded }
+  if stored.links == wanted.links and not entry.has_new_values() { :unchanged } else { :changed }
+}
+
+// Names a record for people to read, as in `customer 7`, or `new customer #3` if it has no key yet.
+pub fn Session.name(self, record: Record) -> Text {
+  table = @table_of(record.index)
+  unknown = "new {table.name} #{record.index}"
+  key = @entries[record.index].key else return unknown
+  values = key.filter_map(part => @known_value(part)).map(value => "{value}")
+  if values.size < key.size { unknown } else { "{table.name} {values.join(", ")}" }
+}
+
+fn Session.table_of(self, index: Size) -> read Table {
+  @schema.tables.value_at(@entries[index].table)
+}
+
+fn Session.table_named(self, name: Str) -> Size fails Rejected {
+  @schema.tables.position(name) else fail Rejected { subject: name, reason: :unknown_table }
+}
+
+fn Entry.has_new_values(self) -> Bool {
+  stored = @stored else return false
+  wanted = @wanted else return false
+  wanted.values.any((field, value) => not stored.holds(field, value))
+}
+
+fn Image.holds(self, field: Str, value: Value) -> Bool {
+  @values.get(field) is some(held) and held.is_same_as(value)
+}
+
+// The image of a record whose references are all null, and which has no other fields.
+fn Image.blank(table: Table) -> Image {
+  links =
+    table.references.map(reference => Link { target: none, is_required: reference.is_required })
+  Image { values: Map(), links }
+}

@@ -1,0 +1,89 @@
+// Finds records by their keys.
+
+part of session
+
+// A key field that's a reference holds its target's entry and not a value, so that the key stays
+// the same when the target's is generated.
+type KeyPart = bool(Bool) | int(Int) | text(Text) | bytes(List<u8>) | key_of(Size)
+type Key = List<KeyPart>
+
+// Null identifies nothing, and databases disagree about which floats are equal.
+fn KeyPart.of_value(value: Value) -> KeyPart? {
+  match value {
+    :bool(flag) => :bool(flag)
+    :int(number) => :int(number)
+    :text(text) => :text(text)
+    :bytes(bytes) => :bytes(bytes)
+    :null | :float(_) => none
+  }
+}
+
+// Returns the record that has this key, unless the session doesn't know of it or it was deleted.
+pub fn Session.find(self, table_name: Str, key: [Value]) -> Record? fails Rejected {
+  index = try @find_entry(@table_with_key(table_name, key), key)
+  if @entries[index].wanted is none { none } else { Record { index } }
+}
+
+fn Session.table_with_key(self, name: Str, key: [Value]) -> Size fails Rejected {
+  table = @table_named(name)
+  if @schema.tables.value_at(table).key_fields().size != key.size {
+    fail Rejected { subject: name, reason: :wrong_key_size }
+  }
+
+  table
+}
+
+fn Session.find_entry(self, table: Size, values: [Value]) -> Size? {
+  var key = Key()
+  for position, field in @schema.tables.value_at(table).key_fields() {
+    key.push(
+      if @target_table(table, field) is some(to) {
+        :key_of(try @find_entry(to, [values[position]]))
+      } else {
+        try KeyPart.of_value(values[position])
+      }
+    )
+  }
+
+  @by_key.get((table, key))
+}
+
+// Returns the entry for a key, and reserves one if there's none.
+fn Session.entry_for(edit self, table: Size, take key: Key) -> Size {
+  index = @by_key.get_or_insert((table, key), @entries.size)
+  if index == @entries.size { @entries.push(Entry { table, key }) }
+  index
+}
+
+// The same, given the values of the key's fields.
+fn Session.entry_for_values(edit self, table: Size, values: [Value]) -> Size fails Rejected {
+  fields = @schema.tables.value_at(table).key_fields()
+  var key = Key()
+  for position, field in fields { key.push(@key_part(table, field, values[position])) }
+  @entry_for(table, key)
+}
+
+// What a value means in a field that's a reference or part of a key.
+fn Session.key_part(edit self, table: Size, field: Str, value: Value) -> KeyPart fails Rejected {
+  part = KeyPart.of_value(value)
+    else fail rejected_field(@schema.tables.value_at(table), field, :bad_key)
+  to = @target_table(table, field) else return part
+  :key_of(@entry_for_values(to, [value]))
+}
+
+// The table that a field refers to, if it's a reference.
+fn Session.target_table(self, table: Size, field: Str) -> Size? {
+  declared = @schema.tables.value_at(table)
+  @schema.tables.position(declared.references[try declared.slot_of(field)].to)
+}
+
+// The value of a key's part, unless it waits for a key to be generated.
+fn Session.known_value(self, part: KeyPart) -> Value? {
+  match part {
+    :bool(flag) => :bool(flag)
+    :int(number) => :int(number)
+    :text(text) => :text(text)
+    :bytes(bytes) => :bytes(bytes)
+    :key_of(index) => @known_value((try @entries[index].key)[0])
+  }
+}

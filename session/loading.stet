@@ -1,0 +1,130 @@
+// Tells a session what the database holds.
+
+part of session
+
+// Adds a record as the database holds it. The fields have to include its key and all its
+// references, or its writes couldn't be ordered. The records that it refers to needn't be loaded.
+//
+// Loading a key again returns the same record. Its fields take the new values, except for those
+// that have been edited, and a deleted record stays deleted.
+pub fn Session.load(edit self, table_name: Str, fields: [Field]) -> Record fails Rejected {
+  table = @table_named(table_name)
+  image = @image_of(table, fields)
+  declared = @schema.tables.value_at(table)
+  for slot, reference in declared.references {
+    is_given = fields.any(((field, _)) => field == reference.field)
+    if not is_given or (reference.is_required and image.links[slot].target is none) {
+      fail rejected_field(declared, reference.field, :missing_field)
+    }
+  }
+
+  index = @entry_for(table, @key_from(table, fields, image.links))
+  @note_stored([index] + image.links.filter_map(link => link.target))
+  @entries[index].refresh(image)
+  Record { index }
+}
+
+// Takes the caller's word that a record is stored, so that others can refer to it without its being
+// loaded. It has to be loaded before it's edited or deleted.
+pub fn Session.assume_stored(edit self, table_name: Str, key: [Value]) -> Record fails Rejected {
+  index = @entry_for_values(@table_with_key(table_name, key), key)
+  @note_stored([index])
+  Record { index }
+}
+
+// Reads fields into an image. A reference that isn't among them is null.
+fn Session.image_of(edit self, table: Size, fields: [Field]) -> Image fails Rejected {
+  var image = Image.blank(@schema.tables.value_at(table)), seen = Set<Str>()
+  for (field, value) in fields {
+    if not seen.add(field) {
+      fail rejected_field(@schema.tables.value_at(table), field, :repeated_field)
+    }
+
+    if @schema.tables.value_at(table).slot_of(field) is some(slot) {
+      image.links[slot].target = @target_of_value(table, field, value)
+    } else if @schema.tables.value_at(table).key_position(field) is none {
+      image.values[field] = value
+    }
+  }
+
+  image
+}
+
+fn Session.target_of_value(edit self, table: Size, field: Str, value: Value) -> Size?
+    fails Rejected {
+  if value is :null { return none }
+  :key_of(target) = @key_part(table, field, value) else panic("the field is a reference")
+  target
+}
+
+// Collects a record's key from its fields, and from its links where a key field is a reference.
+fn Session.key_from(self, table: Size, fields: [Field], links: Links) -> Key fails Rejected {
+  declared = @schema.tables.value_at(table)
+  declared.key_fields().map(name => {
+    if declared.slot_of(name) is some(slot) {
+      KeyPart.key_of(links[slot].target else fail rejected_field(declared, name, :missing_field))
+    } else {
+      (_, value) = fields.first_where(((field, _)) => field == name)
+        else fail rejected_field(declared, name, :missing_field)
+      KeyPart.of_value(value) else fail rejected_field(declared, name, :bad_key)
+    }
+  })
+}
+
+// Notes that these entries' records are stored, and so are those that their keys refer to.
+fn Session.note_stored(edit self, take waiting: List<Size>) fails Rejected {
+  // Everything is checked first, so that a rejected call changes nothing.
+  var found = List<(Size, Image)>()
+  while waiting.pop() is some(index) {
+    if @entries[index].stored is not none { continue }
+    if @entries[index].wanted is not none {
+      fail Rejected { subject: @name(Record { index }), reason: :duplicate_key }
+    }
+
+    image = @unloaded_image(index)
+    waiting.append(image.links.filter_map(link => link.target))
+    found.push((index, image))
+  }
+
+  for (index, image) in take found {
+    edit entry = @entries[index]
+    entry.stored = image
+    entry.wanted = image
+    entry.is_loaded = false
+  }
+}
+
+// What a key alone says of a record. Its other links are unknown, so they count as optional and
+// null.
+fn Session.unloaded_image(self, index: Size) -> Image {
+  table = @table_of(index)
+  key = @entries[index].key else panic("the entry was found by its key")
+  links = table.references.map(reference => {
+    if table.key_position(reference.field) is some(position) and key[position] is :key_of(target) {
+      Link { target, is_required: true }
+    } else {
+      Link { target: none, is_required: false }
+    }
+  })
+
+  Image { values: Map(), links }
+}
+
+// Takes in what the database holds now, and keeps the caller's edits.
+fn Entry.refresh(edit self, take fresh: Image) {
+  edit stored = @stored else panic("the record is stored")
+  if edit @wanted is some(wanted) {
+    for field, value in fresh.values {
+      is_edited = wanted.values.get(field) is some(held) and not stored.holds(field, held)
+      if not is_edited { wanted.values[field] = value }
+    }
+
+    for slot, link in fresh.links {
+      if wanted.links[slot] == stored.links[slot] { wanted.links[slot] = link }
+    }
+  }
+
+  for field, value in fresh.values { stored.values[field] = value }
+  stored.links = fresh.links
+  @is_loaded = true
+}
