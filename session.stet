@@ -1,7 +1,7 @@
 // A session keeps two images of each record: what the database holds, and what the caller wants it
 // to hold. It keeps no log of edits, so the writes that it plans are always the net ones.
 
-part session/keys, session/loading
+part session/keys, session/loading, session/editing
 
 import ./ordering { Link, Links }
 import ./schema { Schema, Table }
@@ -33,13 +33,18 @@ pub type Session { schema: Schema, entries: List<Entry>, by_key: Map<(Size, Key)
 // `absent` is neither stored nor going to be.
 pub type Status = new | unchanged | changed | deleted | not_loaded | absent
 
-pub table Reason | explanation: Str {
-  unknown_table  | "isn't a declared table"
-  repeated_field | "is given twice"
-  missing_field  | "has to be given a value"
-  wrong_key_size | "has a different number of key fields"
-  bad_key        | "is a key, so it can't be null or a float"
-  duplicate_key  | "would be both a new record and one that already exists"
+pub table Reason  | explanation: Str {
+  unknown_table   | "isn't a declared table"
+  repeated_field  | "is given twice"
+  missing_field   | "has to be given a value"
+  wrong_key_size  | "has a different number of key fields"
+  bad_key         | "is a key, so it can't be null or a float"
+  duplicate_key   | "would be both a new record and one that already exists"
+  fixed_key       | "is part of the key, so it can't be changed"
+  not_a_reference | "isn't declared as a reference"
+  wrong_table     | "refers to a different table"
+  no_such_record  | "has been deleted, or never existed"
+  not_loaded      | "has to be loaded first"
 }
 
 // A call that was turned down, and changed nothing. The subject names a table, a record or a field.

@@ -1,0 +1,117 @@
+// Creates, changes and deletes records. References may be broken along the way, and are only
+// checked when the writes are planned.
+
+part of session
+
+// Adds a new record. A reference is given either among the fields, as its target's key, or among
+// the links, as the target itself. One that's left out is null. A generated key may be left out or
+// null.
+//
+// If a record with this key was deleted in the session, the new one takes its place, and is
+// returned as the same Record.
+pub fn Session.create(
+  edit self,
+  table_name: Str,
+  fields: [Field],
+  links: [(Text, Record)] = [],
+) -> Record fails Rejected {
+  table = @table_named(table_name)
+  var image = @image_of(table, fields)
+  declared = @schema.tables.value_at(table)
+  for (field, target) in links {
+    slot = @slot_for_link(table, field, target)
+    if image.links[slot].target is not none or fields.any(((name, _)) => name == field) {
+      fail rejected_field(declared, field, :repeated_field)
+    }
+
+    image.links[slot].target = target.index
+  }
+
+  if needs_generated_key(declared, fields) {
+    @entries.push(Entry { table, key: none, wanted: image, is_loaded: true })
+    return Record { index: @entries.size - 1 }
+  }
+
+  record = Record { index: @entry_for(table, @key_from(table, fields, image.links)) }
+  if @entries[record.index].wanted is not none {
+    fail Rejected { subject: @name(record), reason: :duplicate_key }
+  }
+
+  edit entry = @entries[record.index]
+  if entry.stored is some(stored) {
+    // This will be written as an update, which has to wipe the deleted record's values.
+    for field, _ in stored.values { _ = image.values.get_or_insert(field, :null) }
+  }
+
+  entry.wanted = image
+  entry.is_loaded = true
+  record
+}
+
+fn needs_generated_key(table: Table, fields: [Field]) -> Bool {
+  :generated(key_field) = table.key else return false
+  fields.all(((field, value)) => field != key_field or value is :null)
+}
+
+// Sets a field. If it's a reference, the value is its target's key, or null.
+pub fn Session.set(edit self, record: Record, field: Str, value: Value) fails Rejected {
+  @check_editable(record)
+  table = @table_of(record.index)
+  if table.key_position(field) is not none {
+    if @get(record, field) == value { return }
+    fail rejected_field(table, field, :fixed_key)
+  }
+
+  if table.slot_of(field) is some(slot) {
+    target = @target_of_value(@entries[record.index].table, field, value)
+    @wanted_image(record).links[slot].target = target
+  } else {
+    @wanted_image(record).values[field] = value
+  }
+}
+
+// Makes a reference lead to a record, which needn't have a key yet.
+pub fn Session.link(edit self, record: Record, field: Str, target: Record) fails Rejected {
+  @check_editable(record)
+  slot = @slot_for_link(@entries[record.index].table, field, target)
+  table = @table_of(record.index)
+  if table.key_position(field) is not none and @target(record, field) != target {
+    fail rejected_field(table, field, :fixed_key)
+  }
+
+  @wanted_image(record).links[slot].target = target.index
+}
+
+// Deletes a record. Whatever refers to it has to be deleted or changed before the writes are
+// planned.
+pub fn Session.delete(edit self, record: Record) fails Rejected {
+  @check_editable(record)
+  @entries[record.index].wanted = none
+}
+
+// Until a record is loaded its references are unknown, so its writes couldn't be ordered.
+fn Session.check_editable(self, record: Record) fails Rejected {
+  entry = @entries[record.index]
+  if entry.wanted is none {
+    fail Rejected { subject: @name(record), reason: :no_such_record }
+  }
+
+  if not entry.is_loaded {
+    fail Rejected { subject: @name(record), reason: :not_loaded }
+  }
+}
+
+fn Session.wanted_image(self, record: Record) -> edit Image {
+  @entries[record.index].wanted else panic("the record was checked to be editable")
+}
+
+// The slot of a reference, which has to be one that can lead to this target.
+fn Session.slot_for_link(self, table: Size, field: Str, target: Record) -> Size fails Rejected {
+  declared = @schema.tables.value_at(table)
+  slot = declared.slot_of(field) else fail rejected_field(declared, field, :not_a_reference)
+  if declared.references[slot].to != @table_of(target.index).name {
+    fail rejected_field(declared, field, :wrong_table)
+  }
+
+  slot
+}
