@@ -1,17 +1,23 @@
 // A session keeps two images of each record: what the database holds, and what the caller wants it
 // to hold. It keeps no log of edits, so the writes that it plans are always the net ones.
 
-part session/keys, session/loading, session/editing
+part session/keys, session/loading, session/editing, session/planning
 
-import ./ordering { Link, Links }
+import ./ordering { Hop, Link, Links }
+import ./planner { Step }
 import ./schema { Schema, Table }
 import ./value { Field, Value }
+import ./write { Delete, Insert, Planned, Update, Write }
 
 // Stands for one record. It works with the session that it came from, and with those that `save`
 // makes from that one.
 pub type Record { index: Size }
 
 pub Record is Equal
+
+pub Record is Shown {
+  fn text(self) -> Text { "#{@index}" }
+}
 
 // `values` has the fields that are neither references nor part of the key. `links` has one item for
 // each of the table's references, and its targets are indexes of entries.
@@ -93,7 +99,7 @@ pub fn Session.status(self, record: Record) -> Status {
 // Names a record for people to read, as in `customer 7`, or `new customer #3` if it has no key yet.
 pub fn Session.name(self, record: Record) -> Text {
   table = @table_of(record.index)
-  unknown = "new {table.name} #{record.index}"
+  unknown = "new {table.name} {record}"
   key = @entries[record.index].key else return unknown
   values = key.filter_map(part => @known_value(part)).map(value => "{value}")
   if values.size < key.size { unknown } else { "{table.name} {values.join(", ")}" }

@@ -6,6 +6,7 @@ pub module
 import ./schema
 import ./session
 import ./value
+import ./write
 
 pub type Value = value.Value
 pub type Field = value.Field
@@ -22,3 +23,11 @@ pub type Record = session.Record
 pub type Status = session.Status
 pub type Rejected = session.Rejected
 pub type Reason = session.Reason
+pub type Refusal = session.Refusal
+pub type Member = session.Member
+
+pub type Write<V: Owned> = write.Write<V>
+pub type Insert<V: Owned> = write.Insert<V>
+pub type Update<V: Owned> = write.Update<V>
+pub type Delete<V: Owned> = write.Delete<V>
+pub type Planned = write.Planned

@@ -77,13 +77,20 @@ fn Session.target_table(self, table: Size, field: Str) -> Size? {
   @schema.tables.position(declared.references[try declared.slot_of(field)].to)
 }
 
-// The value of a key's part, unless it waits for a key to be generated.
-fn Session.known_value(self, part: KeyPart) -> Value? {
+// The value of a key's part, or the record whose generated key it waits for.
+fn Session.planned_value(self, part: KeyPart) -> Planned {
   match part {
-    :bool(flag) => :bool(flag)
-    :int(number) => :int(number)
-    :text(text) => :text(text)
-    :bytes(bytes) => :bytes(bytes)
-    :key_of(index) => @known_value((try @entries[index].key)[0])
+    :bool(flag) => :known(:bool(flag))
+    :int(number) => :known(:int(number))
+    :text(text) => :known(:text(text))
+    :bytes(bytes) => :known(:bytes(bytes))
+    :key_of(index) => {
+      key = @entries[index].key else return :key_of(Record { index })
+      @planned_value(key[0])
+    }
   }
+}
+
+fn Session.known_value(self, part: KeyPart) -> Value? {
+  if @planned_value(part) is :known(value) { value } else { none }
 }

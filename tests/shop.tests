@@ -1,6 +1,6 @@
 // The schema that the other tests share.
 
-import unitofwork { Reason, Record, Reference, Rejected, Schema, Session, Table }
+import unitofwork { Record, Reference, Rejected, Schema, Session, Table }
 
 pub fn shop() -> Session {
   Session(Schema([
@@ -42,3 +42,5 @@ pub fn load_customer(edit session: Session, id: Int, name: Str) -> Record fails 
 pub fn load_order(edit session: Session, id: Int, customer: Int) -> Record fails Rejected {
   session.load("order", [("id", :int(id)), ("customer", :int(customer))])
 }
+
+pub fn planned(session: Session) -> List<Text> { session.plan().map(write => "{write}") }

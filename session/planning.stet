@@ -1,0 +1,111 @@
+// Puts the planner's steps and obstacles in terms of tables, keys and fields.
+
+part of session
+
+// A record, its name for people to read, and its reference that's in the way.
+pub data Member { record: Record, name: Text, field: Text }
+
+// Why the session can't be written as it stands. A dangling reference comes with its target's name.
+// In a loop, each member refers to the next, and the last to the first.
+pub type Refusal =
+  | empty_reference(Member)
+  | dangling_reference(Member, Text)
+  | new_loop(List<Member>)
+  | deleted_loop(List<Member>)
+
+pub Refusal is Shown {
+  fn text(self) -> Text {
+    match self {
+      :empty_reference(member) => "{member.name} requires a value for {member.field}"
+      :dangling_reference(member, target) => "{member.name} refers by {member.field} to {target}, which is deleted or isn't in the session"
+      :new_loop(members) => "new records require each other in a loop: {loop_text(members)}"
+      :deleted_loop(members) => "deleted records require each other in a loop: {loop_text(members)}"
+    }
+  }
+}
+
+fn loop_text(members: [Member]) -> Text {
+  hops = members.map(member => "{member.name} ({member.field})")
+  (hops + members.first_items(1).map(member => member.name)).join(" -> ")
+}
+
+// Returns the writes that `save` would hand out now, in order, and changes nothing.
+pub fn Session.plan(self) -> List<Write<Planned>> fails Refusal {
+  @steps().map(step => @write_for(step, planned => planned))
+}
+
+fn Session.steps(self) -> List<Step> fails Refusal {
+  stored = @entries.map(entry => entry.stored.map(image => copy image.links))
+  wanted = @entries.map(entry => entry.wanted.map(image => copy image.links))
+  planner.plan(stored, wanted, @entries.map(entry => entry.has_new_values())) catch obstacle {
+    fail match obstacle {
+      :broken_link(hop) => @refusal_of_link(hop)
+      :new_loop(hops) => Refusal.new_loop(hops.map(hop => @member(hop)))
+      :deleted_loop(hops) => Refusal.deleted_loop(hops.map(hop => @member(hop)))
+    }
+  }
+}
+
+fn Session.refusal_of_link(self, hop: Hop) -> Refusal {
+  member = @member(hop)
+  target = @target(member.record, member.field) else return :empty_reference(member)
+  :dangling_reference(member, @name(target))
+}
+
+fn Session.member(self, hop: Hop) -> Member {
+  record = Record { index: hop.record }
+  Member { record, name: @name(record), field: @table_of(hop.record).references[hop.slot].field }
+}
+
+fn Session.write_for<V: Owned>(self, step: Step, convert: fn(Planned) -> V) -> Write<V> {
+  record = Record { index: step.record }
+  table = @table_of(step.record)
+  after = step.after else return :delete(Delete {
+    record,
+    table: table.name,
+    key: @key_fields(step.record, convert),
+  })
+
+  var fields = @values_to_write(step, convert)
+  for slot, reference in table.references {
+    is_same = step.before is some(before) and before[slot].target == after[slot].target
+    if is_same or table.key_position(reference.field) is not none { continue }
+    planned = after[slot].target.map(target => @planned_value(:key_of(target))) else :known(:null)
+    fields.push((reference.field, convert(planned)))
+  }
+
+  if step.before is not none {
+    key = @key_fields(step.record, convert)
+    return :update(Update { record, table: table.name, key, fields })
+  }
+
+  if @entries[step.record].key is none and table.key is :generated(field) {
+    return :insert(Insert { record, table: table.name, fields, generated_key: field })
+  }
+
+  var keyed = @key_fields(step.record, convert)
+  keyed.append(fields)
+  :insert(Insert { record, table: table.name, fields: keyed, generated_key: none })
+}
+
+fn Session.key_fields<V: Owned>(self, index: Size, convert: fn(Planned) -> V) -> List<(Text, V)> {
+  names = @table_of(index).key_fields()
+  key = @entries[index].key else [KeyPart.key_of(index)]
+  List.filled_by(names.size, at => (copy names[at], convert(@planned_value(key[at]))))
+}
+
+// The plain fields that a step writes. A new record's all go in its insert, so an update that fills
+// its references has none, and nor has one that empties a deleted record's.
+fn Session.values_to_write<V: Owned>(
+  self,
+  step: Step,
+  convert: fn(Planned) -> V,
+) -> List<(Text, V)> {
+  entry = @entries[step.record]
+  wanted = entry.wanted else return []
+  if entry.stored is none and step.before is not none { return [] }
+  wanted.values.filter_map((field, value) => {
+    is_stored = entry.stored is some(stored) and stored.holds(field, value)
+    if is_stored { none } else { (copy field, convert(:known(value))) }
+  })
+}

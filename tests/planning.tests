@@ -1,0 +1,118 @@
+import unitofwork { Member }
+
+import ./shop { load_customer, load_order, planned, shop }
+
+test "only net changes are written" {
+  var session = shop()
+  ann = load_customer(edit session, 7, "Ann")
+  session.set(ann, "name", :text("Anne"))
+  session.set(ann, "name", :text("Ann"))
+  bo = session.create("customer", [("name", :text("Bo"))])
+  order = session.create("order", [], links: [("customer", bo)])
+  session.link(bo, "last_order", order)
+  session.delete(bo)
+  session.delete(order)
+  expect planned(session) == []
+
+  session.set(ann, "age", :int(30))
+  session.set(ann, "age", :int(31))
+  expect planned(session) == ["update customer (id = 7) set age = 31"]
+  session.delete(ann)
+  expect planned(session) == ["delete customer (id = 7)"]
+}
+
+test "removing a joining record and adding it back is no change" {
+  var session = shop()
+  session.delete(session.load("line", [("order", :int(1)), ("product", :text("tea"))]))
+  _ = session.create("line", [("order", :int(1)), ("product", :text("tea"))])
+  expect planned(session) == []
+}
+
+test "a loop is broken by filling its optional field afterward" {
+  var session = shop()
+  ann = session.create("customer", [("name", :text("Ann"))])
+  order = session.create("order", [], links: [("customer", ann)])
+  session.link(ann, "last_order", order)
+  expect planned(session) == [
+    "insert customer (name = 'Ann', last_order = null) -> id",
+    "insert order (customer = #0) -> id",
+    "update customer (id = #0) set last_order = #1",
+  ]
+}
+
+test "a loop of deleted records is broken by emptying its optional field first" {
+  var session = shop()
+  ann = session.load("customer", [("id", :int(7)), ("last_order", :int(1))])
+  session.delete(ann)
+  session.delete(load_order(edit session, 1, 7))
+  expect planned(session) == [
+    "update customer (id = 7) set last_order = null",
+    "delete order (id = 1)",
+    "delete customer (id = 7)",
+  ]
+}
+
+test "a key that's a reference waits for the key that it comes from" {
+  var session = shop()
+  payment = session.create("payment", [])
+  ann = session.create("customer", [])
+  session.link(payment, "wallet", session.create("wallet", [], links: [("customer", ann)]))
+  expect planned(session) == [
+    "insert customer (last_order = null) -> id",
+    "insert wallet (customer = #1)",
+    "insert payment (wallet = #1) -> id",
+  ]
+}
+
+fn refusal(session: unitofwork.Session) -> Text {
+  _ = session.plan() catch e { return "{e}" }
+  "accepted"
+}
+
+test "a loop of required references is refused, and its members are named" {
+  var session = shop()
+  outsider = session.create("ring", [])
+  a = session.create("ring", [])
+  b = session.create("ring", [("id", :int(5))], links: [("next", a)])
+  session.link(a, "next", b)
+  session.link(outsider, "next", a)
+  expect session.plan() fails :new_loop([
+    Member { name: "ring 5", field: "next", .. },
+    Member { name: "new ring #1", field: "next", .. },
+  ])
+  expect refusal(session)
+    == "new records require each other in a loop: ring 5 (next) -> new ring #1 (next) -> ring 5"
+
+  session.link(a, "next", session.assume_stored("ring", [:int(1)]))
+  expect planned(session).size == 3
+}
+
+test "a loop of required references can't be deleted either" {
+  var session = shop()
+  session.delete(session.load("ring", [("id", :int(1)), ("next", :int(2))]))
+  session.delete(session.load("ring", [("id", :int(2)), ("next", :int(1))]))
+  expect refusal(session)
+    == "deleted records require each other in a loop: ring 1 (next) -> ring 2 (next) -> ring 1"
+}
+
+test "a reference to a record that won't be there is refused" {
+  var session = shop()
+  order = load_order(edit session, 1, 7)
+  session.delete(load_customer(edit session, 7, "Ann"))
+  expect refusal(session)
+    == "order 1 refers by customer to customer 7, which is deleted or isn't in the session"
+
+  session.set(order, "customer", :null)
+  expect refusal(session) == "order 1 requires a value for customer"
+  session.set(order, "customer", :int(8))
+  expect session.plan() fails :dangling_reference(_, "customer 8")
+  _ = session.assume_stored("customer", [:int(8)])
+  expect planned(session) == ["update order (id = 1) set customer = 8", "delete customer (id = 7)"]
+}
+
+test "a record that's known only by its key still keeps that key's target from being deleted" {
+  var session = shop()
+  _ = session.assume_stored("wallet", [:int(7)])
+  session.delete(load_customer(edit session, 7, "Ann"))
+  expect session.plan() fails :dangling_reference(Member { name: "wallet 7", .. }, "customer 7")
+}
