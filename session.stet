@@ -1,7 +1,7 @@
 // A session keeps two images of each record: what the database holds, and what the caller wants it
 // to hold. It keeps no log of edits, so the writes that it plans are always the net ones.
 
-part session/keys, session/loading, session/editing, session/planning
+part session/keys, session/loading, session/editing, session/planning, session/saving
 
 import ./ordering { Hop, Link, Links }
 import ./planner { Step }

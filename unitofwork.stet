@@ -25,6 +25,8 @@ pub type Rejected = session.Rejected
 pub type Reason = session.Reason
 pub type Refusal = session.Refusal
 pub type Member = session.Member
+pub type BadGeneratedKey = session.BadGeneratedKey
+pub type KeyFault = session.KeyFault
 
 pub type Write<V: Owned> = write.Write<V>
 pub type Insert<V: Owned> = write.Insert<V>

@@ -1,0 +1,99 @@
+import unitofwork { BadGeneratedKey, Session, Value, Write }
+
+import ./shop { load_customer, planned, shop }
+
+// Notes each write, and generates keys from 100 up.
+type Log { lines: List<Text> = [], next_key: Int = 100 }
+
+fn Log.perform(edit self, write: Write<Value>) -> Value? {
+  @lines.push("{write}")
+  if write is not :insert(_) { return none }
+  @next_key += 1
+  :int(@next_key - 1)
+}
+
+fn with_a_loop() -> Session {
+  var session = shop()
+  ann = session.create("customer", [])
+  order = session.create("order", [], links: [("customer", ann)])
+  session.link(ann, "last_order", order)
+  _ = session.create("line", [("product", :text("tea"))], links: [("order", order)])
+  _ = session.create("product", [("code", :text("tea"))])
+  session
+}
+
+test "generated keys go into the later writes, and into the saved session" {
+  var log = Log {}
+  saved = with_a_loop().save(write => log.perform(write))
+  expect log.lines == [
+    "insert customer (last_order = null) -> id",
+    "insert order (customer = 100) -> id",
+    "insert product (code = 'tea')",
+    "insert line (order = 101, product = 'tea')",
+    "update customer (id = 100) set last_order = 101",
+  ]
+
+  line = saved.find("line", [:int(101), :text("tea")]) else panic("it was saved")
+  expect saved.status(line) == :unchanged and saved.get(line, "order") == :int(101)
+  expect planned(saved) == []
+}
+
+test "a saved session carries on with the same records" {
+  var session = shop(), log = Log {}
+  ann = session.create("customer", [("name", :text("Ann"))])
+  session = session.save(write => log.perform(write))
+  expect load_customer(edit session, 100, "Ann") == ann
+  session.set(ann, "name", :text("Anne"))
+  expect planned(session) == ["update customer (id = 100) set name = 'Anne'"]
+}
+
+test "a refused session hands out no write at all" {
+  var session = with_a_loop(), log = Log {}
+  ring = session.create("ring", [])
+  session.link(ring, "next", ring)
+  expect session.save(write => log.perform(write)) fails :new_loop([_])
+  expect log.lines == []
+}
+
+data Down {}
+
+test "a write's failure stops the save, which can be tried again from the start" {
+  session = with_a_loop()
+  limit = each(0..5)
+  var log = Log {}
+  expect session.save(write => if log.lines.size == limit {
+    fail Down {}
+  } else {
+    log.perform(write)
+  }) fails Down {}
+
+  var retry = Log { next_key: 200 }
+  _ = session.save(write => retry.perform(write))
+  expect retry.lines.size == 5
+    and retry.lines[4] == "update customer (id = 200) set last_order = 201"
+}
+
+test "a generated key has to be reported, and has to be a new key" {
+  var session = shop()
+  _ = load_customer(edit session, 7, "Ann")
+  _ = session.create("customer", [])
+  expect session.save(_ => none) fails BadGeneratedKey { fault: :not_reported, .. }
+  expect session.save(_ => Value.null) fails BadGeneratedKey { fault: :not_a_key, .. }
+  expect session.save(_ => Value.int(7)) fails BadGeneratedKey {
+    name: "new customer #1",
+    fault: :in_use,
+    ..,
+  }
+}
+
+test "a reused key doesn't bring back the record that had it" {
+  var session = shop()
+  ann = load_customer(edit session, 7, "Ann")
+  session.delete(ann)
+  session = session.save(_ => none)
+  bo = session.create("customer", [])
+  session = session.save(_ => Value.int(7))
+  expect session.find("customer", [:int(7)]) == bo and session.status(ann) == :absent
+  _ = session.create("order", [], links: [("customer", ann)])
+  expect session.plan() fails :dangling_reference(_, _)
+}
