@@ -29,8 +29,13 @@ pub fn prerequisite(record: Size, link: Link, self_links: SelfLinks) -> Size? {
 // Orders all the records. The target of an optional link comes first too, unless that link is part
 // of a loop.
 pub fn sort(rows: [Links], self_links: SelfLinks) -> Sorted {
+  claim if result is :order(order) { is_order(rows, self_links, order) }
+  claim if result is :loop(hops) { is_loop(rows, self_links, hops) }
+
   var search = Search { marks: List.filled(rows.size, Mark.unseen) }
   for start in preferred_order(rows) {
+    invariant search.is_valid(rows, self_links, [])
+
     if search.place(rows, self_links, start) is some(hops) { return :loop(hops) }
   }
 
@@ -66,10 +71,16 @@ type Search { marks: List<Mark>, placed: List<Size> = [] }
 // Places `start` after all that it requires, or returns the loop that prevents it. It keeps its own
 // stack, since a chain of records can be far longer than the call stack allows.
 fn Search.place(edit self, rows: [Links], self_links: SelfLinks, start: Size) -> List<Hop>? {
+  proved require @is_valid(rows, self_links, [])
+  claim if result is some(hops) { is_loop(rows, self_links, hops) }
+  claim if result is none { @is_valid(rows, self_links, []) }
+
   if @marks[start] is not :unseen { return none }
   var path: List<Hop> = [Hop { record: start, slot: 0 }]
   @marks[start] = :on_path(0)
   while path.last() is some(hop) {
+    invariant @is_valid(rows, self_links, path)
+
     if hop.slot == rows[hop.record].size {
       @marks[hop.record] = :placed(@placed.size)
       @placed.push(hop.record)
@@ -93,4 +104,65 @@ fn Search.place(edit self, rows: [Links], self_links: SelfLinks, start: Size) ->
   }
 
   none
+}
+
+// Every record appears once, and after all that it requires.
+pub spec fn is_order(rows: [Links], self_links: SelfLinks, order: Order) -> Bool {
+  order.positions.size == rows.size
+    and (every at, record in order.records { record < rows.size and order.positions[record] == at })
+    and (every record, at in order.positions {
+      at < order.records.size and order.records[at] == record
+    })
+    and every record, row in rows {
+      every link in row {
+        if prerequisite(record, link, self_links) is some(target) {
+          target < rows.size and order.positions[target] < order.positions[record]
+        }
+      }
+    }
+}
+
+pub spec fn is_loop(rows: [Links], self_links: SelfLinks, hops: [Hop]) -> Bool {
+  hops.size > 0
+    and leads_to(rows, self_links, hops[hops.size - 1], hops[0].record)
+    and every at in 1..hops.size { leads_to(rows, self_links, hops[at - 1], hops[at].record) }
+}
+
+pub spec fn leads_to(rows: [Links], self_links: SelfLinks, hop: Hop, target: Size) -> Bool {
+  hop.record < rows.size
+    and hop.slot < rows[hop.record].size
+    and prerequisite(hop.record, rows[hop.record][hop.slot], self_links) == target
+}
+
+// The marks agree with the path and the placed records, each hop of the path leads to the next, and
+// every link that the search has passed is satisfied.
+spec fn Search.is_valid(self, rows: [Links], self_links: SelfLinks, path: [Hop]) -> Bool {
+  @marks.size == rows.size
+    and (every record, mark in @marks {
+      match mark {
+        :unseen => true
+        :on_path(at) => at < path.size and path[at].record == record
+        :placed(at) => at < @placed.size and @placed[at] == record
+      }
+    })
+    and (every at, record in @placed {
+      record < rows.size and @marks[record] == :placed(at) and every link in rows[record] {
+        is_met(@marks, prerequisite(record, link, self_links), at)
+      }
+    })
+    and (every at, hop in path {
+      hop.record < rows.size
+        and @marks[hop.record] == :on_path(at)
+        and hop.slot <= rows[hop.record].size
+        and every slot in 0..hop.slot {
+          is_met(@marks, prerequisite(hop.record, rows[hop.record][slot], self_links), @placed.size)
+        }
+    })
+    and every at in 1..path.size { leads_to(rows, self_links, path[at - 1], path[at].record) }
+}
+
+// Whether a prerequisite, if there is one, has been placed before this position.
+spec fn is_met(marks: [Mark], needed: Size?, limit: Int) -> Bool {
+  target = needed else return true
+  target < marks.size and marks[target] is :placed(at) and at < limit
 }
