@@ -1,6 +1,8 @@
 // Works out the steps that take the database from its stored records to the wanted ones, with every
 // reference valid after each step. It sees only links, and knows nothing of tables, keys or values.
 
+part planner/rules
+
 import ./ordering { Hop, Link, Links, Order }
 
 // A record's links, or none if the record doesn't exist. A list of rows, indexed by record, stands
@@ -19,10 +21,42 @@ pub fn plan(stored: [Row], wanted: [Row], has_new_values: [Bool]) -> List<Step> 
   require stored.size == wanted.size, stored.size == has_new_values.size
   require find_broken_link(stored) is none
 
+  claim if succeeds { is_safe(stored, result) and replay(stored, result) == wanted }
+  claim if succeeds {
+    every step in result { is_called_for(step, stored, wanted, has_new_values) }
+  }
+
+  claim if succeeds {
+    every record, row in wanted {
+      if row is not none and has_new_values[record] {
+        any step in result { step.record == record }
+      }
+    }
+  }
+
+  // A record that was created and then deleted is never written.
+  claim if succeeds {
+    every step in result {
+      stored[step.record] is not none or wanted[step.record] is not none
+    }
+  }
+
+  // Each refusal is true, and no loop of new records gets through.
+  claim if fails :broken_link(hop) { is_broken(wanted, hop) }
+  claim if fails :new_loop(hops) { is_loop_in(wanted, stored, hops) }
+  claim if fails :deleted_loop(hops) { is_loop_in(stored, wanted, hops) and hops.size > 1 }
+  claim if succeeds {
+    every hops: List<Hop> { not is_loop_in(wanted, stored, hops) }
+  }
+
   if find_broken_link(wanted) is some(hop) { fail :broken_link(hop) }
   new_order = match ordering.sort(only_in(wanted, stored), :are_loops) {
     :order(order) => order
     :loop(hops) => fail :new_loop(hops)
+  }
+
+  prove every hops: List<Hop> { not is_loop_in(wanted, stored, hops) } by {
+    order_rules_out_loop(new_order, wanted, stored, hops)
   }
 
   // A record's link to itself goes when the record does.
@@ -31,16 +65,18 @@ pub fn plan(stored: [Row], wanted: [Row], has_new_values: [Bool]) -> List<Step> 
     :loop(hops) => fail :deleted_loop(hops)
   }
 
-  var script = Script { rows: copy stored }
-  script.insert_new(wanted, new_order)
-  script.update_kept(wanted, has_new_values)
-  script.unlink_deleted(wanted, deleted_order)
-  script.delete(wanted, deleted_order)
+  var script = Script { stored, wanted, has_new_values, rows: copy stored }
+  script.insert_new(new_order)
+  script.update_kept()
+  script.unlink_deleted(deleted_order)
+  script.delete(deleted_order)
   script.steps
 }
 
 // Finds a link that leads to a missing record, or is required and has no target.
 fn find_broken_link(rows: [Row]) -> Hop? {
+  claim if result is some(hop) { is_broken(rows, hop) } else { is_sound(rows) }
+
   for record, row in rows {
     links = row else continue
     for slot, link in links {
@@ -65,42 +101,155 @@ fn only_in(rows: [Row], others: [Row]) -> List<Links> {
   })
 }
 
-// The steps so far, and the database as they leave it.
-type Script { rows: List<Row>, steps: List<Step> = [] }
+// The steps so far, and the database as they leave it in `rows`.
+type Script {
+  stored: [Row],
+  wanted: [Row],
+  has_new_values: [Bool],
+  rows: List<Row>,
+  steps: List<Step> = [],
+}
+
+spec fn Script.is_valid(self) -> Bool {
+  @wanted.size == @stored.size
+    and @has_new_values.size == @stored.size
+    and @rows.size == @stored.size
+    and is_sound(@wanted)
+    and is_sound(@rows)
+    and @rows == replay(@stored, @steps)
+    and is_safe(@stored, @steps)
+    and every step in @steps { is_called_for(step, @stored, @wanted, @has_new_values) }
+}
+
+spec fn Script.continues(self, earlier: Script) -> Bool {
+  @is_valid()
+    and @stored == earlier.stored
+    and @wanted == earlier.wanted
+    and @has_new_values == earlier.has_new_values
+    and earlier.steps.is_prefix_of(@steps)
+}
 
 fn Script.write(edit self, record: Size, take after: Row) {
+  proved require @is_valid(), record < @rows.size
+  proved require is_sound(@rows.with_item_at(record, after))
+  proved require is_called_for(
+    Step { record, before: @rows[record], after },
+    @stored,
+    @wanted,
+    @has_new_values,
+  )
+  claim @continues(old self) and @rows == (old @rows).with_item_at(record, old after)
+  claim @steps.size == old @steps.size + 1 and @steps[old @steps.size].record == record
+
   before = replace(edit @rows[record], after)
   @steps.push(Step { record, before, after })
 }
 
 // A link to a record that isn't there yet is left empty, for `update_kept` to fill.
-fn Script.insert_new(edit self, wanted: [Row], order: Order) {
-  for record in order.records {
-    if wanted[record] is some(links) and @rows[record] is none {
+fn Script.insert_new(edit self, order: Order) {
+  proved require @is_valid(), @rows == @stored, puts_targets_first(order, @wanted, @stored, false)
+  claim @continues(old self)
+  claim every record, row in @rows {
+    if @stored[record] is none {
+      (row is none) == (@wanted[record] is none)
+    } else {
+      row == @stored[record]
+    }
+  }
+
+  for at, record in order.records {
+    invariant @continues(old self)
+    invariant every other, row in @rows {
+      if @stored[other] is none and order.positions[other] < at {
+        (row is none) == (@wanted[other] is none)
+      } else {
+        row == @stored[other]
+      }
+    }
+
+    if @wanted[record] is some(links) and @stored[record] is none {
       @write(record, emptied(links, target => @rows[target] is none))
     }
   }
 }
 
-fn Script.update_kept(edit self, wanted: [Row], has_new_values: [Bool]) {
-  for record, row in wanted {
-    if row is not none and (@rows[record] != row or has_new_values[record]) { @write(record, row) }
+fn Script.update_kept(edit self) {
+  proved require @is_valid()
+  proved require every record, row in @rows {
+    if @stored[record] is none {
+      (row is none) == (@wanted[record] is none)
+    } else {
+      row == @stored[record]
+    }
+  }
+
+  claim @continues(old self)
+  claim every record, row in @rows { row == (@wanted[record] else @stored[record]) }
+  claim every record, row in @wanted {
+    if row is not none and @has_new_values[record] {
+      any step in @steps { step.record == record }
+    }
+  }
+
+  for record in 0..@rows.size {
+    invariant @continues(old self)
+    invariant every other, row in @rows {
+      row == if other < record { @wanted[other] else @stored[other] } else { (old @rows)[other] }
+    }
+
+    invariant every other in 0..record {
+      if @wanted[other] is not none and @has_new_values[other] {
+        any step in @steps { step.record == other }
+      }
+    }
+
+    row = @wanted[record]
+    if row is not none and (@rows[record] != row or @has_new_values[record]) { @write(record, row) }
   }
 }
 
 // Empties the links whose targets will be deleted before the records that hold them.
-fn Script.unlink_deleted(edit self, wanted: [Row], order: Order) {
-  for record, row in wanted {
-    if row is none and @rows[record] is some(links) {
+fn Script.unlink_deleted(edit self, order: Order) {
+  proved require @is_valid(), puts_targets_first(order, @stored, @wanted, true)
+  proved require every record, row in @rows { row == (@wanted[record] else @stored[record]) }
+  claim @continues(old self)
+  claim every record in 0..@rows.size { @is_ready(order, record) }
+
+  for record in 0..@rows.size {
+    invariant @continues(old self)
+    invariant every other in 0..record { @is_ready(order, other) }
+    invariant every other in record..@rows.size { @rows[other] == (old @rows)[other] }
+
+    if @wanted[record] is none and @rows[record] is some(links) {
       unlinked = emptied(links, target => order.positions[target] > order.positions[record])
       if unlinked != links { @write(record, unlinked) }
     }
   }
 }
 
-fn Script.delete(edit self, wanted: [Row], order: Order) {
-  for record in reverse order.records {
-    if wanted[record] is none and @rows[record] is not none { @write(record, none) }
+// Whether a record is as it's wanted, or else refers to nothing that's deleted before it is.
+spec fn Script.is_ready(self, order: Order, record: Int) -> Bool {
+  links = @rows[record] else return @wanted[record] is none
+  if @wanted[record] is not none { return @rows[record] == @wanted[record] }
+  @stored[record] is not none and every link in links {
+    if link.target is some(target) {
+      target < order.positions.size and order.positions[target] <= order.positions[record]
+    }
+  }
+}
+
+fn Script.delete(edit self, order: Order) {
+  proved require @is_valid(), puts_targets_first(order, @stored, @wanted, true)
+  proved require every record in 0..@rows.size { @is_ready(order, record) }
+  claim @continues(old self) and @rows == @wanted
+
+  for at, record in reverse order.records {
+    invariant @continues(old self)
+    invariant every other in 0..@rows.size {
+      @is_ready(order, other) and if order.positions[other] >= at { @rows[other] == @wanted[other] }
+    }
+
+    if @wanted[record] is none and @rows[record] is not none { @write(record, none) }
   }
 }
 

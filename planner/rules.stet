@@ -1,0 +1,116 @@
+// The terms that the planner's claims are stated in. None of this is compiled.
+
+part of planner
+
+// The database after some steps.
+pub spec fn replay(start: [Row], steps: [Step]) -> [Row] {
+  claim result.size == start.size
+
+  last = steps.last() else return start
+  rows = replay(start, steps[..steps.size - 1])
+  if last.record < rows.size { rows.with_item_at(last.record, last.after) } else { rows }
+}
+
+// No link leads to a missing record, and no required link is empty.
+pub spec fn is_sound(rows: [Row]) -> Bool {
+  every row in rows {
+    if row is some(links) {
+      every link in links { holds(rows, link) }
+    }
+  }
+}
+
+pub spec fn holds(rows: [Row], link: Link) -> Bool {
+  target = link.target else return not link.is_required
+  target < rows.size and rows[target] is not none
+}
+
+pub spec fn is_broken(rows: [Row], hop: Hop) -> Bool {
+  hop.record < rows.size
+    and rows[hop.record] is some(links)
+    and hop.slot < links.size
+    and not holds(rows, links[hop.slot])
+}
+
+// Each step finds its record as it expects to, and leaves the database sound.
+pub spec fn is_safe(start: [Row], steps: [Step]) -> Bool {
+  every at, step in steps {
+    step.record < start.size
+      and step.before == replay(start, steps[..at])[step.record]
+      and is_sound(replay(start, steps[..at + 1]))
+  }
+}
+
+// A step touches only a record that has changed, deletes it only if it's unwanted, and otherwise
+// writes that record's own links, some of which may be emptied.
+pub spec fn is_called_for(
+  step: Step,
+  stored: [Row],
+  wanted: [Row],
+  has_new_values: [Bool],
+) -> Bool {
+  record = step.record
+  if record >= min(stored.size, min(wanted.size, has_new_values.size)) { return false }
+  if stored[record] == wanted[record] and not has_new_values[record] { return false }
+  links = (wanted[record] else stored[record]) else return false
+  written = step.after else return wanted[record] is none and step.before is not none
+  written.size == links.size and every slot, link in written {
+    link.is_required == links[slot].is_required
+      and (link.target is none or link.target == links[slot].target)
+  }
+}
+
+// The hops are a loop of required links, among records that are in `rows` and not in `others`.
+pub spec fn is_loop_in(rows: [Row], others: [Row], hops: [Hop]) -> Bool {
+  hops.size > 0
+    and requires(rows, others, hops[hops.size - 1], hops[0].record)
+    and every at in 1..hops.size { requires(rows, others, hops[at - 1], hops[at].record) }
+}
+
+pub spec fn requires(rows: [Row], others: [Row], hop: Hop, target: Size) -> Bool {
+  hop.record < min(rows.size, others.size)
+    and others[hop.record] is none
+    and rows[hop.record] is some(links)
+    and hop.slot < links.size
+    and links[hop.slot].is_required
+    and links[hop.slot].target == target
+}
+
+// The order has every record once. Those that are in `rows` and not in `others` come after all that
+// they require, except perhaps themselves.
+spec fn puts_targets_first(order: Order, rows: [Row], others: [Row], allows_self: Bool) -> Bool {
+  order.positions.size == rows.size
+    and others.size == rows.size
+    and (every at, record in order.records { record < rows.size and order.positions[record] == at })
+    and (every record, at in order.positions {
+      at < order.records.size and order.records[at] == record
+    })
+    and every record, row in rows {
+      if row is some(links) and others[record] is none {
+        every link in links {
+          if link.is_required
+              and link.target is some(target)
+              and not (allows_self and target == record) {
+            target < rows.size and order.positions[target] < order.positions[record]
+          }
+        }
+      }
+    }
+}
+
+// Positions fall at each hop, so the hops can't come back to where they began.
+proof fn order_rules_out_loop(order: Order, rows: [Row], others: [Row], hops: [Hop]) {
+  require puts_targets_first(order, rows, others, false)
+  claim not is_loop_in(rows, others, hops)
+
+  if is_loop_in(rows, others, hops) { positions_fall(order, rows, others, hops, hops.size - 1) }
+}
+
+proof fn positions_fall(order: Order, rows: [Row], others: [Row], hops: [Hop], at: Int) {
+  require puts_targets_first(order, rows, others, false), is_loop_in(rows, others, hops)
+  require 0 <= at < hops.size
+  claim hops[at].record < rows.size and hops[0].record < rows.size
+  claim order.positions[hops[at].record] <= order.positions[hops[0].record]
+
+  if at > 0 { positions_fall(order, rows, others, hops, at - 1) }
+}
