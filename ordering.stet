@@ -34,8 +34,6 @@ pub fn sort(rows: [Links], self_links: SelfLinks) -> Sorted {
 
   var search = Search { marks: List.filled(rows.size, Mark.unseen) }
   for start in preferred_order(rows) {
-    invariant search.is_valid(rows, self_links, [])
-
     if search.place(rows, self_links, start) is some(hops) { return :loop(hops) }
   }
 

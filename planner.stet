@@ -197,12 +197,6 @@ fn Script.update_kept(edit self) {
       row == if other < record { @wanted[other] else @stored[other] } else { (old @rows)[other] }
     }
 
-    invariant every other in 0..record {
-      if @wanted[other] is not none and @has_new_values[other] {
-        any step in @steps { step.record == other }
-      }
-    }
-
     row = @wanted[record]
     if row is not none and (@rows[record] != row or @has_new_values[record]) { @write(record, row) }
   }
@@ -216,7 +210,6 @@ fn Script.unlink_deleted(edit self, order: Order) {
   claim every record in 0..@rows.size { @is_ready(order, record) }
 
   for record in 0..@rows.size {
-    invariant @continues(old self)
     invariant every other in 0..record { @is_ready(order, other) }
     invariant every other in record..@rows.size { @rows[other] == (old @rows)[other] }
 
@@ -244,7 +237,6 @@ fn Script.delete(edit self, order: Order) {
   claim @continues(old self) and @rows == @wanted
 
   for at, record in reverse order.records {
-    invariant @continues(old self)
     invariant every other in 0..@rows.size {
       @is_ready(order, other) and if order.positions[other] >= at { @rows[other] == @wanted[other] }
     }
