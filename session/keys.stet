@@ -33,6 +33,7 @@ fn Session.table_with_key(self, name: Str, key: [Value]) -> Size fails Rejected 
   table
 }
 
+// allow(may-not-terminate): each level is another table, since a schema has no loop of keys.
 fn Session.find_entry(self, table: Size, values: [Value]) -> Size? {
   var key = Key()
   for position, field in @schema.tables.value_at(table).key_fields() {
@@ -56,6 +57,7 @@ fn Session.entry_for(edit self, table: Size, take key: Key) -> Size {
 }
 
 // The same, given the values of the key's fields.
+// allow(may-not-terminate): each level is another table, since a schema has no loop of keys.
 fn Session.entry_for_values(edit self, table: Size, values: [Value]) -> Size fails Rejected {
   fields = @schema.tables.value_at(table).key_fields()
   var key = Key()
@@ -78,6 +80,7 @@ fn Session.target_table(self, table: Size, field: Str) -> Size? {
 }
 
 // The value of a key's part, or the record whose generated key it waits for.
+// allow(may-not-terminate): each level is another table, since a schema has no loop of keys.
 fn Session.planned_value(self, part: KeyPart) -> Planned {
   match part {
     :bool(flag) => :known(:bool(flag))
