@@ -24,3 +24,19 @@
    write is handed out. A loop that has an optional reference in it is never refused.
 5. A reference to a new record is written with the key that the database gave that record.
 6. A save that fails loses nothing, and what has been saved isn't written again.
+
+## Other rules that a user would notice
+- Keys are compared exactly, so `7` and `'7'` differ, and so do `'a'` and `'A'`. A key can't be null
+  or a float, and can't be changed.
+- A new record may bring its own key to a table that generates them.
+- A reference that's left out of a new record is written as null. Any other field is left out of the
+  insert, so it gets the database's default.
+- Loading a record again refreshes the fields that don't have a pending change, and keeps the others.
+- A record that's only known by its key has to be loaded before it's edited or deleted.
+- Editing or deleting a record that has been deleted is rejected.
+- Floats are compared by their bits, so a NaN that stays a NaN isn't a change, and 0 to -0 is one.
+- A simple loop costs one extra update. Where loops overlap, the updates may not be the fewest.
+- If several things are wrong, a refusal names one of them.
+- A save stops if a generated key isn't reported, or belongs to another record in the session. What
+  `perform` returns for any other write is ignored.
+- A `Record` isn't tied to its session. Given to an unrelated one, it means another record, or panics.
