@@ -10,3 +10,4 @@ test "values of different kinds differ" {
 }
 
 expect "{Value.text("it's")} {Value.bytes([1, 255])} {Value.null}" == "'it''s' x'01ff' null"
+expect "{Value.bool(true)} {Value.bool(false)} {Value.float(-1.5)}" == "true false -1.5"

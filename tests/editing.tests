@@ -90,6 +90,11 @@ test "a key can't be changed, but may be set to what it is" {
   expect session.create("wallet", []) fails Rejected { reason: :missing_field, .. }
 }
 
+test "a rejection says what was wrong" {
+  expect "{Rejected { subject: "customer.id", reason: :fixed_key }}"
+    == "customer.id is part of the key, so it can't be changed"
+}
+
 test "a link has to fit the schema" {
   var session = shop()
   ann = load_customer(edit session, 7, "Ann")

@@ -1,4 +1,4 @@
-import unitofwork { Member }
+import unitofwork { Member, Value }
 
 import ./shop { load_customer, load_order, planned, shop }
 
@@ -115,4 +115,60 @@ test "a record that's known only by its key still keeps that key's target from b
   _ = session.assume_stored("wallet", [:int(7)])
   session.delete(load_customer(edit session, 7, "Ann"))
   expect session.plan() fails :dangling_reference(Member { name: "wallet 7", .. }, "customer 7")
+}
+
+test "an update and a delete name their row by its whole key" {
+  var session = shop()
+  tea = session.load("line", [("product", :text("tea")), ("order", :int(1))])
+  jam = session.load("line", [("product", :text("jam")), ("order", :int(1))])
+  session.set(tea, "count", :int(2))
+  session.delete(jam)
+  expect planned(session) == [
+    "update line (order = 1, product = 'tea') set count = 2",
+    "delete line (order = 1, product = 'jam')",
+  ]
+}
+
+test "a key of any kind is written as it was given" {
+  code = each(Value.bool(true), :bool(false), :int(-7), :text("7"), :bytes([0, 255]))
+  var session = shop()
+  product = session.create("product", [("code", code)])
+  _ = session.create("line", [("order", :int(1))], links: [("product", product)])
+  _ = session.assume_stored("order", [:int(1)])
+  [:insert(first), :insert(second)] = session.plan() else panic("there are two inserts")
+  expect first.fields == [("code", :known(code))]
+  expect second.fields == [("order", :known(:int(1))), ("product", :known(code))]
+  expect session.get(product, "code") == code and session.find("product", [code]) == product
+}
+
+test "a NaN that stays a NaN isn't written, and a change from 0 to -0 is" {
+  var session = shop()
+  nan = Value.float(0.0 / 0.0)
+  tea = session.load("product", [("code", :text("tea")), ("rating", nan), ("tax", :float(0.0))])
+  session.set(tea, "rating", nan)
+  expect session.status(tea) == :unchanged and planned(session) == []
+  session.set(tea, "tax", :float(-0.0))
+  [:update(update)] = session.plan() else panic("there's one update")
+  expect update.fields is [("tax", :known(:float(tax)))] and tax.bits() == 1 << 63
+}
+
+test "an edit is measured against the latest load" {
+  var session = shop()
+  ann = load_customer(edit session, 7, "Ann")
+  session.set(ann, "name", :text("Anne"))
+  _ = load_customer(edit session, 7, "Annie")
+  session.set(ann, "name", :text("Ann"))
+  expect planned(session) == ["update customer (id = 7) set name = 'Ann'"]
+  session.set(ann, "name", :text("Annie"))
+  expect planned(session) == []
+}
+
+test "deletes are ordered by the references that were loaded last" {
+  var session = shop()
+  session.delete(session.load("ring", [("id", :int(1)), ("next", :int(2))]))
+  session.delete(session.load("ring", [("id", :int(2)), ("next", :int(2))]))
+  expect planned(session) == ["delete ring (id = 1)", "delete ring (id = 2)"]
+  _ = session.load("ring", [("id", :int(1)), ("next", :int(1))])
+  _ = session.load("ring", [("id", :int(2)), ("next", :int(1))])
+  expect planned(session) == ["delete ring (id = 2)", "delete ring (id = 1)"]
 }

@@ -86,6 +86,28 @@ test "a generated key has to be reported, and has to be a new key" {
   }
 }
 
+test "a generated key can't be that of any other record that's stored or going to be" {
+  var session = shop()
+  session.delete(load_customer(edit session, 1, "deleted by this save"))
+  _ = session.assume_stored("customer", [:int(2)])
+  _ = session.create("customer", [])
+  _ = session.create("customer", [("id", :int(3))])
+  id = each(1, 2, 3)
+  expect session.save(_ => Value.int(id)) fails BadGeneratedKey { fault: :in_use, .. }
+}
+
+test "two records can't be given one key" {
+  var session = shop()
+  _ = session.create("customer", [])
+  _ = session.create("customer", [])
+  _ = session.save(_ => Value.int(7)) catch e {
+    expect "{e}" == "the key generated for new customer #1 belongs to another record in the session"
+    return
+  }
+
+  panic("the save went through")
+}
+
 test "a reused key doesn't bring back the record that had it" {
   var session = shop()
   ann = load_customer(edit session, 7, "Ann")
