@@ -1,59 +1,104 @@
-// A strict little database, which tests its constraints after every write. Its two tables have the
-// same fields: a key `id`, a number `n`, a required reference `must` and an optional one `may`.
+// A strict little database for any schema, which tests its constraints after every write.
 
-import unitofwork { Field, Reference, Schema, Table, Value, Write }
+import unitofwork { Field, Table, Value, Write }
 
-// `auto` generates its keys and `named` doesn't. `must` leads to an `auto`, and `may` to a `named`.
-pub fn schema() -> Schema {
-  references = [Reference.required("must", "auto"), Reference.optional("may", "named")]
-  Schema([
-    Table { name: "auto", key: :generated("id"), references },
-    Table { name: "named", key: :supplied(["id"]), references },
-  ])
+// A value as the database keeps it. A float is kept as its bits, so that `==` is exact.
+pub type Cell = null | bool(Bool) | int(Int) | float(u64) | text(Text) | bytes(List<u8>)
+
+pub fn Cell.of(value: Value) -> Cell {
+  match value {
+    :null => :null
+    :bool(flag) => :bool(flag)
+    :int(number) => :int(number)
+    :float(number) => :float(number.bits())
+    :text(text) => :text(text)
+    :bytes(bytes) => :bytes(bytes)
+  }
 }
 
-pub type Row = Map<Text, Value>
-pub data Database { rows: Map<(Text, Int), Row> = Map(), next_key: Int = 100 }
+pub fn Cell.value(self) -> Value {
+  match self {
+    :null => :null
+    :bool(flag) => :bool(flag)
+    :int(number) => :int(number)
+    :float(bits) => :float(F64.from_bits(bits))
+    :text(text) => :text(text)
+    :bytes(bytes) => :bytes(bytes)
+  }
+}
+
+pub type Row = Map<Text, Cell>
+
+// A row's table, and the values of its key.
+pub type RowId = (Text, List<Cell>)
+
+pub fn fields_of(row: Row) -> List<Field> { row.map((field, cell) => (copy field, cell.value())) }
+
+fn row_of(fields: [Field]) -> Row {
+  row = Map.of(fields, ((field, value)) => (copy field, Cell.of(value)))
+  expect row.size == fields.size
+  row
+}
+
+pub fn key_names(table: Table) -> List<Text> {
+  match table.key {
+    :generated(name) => [name]
+    :supplied(names) => names
+  }
+}
+
+pub data Database { tables: List<Table>, rows: Map<RowId, Row> = Map(), next_key: Int = 100 }
+
+pub fn Database.table(self, name: Str) -> read Table {
+  @tables.first_where(table => table.name == name) else panic("{name} isn't a table")
+}
+
+pub fn Database.id_of(self, table: Str, row: Row) -> RowId {
+  (table, key_names(@table(table)).map(name => copy row[name]))
+}
+
+// The row that an update or a delete is for, which it has to name by just its whole key.
+fn Database.named_by(self, table: Str, key: [Field]) -> RowId {
+  expect key.map(((field, _)) => copy field) == key_names(@table(table))
+  @id_of(table, row_of(key))
+}
 
 pub fn Database.perform(edit self, write: Write<Value>) -> Value? {
   var generated: Value? = none
   match write {
     :insert(insert) => {
-      var row = Map.of_pairs(insert.fields)
+      var row = row_of(insert.fields)
       if insert.generated_key is some(field) {
-        expect not row.has(field)
+        expect @table(insert.table).key == :generated(field) and not row.has(field)
         row[field] = :int(@next_key)
         generated = Value.int(@next_key)
         @next_key += 1
       }
 
-      expect @rows.put((insert.table, number(row["id"])), row) is none
+      id = @id_of(insert.table, row)
+      expect not id.1.has(:null) and @rows.put(id, row) is none
     }
     :update(update) => {
-      edit row = @rows[(update.table, id_in(update.key))]
+      edit row = @rows[@named_by(update.table, update.key)]
       expect not update.fields.is_empty()
-      for (field, value) in update.fields {
-        expect field != "id" and row[field] != value
-        row[field] = value
+      for field, cell in row_of(update.fields) {
+        expect update.key.all(((name, _)) => name != field) and row[field] != cell
+        row[field] = cell
       }
     }
-    :delete(delete) => expect @rows.swap_remove((delete.table, id_in(delete.key))) is not none
+    :delete(delete) => expect @rows.swap_remove(@named_by(delete.table, delete.key)) is not none
   }
 
-  for _, row in @rows {
-    expect @rows.has(("auto", number(row["must"])))
-    expect row["may"] is :null or @rows.has(("named", number(row["may"])))
+  for (table, _), row in @rows {
+    for reference in @table(table).references {
+      cell = row[reference.field]
+      expect if cell is :null {
+        not reference.is_required
+      } else {
+        @rows.has((reference.to, [cell]))
+      }
+    }
   }
 
   generated
-}
-
-pub fn number(value: Value) -> Int {
-  :int(n) = value else panic("{value} isn't a number")
-  n
-}
-
-fn id_in(key: [Field]) -> Int {
-  [("id", id)] = key else panic("the key is the id alone")
-  number(id)
 }

@@ -1,9 +1,23 @@
 // Edits and saves at random, and compares the session and the database with a plain model.
 
 import random
-import unitofwork { Member, Record, Refusal, Session, Value, Write }
+import unitofwork { Member, Record, Reference, Refusal, Schema, Session, Table, Value, Write }
 
-import ./database { Database, Row, number }
+import ./database { Cell, Database, Row, RowId, fields_of }
+
+// `auto` generates its keys and `named` doesn't. `must` leads to an `auto`, and `may` to a `named`.
+fn tangle() -> List<Table> {
+  references = [Reference.required("must", "auto"), Reference.optional("may", "named")]
+  [
+    Table { name: "auto", key: :generated("id"), references },
+    Table { name: "named", key: :supplied(["id"]), references },
+  ]
+}
+
+fn number(value: Value) -> Int {
+  :int(n) = value else panic("{value} isn't a number")
+  n
+}
 
 // A record as the caller sees it. Its references are positions in the list of things.
 data Image { n: Int, must: Int?, may: Int? }
@@ -12,27 +26,27 @@ type Thing { record: Record, table: Text, id: Int?, saved: Image?, now: Image? }
 type World {
   rng: random.Rng,
   session: Session,
-  db: Database = Database {},
+  db: Database = Database { tables: tangle() },
   things: List<Thing> = [],
 }
 
 // Three records of each table, which refer to each other in any way that the constraints allow.
 fn World.new(seed: Int) -> World {
-  var world = World { rng: random.new(seed), session: Session(database.schema()) }
+  var world = World { rng: random.new(seed), session: Session(Schema(tangle())) }
   for id in 0..6 {
     table = if id < 3 { "auto" } else { "named" }
     must = world.rng.below(3)
     may: Int? = if world.rng.below(3) == 0 { none } else { 3 + world.rng.below(3) }
     row: Row = Map.of_pairs([
-      ("id", Value.int(id)),
+      ("id", Cell.int(id)),
       ("n", :int(0)),
       ("must", :int(must)),
-      ("may", may.map(target => Value.int(target)) else :null),
+      ("may", may.map(target => Cell.int(target)) else :null),
     ])
 
-    world.db.rows[(table, id)] = row
+    world.db.rows[(table, [:int(id)])] = row
     image = Image { n: 0, must, may }
-    record = world.session.load(table, row.into_list())
+    record = world.session.load(table, fields_of(row))
     world.things.push(Thing { record, table, id, saved: image, now: image })
   }
 
@@ -115,7 +129,7 @@ fn World.act(edit self) {
     6 => @delete(at)
     7 => if @things[at].saved is not none and @things[at].id is some(id) {
       table = @things[at].table
-      expect @session.load(table, @db.rows[(table, id)].into_list()) == @things[at].record
+      expect @session.load(table, fields_of(@db.rows[(table, [:int(id)])])) == @things[at].record
     }
     else => {
       n = @rng.below(2)
@@ -186,7 +200,7 @@ fn World.confirm(self, refusal: Refusal) -> Text {
   }
 }
 
-fn World.key_of(self, target: Int?) -> Value {
+fn World.key_of(self, target: Int?) -> Cell {
   at = target else return :null
   :int(@things[at].id else panic("it has been saved"))
 }
@@ -229,7 +243,7 @@ fn World.save(edit self) -> Text {
     thing.saved = thing.now
   }
 
-  var expected = Map<(Text, Int), Row>()
+  var expected = Map<RowId, Row>()
   for at, thing in @things {
     image = thing.now else continue
     row: Row = Map.of_pairs([
@@ -239,8 +253,8 @@ fn World.save(edit self) -> Text {
       ("may", @key_of(image.may)),
     ])
 
-    for field, value in row { expect saved.get(thing.record, field) == value }
-    expected[(thing.table, number(row["id"]))] = row
+    for field, value in row { expect saved.get(thing.record, field) == value.value() }
+    expected[db.id_of(thing.table, row)] = row
   }
 
   expect db.rows == expected and saved.plan().is_empty()
