@@ -1,0 +1,144 @@
+// Compares what a session says and writes with the model.
+
+import unitofwork { Member, Record, Refusal, Session, Status, Value, Write }
+
+import ./database { Cell }
+import ./model { Datum, Model, reference_at }
+
+// The plain fields that the random sessions use.
+pub const columns: List<Text> = ["n", "x"]
+
+// Each thing has one Record, and no two share one.
+pub fn bind(edit model: Model, at: Int, record: Record) {
+  if model.things[at].record is none {
+    expect model.things.all(thing => thing.record != record)
+    model.things[at].record = record
+  }
+
+  expect model.things[at].record == record
+}
+
+pub fn position_of(model: Model, record: Record) -> Int {
+  model.things.find_where(thing => thing.record == record) else panic("it's in the model")
+}
+
+fn name_of(model: Model, at: Int) -> Text {
+  thing = model.things[at]
+  (table, key) =
+    model.id_of(at) else return "new {thing.table.name} {thing.record else panic("it was created")}"
+  "{table} {key.map(cell => "{cell.value()}").join(", ")}"
+}
+
+// Expects every way of reading a record to agree with the model.
+pub fn expect_alike(edit model: Model, session: Session, at: Int) {
+  thing = copy model.things[at]
+  if model.id_of(at) is some((table, key)) {
+    found = session.find(table, key.map(cell => cell.value()))
+    expect (found is not none) == thing.exists
+    if found is some(record) { bind(edit model, at, record) }
+  }
+
+  record = thing.record else return
+  expect session.status(record) == thing.status() and session.name(record) == name_of(model, at)
+  for field in columns + thing.key.keys() + thing.table.references.map(each => copy each.field) {
+    datum = thing.now(field)
+    cell: Cell? = if datum is some(held) { model.cell_of(held) } else { none }
+    expect session.get(record, field).map(value => Cell.of(value)) == cell
+    if datum is some(:thing(target)) {
+      bind(edit model, target, session.target(record, field) else panic("it has a target"))
+    } else {
+      expect session.target(record, field) is none
+    }
+  }
+}
+
+fn position_named(model: Model, member: Member) -> Int {
+  at = position_of(model, member.record)
+  expect member.name == name_of(model, at)
+  at
+}
+
+fn is_required(model: Model, at: Int, field: Str) -> Bool {
+  (reference_at(model.things[at].table, field) else panic("it's a reference")).is_required
+}
+
+fn expect_loop(model: Model, members: [Member], status: Status) {
+  positions = members.map(member => position_named(model, member))
+  expect positions.size > 0 and Set.of(positions).size == positions.size
+  for i, at in positions {
+    expect is_required(model, at, members[i].field)
+    expect model.next_in_loop(at, members[i].field, status) == positions[(i + 1) % positions.size]
+  }
+}
+
+// Expects that what a refusal says is so, and returns its kind.
+pub fn confirm(model: Model, refusal: Refusal) -> Text {
+  match refusal {
+    :empty_reference(member) => {
+      at = position_named(model, member)
+      expect is_required(model, at, member.field)
+      expect model.things[at].now(member.field) == Datum.plain(:null)
+      "empty"
+    }
+    :dangling_reference(member, name) => {
+      datum = model.things[position_named(model, member)].now(member.field)
+      some(:thing(target)) = datum else panic("the reference has a target")
+      expect not model.things[target].exists and name == name_of(model, target)
+      "dangling"
+    }
+    :new_loop(members) => {
+      expect_loop(model, members, :new)
+      "new loop"
+    }
+    :deleted_loop(members) => {
+      expect_loop(model, members, :deleted)
+      "deleted loop"
+    }
+  }
+}
+
+pub fn record_of(write: Write<Value>) -> Record {
+  match write {
+    :insert(insert) => insert.record
+    :update(update) => update.record
+    :delete(delete) => delete.record
+  }
+}
+
+// Expects that these are just the writes that the model calls for, and returns their kinds.
+pub fn confirm_writes(model: Model, writes: [Write<Value>]) -> List<Text> {
+  var kinds = List<Text>()
+  expect writes
+    .map(write => match write {
+      :insert(_) => 0
+      :update(_) => 1
+      :delete(_) => 2
+    })
+    .is_sorted()
+  for write in writes { _ = position_of(model, record_of(write)) }
+  for at, thing in model.things {
+    status = thing.status()
+    expect not model.leads(at, at, status, true) or status is not (:new | :deleted)
+    if thing.key.size > 1 and status is :changed | :deleted { kinds.push("composite key") }
+    match (status, writes.filter(write => record_of(write) == thing.record)[..]) {
+      (:new, [:insert(_)]) | (:deleted, [:delete(_)]) => {}
+      (:new, [:insert(_), :update(update)]) | (:deleted, [:update(update), :delete(_)]) => {
+        // A second write is only for optional references that are part of a loop.
+        for (field, _) in update.fields {
+          target = model.next_in_loop(at, field, status) else panic("{field} isn't in a loop")
+          expect not is_required(model, at, field)
+          expect target == at or model.leads(target, at, status, false)
+        }
+
+        kinds.push(if thing.exists { "filled" } else { "emptied" })
+      }
+      (:changed, [:update(update)]) => {
+        expect update.fields.map(((field, _)) => copy field).sorted() == thing.edits.keys().sorted()
+      }
+      (:unchanged | :not_loaded | :absent, []) => {}
+      else => panic("{name_of(model, at)} is {status}, and got the wrong writes: {writes}")
+    }
+  }
+
+  kinds
+}

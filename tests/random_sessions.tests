@@ -1,0 +1,309 @@
+// Edits and saves at random, and compares the session and the database with a plain model.
+
+import random
+import unitofwork { Field, Record, Reference, Refusal, Schema, Session, Table, Value, Write }
+
+import ./database { Cell, Database, Row, RowId, fields_of, key_names }
+import ./judge { bind, columns, confirm, confirm_writes, expect_alike, position_of, record_of }
+import ./model { Datum, Fields, Model, reference_at }
+
+// Two tables that are full of loops, of both required and optional references.
+fn tangle() -> List<Table> {
+  references = [Reference.required("must", "auto"), Reference.optional("may", "named")]
+  [
+    Table { name: "auto", key: :generated("id"), references },
+    Table { name: "named", key: :supplied(["id"]), references },
+  ]
+}
+
+// Every kind of key. A card shares its wallet's key, which is its customer's. A table's key only
+// refers to the tables above it.
+fn market() -> List<Table> {
+  customer = Reference.required("customer", "customer")
+  card = Reference.optional("card", "card")
+  [
+    Table { name: "customer", key: :generated("id"), references: [card] },
+    Table { name: "product", key: :supplied(["code"]) },
+    Table { name: "wallet", key: :supplied(["customer"]), references: [card, customer] },
+    Table {
+      name: "card",
+      key: :supplied(["wallet"]),
+      references: [Reference.required("wallet", "wallet"), Reference.optional("gift", "product")],
+    },
+    Table {
+      name: "wish",
+      key: :supplied(["customer", "product"]),
+      references: [Reference.required("product", "product"), card, customer],
+    },
+    Table {
+      name: "visit",
+      key: :supplied(["day", "card"]),
+      references: [Reference.required("card", "card"), Reference.required("host", "customer")],
+    },
+  ]
+}
+
+// There are few of each, so that they're often the same, and some only look alike.
+fn some_keys() -> List<Cell> {
+  [:bool(true), :bool(false), :int(7), :text("7"), :text("a"), :text("A"), :bytes(['a'])]
+}
+
+fn some_values() -> List<Cell> {
+  [:null, :int(0), Cell.of(:float(0.0)), Cell.of(:float(-0.0)), Cell.of(:float(0.0 / 0.0))]
+}
+
+type World {
+  rng: random.Rng,
+  session: Session,
+  db: Database,
+  model: Model,
+  // The kinds of thing that have happened.
+  outcomes: List<Text> = [],
+}
+
+// Up to three rows of each table, which refer to each other in any way that the constraints allow.
+fn World.new(tables: List<Table>, seed: Int) -> World {
+  var world = World {
+    rng: random.new(seed),
+    session: Session(Schema(tables)),
+    db: Database { tables },
+    model: Model { tables },
+  }
+
+  for table in tables {
+    for _ in 0..3 {
+      row = Map.of(key_names(table), field => (copy field, world.any_cell(table, field)))
+      world.db.rows[world.db.id_of(table.name, row)] = row
+    }
+  }
+
+  for id in world.db.rows.keys() {
+    table = world.model.table(id.0)
+    for field in editable_fields(table) {
+      cell = world.any_cell(table, field)
+      world.db.rows[id][field] = cell
+    }
+  }
+
+  for id in world.db.rows.keys() { world.load(id) }
+  world
+}
+
+fn editable_fields(table: Table) -> List<Text> {
+  references = table.references.map(reference => copy reference.field)
+  references.filter(field => not key_names(table).has(field)) + columns
+}
+
+fn World.one_in(edit self, n: Int) -> Bool { @rng.below(n) == 0 }
+
+fn World.one_of<T: Copy>(edit self, choices: [T]) -> T {
+  @rng.choice(choices) else panic("there's a choice")
+}
+
+// Something that the database could hold in a field.
+fn World.any_cell(edit self, table: Table, field: Str) -> Cell {
+  if table.key == :generated(field) { return :int(@rng.below(9)) }
+  reference = reference_at(table, field)
+    else return @one_of(if columns.has(field) { some_values() } else { some_keys() })
+  if not reference.is_required and @one_in(3) { return :null }
+  target = @rng.choice(@db.rows.keys().filter(id => id.0 == reference.to)) else return :null
+  target.1[0]
+}
+
+// Something to put in a field. A reference usually leads to a record that exists, since otherwise
+// nearly every save would be refused, and often to the latest one, which makes loops.
+fn World.any_datum(edit self, table: Table, field: Str) -> Datum {
+  reference = reference_at(table, field) else return :plain(@any_cell(table, field))
+  if @one_in(if reference.is_required { 30 } else { 4 }) { return :plain(:null) }
+  may_be_gone = @one_in(20)
+  choices = @model.positions(thing => {
+    thing.table.name == reference.to and thing.record is not none and (may_be_gone or thing.exists)
+  })
+
+  if not choices.is_empty() and @one_in(2) { return :thing(choices[choices.size - 1]) }
+  :thing(@rng.choice(choices) else return :plain(:null))
+}
+
+fn World.record(self, at: Int) -> Record {
+  @model.things[at].record else panic("the session has returned it")
+}
+
+// The value to give for a datum, or else the record to link to.
+type Given = value(Value) | link(Record)
+
+fn World.given(edit self, datum: Datum) -> Given {
+  cell = @model.cell_of(datum)
+  if datum is :thing(at) and (cell is none or @one_in(2)) { return :link(@record(at)) }
+  :value((cell else panic("it isn't a reference")).value())
+}
+
+fn World.load(edit self, id: RowId) {
+  var fields = fields_of(@db.rows[id])
+  @rng.shuffle(edit fields)
+  at = @model.load(id, @db.rows[id])
+  bind(edit @model, at, @session.load(id.0, fields))
+}
+
+fn World.set(edit self, at: Int, field: Str) {
+  datum = @any_datum(copy @model.things[at].table, field)
+  match @given(datum) {
+    :value(value) => @session.set(@record(at), field, value)
+    :link(target) => @session.link(@record(at), field, target)
+  }
+
+  @model.things[at].set(field, datum)
+}
+
+// A key for a new record. It's often that of a deleted one, and empty if it's to be generated.
+fn World.any_key(edit self, table: Table) -> Fields {
+  gone = @model.things.filter(thing => thing.table.name == table.name and not thing.exists)
+  if not gone.is_empty() and @one_in(3) { return @one_of(gone).key }
+  if table.key is :generated(_) and not @one_in(5) { return Fields() }
+  Map.of(key_names(table), field => (copy field, @any_datum(table, field)))
+}
+
+fn World.create(edit self, table: Table) {
+  key = @any_key(table)
+  if key.values().has(:plain(:null)) { return }
+  at = @model.thing_for(table, key)
+  if @model.things[at].exists { return }
+  if @model.things[at].is_stored { @outcomes.push("replaced") }
+
+  var others = Fields(), fields = List<Field>(), links = List<(Text, Record)>()
+  for field in editable_fields(table) {
+    if not @one_in(if columns.has(field) { 3 } else { 20 }) {
+      others[field] = @any_datum(table, field)
+    }
+  }
+
+  for (field, datum) in key.into_list() + others.into_list() {
+    match @given(datum) {
+      :value(value) => fields.push((field, value))
+      :link(target) => links.push((field, target))
+    }
+  }
+
+  @rng.shuffle(edit fields)
+  bind(edit @model, at, @session.create(table.name, fields, links))
+  @model.things[at].create(others)
+}
+
+// Deletes a record, and usually all that refers to it too.
+fn World.delete(edit self, at: Int) {
+  @session.delete(@record(at))
+  @model.things[at].delete()
+  for other in 0..@model.things.size {
+    thing = @model.things[other]
+    refers = thing.table.references.any(reference => thing.now(reference.field) == Datum.thing(at))
+    if refers and not @one_in(20) { @delete(other) }
+  }
+}
+
+// Creates a record in most tables, and then points their references at each other.
+fn World.create_several(edit self) {
+  for table in copy @model.tables {
+    if not @one_in(4) { @create(table) }
+  }
+
+  for at in @model.positions(thing => thing.status() is :new) {
+    for field in editable_fields(@model.things[at].table) {
+      if @one_in(2) { @set(at, field) }
+    }
+  }
+}
+
+fn World.act(edit self) {
+  table = @one_of(copy @model.tables)
+  at = @rng.choice(@model.positions(thing => thing.exists)) else return @create(table)
+  match @rng.below(9) {
+    0 | 1 => @create(table)
+    2 => @create_several()
+    3..=6 => @set(at, @one_of(editable_fields(@model.things[at].table)))
+    7 => @delete(at)
+    else => if @rng.choice(@db.rows.keys()) is some(id) { @load(id) }
+  }
+
+  expect_alike(edit @model, @session, at)
+}
+
+fn World.expect_all_alike(edit self) {
+  for at in 0..@model.things.size { expect_alike(edit @model, @session, at) }
+}
+
+// Usually deletes the record that a refusal names and tries again, so that the run can carry on.
+fn World.mend(edit self, refusal: Refusal) {
+  member = match refusal {
+    :empty_reference(member) | :dangling_reference(member, _) => member
+    :new_loop(members) => members[0]
+    :deleted_loop(_) => return
+  }
+
+  if @one_in(10) { return }
+  @delete(position_of(@model, member.record))
+  @save()
+}
+
+// Saves, and checks the outcome against the model.
+fn World.save(edit self) {
+  @expect_all_alike()
+  var db = copy @db, model = copy @model, writes = List<Write<Value>>()
+  saved = @session.save(write => {
+    writes.push(write)
+    generated = db.perform(write)
+    if generated is some(key) {
+      edit thing = model.things[position_of(@model, record_of(write))]
+      thing.key[key_names(thing.table)[0]] = :plain(Cell.of(key))
+    }
+
+    generated
+  }) catch Refusal(refusal) {
+    expect writes.is_empty()
+    @outcomes.push(confirm(@model, refusal))
+    return @mend(refusal)
+  }
+
+  @outcomes.append(["saved"] + confirm_writes(@model, writes))
+  expect db.rows == model.applied_to(@db.rows) and saved.plan().is_empty()
+  for edit thing in model.things { thing.commit() }
+  @db = db
+  @model = model
+  @session = saved
+  @expect_all_alike()
+}
+
+// Returns the kinds of outcome that it had.
+fn play(tables: List<Table>, seed: Int) -> List<Text> {
+  var world = World(tables, seed)
+  for _ in 0..5 {
+    for _ in 0..world.rng.below(10) { world.act() }
+    world.save()
+  }
+
+  world.outcomes
+}
+
+// The runs are only worth having if they reach each case.
+fn expect_to_reach(tables: List<Table>, runs: Int, cases: [Str]) {
+  var outcomes = Map<Text, Int>()
+  for seed in 0..runs {
+    for outcome in play(tables, seed) { outcomes.increment(outcome) }
+  }
+
+  for outcome in ["saved", "filled", "emptied", "empty", "dangling", "replaced"] + cases {
+    expect (outcomes.get(outcome) else 0) >= 50
+  }
+}
+
+test "every save leaves the database as the model says, or is refused for a true reason" {
+  set_time_limit(120s)
+  expect_to_reach(tangle(), 1000, ["new loop", "deleted loop"])
+}
+
+test "and so with composite and shared keys" {
+  set_time_limit(120s)
+  expect_to_reach(market(), 1000, ["composite key"])
+}
+
+test "and so with any other seed" (seed: Int, has_loops: Bool) {
+  _ = play(if has_loops { tangle() } else { market() }, seed)
+}
