@@ -82,7 +82,7 @@ pub fn Database.perform(edit self, write: Write<Value>) -> Value? {
       edit row = @rows[@named_by(update.table, update.key)]
       expect not update.fields.is_empty()
       for field, cell in row_of(update.fields) {
-        expect update.key.all(((name, _)) => name != field) and row.get(field) != cell
+        expect update.key.all(((name, _)) => name != field)
         row[field] = cell
       }
     }

@@ -19,6 +19,7 @@ pub data Thing {
   edits: Fields = Map(),
   is_stored: Bool = false,
   exists: Bool = false,
+  is_loaded: Bool = false,
 }
 
 pub fn Thing.stored(self, field: Str) -> Datum? {
@@ -35,6 +36,7 @@ pub fn Thing.status(self) -> Status {
   }
 
   if not @exists { return :deleted }
+  if not @is_loaded { return :not_loaded }
   if @edits.is_empty() { :unchanged } else { :changed }
 }
 
@@ -44,6 +46,7 @@ pub fn Thing.set(edit self, field: Str, datum: Datum) {
 
 pub fn Thing.create(edit self, fields: Fields) {
   @exists = true
+  @is_loaded = true
   for field in @seen.keys() + @table.references.map(reference => copy reference.field) {
     if not @key.has(field) { @set(field, :plain(:null)) }
   }
@@ -119,16 +122,26 @@ pub fn Model.load(edit self, id: RowId, row: Row) -> Int {
   for field, cell in row {
     if @things[at].key.has(field) { continue }
     datum = @datum_for(table, field, cell)
+    if datum is :thing(target) { @note_stored(target) }
     @things[at].seen[field] = datum
+
+    // An edit that someone else has already made is no longer pending.
+    @things[at].edits.retain((edited, held) => edited != field or held != datum)
   }
 
+  @things[at].is_loaded = true
   at
 }
 
 pub fn Model.note_stored(edit self, at: Int) {
-  if @things[at].is_stored { return }
-  @things[at].is_stored = true
-  @things[at].exists = true
+  edit thing = @things[at]
+  if thing.is_stored { return }
+  thing.is_stored = true
+  thing.exists = true
+  thing.is_loaded = false
+  for datum in thing.key.values() {
+    if datum is :thing(target) { @note_stored(target) }
+  }
 }
 
 // The thing that a new thing refers to by a field, or that a deleted one did.

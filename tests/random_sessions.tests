@@ -85,7 +85,11 @@ fn World.new(tables: List<Table>, seed: Int) -> World {
     }
   }
 
-  for id in world.db.rows.keys() { world.load(id) }
+  loads_all = world.one_in(2)
+  for id in world.db.rows.keys() {
+    if loads_all or world.one_in(3) { _ = world.load(id) }
+  }
+
   world
 }
 
@@ -115,6 +119,12 @@ fn World.any_cell(edit self, table: Table, field: Str) -> Cell {
 fn World.any_datum(edit self, table: Table, field: Str) -> Datum {
   reference = reference_at(table, field) else return :plain(@any_cell(table, field))
   if @one_in(if reference.is_required { 30 } else { 4 }) { return :plain(:null) }
+  if @one_in(15) {
+    // The session may not know of this row.
+    cell = @any_cell(table, field)
+    return @model.datum_for(table, field, cell)
+  }
+
   may_be_gone = @one_in(20)
   choices = @model.positions(thing => {
     thing.table.name == reference.to and thing.record is not none and (may_be_gone or thing.exists)
@@ -133,15 +143,59 @@ type Given = value(Value) | link(Record)
 
 fn World.given(edit self, datum: Datum) -> Given {
   cell = @model.cell_of(datum)
-  if datum is :thing(at) and (cell is none or @one_in(2)) { return :link(@record(at)) }
+  if datum is :thing(at) and @model.things[at].record is some(record) {
+    if cell is none or @one_in(2) { return :link(record) }
+  }
+
   :value((cell else panic("it isn't a reference")).value())
 }
 
-fn World.load(edit self, id: RowId) {
-  var fields = fields_of(@db.rows[id])
+// Loads a row, and leaves out some of its plain fields, though not the one that's needed.
+fn World.load(edit self, id: RowId, needed: Str = "") -> Int {
+  var row = copy @db.rows[id]
+  for field in columns {
+    if field != needed and @one_in(4) { _ = row.swap_remove(field) }
+  }
+
+  var fields = fields_of(row)
   @rng.shuffle(edit fields)
-  at = @model.load(id, @db.rows[id])
+  at = @model.load(id, row)
   bind(edit @model, at, @session.load(id.0, fields))
+  at
+}
+
+fn World.assume_stored(edit self, id: RowId) {
+  at = @model.thing_with_id(id)
+  @model.note_stored(at)
+  bind(edit @model, at, @session.assume_stored(id.0, id.1.map(cell => cell.value())))
+}
+
+// Someone else changes a row. A session that had loaded it does so again.
+fn World.change_elsewhere(edit self, id: RowId) {
+  table = @model.table(id.0)
+  field = @one_of(editable_fields(table))
+  cell = @any_cell(table, field)
+  @db.rows[id][field] = cell
+  at = @model.thing_with_id(id)
+  thing = @model.things[at]
+  if not thing.is_loaded { return }
+  if thing.edits.has(field) { @outcomes.push("changed under an edit") }
+  if not thing.exists and not columns.has(field) { @outcomes.push("relinked under a delete") }
+  _ = @load(id, field)
+}
+
+// A caller has to load the rows that refer to a deleted record, if the session can't tell that they
+// do.
+fn World.load_referrers(edit self) {
+  for id, row in copy @db.rows {
+    table = @model.table(id.0)
+    at = @model.thing_with_id(id)
+    for reference in table.references {
+      datum = @model.datum_for(table, reference.field, row[reference.field])
+      is_deleted = datum is :thing(target) and @model.things[target].status() is :deleted
+      if is_deleted and @model.things[at].stored(reference.field) != datum { _ = @load(id) }
+    }
+  }
 }
 
 fn World.set(edit self, at: Int, field: Str) {
@@ -167,7 +221,11 @@ fn World.create(edit self, table: Table) {
   if key.values().has(:plain(:null)) { return }
   at = @model.thing_for(table, key)
   if @model.things[at].exists { return }
-  if @model.things[at].is_stored { @outcomes.push("replaced") }
+  if @model.things[at].is_stored {
+    @outcomes.push("replaced")
+  } else if @model.id_of(at) is some(id) and @db.rows.has(id) {
+    return  // Only the database could tell that this key is taken.
+  }
 
   var others = Fields(), fields = List<Field>(), links = List<(Text, Record)>()
   for field in editable_fields(table) {
@@ -190,12 +248,13 @@ fn World.create(edit self, table: Table) {
 
 // Deletes a record, and usually all that refers to it too.
 fn World.delete(edit self, at: Int) {
+  if not @model.things[at].is_loaded { _ = @load(@model.id_of(at) else panic("it's stored")) }
   @session.delete(@record(at))
   @model.things[at].delete()
   for other in 0..@model.things.size {
     thing = @model.things[other]
     refers = thing.table.references.any(reference => thing.now(reference.field) == Datum.thing(at))
-    if refers and not @one_in(20) { @delete(other) }
+    if refers and not @one_in(if thing.is_loaded { 20 } else { 3 }) { @delete(other) }
   }
 }
 
@@ -214,16 +273,20 @@ fn World.create_several(edit self) {
 
 fn World.act(edit self) {
   table = @one_of(copy @model.tables)
-  at = @rng.choice(@model.positions(thing => thing.exists)) else return @create(table)
-  match @rng.below(9) {
-    0 | 1 => @create(table)
-    2 => @create_several()
-    3..=6 => @set(at, @one_of(editable_fields(@model.things[at].table)))
-    7 => @delete(at)
-    else => if @rng.choice(@db.rows.keys()) is some(id) { @load(id) }
+  editable = @model.positions(thing => thing.exists and thing.is_loaded)
+  at = @rng.choice(editable)
+  id = @rng.choice(@db.rows.keys())
+  match (@rng.below(14), at, id) {
+    (0..=3, some(it), _) => @set(it, @one_of(editable_fields(@model.things[it].table)))
+    (4, some(it), _) => @delete(it)
+    (5, _, some(it)) => _ = @load(it)
+    (6, _, some(it)) => @assume_stored(it)
+    (7..=10, _, some(it)) => @change_elsewhere(it)
+    (11, _, _) => @create_several()
+    else => @create(table)
   }
 
-  expect_alike(edit @model, @session, at)
+  if at is some(it) { expect_alike(edit @model, @session, it) }
 }
 
 fn World.expect_all_alike(edit self) {
@@ -239,12 +302,15 @@ fn World.mend(edit self, refusal: Refusal) {
   }
 
   if @one_in(10) { return }
-  @delete(position_of(@model, member.record))
+  at = position_of(@model, member.record)
+  if not @model.things[at].is_loaded { @outcomes.push("held by a key alone") }
+  @delete(at)
   @save()
 }
 
 // Saves, and checks the outcome against the model.
 fn World.save(edit self) {
+  @load_referrers()
   @expect_all_alike()
   var db = copy @db, model = copy @model, writes = List<Write<Value>>()
   saved = @session.save(write => {
@@ -275,23 +341,32 @@ fn World.save(edit self) {
 fn play(tables: List<Table>, seed: Int) -> List<Text> {
   var world = World(tables, seed)
   for _ in 0..5 {
-    for _ in 0..world.rng.below(10) { world.act() }
+    for _ in 0..world.rng.below(16) { world.act() }
     world.save()
   }
 
   world.outcomes
 }
 
+const common_outcomes: List<Text> = [
+  "saved",
+  "filled",
+  "emptied",
+  "empty",
+  "dangling",
+  "replaced",
+  "changed under an edit",
+  "relinked under a delete",
+]
+
 // The runs are only worth having if they reach each case.
-fn expect_to_reach(tables: List<Table>, runs: Int, cases: [Str]) {
+fn expect_to_reach(tables: List<Table>, runs: Int, cases: [Text]) {
   var outcomes = Map<Text, Int>()
   for seed in 0..runs {
     for outcome in play(tables, seed) { outcomes.increment(outcome) }
   }
 
-  for outcome in ["saved", "filled", "emptied", "empty", "dangling", "replaced"] + cases {
-    expect (outcomes.get(outcome) else 0) >= 50
-  }
+  for outcome in common_outcomes + cases { expect (outcomes.get(outcome) else 0) >= 50 }
 }
 
 test "every save leaves the database as the model says, or is refused for a true reason" {
@@ -301,7 +376,7 @@ test "every save leaves the database as the model says, or is refused for a true
 
 test "and so with composite and shared keys" {
   set_time_limit(120s)
-  expect_to_reach(market(), 1000, ["composite key"])
+  expect_to_reach(market(), 1000, ["composite key", "held by a key alone"])
 }
 
 test "and so with any other seed" (seed: Int, has_loops: Bool) {
