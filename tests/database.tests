@@ -47,7 +47,21 @@ pub fn key_names(table: Table) -> List<Text> {
   }
 }
 
-pub data Database { tables: List<Table>, rows: Map<RowId, Row> = Map(), next_key: Int = 100 }
+pub data Database {
+  tables: List<Table>,
+  rows: Map<RowId, Row> = Map(),
+  next_key: Int = 100,
+  // Whether it prefers to generate a key that a deleted row had.
+  reuses_keys: Bool = false,
+  deleted: List<RowId> = [],
+}
+
+fn Database.generate_key(edit self, table: Str) -> Cell {
+  freed = @deleted.last_where(id => id.0 == table and not @rows.has(id))
+  if @reuses_keys and freed is some(id) { return id.1[0] }
+  @next_key += 1
+  :int(@next_key - 1)
+}
 
 pub fn Database.table(self, name: Str) -> read Table {
   @tables.first_where(table => table.name == name) else panic("{name} isn't a table")
@@ -70,9 +84,9 @@ pub fn Database.perform(edit self, write: Write<Value>) -> Value? {
       var row = row_of(insert.fields)
       if insert.generated_key is some(field) {
         expect @table(insert.table).key == :generated(field) and not row.has(field)
-        row[field] = :int(@next_key)
-        generated = Value.int(@next_key)
-        @next_key += 1
+        key = @generate_key(insert.table)
+        row[field] = key
+        generated = key.value()
       }
 
       id = @id_of(insert.table, row)
@@ -86,7 +100,11 @@ pub fn Database.perform(edit self, write: Write<Value>) -> Value? {
         row[field] = cell
       }
     }
-    :delete(delete) => expect @rows.swap_remove(@named_by(delete.table, delete.key)) is not none
+    :delete(delete) => {
+      id = @named_by(delete.table, delete.key)
+      expect @rows.swap_remove(id) is not none
+      @deleted.push(id)
+    }
   }
 
   for (table, _), row in @rows {

@@ -1,6 +1,6 @@
 // Compares what a session says and writes with the model.
 
-import unitofwork { Member, Record, Refusal, Session, Status, Value, Write }
+import unitofwork { Member, Planned, Record, Refusal, Session, Status, Value, Write }
 
 import ./database { Cell }
 import ./model { Datum, Model, reference_at }
@@ -32,7 +32,7 @@ fn name_of(model: Model, at: Int) -> Text {
 // Expects every way of reading a record to agree with the model.
 pub fn expect_alike(edit model: Model, session: Session, at: Int) {
   thing = copy model.things[at]
-  if model.id_of(at) is some((table, key)) {
+  if model.id_of(at) is some((table, key)) and model.owns_key(at) {
     found = session.find(table, key.map(cell => cell.value()))
     expect (found is not none) == thing.exists
     if found is some(record) { bind(edit model, at, record) }
@@ -141,4 +141,39 @@ pub fn confirm_writes(model: Model, writes: [Write<Value>]) -> List<Text> {
   }
 
   kinds
+}
+
+// Expects that a plan foretold these writes. The model has the keys that they generated.
+pub fn confirm_plan(model: Model, plan: [Write<Planned>], writes: [Write<Value>]) {
+  expect plan.size == writes.size
+  for at, planned in plan {
+    match (planned, writes[at]) {
+      (:insert(a), :insert(b)) => {
+        expect a.record == b.record and a.table == b.table and a.generated_key == b.generated_key
+        expect_fields(model, a.fields, b.fields)
+      }
+      (:update(a), :update(b)) => {
+        expect a.record == b.record and a.table == b.table
+        expect_fields(model, a.key, b.key)
+        expect_fields(model, a.fields, b.fields)
+      }
+      (:delete(a), :delete(b)) => {
+        expect a.record == b.record and a.table == b.table
+        expect_fields(model, a.key, b.key)
+      }
+      else => panic("the plan had {planned}, but the save had {writes[at]}")
+    }
+  }
+}
+
+fn expect_fields(model: Model, planned: [(Text, Planned)], written: [(Text, Value)]) {
+  expect planned.size == written.size
+  for at, (field, value) in planned {
+    cell: Cell? = match value {
+      :known(known) => Cell.of(known)
+      :key_of(record) => model.cell_of(:thing(position_of(model, record)))
+    }
+
+    expect field == written[at].0 and cell == Cell.of(written[at].1)
+  }
 }

@@ -1,7 +1,7 @@
 // A slow, plain model of a session. Where a session keeps two images of a record, this keeps a list
 // of pending edits, so the two are unlikely to share a mistake.
 
-import unitofwork { Record, Reference, Status, Table }
+import unitofwork { KeyFault, Record, Reference, Status, Table }
 
 import ./database { Cell, Row, RowId, key_names }
 
@@ -20,6 +20,8 @@ pub data Thing {
   is_stored: Bool = false,
   exists: Bool = false,
   is_loaded: Bool = false,
+  // Whether the database has since given its key to another record.
+  has_lost_key: Bool = false,
 }
 
 pub fn Thing.stored(self, field: Str) -> Datum? {
@@ -80,10 +82,38 @@ pub fn Model.positions(self, test: fn(Thing) -> Bool) -> List<Int> {
   List.filled_by(@things.size, at => Int(at)).filter(at => test(@things[at]))
 }
 
+fn Model.find(self, table: Table, key: Fields) -> Size? {
+  if key.is_empty() { return none }
+  @things.find_where(
+    thing => thing.key == key and thing.table.name == table.name and not thing.has_lost_key
+  )
+}
+
+// Whether the values of a thing's key still mean that thing.
+pub fn Model.owns_key(self, at: Int) -> Bool {
+  thing = @things[at]
+  not thing.has_lost_key
+    and thing.key.all((_, datum) => if datum is :thing(target) { @owns_key(target) } else { true })
+}
+
+// Gives a thing the key that was reported for it, or says what's wrong with that.
+pub fn Model.accept_key(edit self, at: Int, reported: Cell?) -> KeyFault? {
+  cell = reported else return :not_reported
+  if cell is :null | :float(_) { return :not_a_key }
+  table = copy @things[at].table
+  key = Map.of(key_names(table), field => (copy field, Datum.plain(cell)))
+  if @find(table, key) is some(holder) {
+    if @things[holder].is_stored or @things[holder].exists { return :in_use }
+    @things[holder].has_lost_key = true
+  }
+
+  @things[at].key = key
+  none
+}
+
 // Returns the thing that has a key, and adds one if there's none.
 pub fn Model.thing_for(edit self, table: Table, key: Fields) -> Int {
-  found = @things.find_where(thing => thing.key == key and thing.table.name == table.name)
-  if found is some(at) and not key.is_empty() { return at }
+  if @find(table, key) is some(at) { return at }
   @things.push(Thing { table, key })
   @things.size - 1
 }

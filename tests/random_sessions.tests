@@ -1,10 +1,15 @@
 // Edits and saves at random, and compares the session and the database with a plain model.
 
 import random
-import unitofwork { Field, Record, Reference, Refusal, Schema, Session, Table, Value, Write }
+import unitofwork {
+  BadGeneratedKey, KeyFault, Field, Record, Reference, Refusal, Schema, Session, Table, Value,
+  Write,
+}
 
 import ./database { Cell, Database, Row, RowId, fields_of, key_names }
-import ./judge { bind, columns, confirm, confirm_writes, expect_alike, position_of, record_of }
+import ./judge {
+  bind, columns, confirm, confirm_plan, confirm_writes, expect_alike, position_of, record_of,
+}
 import ./model { Datum, Fields, Model, reference_at }
 
 // Two tables that are full of loops, of both required and optional references.
@@ -144,7 +149,7 @@ type Given = value(Value) | link(Record)
 fn World.given(edit self, datum: Datum) -> Given {
   cell = @model.cell_of(datum)
   if datum is :thing(at) and @model.things[at].record is some(record) {
-    if cell is none or @one_in(2) { return :link(record) }
+    if cell is none or not @model.owns_key(at) or @one_in(2) { return :link(record) }
   }
 
   :value((cell else panic("it isn't a reference")).value())
@@ -308,31 +313,96 @@ fn World.mend(edit self, refusal: Refusal) {
   @save()
 }
 
-// Saves, and checks the outcome against the model.
+data Down {}
+
+// One try at saving, which works on copies so that it can be rolled back.
+type Transaction {
+  db: Database,
+  model: Model,
+  writes: List<Write<Value>> = [],
+  // The write that fails, and what to report in place of each table's generated keys.
+  fails_at: Int? = none,
+  false_keys: Map<Text, Cell?> = Map(),
+  // Why the session should have stopped.
+  fault: (Record, KeyFault)? = none,
+}
+
+fn Transaction.perform(edit self, write: Write<Value>) -> Value? fails Down {
+  expect @fault is none
+  if @fails_at == @writes.size { fail Down {} }
+  @writes.push(write)
+  generated = @db.perform(write)
+
+  // What's returned for any other write should be ignored.
+  key = generated else return :int(0)
+  record = record_of(write)
+  at = position_of(@model, record)
+  reported = @false_keys.get(@model.things[at].table.name) else Cell.of(key)
+  if @model.accept_key(at, reported) is some(fault) { @fault = (record, fault) }
+  reported.map(cell => cell.value())
+}
+
+fn World.begin(edit self) -> Transaction {
+  var transaction = Transaction { db: @db, model: @model }
+  transaction.db.reuses_keys = not @one_in(4)
+  if @one_in(8) { transaction.fails_at = @rng.below(6) }
+  if @one_in(3) {
+    for table in @model.tables.map(table => copy table.name) {
+      var choices: List<Cell?> = [none, Cell.null, Cell.float(0)]
+      for at in @model.positions(
+        thing => thing.table.name == table and thing.status() is not :absent
+      ) {
+        if @model.id_of(at) is some((_, key)) { choices.push(key[0]) }
+      }
+
+      transaction.false_keys[table] = @one_of(choices)
+    }
+  }
+
+  transaction
+}
+
+// Saves, and checks the outcome against the model. After a failure, the run carries on with the
+// session and the database as they were.
 fn World.save(edit self) {
   @load_referrers()
   @expect_all_alike()
-  var db = copy @db, model = copy @model, writes = List<Write<Value>>()
-  saved = @session.save(write => {
-    writes.push(write)
-    generated = db.perform(write)
-    if generated is some(key) {
-      edit thing = model.things[position_of(@model, record_of(write))]
-      thing.key[key_names(thing.table)[0]] = :plain(Cell.of(key))
+  var transaction = @begin()
+  saved = @session.save(write => transaction.perform(write)) catch failure {
+    match failure {
+      Refusal(refusal) => {
+        expect transaction.writes.is_empty()
+        _ = @session.plan() catch planned {
+          expect "{planned}" == "{refusal}"
+          @outcomes.push(confirm(@model, refusal))
+          return @mend(refusal)
+        }
+
+        panic("the plan wasn't refused")
+      }
+      BadGeneratedKey(bad) => {
+        expect transaction.fault == (bad.record, bad.fault)
+        @outcomes.push(bad.fault.name)
+      }
+      Down(_) => @outcomes.push("write failed")
     }
 
-    generated
-  }) catch Refusal(refusal) {
-    expect writes.is_empty()
-    @outcomes.push(confirm(@model, refusal))
-    return @mend(refusal)
+    return
   }
 
-  @outcomes.append(["saved"] + confirm_writes(@model, writes))
-  expect db.rows == model.applied_to(@db.rows) and saved.plan().is_empty()
-  for edit thing in model.things { thing.commit() }
+  Transaction { db, model, writes, fault, .. } = take transaction
+  expect fault is none and db.rows == model.applied_to(@db.rows) and saved.plan().is_empty()
+  confirm_plan(model, @session.plan(), writes)
+  @outcomes.append(confirm_writes(@model, writes))
+  if @one_in(10) { return @outcomes.push("commit failed") }
+
+  has_reused = model
+    .positions(thing => thing.has_lost_key and thing.record is not none)
+    .any(at => not @model.things[at].has_lost_key)
+  @outcomes.push(if has_reused { "key reused" } else { "saved" })
   @db = db
   @model = model
+  for edit thing in @model.things { thing.commit() }
   @session = saved
   @expect_all_alike()
 }
@@ -340,7 +410,7 @@ fn World.save(edit self) {
 // Returns the kinds of outcome that it had.
 fn play(tables: List<Table>, seed: Int) -> List<Text> {
   var world = World(tables, seed)
-  for _ in 0..5 {
+  for _ in 0..8 {
     for _ in 0..world.rng.below(16) { world.act() }
     world.save()
   }
@@ -357,6 +427,12 @@ const common_outcomes: List<Text> = [
   "replaced",
   "changed under an edit",
   "relinked under a delete",
+  "key reused",
+  "write failed",
+  "commit failed",
+  "not_reported",
+  "not_a_key",
+  "in_use",
 ]
 
 // The runs are only worth having if they reach each case.
