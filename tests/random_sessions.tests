@@ -2,8 +2,8 @@
 
 import random
 import unitofwork {
-  BadGeneratedKey, KeyFault, Field, Record, Reference, Refusal, Schema, Session, Table, Value,
-  Write,
+  BadGeneratedKey, KeyFault, Field, Reason, Record, Rejected, Reference, Refusal, Schema, Session,
+  Table, Value, Write,
 }
 
 import ./database { Cell, Database, Row, RowId, fields_of, key_names }
@@ -276,19 +276,110 @@ fn World.create_several(edit self) {
   }
 }
 
+// Makes a call that should be rejected, and returns why. It returns none if it can't make this one.
+fn World.blunder(edit self, at: Int) -> Reason? {
+  thing = copy @model.things[at]
+  table = thing.table
+  record = try thing.record
+  if not thing.exists or not thing.is_loaded {
+    reason: Reason = if thing.exists { :not_loaded } else { :no_such_record }
+    field = @one_of(editable_fields(table))
+    expect @session.set(record, field, :null) fails Rejected(e) and e.reason == reason
+    expect @session.link(record, field, record) fails Rejected(e) and e.reason == reason
+    expect @session.delete(record) fails Rejected(e) and e.reason == reason
+    return reason
+  }
+
+  // A row with this record's key, whose other fields mustn't be taken in.
+  id = try @model.id_of(at)
+  var row = Map.of(editable_fields(table), field => (copy field, @any_cell(table, field)))
+  for position, field in key_names(table) { row[field] = id.1[position] }
+  key_field = @one_of(key_names(table))
+  reference = try @rng.choice(table.references)
+  if not @model.owns_key(at)
+      or table.references.any(each => each.is_required and row[each.field] is :null) {
+    return none
+  }
+
+  match @rng.below(7) {
+    0 => {
+      expect @session.create(table.name, fields_of(row)) fails Rejected {
+        reason: :duplicate_key,
+        ..,
+      }
+
+      :duplicate_key
+    }
+    1 => {
+      // The database can't hold a record that's new, or a reference to one.
+      if thing.is_stored {
+        target = try @model.things.find_where(
+          other => other.table.name == reference.to and other.status() is :new
+        )
+        if thing.key.has(reference.field) or not @model.owns_key(target) { return none }
+        row[reference.field] = try @model.cell_of(:thing(target))
+      } else {
+        key = id.1.map(cell => cell.value())
+        expect @session.assume_stored(table.name, key) fails Rejected { reason: :duplicate_key, .. }
+      }
+
+      @expect_no_load(table, fields_of(row), :duplicate_key)
+    }
+    2 => {
+      _ = row.swap_remove(if @one_in(2) { key_field } else { reference.field })
+      @expect_no_load(table, fields_of(row), :missing_field)
+    }
+    3 => {
+      row[if @one_in(2) { key_field } else { reference.field }] = :float(0)
+      expect @session.create(table.name, fields_of(row)) fails Rejected { reason: :bad_key, .. }
+      @expect_no_load(table, fields_of(row), :bad_key)
+    }
+    4 => @expect_no_load(table, fields_of(row) + [(key_field, :null)], :repeated_field)
+    5 => {
+      expect @session.set(record, key_field, :int(-1)) fails Rejected { reason: :fixed_key, .. }
+      :fixed_key
+    }
+    else => {
+      other = @one_of(copy @model.things)
+      if other.table.name == reference.to { return none }
+      target = try other.record
+      expect @session.link(record, reference.field, target) fails Rejected {
+        reason: :wrong_table,
+        ..,
+      }
+
+      :wrong_table
+    }
+  }
+}
+
+fn World.expect_no_load(edit self, table: Table, fields: [Field], reason: Reason) -> Reason {
+  expect @session.load(table.name, fields) fails Rejected(e) and e.reason == reason
+  reason
+}
+
+// The model isn't told of a rejected call, so it has to agree with the session as before.
+fn World.try_blunder(edit self) {
+  at = @rng.choice(@model.positions(_ => true)) else return
+  reason = @blunder(at) else return
+  @outcomes.push(reason.name)
+  @expect_all_alike()
+}
+
 fn World.act(edit self) {
   table = @one_of(copy @model.tables)
   editable = @model.positions(thing => thing.exists and thing.is_loaded)
   at = @rng.choice(editable)
   id = @rng.choice(@db.rows.keys())
-  match (@rng.below(14), at, id) {
+  match (@rng.below(17), at, id) {
     (0..=3, some(it), _) => @set(it, @one_of(editable_fields(@model.things[it].table)))
     (4, some(it), _) => @delete(it)
     (5, _, some(it)) => _ = @load(it)
     (6, _, some(it)) => @assume_stored(it)
     (7..=10, _, some(it)) => @change_elsewhere(it)
     (11, _, _) => @create_several()
-    else => @create(table)
+    (12 | 13, _, _) => @create(table)
+    else => @try_blunder()
   }
 
   if at is some(it) { expect_alike(edit @model, @session, it) }
@@ -433,6 +524,14 @@ const common_outcomes: List<Text> = [
   "not_reported",
   "not_a_key",
   "in_use",
+  "not_loaded",
+  "no_such_record",
+  "duplicate_key",
+  "missing_field",
+  "bad_key",
+  "repeated_field",
+  "fixed_key",
+  "wrong_table",
 ]
 
 // The runs are only worth having if they reach each case.
