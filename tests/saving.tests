@@ -1,4 +1,4 @@
-import unitofwork { BadGeneratedKey, Session, Value, Write }
+import unitofwork { BadGeneratedKey, Rejected, Session, Value, Write }
 
 import ./shop { load_customer, planned, shop }
 
@@ -118,4 +118,14 @@ test "a reused key doesn't bring back the record that had it" {
   expect session.find("customer", [:int(7)]) == bo and session.status(ann) == :absent
   _ = session.create("order", [], links: [("customer", ann)])
   expect session.plan() fails :dangling_reference(_, _)
+}
+
+test "a record that was deleted, and that someone else has put back, has to be loaded afresh" {
+  var session = shop()
+  ann = load_customer(edit session, 7, "Ann")
+  session.delete(ann)
+  session = session.save(_ => none)
+  expect session.assume_stored("customer", [:int(7)]) == ann
+  expect session.status(ann) == :not_loaded and session.get(ann, "name") is none
+  expect session.delete(ann) fails Rejected { reason: :not_loaded, .. }
 }
