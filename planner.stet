@@ -41,6 +41,13 @@ pub fn plan(stored: [Row], wanted: [Row], has_new_values: [Bool]) -> List<Step> 
     }
   }
 
+  // No step is wasted, and none is repeated.
+  claim if succeeds {
+    every step in result { step.before != step.after or has_new_values[step.record] }
+  }
+
+  claim if succeeds { is_staged(result) }
+
   // Each refusal is true, and no loop of new records gets through.
   claim if fails :broken_link(hop) { is_broken(wanted, hop) }
   claim if fails :new_loop(hops) { is_loop_in(wanted, stored, hops) }
@@ -118,6 +125,8 @@ spec fn Script.is_valid(self) -> Bool {
     and is_sound(@rows)
     and @rows == replay(@stored, @steps)
     and is_safe(@stored, @steps)
+    and is_staged(@steps)
+    and (every step in @steps { step.before != step.after or @has_new_values[step.record] })
     and every step in @steps { is_called_for(step, @stored, @wanted, @has_new_values) }
 }
 
@@ -132,14 +141,12 @@ spec fn Script.continues(self, earlier: Script) -> Bool {
 fn Script.write(edit self, record: Size, take after: Row) {
   proved require @is_valid(), record < @rows.size
   proved require is_sound(@rows.with_item_at(record, after))
-  proved require is_called_for(
-    Step { record, before: @rows[record], after },
-    @stored,
-    @wanted,
-    @has_new_values,
-  )
+  proved require @rows[record] != after or @has_new_values[record]
+  spec step = Step { record, before: (old @rows)[record], after: old after }
+  proved require is_called_for(step, @stored, @wanted, @has_new_values)
+  proved require every earlier in @steps { may_precede(earlier, step) }
   claim @continues(old self) and @rows == (old @rows).with_item_at(record, old after)
-  claim @steps.size == old @steps.size + 1 and @steps[old @steps.size].record == record
+  claim @steps == old @steps + [step]
 
   before = replace(edit @rows[record], after)
   @steps.push(Step { record, before, after })
@@ -148,7 +155,9 @@ fn Script.write(edit self, record: Size, take after: Row) {
 // A link to a record that isn't there yet is left empty, for `update_kept` to fill.
 fn Script.insert_new(edit self, order: Order) {
   proved require @is_valid(), @rows == @stored, puts_targets_first(order, @wanted, @stored, false)
+  proved require @steps.is_empty()
   claim @continues(old self)
+  claim every step in @steps { stage_of(step) == 0 }
   claim every record, row in @rows {
     if @stored[record] is none {
       (row is none) == (@wanted[record] is none)
@@ -159,6 +168,7 @@ fn Script.insert_new(edit self, order: Order) {
 
   for at, record in order.records {
     invariant @continues(old self)
+    invariant every step in @steps { stage_of(step) == 0 and order.positions[step.record] < at }
     invariant every other, row in @rows {
       if @stored[other] is none and order.positions[other] < at {
         (row is none) == (@wanted[other] is none)
@@ -174,7 +184,7 @@ fn Script.insert_new(edit self, order: Order) {
 }
 
 fn Script.update_kept(edit self) {
-  proved require @is_valid()
+  proved require @is_valid(), every step in @steps { stage_of(step) == 0 }
   proved require every record, row in @rows {
     if @stored[record] is none {
       (row is none) == (@wanted[record] is none)
@@ -184,6 +194,7 @@ fn Script.update_kept(edit self) {
   }
 
   claim @continues(old self)
+  claim every step in @steps { stage_of(step) < 2 and @wanted[step.record] is not none }
   claim every record, row in @rows { row == (@wanted[record] else @stored[record]) }
   claim every record, row in @wanted {
     if row is not none and @has_new_values[record] {
@@ -193,6 +204,11 @@ fn Script.update_kept(edit self) {
 
   for record in 0..@rows.size {
     invariant @continues(old self)
+    invariant every step in @steps {
+      @wanted[step.record] is not none
+        and (stage_of(step) == 0 or (stage_of(step) == 1 and step.record < record))
+    }
+
     invariant every other, row in @rows {
       row == if other < record { @wanted[other] else @stored[other] } else { (old @rows)[other] }
     }
@@ -206,10 +222,17 @@ fn Script.update_kept(edit self) {
 fn Script.unlink_deleted(edit self, order: Order) {
   proved require @is_valid(), puts_targets_first(order, @stored, @wanted, true)
   proved require every record, row in @rows { row == (@wanted[record] else @stored[record]) }
+  proved require every step in @steps { stage_of(step) < 2 and @wanted[step.record] is not none }
   claim @continues(old self)
+  claim every step in @steps { stage_of(step) < 2 }
   claim every record in 0..@rows.size { @is_ready(order, record) }
 
   for record in 0..@rows.size {
+    invariant @continues(old self)
+    invariant every step in @steps {
+      stage_of(step) < 2 and (@wanted[step.record] is not none or step.record < record)
+    }
+
     invariant every other in 0..record { @is_ready(order, other) }
     invariant every other in record..@rows.size { @rows[other] == (old @rows)[other] }
 
@@ -234,9 +257,12 @@ spec fn Script.is_ready(self, order: Order, record: Int) -> Bool {
 fn Script.delete(edit self, order: Order) {
   proved require @is_valid(), puts_targets_first(order, @stored, @wanted, true)
   proved require every record in 0..@rows.size { @is_ready(order, record) }
+  proved require every step in @steps { stage_of(step) < 2 }
   claim @continues(old self) and @rows == @wanted
 
   for at, record in reverse order.records {
+    invariant @continues(old self)
+    invariant every step in @steps { stage_of(step) < 2 or @rows[step.record] is none }
     invariant every other in 0..@rows.size {
       @is_ready(order, other) and if order.positions[other] >= at { @rows[other] == @wanted[other] }
     }

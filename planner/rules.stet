@@ -41,8 +41,24 @@ pub spec fn is_safe(start: [Row], steps: [Step]) -> Bool {
   }
 }
 
-// A step touches only a record that has changed, deletes it only if it's unwanted, and otherwise
-// writes that record's own links, some of which may be emptied.
+pub spec fn stage_of(step: Step) -> Int {
+  if step.before is none { 0 } else if step.after is not none { 1 } else { 2 }
+}
+
+// Inserts come first, then updates, then deletes, and no record has two of a kind.
+pub spec fn is_staged(steps: [Step]) -> Bool {
+  every later in 0..steps.size {
+    every earlier in 0..later { may_precede(steps[earlier], steps[later]) }
+  }
+}
+
+pub spec fn may_precede(earlier: Step, later: Step) -> Bool {
+  stage_of(earlier) < stage_of(later)
+    or (stage_of(earlier) == stage_of(later) and earlier.record != later.record)
+}
+
+// A step touches only a record that has changed, inserts it only if it's new, deletes it only if
+// it's unwanted, and otherwise writes that record's own links, some of which may be emptied.
 pub spec fn is_called_for(
   step: Step,
   stored: [Row],
@@ -52,6 +68,7 @@ pub spec fn is_called_for(
   record = step.record
   if record >= min(stored.size, min(wanted.size, has_new_values.size)) { return false }
   if stored[record] == wanted[record] and not has_new_values[record] { return false }
+  if step.before is none and stored[record] is not none { return false }
   links = (wanted[record] else stored[record]) else return false
   written = step.after else return wanted[record] is none and step.before is not none
   written.size == links.size and every slot, link in written {
