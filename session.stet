@@ -1,7 +1,7 @@
 // A session keeps two images of each record: what the database holds, and what the caller wants it
 // to hold. It keeps no log of edits, so the writes that it plans are always the net ones.
 
-part session/keys, session/loading, session/editing, session/planning, session/saving
+part session/keys, session/loading, session/editing, session/planning, session/saving, session/rules
 
 import ./ordering { Hop, Link, Links }
 import ./planner { Step }
@@ -114,12 +114,19 @@ fn Session.table_named(self, name: Str) -> Size fails Rejected {
 }
 
 fn Entry.has_new_values(self) -> Bool {
+  claim result
+    == (@stored is some(before)
+      and @wanted is some(after)
+      and any field, _ in after.values { is_edited(before, after, field) })
+
   stored = @stored else return false
   wanted = @wanted else return false
   wanted.values.any((field, value) => not stored.holds(field, value))
 }
 
 fn Image.holds(self, field: Str, value: Value) -> Bool {
+  claim result == identical(@values.get(field), value)
+
   @values.get(field) is some(held) and held.is_same_as(value)
 }
 

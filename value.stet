@@ -24,5 +24,7 @@ pub Value is Shown {
 // Whether writing one value over the other would change nothing. Floats are compared by their bits,
 // since with `==` a NaN would be written at every save, and a change from 0 to -0 would be lost.
 pub fn Value.is_same_as(self, other: Value) -> Bool {
+  claim result == identical(self, other)
+
   if self is :float(a) and other is :float(b) { a.bits() == b.bits() } else { self == other }
 }

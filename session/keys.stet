@@ -9,6 +9,9 @@ type Key = List<KeyPart>
 
 // Null identifies nothing, and databases disagree about which floats are equal.
 fn KeyPart.of_value(value: Value) -> KeyPart? {
+  claim (result is none) == (value is :null | :float(_))
+  claim if result is some(part) { part.plain_value() == value }
+
   match value {
     :bool(flag) => :bool(flag)
     :int(number) => :int(number)
@@ -82,6 +85,8 @@ fn Session.target_table(self, table: Size, field: Str) -> Size? {
 // The value of a key's part, or the record whose generated key it waits for.
 // allow(may-not-terminate): each level is another table, since a schema has no loop of keys.
 fn Session.planned_value(self, part: KeyPart) -> Planned {
+  claim if part.plain_value() is some(plain) { result == :known(plain) }
+
   match part {
     :bool(flag) => :known(:bool(flag))
     :int(number) => :known(:int(number))

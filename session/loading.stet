@@ -112,11 +112,22 @@ fn Session.unloaded_image(self, index: Size) -> Image {
 
 // Takes in what the database holds now, and keeps the caller's edits.
 fn Entry.refresh(edit self, take fresh: Image) {
+  spec was = old self
+  claim @table == was.table and @key == was.key and @is_loaded
+  claim was.stored is some(before) and @stored is some(after) and takes_in(old fresh, before, after)
+  claim (@wanted is none) == (was.wanted is none)
+  claim if was.stored is some(base) and was.wanted is some(before) and @wanted is some(after) {
+    keeps_edits(old fresh, base, before, after)
+  }
+
   edit stored = @stored else panic("the record is stored")
   if edit @wanted is some(wanted) {
+    spec unrefreshed = wanted.links
     for field, value in fresh.values {
-      is_edited = wanted.values.get(field) is some(held) and not stored.holds(field, held)
-      if not is_edited { wanted.values[field] = value }
+      invariant wanted.links == unrefreshed
+
+      is_pending = wanted.values.get(field) is some(held) and not stored.holds(field, held)
+      if not is_pending { wanted.values[field] = value }
     }
 
     for slot, link in fresh.links {
@@ -125,6 +136,7 @@ fn Entry.refresh(edit self, take fresh: Image) {
   }
 
   for field, value in fresh.values { stored.values[field] = value }
+
   stored.links = fresh.links
   @is_loaded = true
 }
