@@ -20,15 +20,17 @@ pub type Obstacle = broken_link(Hop) | new_loop(List<Hop>) | deleted_loop(List<H
 pub fn plan(stored: [Row], wanted: [Row], has_new_values: [Bool]) -> List<Step> fails Obstacle {
   require stored.size == wanted.size, stored.size == has_new_values.size
   require find_broken_link(stored) is none
+  proved require is_sound(stored)
 
   claim if succeeds { is_safe(stored, result) and replay(stored, result) == wanted }
   claim if succeeds {
     every step in result { is_called_for(step, stored, wanted, has_new_values) }
   }
 
+  claim if succeeds { is_sound(wanted) }
   claim if succeeds {
     every record, row in wanted {
-      if row is not none and has_new_values[record] {
+      if row != stored[record] or (row is not none and has_new_values[record]) {
         any step in result { step.record == record }
       }
     }
@@ -77,6 +79,12 @@ pub fn plan(stored: [Row], wanted: [Row], has_new_values: [Bool]) -> List<Step> 
   script.update_kept()
   script.unlink_deleted(deleted_order)
   script.delete(deleted_order)
+  prove every record in 0..stored.size {
+    wanted[record] == stored[record] or any step in script.steps { step.record == record }
+  } by {
+    only_steps_change_rows(stored, script.steps, record)
+  }
+
   script.steps
 }
 
@@ -167,7 +175,6 @@ fn Script.insert_new(edit self, order: Order) {
   }
 
   for at, record in order.records {
-    invariant @continues(old self)
     invariant every step in @steps { stage_of(step) == 0 and order.positions[step.record] < at }
     invariant every other, row in @rows {
       if @stored[other] is none and order.positions[other] < at {
@@ -233,7 +240,6 @@ fn Script.unlink_deleted(edit self, order: Order) {
       stage_of(step) < 2 and (@wanted[step.record] is not none or step.record < record)
     }
 
-    invariant every other in 0..record { @is_ready(order, other) }
     invariant every other in record..@rows.size { @rows[other] == (old @rows)[other] }
 
     if @wanted[record] is none and @rows[record] is some(links) {

@@ -34,6 +34,14 @@ type Entry {
 }
 
 pub type Session { schema: Schema, entries: List<Entry>, by_key: Map<(Size, Key), Size> }
+  // No stored record refers to one that isn't stored, which is what the planner starts from.
+  claim every entry in @entries {
+    if entry.stored is some(image) { refers_to_stored(@entries, image) }
+  }
+
+  claim every place, index in @by_key {
+    index < @entries.size and @entries[index].table == place.0 and @entries[index].key == place.1
+  }
 
 // A record that's `not_loaded` is known to be stored, but only its key is known. One that's
 // `absent` is neither stored nor going to be.

@@ -131,3 +131,12 @@ proof fn positions_fall(order: Order, rows: [Row], others: [Row], hops: [Hop], a
 
   if at > 0 { positions_fall(order, rows, others, hops, at - 1) }
 }
+
+proof fn only_steps_change_rows(start: [Row], steps: [Step], record: Int) {
+  require 0 <= record < start.size
+  claim replay(start, steps)[record] == start[record] or any step in steps { step.record == record }
+
+  if steps.size > 0 {
+    only_steps_change_rows(start, steps[..steps.size - 1], record)
+  }
+}

@@ -54,6 +54,11 @@ fn Session.find_entry(self, table: Size, values: [Value]) -> Size? {
 
 // Returns the entry for a key, and reserves one if there's none.
 fn Session.entry_for(edit self, table: Size, take key: Key) -> Size {
+  claim @only_reserves(old self)
+  claim result < @entries.size
+    and @entries[result].table == table
+    and @entries[result].key == old key
+
   index = @by_key.get_or_insert((table, key), @entries.size)
   if index == @entries.size { @entries.push(Entry { table, key }) }
   index
@@ -62,6 +67,9 @@ fn Session.entry_for(edit self, table: Size, take key: Key) -> Size {
 // The same, given the values of the key's fields.
 // allow(may-not-terminate): each level is another table, since a schema has no loop of keys.
 fn Session.entry_for_values(edit self, table: Size, values: [Value]) -> Size fails Rejected {
+  claim @only_reserves(old self)
+  claim if succeeds { result < @entries.size }
+
   fields = @schema.tables.value_at(table).key_fields()
   var key = Key()
   for position, field in fields { key.push(@key_part(table, field, values[position])) }
@@ -70,6 +78,9 @@ fn Session.entry_for_values(edit self, table: Size, values: [Value]) -> Size fai
 
 // What a value means in a field that's a reference or part of a key.
 fn Session.key_part(edit self, table: Size, field: Str, value: Value) -> KeyPart fails Rejected {
+  claim @only_reserves(old self)
+  claim if succeeds and result is :key_of(target) { target < @entries.size }
+
   part = KeyPart.of_value(value)
     else fail rejected_field(@schema.tables.value_at(table), field, :bad_key)
   to = @target_table(table, field) else return part

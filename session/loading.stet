@@ -34,6 +34,9 @@ pub fn Session.assume_stored(edit self, table_name: Str, key: [Value]) -> Record
 
 // Reads fields into an image. A reference that isn't among them is null.
 fn Session.image_of(edit self, table: Size, fields: [Field]) -> Image fails Rejected {
+  claim @only_reserves(old self)
+  claim if succeeds { has_links_of(@schema.tables.value_at(table), result) }
+
   var image = Image.blank(@schema.tables.value_at(table)), seen = Set<Str>()
   for (field, value) in fields {
     if not seen.add(field) {
@@ -73,9 +76,34 @@ fn Session.key_from(self, table: Size, fields: [Field], links: Links) -> Key fai
 
 // Notes that these entries' records are stored, and so are those that their keys refer to.
 fn Session.note_stored(edit self, take waiting: List<Size>) fails Rejected {
+  claim if fails { identical(self, old self) }
+  claim if succeeds {
+    every index in old waiting { is_stored(@entries, index) }
+  }
+
+  claim identical(@schema, old @schema) and @entries.size == old @entries.size
+  claim every index, entry in old @entries {
+    if entry.stored is not none {
+      identical(@entries[index], entry)
+    } else {
+      @entries[index].table == entry.table and @entries[index].key == entry.key
+    }
+  }
+
   // Everything is checked first, so that a rejected call changes nothing.
   var found = List<(Size, Image)>()
   while waiting.pop() is some(index) {
+    invariant every start in old waiting { is_covered(@entries, found, waiting, start) }
+    invariant every (at, image) in found {
+      at < @entries.size and @entries[at].stored is none and every link in image.links {
+        if link.target is some(target) {
+          is_covered(@entries, found, waiting, target)
+        } else {
+          not link.is_required
+        }
+      }
+    }
+
     if @entries[index].stored is not none { continue }
     if @entries[index].wanted is not none {
       fail Rejected { subject: @name(Record { index }), reason: :duplicate_key }
@@ -86,7 +114,18 @@ fn Session.note_stored(edit self, take waiting: List<Size>) fails Rejected {
     found.push((index, image))
   }
 
-  for (index, image) in take found {
+  spec all = found
+  for done, (index, image) in take found {
+    invariant every (at, _) in all[..done] { is_stored(@entries, at) }
+    invariant every at, entry in @entries {
+      was = (old @entries)[at]
+      identical(entry, was)
+        or (was.stored is none
+          and entry.table == was.table
+          and entry.key == was.key
+          and any (other, noted) in all { other == at and identical(entry.stored, noted) })
+    }
+
     edit entry = @entries[index]
     entry.stored = image
     entry.wanted = image
@@ -126,8 +165,8 @@ fn Entry.refresh(edit self, take fresh: Image) {
     for field, value in fresh.values {
       invariant wanted.links == unrefreshed
 
-      is_pending = wanted.values.get(field) is some(held) and not stored.holds(field, held)
-      if not is_pending { wanted.values[field] = value }
+      is_kept = wanted.values.get(field) is some(held) and not stored.holds(field, held)
+      if not is_kept { wanted.values[field] = value }
     }
 
     for slot, link in fresh.links {

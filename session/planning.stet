@@ -35,6 +35,27 @@ pub fn Session.plan(self) -> List<Write<Planned>> fails Refusal {
 }
 
 fn Session.steps(self) -> List<Step> fails Refusal {
+  claim if succeeds {
+    every entry in @entries {
+      if entry.wanted is some(image) { refers_to_wanted(@entries, image) }
+    }
+  }
+
+  // The records that are written are just those with a pending change.
+  claim if succeeds {
+    every step in result {
+      step.record < @entries.size and @entries[step.record].is_pending()
+    }
+  }
+
+  claim if succeeds {
+    every index, entry in @entries {
+      if entry.is_pending() {
+        any step in result { step.record == index }
+      }
+    }
+  }
+
   stored = @entries.map(entry => entry.stored.map(image => copy image.links))
   wanted = @entries.map(entry => entry.wanted.map(image => copy image.links))
   planner.plan(stored, wanted, @entries.map(entry => entry.has_new_values())) catch obstacle {

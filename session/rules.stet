@@ -40,3 +40,55 @@ spec fn keeps_edits(fresh: Image, stored: Image, before: Image, after: Image) ->
       )
     }
 }
+
+spec fn is_stored(entries: [Entry], index: Size) -> Bool {
+  index < entries.size and entries[index].stored is not none
+}
+
+// Each link leads to a stored record, or is optional and null.
+spec fn refers_to_stored(entries: [Entry], image: Image) -> Bool {
+  every link in image.links {
+    if link.target is some(target) { is_stored(entries, target) } else { not link.is_required }
+  }
+}
+
+// Every record is as it was, though more keys may have been reserved.
+spec fn Session.only_reserves(self, earlier: Session) -> Bool {
+  identical(@schema, earlier.schema)
+    and @entries.size >= earlier.entries.size
+    and every index, entry in @entries {
+      if index < earlier.entries.size {
+        identical(entry, earlier.entries[index])
+      } else {
+        entry.stored is none and entry.wanted is none
+      }
+    }
+}
+
+// There's a link for each of the table's references, which is required if that is.
+spec fn has_links_of(table: Table, image: Image) -> Bool {
+  image.links.size == table.references.size
+    and every slot, link in image.links { link.is_required == table.references[slot].is_required }
+}
+
+// Whether a record is stored, or is on its way to being noted as stored.
+spec fn is_covered(entries: [Entry], found: [(Size, Image)], waiting: [Size], index: Size) -> Bool {
+  is_stored(entries, index) or waiting.has(index) or any (other, _) in found { other == index }
+}
+
+spec fn refers_to_wanted(entries: [Entry], image: Image) -> Bool {
+  every link in image.links {
+    if link.target is some(target) {
+      target < entries.size and entries[target].wanted is not none
+    } else {
+      not link.is_required
+    }
+  }
+}
+
+// Whether the database has to change for this record's sake.
+spec fn Entry.is_pending(self) -> Bool {
+  stored = @stored else return @wanted is not none
+  wanted = @wanted else return true
+  stored.links != wanted.links or any field, _ in wanted.values { is_edited(stored, wanted, field) }
+}

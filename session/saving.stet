@@ -24,6 +24,13 @@ pub BadGeneratedKey is Shown {
 // Carry on with the one that's returned once the transaction has been committed.
 pub fn Session.save<E>(self, perform: fn(Write<Value>) -> Value? fails E) -> Session
     fails Refusal | BadGeneratedKey | E {
+  // The saved session shows what this one does, and has nothing left to write.
+  claim if succeeds {
+    result.entries.size == @entries.size and every index, entry in result.entries {
+      identical(entry.wanted, @entries[index].wanted) and not entry.is_pending()
+    }
+  }
+
   steps = @steps()
   var saved = copy self
   for step in steps {
@@ -31,11 +38,20 @@ pub fn Session.save<E>(self, perform: fn(Write<Value>) -> Value? fails E) -> Ses
     if saved.entries[step.record].key is none { saved.accept_key(step.record, reported) }
   }
 
-  for step in steps {
+  spec keyed = saved
+  for done, step in steps {
+    invariant saved.entries.size == keyed.entries.size and every index, each in saved.entries {
+      was = keyed.entries[index]
+      identical(each, was) or identical(each, Entry { ..was, stored: was.wanted })
+    }
+
+    invariant every earlier in steps[..done] { not saved.entries[earlier.record].is_pending() }
+
     edit entry = saved.entries[step.record]
     entry.stored = entry.wanted
   }
 
+  prove every entry in saved.entries { not entry.is_pending() }
   saved
 }
 
@@ -45,6 +61,29 @@ fn resolved(planned: Planned) -> Value {
 }
 
 fn Session.accept_key(edit self, index: Size, reported: Value?) fails BadGeneratedKey {
+  proved require index < @entries.size and @entries[index].key is none
+  claim identical(@schema, old @schema) and @entries.size == old @entries.size
+  claim every other, entry in old @entries {
+    identical(
+      @entries[other],
+      if other == index { Entry { ..entry, key: @entries[index].key } } else { entry },
+    )
+  }
+
+  // The record gets the key that was reported, which mustn't be that of a record that's stored,
+  // even one that's being deleted, or of a new one.
+  claim if succeeds {
+    @entries[index].key is some([part]) and part.plain_value() == reported
+  }
+
+  claim if succeeds and @entries[index].key is some(accepted) {
+    place = (@entries[index].table, accepted)
+    @by_key.get(place) == index
+      and if (old @by_key).get(place) is some(other) {
+        @entries[other].stored is none and @entries[other].wanted is none
+      }
+  }
+
   value = reported else fail @bad_key(index, :not_reported)
   key: Key = [KeyPart.of_value(value) else fail @bad_key(index, :not_a_key)]
   table = @entries[index].table
