@@ -21,6 +21,15 @@ pub type PrimaryKey = generated(Text) | supplied(List<Text>)
 pub data Table { name: Text, key: PrimaryKey, references: List<Reference> = [] }
 
 pub fn Table.key_fields(self) -> List<Text> {
+  claim result == @key_names()
+
+  match @key {
+    :generated(field) => [field]
+    :supplied(fields) => fields
+  }
+}
+
+pub spec fn Table.key_names(self) -> [Text] {
   match @key {
     :generated(field) => [field]
     :supplied(fields) => fields
@@ -62,28 +71,42 @@ pub BadSchema is Shown {
 
 // Tables that have been checked against each other.
 pub type Schema { pub readonly tables: Map<Text, Table> }
+  claim every _, table in @tables { table.has_sound_key() }
+
+// The key has some fields, which all differ, and none of them is an optional reference.
+pub spec fn Table.has_sound_key(self) -> Bool {
+  @key_names().size > 0
+    and (every position, field in @key_names() { @key_position(field) == position })
+    and every reference in @references {
+      reference.is_required or @key_position(reference.field) is none
+    }
+}
 
 pub fn Schema.new(tables: [Table]) -> Schema fails BadSchema {
-  var schema = Schema { tables: Map() }
+  var declared = Map<Text, Table>()
   for table in tables {
-    if schema.tables.put(table.name, table) is not none {
+    invariant every _, earlier in declared { earlier.key_names().size > 0 }
+
+    if declared.put(table.name, table) is not none {
       fail BadSchema { table_name: table.name, fault: :repeated_table }
     }
 
     if table.key_fields().is_empty() { fail BadSchema { table_name: table.name, fault: :no_key } }
   }
 
-  for table in tables { schema.check_fields(table) }
-  for table in tables {
-    if schema.has_endless_key(table) {
+  for _, table in declared { check_fields(declared, table) }
+  for _, table in declared {
+    if has_endless_key(declared, table) {
       fail BadSchema { table_name: table.name, fault: :key_defined_by_itself }
     }
   }
 
-  schema
+  Schema { tables: declared }
 }
 
-fn Schema.check_fields(self, table: Table) fails BadSchema {
+fn check_fields(tables: Map<Text, Table>, table: Table) fails BadSchema {
+  claim if succeeds and table.key_names().size > 0 { table.has_sound_key() }
+
   for at, field in table.key_fields() {
     if table.key_position(field) != at {
       fail BadSchema { table_name: table.name, field, fault: :repeated_field }
@@ -91,16 +114,16 @@ fn Schema.check_fields(self, table: Table) fails BadSchema {
   }
 
   for slot, reference in table.references {
-    if @fault_in_reference(table, slot) is some(fault) {
+    if fault_in_reference(tables, table, slot) is some(fault) {
       fail BadSchema { table_name: table.name, field: reference.field, fault }
     }
   }
 }
 
-fn Schema.fault_in_reference(self, table: Table, slot: Size) -> SchemaFault? {
+fn fault_in_reference(tables: Map<Text, Table>, table: Table, slot: Size) -> SchemaFault? {
   reference = table.references[slot]
   if table.slot_of(reference.field) != slot { return :repeated_field }
-  target = @tables.get(reference.to) else return :unknown_target
+  target = tables.get(reference.to) else return :unknown_target
   if target.key_fields().size > 1 { return :composite_target }
   if table.key_position(reference.field) is none { return none }
   if table.key is :generated(_) { return :generated_reference }
@@ -108,10 +131,10 @@ fn Schema.fault_in_reference(self, table: Table, slot: Size) -> SchemaFault? {
 }
 
 // A key that's a reference takes its value from its target's key, so that chain has to end.
-fn Schema.has_endless_key(self, start: Table) -> Bool {
+fn has_endless_key(tables: Map<Text, Table>, start: Table) -> Bool {
   var name = copy start.name
-  for _ in 0..@tables.size {
-    table = @tables[name]
+  for _ in 0..tables.size {
+    table = tables[name]
     slot = table.slot_of(table.key_fields()[0]) else return false
     name = table.references[slot].to
   }

@@ -39,6 +39,11 @@ pub type Session { schema: Schema, entries: List<Entry>, by_key: Map<(Size, Key)
     if entry.stored is some(image) { refers_to_stored(@entries, image) }
   }
 
+  claim every index, entry in @entries {
+    entry.table < @schema.tables.size
+      and entry.is_well_keyed(@schema.tables.value_at(entry.table), index)
+  }
+
   claim every place, index in @by_key {
     index < @entries.size and @entries[index].table == place.0 and @entries[index].key == place.1
   }

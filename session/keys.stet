@@ -54,6 +54,8 @@ fn Session.find_entry(self, table: Size, values: [Value]) -> Size? {
 
 // Returns the entry for a key, and reserves one if there's none.
 fn Session.entry_for(edit self, table: Size, take key: Key) -> Size {
+  proved require table < @schema.tables.size
+    and is_key_of(@schema.tables.value_at(table), key, @entries.size)
   claim @only_reserves(old self)
   claim result < @entries.size
     and @entries[result].table == table
@@ -72,14 +74,26 @@ fn Session.entry_for_values(edit self, table: Size, values: [Value]) -> Size fai
 
   fields = @schema.tables.value_at(table).key_fields()
   var key = Key()
-  for position, field in fields { key.push(@key_part(table, field, values[position])) }
+  for position, field in fields {
+    invariant @only_reserves(old self) and key.size == position
+    invariant every at, part in key {
+      if part is :key_of(target) {
+        target < @entries.size and @schema.tables.value_at(table).slot_of(fields[at]) is not none
+      }
+    }
+
+    key.push(@key_part(table, field, values[position]))
+  }
+
   @entry_for(table, key)
 }
 
 // What a value means in a field that's a reference or part of a key.
 fn Session.key_part(edit self, table: Size, field: Str, value: Value) -> KeyPart fails Rejected {
   claim @only_reserves(old self)
-  claim if succeeds and result is :key_of(target) { target < @entries.size }
+  claim if succeeds and result is :key_of(target) {
+    target < @entries.size and @schema.tables.value_at(table).slot_of(field) is not none
+  }
 
   part = KeyPart.of_value(value)
     else fail rejected_field(@schema.tables.value_at(table), field, :bad_key)

@@ -35,7 +35,9 @@ pub fn Session.assume_stored(edit self, table_name: Str, key: [Value]) -> Record
 // Reads fields into an image. A reference that isn't among them is null.
 fn Session.image_of(edit self, table: Size, fields: [Field]) -> Image fails Rejected {
   claim @only_reserves(old self)
-  claim if succeeds { has_links_of(@schema.tables.value_at(table), result) }
+  claim if succeeds {
+    has_links_of(@schema.tables.value_at(table), result) and @has_targets_of(result.links)
+  }
 
   var image = Image.blank(@schema.tables.value_at(table)), seen = Set<Str>()
   for (field, value) in fields {
@@ -62,6 +64,17 @@ fn Session.target_of_value(edit self, table: Size, field: Str, value: Value) -> 
 
 // Collects a record's key from its fields, and from its links where a key field is a reference.
 fn Session.key_from(self, table: Size, fields: [Field], links: Links) -> Key fails Rejected {
+  claim if succeeds {
+    names = @schema.tables.value_at(table).key_names()
+    result.size == names.size and every position, part in result {
+      if part is :key_of(target) {
+        @schema.tables.value_at(table).slot_of(names[position]) is some(slot)
+          and slot < links.size
+          and links[slot].target == target
+      }
+    }
+  }
+
   declared = @schema.tables.value_at(table)
   declared.key_fields().map(name => {
     if declared.slot_of(name) is some(slot) {
@@ -95,13 +108,17 @@ fn Session.note_stored(edit self, take waiting: List<Size>) fails Rejected {
   while waiting.pop() is some(index) {
     invariant every start in old waiting { is_covered(@entries, found, waiting, start) }
     invariant every (at, image) in found {
-      at < @entries.size and @entries[at].stored is none and every link in image.links {
-        if link.target is some(target) {
-          is_covered(@entries, found, waiting, target)
-        } else {
-          not link.is_required
+      at < @entries.size
+        and @entries[at].stored is none
+        and @entries[at].key is some(key)
+        and links_to_key(@table_of(at), key, image)
+        and every link in image.links {
+          if link.target is some(target) {
+            is_covered(@entries, found, waiting, target)
+          } else {
+            not link.is_required
+          }
         }
-      }
     }
 
     if @entries[index].stored is not none { continue }
@@ -123,7 +140,9 @@ fn Session.note_stored(edit self, take waiting: List<Size>) fails Rejected {
         or (was.stored is none
           and entry.table == was.table
           and entry.key == was.key
-          and any (other, noted) in all { other == at and identical(entry.stored, noted) })
+          and any (other, noted) in all {
+            other == at and identical(entry.stored, noted) and identical(entry.wanted, noted)
+          })
     }
 
     edit entry = @entries[index]
@@ -136,6 +155,9 @@ fn Session.note_stored(edit self, take waiting: List<Size>) fails Rejected {
 // What a key alone says of a record. Its other links are unknown, so they count as optional and
 // null.
 fn Session.unloaded_image(self, index: Size) -> Image {
+  claim @entries[index].key is some(own) and links_to_key(@table_of(index), own, result)
+  claim every link in result.links { link.target is not none or not link.is_required }
+
   table = @table_of(index)
   key = @entries[index].key else panic("the entry was found by its key")
   links = table.references.map(reference => {

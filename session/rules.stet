@@ -92,3 +92,40 @@ spec fn Entry.is_pending(self) -> Bool {
   wanted = @wanted else return true
   stored.links != wanted.links or any field, _ in wanted.values { is_edited(stored, wanted, field) }
 }
+
+// Only a new record can lack a key, and only if its table generates them.
+spec fn Entry.is_well_keyed(self, table: Table, index: Int) -> Bool {
+  key = @key else return @stored is none and table.key is :generated(_)
+  is_key_of(table, key, index)
+    and (if @stored is some(image) { links_to_key(table, key, image) })
+    and if @wanted is some(image) { links_to_key(table, key, image) }
+}
+
+// There's a part for each key field. One that leads to an entry is a reference, and that entry is
+// below the limit, so following keys comes to an end.
+spec fn is_key_of(table: Table, key: Key, limit: Int) -> Bool {
+  key.size == table.key_names().size and every position, part in key {
+    if part is :key_of(target) {
+      target < limit and table.slot_of(table.key_names()[position]) is not none
+    }
+  }
+}
+
+// Each record that the key refers to is the target of a required link, so the planner puts it
+// first.
+spec fn links_to_key(table: Table, key: Key, image: Image) -> Bool {
+  every position in 0..min(key.size, table.key_names().size) {
+    if key[position] is :key_of(target)
+        and table.slot_of(table.key_names()[position]) is some(slot) {
+      slot < image.links.size
+        and image.links[slot].is_required
+        and image.links[slot].target == target
+    }
+  }
+}
+
+spec fn Session.has_targets_of(self, links: Links) -> Bool {
+  every link in links {
+    if link.target is some(target) { target < @entries.size }
+  }
+}

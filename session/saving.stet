@@ -33,7 +33,9 @@ pub fn Session.save<E>(self, perform: fn(Write<Value>) -> Value? fails E) -> Ses
 
   steps = @steps()
   var saved = copy self
-  for step in steps {
+  for at, step in steps {
+    invariant every earlier in steps[..at] { saved.entries[earlier.record].key is not none }
+
     reported = perform(saved.write_for(step, resolved))
     if saved.entries[step.record].key is none { saved.accept_key(step.record, reported) }
   }
