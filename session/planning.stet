@@ -31,7 +31,7 @@ fn loop_text(members: [Member]) -> Text {
 
 // Returns the writes that `save` would hand out now, in order, and changes nothing.
 pub fn Session.plan(self) -> List<Write<Planned>> fails Refusal {
-  @steps().map(step => @write_for(step, planned => planned))
+  @steps().map(step => @write_for(step))
 }
 
 fn Session.steps(self) -> List<Step> fails Refusal {
@@ -78,55 +78,51 @@ fn Session.member(self, hop: Hop) -> Member {
   Member { record, name: @name(record), field: @table_of(hop.record).references[hop.slot].field }
 }
 
-fn Session.write_for<V: Owned>(self, step: Step, convert: fn(Planned) -> V) -> Write<V> {
+fn Session.write_for(self, step: Step) -> Write<Planned> {
   record = Record { index: step.record }
   table = @table_of(step.record)
-  after = step.after else return :delete(Delete {
-    record,
-    table: table.name,
-    key: @key_fields(step.record, convert),
-  })
+  after = step.after
+    else return :delete(Delete { record, table: table.name, key: @key_fields(step.record) })
 
-  var fields = @values_to_write(step, convert)
+  var fields = @values_to_write(step)
   for slot, reference in table.references {
     is_same = step.before is some(before) and before[slot].target == after[slot].target
     if is_same or table.key_position(reference.field) is not none { continue }
     planned = after[slot].target.map(target => @planned_value(:key_of(target))) else :known(:null)
-    fields.push((reference.field, convert(planned)))
+    fields.push((reference.field, planned))
   }
 
   if step.before is not none {
-    key = @key_fields(step.record, convert)
-    return :update(Update { record, table: table.name, key, fields })
+    return :update(Update { record, table: table.name, key: @key_fields(step.record), fields })
   }
 
   if @entries[step.record].key is none and table.key is :generated(field) {
     return :insert(Insert { record, table: table.name, fields, generated_key: field })
   }
 
-  var keyed = @key_fields(step.record, convert)
+  var keyed = @key_fields(step.record)
   keyed.append(fields)
   :insert(Insert { record, table: table.name, fields: keyed, generated_key: none })
 }
 
-fn Session.key_fields<V: Owned>(self, index: Size, convert: fn(Planned) -> V) -> List<(Text, V)> {
-  names = @table_of(index).key_fields()
-  key = @entries[index].key else [KeyPart.key_of(index)]
-  List.filled_by(names.size, at => (copy names[at], convert(@planned_value(key[at]))))
+fn Session.key_fields(self, index: Size) -> List<(Text, Planned)> {
+  match @table_of(index).key {
+    :generated(name) => [(name, @planned_value(:key_of(index)))]
+    :supplied(names) => {
+      key = @entries[index].key else panic("only a generated key can be missing")
+      List.filled_by(names.size, at => (copy names[at], @planned_value(key[at])))
+    }
+  }
 }
 
 // The plain fields that a step writes. A new record's all go in its insert, so an update that fills
 // its references has none, and nor has one that empties a deleted record's.
-fn Session.values_to_write<V: Owned>(
-  self,
-  step: Step,
-  convert: fn(Planned) -> V,
-) -> List<(Text, V)> {
+fn Session.values_to_write(self, step: Step) -> List<(Text, Planned)> {
   entry = @entries[step.record]
   wanted = entry.wanted else return []
   if entry.stored is none and step.before is not none { return [] }
   wanted.values.filter_map((field, value) => {
-    is_stored = entry.stored is some(stored) and stored.holds(field, value)
-    if is_stored { none } else { (copy field, convert(:known(value))) }
+    is_same = entry.stored is some(stored) and stored.holds(field, value)
+    if is_same { none } else { (copy field, Planned.known(value)) }
   })
 }

@@ -36,7 +36,7 @@ pub fn Session.save<E>(self, perform: fn(Write<Value>) -> Value? fails E) -> Ses
   for at, step in steps {
     invariant every earlier in steps[..at] { saved.entries[earlier.record].key is not none }
 
-    reported = perform(saved.write_for(step, resolved))
+    reported = perform(resolved(saved.write_for(step)))
     if saved.entries[step.record].key is none { saved.accept_key(step.record, reported) }
   }
 
@@ -57,9 +57,30 @@ pub fn Session.save<E>(self, perform: fn(Write<Value>) -> Value? fails E) -> Ses
   saved
 }
 
-fn resolved(planned: Planned) -> Value {
-  :known(value) = planned else panic("a record is inserted before any write that needs its key")
-  value
+// The same write, now that every key in it has been generated.
+fn resolved(take write: Write<Planned>) -> Write<Value> {
+  match take write {
+    :insert(Insert { record, table, fields, generated_key }) => {
+      :insert(Insert { record, table, fields: known_fields(fields), generated_key })
+    }
+    :update(Update { record, table, key, fields }) => {
+      :update(Update { record, table, key: known_fields(key), fields: known_fields(fields) })
+    }
+    :delete(Delete { record, table, key }) =>
+      :delete(Delete { record, table, key: known_fields(key) })
+  }
+}
+
+fn known_fields(take fields: List<(Text, Planned)>) -> List<Field> {
+  var known = List<Field>()
+  known.reserve(fields.size)
+  for (field, planned) in take fields {
+    :known(value) =
+      take planned else panic("a record is inserted before any write that needs its key")
+    known.push((field, value))
+  }
+
+  known
 }
 
 fn Session.accept_key(edit self, index: Size, reported: Value?) fails BadGeneratedKey {
