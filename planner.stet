@@ -43,6 +43,11 @@ pub fn plan(stored: [Row], wanted: [Row], has_new_values: [Bool]) -> List<Step> 
     }
   }
 
+  // A step only refers to records that are stored, or that an earlier step has written.
+  claim if succeeds {
+    every at, step in result { comes_after_its_targets(stored, result[..at], step) }
+  }
+
   // No step is wasted, and none is repeated.
   claim if succeeds {
     every step in result { step.before != step.after or has_new_values[step.record] }
@@ -83,6 +88,18 @@ pub fn plan(stored: [Row], wanted: [Row], has_new_values: [Bool]) -> List<Step> 
     wanted[record] == stored[record] or any step in script.steps { step.record == record }
   } by {
     only_steps_change_rows(stored, script.steps, record)
+  }
+
+  prove every at, step in script.steps {
+    comes_after_its_targets(stored, script.steps[..at], step)
+  } by {
+    prove every record in 0..stored.size {
+      if replay(stored, script.steps[..at])[record] is not none {
+        is_reached(stored, script.steps[..at], record)
+      }
+    } by {
+      only_steps_change_rows(stored, script.steps[..at], record)
+    }
   }
 
   script.steps
@@ -148,7 +165,7 @@ spec fn Script.continues(self, earlier: Script) -> Bool {
 
 fn Script.write(edit self, record: Size, take after: Row) {
   proved require @is_valid(), record < @rows.size
-  proved require is_sound(@rows.with_item_at(record, after))
+  proved require can_refer(@rows, after), is_sound(@rows.with_item_at(record, after))
   proved require @rows[record] != after or @has_new_values[record]
   spec step = Step { record, before: (old @rows)[record], after: old after }
   proved require is_called_for(step, @stored, @wanted, @has_new_values)
@@ -210,7 +227,6 @@ fn Script.update_kept(edit self) {
   }
 
   for record in 0..@rows.size {
-    invariant @continues(old self)
     invariant every step in @steps {
       @wanted[step.record] is not none
         and (stage_of(step) == 0 or (stage_of(step) == 1 and step.record < record))

@@ -13,11 +13,12 @@ pub spec fn replay(start: [Row], steps: [Step]) -> [Row] {
 
 // No link leads to a missing record, and no required link is empty.
 pub spec fn is_sound(rows: [Row]) -> Bool {
-  every row in rows {
-    if row is some(links) {
-      every link in links { holds(rows, link) }
-    }
-  }
+  every row in rows { can_refer(rows, row) }
+}
+
+pub spec fn can_refer(rows: [Row], row: Row) -> Bool {
+  links = row else return true
+  every link in links { holds(rows, link) }
 }
 
 pub spec fn holds(rows: [Row], link: Link) -> Bool {
@@ -32,13 +33,33 @@ pub spec fn is_broken(rows: [Row], hop: Hop) -> Bool {
     and not holds(rows, links[hop.slot])
 }
 
-// Each step finds its record as it expects to, and leaves the database sound.
+// Each step finds its record as it expects to, refers only to records that were there before it,
+// and leaves the database sound.
 pub spec fn is_safe(start: [Row], steps: [Step]) -> Bool {
   every at, step in steps {
     step.record < start.size
       and step.before == replay(start, steps[..at])[step.record]
+      and can_refer(replay(start, steps[..at]), step.after)
       and is_sound(replay(start, steps[..at + 1]))
   }
+}
+
+pub spec fn is_reached(start: [Row], done: [Step], record: Int) -> Bool {
+  0 <= record < start.size
+    and (start[record] is not none or any step in done { step.record == record })
+}
+
+pub spec fn comes_after_its_targets(start: [Row], done: [Step], step: Step) -> Bool {
+  (step.before is none or is_reached(start, done, step.record))
+    and if step.after is some(links) {
+      every link in links {
+        if link.target is some(target) {
+          is_reached(start, done, target)
+        } else {
+          not link.is_required
+        }
+      }
+    }
 }
 
 pub spec fn stage_of(step: Step) -> Int {

@@ -76,11 +76,6 @@ fn Session.entry_for_values(edit self, table: Size, values: [Value]) -> Size fai
   var key = Key()
   for position, field in fields {
     invariant @only_reserves(old self) and key.size == position
-    invariant every at, part in key {
-      if part is :key_of(target) {
-        target < @entries.size and @schema.tables.value_at(table).slot_of(fields[at]) is not none
-      }
-    }
 
     key.push(@key_part(table, field, values[position]))
   }
@@ -108,9 +103,11 @@ fn Session.target_table(self, table: Size, field: Str) -> Size? {
 }
 
 // The value of a key's part, or the record whose generated key it waits for.
-// allow(may-not-terminate): each level is another table, since a schema has no loop of keys.
+// allow(deep-input): each level is another table, since a schema has no loop of keys.
 fn Session.planned_value(self, part: KeyPart) -> Planned {
-  claim if part.plain_value() is some(plain) { result == :known(plain) }
+  claim result == meaning_of(@entries, part)
+  claim terminates
+  decreases if part is :key_of(entry) { entry + 1 } else { 0 }
 
   match part {
     :bool(flag) => :known(:bool(flag))

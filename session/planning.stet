@@ -56,6 +56,13 @@ fn Session.steps(self) -> List<Step> fails Refusal {
     }
   }
 
+  claim if succeeds {
+    every at, step in result {
+      is_in_turn(@entries, result[..at], step)
+        and (step.before is not none or step.after is not none)
+    }
+  }
+
   stored = @entries.map(entry => entry.stored.map(image => copy image.links))
   wanted = @entries.map(entry => entry.wanted.map(image => copy image.links))
   planner.plan(stored, wanted, @entries.map(entry => entry.has_new_values())) catch obstacle {
@@ -79,6 +86,8 @@ fn Session.member(self, hop: Hop) -> Member {
 }
 
 fn Session.write_for(self, step: Step) -> Write<Planned> {
+  claim if @can_write(step) { awaits_no_key(result) }
+
   record = Record { index: step.record }
   table = @table_of(step.record)
   after = step.after

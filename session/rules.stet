@@ -129,3 +129,88 @@ spec fn Session.has_targets_of(self, links: Links) -> Bool {
     if link.target is some(target) { target < @entries.size }
   }
 }
+
+// What's written for a key's part. A reference is followed until it reaches a value, or a record
+// that has no key yet.
+spec fn meaning_of(entries: [Entry], part: KeyPart) -> Planned {
+  decreases if part is :key_of(entry) { entry + 1 } else { 0 }
+
+  :key_of(index) = part else return :known(part.plain_value() else :null)
+  awaited = Planned.key_of(Record { index })
+  if index >= entries.size { return awaited }
+  key = entries[index].key else return awaited
+  first = key.first() else return awaited
+  if first is :key_of(next) and next >= index { awaited } else { meaning_of(entries, first) }
+}
+
+// Whether a record was stored, or one of these steps has written it.
+spec fn is_reached(entries: [Entry], done: [Step], index: Size) -> Bool {
+  is_stored(entries, index) or (index < entries.size and any step in done { step.record == index })
+}
+
+spec fn key_is_reached(entries: [Entry], done: [Step], index: Size) -> Bool {
+  index < entries.size
+    and if entries[index].key is some(key) {
+      every part in key {
+        if part is :key_of(target) { is_reached(entries, done, target) }
+      }
+    }
+}
+
+// A step only needs the keys of records that are there once the earlier steps are done.
+spec fn is_in_turn(entries: [Entry], done: [Step], step: Step) -> Bool {
+  key_is_reached(entries, done, step.record)
+    and (step.before is none or is_reached(entries, done, step.record))
+    and if step.after is some(links) {
+      every link in links {
+        if link.target is some(target) { is_reached(entries, done, target) }
+      }
+    }
+}
+
+spec fn Session.has_key_value(self, index: Size) -> Bool {
+  meaning_of(@entries, :key_of(index)) is :known(_)
+}
+
+spec fn are_known(fields: [(Text, Planned)]) -> Bool {
+  every (_, planned) in fields { planned is :known(_) }
+}
+
+spec fn awaits_no_key(write: Write<Planned>) -> Bool {
+  match write {
+    :insert(insert) => are_known(insert.fields)
+    :update(update) => are_known(update.key) and are_known(update.fields)
+    :delete(delete) => are_known(delete.key)
+  }
+}
+
+// Whether every key that a step's write needs has a value.
+spec fn Session.can_write(self, step: Step) -> Bool {
+  step.record < @entries.size
+    and (if @entries[step.record].key is some(key) {
+      every part in key { meaning_of(@entries, part) is :known(_) }
+    } else {
+      step.before is none and step.after is not none
+    })
+    and if step.after is some(links) {
+      every link in links {
+        if link.target is some(target) { @has_key_value(target) }
+      }
+    }
+}
+
+// A key leads only to records that were reached earlier, and each of those has been given its own.
+proof fn reached_has_key_value(session: Session, done: [Step], index: Size) {
+  require every step in done {
+    key_is_reached(session.entries, done, step.record)
+      and session.entries[step.record].key is not none
+  }
+
+  require is_reached(session.entries, done, index)
+  claim session.has_key_value(index)
+  decreases index
+
+  if session.entries[index].key is some(key) and key[0] is :key_of(target) {
+    reached_has_key_value(session, done, target)
+  }
+}

@@ -34,7 +34,23 @@ pub fn Session.save<E>(self, perform: fn(Write<Value>) -> Value? fails E) -> Ses
   steps = @steps()
   var saved = copy self
   for at, step in steps {
-    invariant every earlier in steps[..at] { saved.entries[earlier.record].key is not none }
+    invariant saved.entries.size == @entries.size and every index, entry in saved.entries {
+      was = @entries[index]
+      identical(entry, Entry { ..was, key: entry.key })
+        and (entry.key == was.key
+          or (was.key is none and entry.key is some([part]) and part is not :key_of(_)))
+    }
+
+    invariant every earlier in steps[..at] {
+      key_is_reached(saved.entries, steps[..at], earlier.record)
+    }
+
+    prove is_in_turn(saved.entries, steps[..at], step)
+    prove every index in 0..saved.entries.size {
+      if is_reached(saved.entries, steps[..at], index) { saved.has_key_value(index) }
+    } by {
+      reached_has_key_value(saved, steps[..at], index)
+    }
 
     reported = perform(resolved(saved.write_for(step)))
     if saved.entries[step.record].key is none { saved.accept_key(step.record, reported) }
@@ -59,6 +75,8 @@ pub fn Session.save<E>(self, perform: fn(Write<Value>) -> Value? fails E) -> Ses
 
 // The same write, now that every key in it has been generated.
 fn resolved(take write: Write<Planned>) -> Write<Value> {
+  proved require awaits_no_key(write)
+
   match take write {
     :insert(Insert { record, table, fields, generated_key }) => {
       :insert(Insert { record, table, fields: known_fields(fields), generated_key })
@@ -72,6 +90,9 @@ fn resolved(take write: Write<Planned>) -> Write<Value> {
 }
 
 fn known_fields(take fields: List<(Text, Planned)>) -> List<Field> {
+  proved require are_known(fields)
+  claim never panics
+
   var known = List<Field>()
   known.reserve(fields.size)
   for (field, planned) in take fields {
@@ -96,7 +117,9 @@ fn Session.accept_key(edit self, index: Size, reported: Value?) fails BadGenerat
   // The record gets the key that was reported, which mustn't be that of a record that's stored,
   // even one that's being deleted, or of a new one.
   claim if succeeds {
-    @entries[index].key is some([part]) and part.plain_value() == reported
+    @entries[index].key is some([part])
+      and part is not :key_of(_)
+      and part.plain_value() == reported
   }
 
   claim if succeeds and @entries[index].key is some(accepted) {
