@@ -2,6 +2,7 @@
 // to hold. It keeps no log of edits, so the writes that it plans are always the net ones.
 
 part session/keys, session/loading, session/editing, session/planning, session/saving, session/rules
+part session/write_rules
 
 import ./ordering { Hop, Link, Links }
 import ./planner { Step }

@@ -105,7 +105,7 @@ fn Session.target_table(self, table: Size, field: Str) -> Size? {
 // The value of a key's part, or the record whose generated key it waits for.
 // allow(deep-input): each level is another table, since a schema has no loop of keys.
 fn Session.planned_value(self, part: KeyPart) -> Planned {
-  claim result == meaning_of(@entries, part)
+  claim identical(result, meaning_of(@entries, part))
   claim terminates
   decreases if part is :key_of(entry) { entry + 1 } else { 0 }
 

@@ -31,6 +31,12 @@ fn loop_text(members: [Member]) -> Text {
 
 // Returns the writes that `save` would hand out now, in order, and changes nothing.
 pub fn Session.plan(self) -> List<Write<Planned>> fails Refusal {
+  claim if @steps() returns steps {
+    succeeds
+      and result.size == steps.size
+      and every at, write in result { @carries_out(steps[at], write) }
+  }
+
   @steps().map(step => @write_for(step))
 }
 
@@ -86,6 +92,7 @@ fn Session.member(self, hop: Hop) -> Member {
 }
 
 fn Session.write_for(self, step: Step) -> Write<Planned> {
+  claim @carries_out(step, result)
   claim if @can_write(step) { awaits_no_key(result) }
 
   record = Record { index: step.record }
@@ -94,13 +101,19 @@ fn Session.write_for(self, step: Step) -> Write<Planned> {
     else return :delete(Delete { record, table: table.name, key: @key_fields(step.record) })
 
   var fields = @values_to_write(step)
+  spec values = fields
   for slot, reference in table.references {
+    invariant identical(fields, values + @changed_links(step, slot))
+    invariant if @can_write(step) { are_known(fields) }
+
     is_same = step.before is some(before) and before[slot].target == after[slot].target
     if is_same or table.key_position(reference.field) is not none { continue }
     planned = after[slot].target.map(target => @planned_value(:key_of(target))) else :known(:null)
     fields.push((reference.field, planned))
   }
 
+  prove identical(fields[..values.size], values)
+  prove @are_changes(step, fields)
   if step.before is not none {
     return :update(Update { record, table: table.name, key: @key_fields(step.record), fields })
   }
@@ -110,11 +123,17 @@ fn Session.write_for(self, step: Step) -> Write<Planned> {
   }
 
   var keyed = @key_fields(step.record)
+  spec key = keyed
+  spec changes = fields
   keyed.append(fields)
+  prove identical(keyed[..key.size], key) and identical(keyed[key.size..], changes)
   :insert(Insert { record, table: table.name, fields: keyed, generated_key: none })
 }
 
 fn Session.key_fields(self, index: Size) -> List<(Text, Planned)> {
+  proved require index < @entries.size
+  claim @is_whole_key(index, result)
+
   match @table_of(index).key {
     :generated(name) => [(name, @planned_value(:key_of(index)))]
     :supplied(names) => {
@@ -127,6 +146,8 @@ fn Session.key_fields(self, index: Size) -> List<(Text, Planned)> {
 // The plain fields that a step writes. A new record's all go in its insert, so an update that fills
 // its references has none, and nor has one that empties a deleted record's.
 fn Session.values_to_write(self, step: Step) -> List<(Text, Planned)> {
+  claim are_changed_values(@entries[step.record], step, result)
+
   entry = @entries[step.record]
   wanted = entry.wanted else return []
   if entry.stored is none and step.before is not none { return [] }

@@ -76,6 +76,7 @@ pub fn Session.save<E>(self, perform: fn(Write<Value>) -> Value? fails E) -> Ses
 // The same write, now that every key in it has been generated.
 fn resolved(take write: Write<Planned>) -> Write<Value> {
   proved require awaits_no_key(write)
+  claim is_unwrapped(old write, result)
 
   match take write {
     :insert(Insert { record, table, fields, generated_key }) => {
@@ -92,6 +93,7 @@ fn resolved(take write: Write<Planned>) -> Write<Value> {
 fn known_fields(take fields: List<(Text, Planned)>) -> List<Field> {
   proved require are_known(fields)
   claim never panics
+  claim are_unwrapped(old fields, result)
 
   var known = List<Field>()
   known.reserve(fields.size)
