@@ -43,6 +43,7 @@ pub type Session { schema: Schema, entries: List<Entry>, by_key: Map<(Size, Key)
   claim every index, entry in @entries {
     entry.table < @schema.tables.size
       and entry.is_well_keyed(@schema.tables.value_at(entry.table), index)
+      and entry.is_well_linked(@schema.tables.value_at(entry.table))
   }
 
   claim every place, index in @by_key {

@@ -112,6 +112,7 @@ fn Session.note_stored(edit self, take waiting: List<Size>) fails Rejected {
         and @entries[at].stored is none
         and @entries[at].key is some(key)
         and links_to_key(@table_of(at), key, image)
+        and image.links.size == @table_of(at).references.size
         and every link in image.links {
           if link.target is some(target) {
             is_covered(@entries, found, waiting, target)
@@ -140,6 +141,7 @@ fn Session.note_stored(edit self, take waiting: List<Size>) fails Rejected {
         or (was.stored is none
           and entry.table == was.table
           and entry.key == was.key
+          and not entry.is_loaded
           and any (other, noted) in all {
             other == at and identical(entry.stored, noted) and identical(entry.wanted, noted)
           })
@@ -156,6 +158,7 @@ fn Session.note_stored(edit self, take waiting: List<Size>) fails Rejected {
 // null.
 fn Session.unloaded_image(self, index: Size) -> Image {
   claim @entries[index].key is some(own) and links_to_key(@table_of(index), own, result)
+  claim result.links.size == @table_of(index).references.size
   claim every link in result.links { link.target is not none or not link.is_required }
 
   table = @table_of(index)

@@ -47,6 +47,34 @@ fn Session.steps(self) -> List<Step> fails Refusal {
     }
   }
 
+  // The planner's promises hold of this session's own records.
+  spec before = @entries.map(entry => entry.stored.map(image => image.links))
+  spec after = @entries.map(entry => entry.wanted.map(image => image.links))
+  claim if succeeds {
+    planner.is_safe(before, result) and planner.replay(before, result) == after
+  }
+
+  claim if succeeds { planner.is_staged(result) }
+  claim if succeeds {
+    every hops: List<Hop> { not planner.is_loop_in(after, before, hops) }
+  }
+
+  claim if fails :empty_reference(_) or fails :dangling_reference(_, _) {
+    not planner.is_sound(after)
+  }
+
+  claim if fails :new_loop(members) {
+    any hops: List<Hop> {
+      planner.is_loop_in(after, before, hops) and @names_hops(members, hops)
+    }
+  }
+
+  claim if fails :deleted_loop(members) {
+    any hops: List<Hop> {
+      planner.is_loop_in(before, after, hops) and @names_hops(members, hops)
+    }
+  }
+
   // The records that are written are just those with a pending change.
   claim if succeeds {
     every step in result {
@@ -62,6 +90,7 @@ fn Session.steps(self) -> List<Step> fails Refusal {
     }
   }
 
+  // A write never needs the key of a record that isn't there yet.
   claim if succeeds {
     every at, step in result {
       is_in_turn(@entries, result[..at], step)

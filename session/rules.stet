@@ -101,6 +101,18 @@ spec fn Entry.is_well_keyed(self, table: Table, index: Int) -> Bool {
     and if @wanted is some(image) { links_to_key(table, key, image) }
 }
 
+// The links of a loaded or new record are required just where the schema says so. Any other record
+// has no edits, so it's never written.
+spec fn Entry.is_well_linked(self, table: Table) -> Bool {
+  if not @is_loaded {
+    return identical(@stored, @wanted)
+      and if @stored is some(image) { image.links.size == table.references.size }
+  }
+
+  (if @stored is some(image) { has_links_of(table, image) })
+    and if @wanted is some(image) { has_links_of(table, image) }
+}
+
 // There's a part for each key field. One that leads to an entry is a reference, and that entry is
 // below the limit, so following keys comes to an end.
 spec fn is_key_of(table: Table, key: Key, limit: Int) -> Bool {
@@ -212,5 +224,15 @@ proof fn reached_has_key_value(session: Session, done: [Step], index: Size) {
 
   if session.entries[index].key is some(key) and key[0] is :key_of(target) {
     reached_has_key_value(session, done, target)
+  }
+}
+
+// The members are these hops' records and fields, in the same order.
+spec fn Session.names_hops(self, members: [Member], hops: [Hop]) -> Bool {
+  members.size == hops.size and every at, hop in hops {
+    hop.record < @entries.size
+      and members[at].record.index == hop.record
+      and @table_of(hop.record).references.get(hop.slot) is some(reference)
+      and members[at].field == reference.field
   }
 }
