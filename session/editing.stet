@@ -15,6 +15,16 @@ pub fn Session.create(
   fields: [Field],
   links: [(Text, Record)] = [],
 ) -> Record fails Rejected {
+  claim if fails { @only_reserves(old self) }
+  claim if succeeds {
+    @only_edits(old self, result) and @entries[result.index].wanted is not none
+  }
+
+  // It never overwrites a record that exists.
+  claim if succeeds and result.index < old @entries.size {
+    (old @entries)[result.index].wanted is none
+  }
+
   table = @table_named(table_name)
   var image = @image_of(table, fields)
   declared = @schema.tables.value_at(table)
@@ -55,6 +65,11 @@ fn needs_generated_key(table: Table, fields: [Field]) -> Bool {
 
 // Sets a field. If it's a reference, the value is its target's key, or null.
 pub fn Session.set(edit self, record: Record, field: Str, value: Value) fails Rejected {
+  claim if succeeds { @only_sets(old self, record, field) } else { @only_reserves(old self) }
+  claim if succeeds and @table_of(record.index).slot_of(field) is none {
+    identical(@get(record, field), value)
+  }
+
   @check_editable(record)
   table = @table_of(record.index)
   if table.key_position(field) is not none {
@@ -72,6 +87,12 @@ pub fn Session.set(edit self, record: Record, field: Str, value: Value) fails Re
 
 // Makes a reference lead to a record, which needn't have a key yet.
 pub fn Session.link(edit self, record: Record, field: Str, target: Record) fails Rejected {
+  claim if succeeds {
+    @only_sets(old self, record, field) and @target(record, field) == target
+  }
+
+  claim if fails { identical(self, old self) }
+
   @check_editable(record)
   slot = @slot_for_link(@entries[record.index].table, field, target)
   table = @table_of(record.index)
@@ -85,6 +106,12 @@ pub fn Session.link(edit self, record: Record, field: Str, target: Record) fails
 // Deletes a record. Whatever refers to it has to be deleted or changed before the writes are
 // planned.
 pub fn Session.delete(edit self, record: Record) fails Rejected {
+  claim if succeeds {
+    @only_edits(old self, record) and @entries[record.index].wanted is none
+  }
+
+  claim if fails { identical(self, old self) }
+
   @check_editable(record)
   @entries[record.index].wanted = none
 }

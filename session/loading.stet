@@ -8,6 +8,15 @@ part of session
 // Loading a key again returns the same record. Its fields take the new values, except for those
 // that have been edited, and a deleted record stays deleted.
 pub fn Session.load(edit self, table_name: Str, fields: [Field]) -> Record fails Rejected {
+  claim if succeeds { is_stored(@entries, result.index) } else { @only_reserves(old self) }
+
+  // No other record loses a change.
+  claim if succeeds {
+    every index, entry in old @entries {
+      if index != result.index and entry.is_pending() { identical(@entries[index], entry) }
+    }
+  }
+
   table = @table_named(table_name)
   image = @image_of(table, fields)
   declared = @schema.tables.value_at(table)
@@ -27,6 +36,8 @@ pub fn Session.load(edit self, table_name: Str, fields: [Field]) -> Record fails
 // Takes the caller's word that a record is stored, so that others can refer to it without its being
 // loaded. It has to be loaded before it's edited or deleted.
 pub fn Session.assume_stored(edit self, table_name: Str, key: [Value]) -> Record fails Rejected {
+  claim if succeeds { is_stored(@entries, result.index) } else { @only_reserves(old self) }
+
   index = @entry_for_values(@table_with_key(table_name, key), key)
   @note_stored([index])
   Record { index }
@@ -96,7 +107,7 @@ fn Session.note_stored(edit self, take waiting: List<Size>) fails Rejected {
 
   claim identical(@schema, old @schema) and @entries.size == old @entries.size
   claim every index, entry in old @entries {
-    if entry.stored is not none {
+    if entry.stored is not none or entry.wanted is not none {
       identical(@entries[index], entry)
     } else {
       @entries[index].table == entry.table and @entries[index].key == entry.key
@@ -110,6 +121,7 @@ fn Session.note_stored(edit self, take waiting: List<Size>) fails Rejected {
     invariant every (at, image) in found {
       at < @entries.size
         and @entries[at].stored is none
+        and @entries[at].wanted is none
         and @entries[at].key is some(key)
         and links_to_key(@table_of(at), key, image)
         and image.links.size == @table_of(at).references.size

@@ -236,3 +236,35 @@ spec fn Session.names_hops(self, members: [Member], hops: [Hop]) -> Bool {
       and members[at].field == reference.field
   }
 }
+
+// Only what's wanted of one record has changed, though more keys may have been reserved.
+spec fn Session.only_edits(self, earlier: Session, record: Record) -> Bool {
+  identical(@schema, earlier.schema)
+    and @entries.size >= earlier.entries.size
+    and record.index < @entries.size
+    and every index, entry in @entries {
+      if index >= earlier.entries.size {
+        entry.stored is none and (entry.wanted is none or index == record.index)
+      } else if index == record.index {
+        was = earlier.entries[index]
+        identical(entry, Entry { ..was, wanted: entry.wanted, is_loaded: true })
+      } else {
+        identical(entry, earlier.entries[index])
+      }
+    }
+}
+
+// The record has all the fields that it had, except perhaps this one.
+spec fn Session.only_sets(self, earlier: Session, record: Record, field: Str) -> Bool {
+  @only_edits(earlier, record)
+    and record.index < earlier.entries.size
+    and earlier.entries[record.index].wanted is some(before)
+    and @entries[record.index].wanted is some(after)
+    and (every other: Text {
+      other == field or identical(after.values.get(other), before.values.get(other))
+    })
+    and after.links.size == before.links.size
+    and every slot, link in after.links {
+      link == before.links[slot] or @table_of(record.index).slot_of(field) == slot
+    }
+}
