@@ -38,6 +38,12 @@ pub spec fn Table.key_names(self) -> [Text] {
 
 // The position of a field in the table's key, if it's part of it.
 pub fn Table.key_position(self, field: Str) -> Size? {
+  claim if result is some(position) {
+    position < @key_names().size and @key_names()[position] == field
+  } else {
+    every name in @key_names() { name != field }
+  }
+
   match @key {
     :generated(name) => if name == field { 0 } else { none }
     :supplied(names) => names.find_where(name => name == field)
@@ -46,6 +52,12 @@ pub fn Table.key_position(self, field: Str) -> Size? {
 
 // The position of a field among the table's references, if it's one of them.
 pub fn Table.slot_of(self, field: Str) -> Size? {
+  claim if result is some(slot) {
+    slot < @references.size and @references[slot].field == field
+  } else {
+    every reference in @references { reference.field != field }
+  }
+
   @references.find_where(reference => reference.field == field)
 }
 

@@ -132,6 +132,16 @@ fn Session.accept_key(edit self, index: Size, reported: Value?) fails BadGenerat
       }
   }
 
+  // Any other key is accepted.
+  claim if fails and reported is some(given) and given is not (:null | :float(_)) {
+    any (_, taken), other in @by_key {
+      taken is [part]
+        and part.plain_value() == given
+        and @entries[other].table == @entries[index].table
+        and (@entries[other].stored is not none or @entries[other].wanted is not none)
+    }
+  }
+
   value = reported else fail @bad_key(index, :not_reported)
   key: Key = [KeyPart.of_value(value) else fail @bad_key(index, :not_a_key)]
   table = @entries[index].table
