@@ -232,6 +232,7 @@ fn Script.update_kept(edit self) {
         and (stage_of(step) == 0 or (stage_of(step) == 1 and step.record < record))
     }
 
+    // The records so far are as they're wanted, except that the deleted ones are still there.
     invariant every other, row in @rows {
       row == if other < record { @wanted[other] else @stored[other] } else { (old @rows)[other] }
     }

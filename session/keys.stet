@@ -74,11 +74,7 @@ fn Session.entry_for_values(edit self, table: Size, values: [Value]) -> Size fai
 
   fields = @schema.tables.value_at(table).key_fields()
   var key = Key()
-  for position, field in fields {
-    invariant @only_reserves(old self) and key.size == position
-
-    key.push(@key_part(table, field, values[position]))
-  }
+  for position, field in fields { key.push(@key_part(table, field, values[position])) }
 
   @entry_for(table, key)
 }

@@ -41,6 +41,7 @@ pub fn Session.save<E>(self, perform: fn(Write<Value>) -> Value? fails E) -> Ses
           or (was.key is none and entry.key is some([part]) and part is not :key_of(_)))
     }
 
+    // A written record's key only leads to records that were there before it, so it has a value.
     invariant every earlier in steps[..at] {
       key_is_reached(saved.entries, steps[..at], earlier.record)
     }
