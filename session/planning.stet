@@ -31,6 +31,7 @@ fn loop_text(members: [Member]) -> Text {
 
 // Returns the writes that `save` would hand out now, in order, and changes nothing.
 pub fn Session.plan(self) -> List<Write<Planned>> fails Refusal {
+  claim if succeeds { @steps() returns _ }
   claim if @steps() returns steps {
     succeeds
       and result.size == steps.size
