@@ -39,4 +39,6 @@
 - If several things are wrong, a refusal names one of them.
 - A save stops if a generated key isn't reported, or belongs to another record in the session. What
   `perform` returns for any other write is ignored.
+- The numbers in names like `new customer #3` can skip, since each key that a call mentions takes one,
+  even if the call is rejected.
 - A `Record` isn't tied to its session. Given to an unrelated one, it means another record, or panics.

@@ -68,24 +68,61 @@ a table whose key has one field.
 - **Inserts come first, then updates, then deletes.** Unique columns aren't considered, so to move a
   unique value from a deleted record to a new one, save in between.
 
-A call that doesn't fit the schema or the session fails with `Rejected`, and changes nothing. Planning
+A call that doesn't fit the schema or the session fails with `Rejected`, and changes no record. Planning
 and saving take time roughly in proportion to the size of the session. test/large.stet creates, saves
 and deletes 200,000 records in about a third of a second, and peaks at about 1 KB a record.
 
 ## What's proved
-The planner sees each record as a number with a list of references. For every such input, if it
-returns:
-- After each write, no reference leads to a missing record, and no required reference is empty.
-- After the last write, just the wanted records exist, with just the wanted references, and each one
-  that was marked as having new values has been written.
-- A record that hasn't changed is never written, and nor is one that was created and then deleted.
-- A loop of required references among new records is always refused. A refusal is always true: the
-  loop that it names is a loop of required references, or the reference that it names is broken.
+These hold for every schema and session, of the calls that return, and of the records that the
+session knows. A record's *changes* are how it differs from what was last loaded or saved.
 
-That the loaded references are valid to begin with is checked on every call.
+**The order of the writes**
+- After each write, no reference leads to a missing record, and no required reference is empty. After
+  the last one, just the wanted records exist, with just the wanted references.
+- Every record that has changes is written, and no other is, so nor is one that was created and then
+  deleted.
+- Inserts come first, then updates, then deletes, and a record gets at most one of each. Only a new
+  record is inserted, and only a deleted one is deleted.
+- A generated key is known before any write needs it.
+- A loop of required references among new records is always refused. A session is only refused if a
+  reference is broken or there's such a loop among new or among deleted records, and a loop's members
+  and fields are the ones that form it.
+- No series of calls can leave a session whose stored records refer to one that isn't stored. The
+  planner depends on that, and also checks it on every call.
+
+**What a write says**
+- An update or a delete names its row by its whole key. An insert has its whole key, or asks for it to
+  be generated.
+- An insert has all the record's values, and a stored record's update has just the ones that changed.
+  Floats are compared by their bits. A reference is written as its target's key.
+- A value that's made into a part of a key comes back out as the same value.
+
+**Edits, loads and saves**
+- `set` and `link` change no other field or record, and `create` and `delete` no other record. A plain
+  field that's set reads back as that value, and a link as that target. `create` never overwrites a
+  record that exists. A rejected call changes no record.
+- When a row is taken into a record, it replaces what was stored, even if the record is deleted. Each
+  pending edit is kept, and other fields follow the row. No other record loses a change.
+- A generated key is kept as it was reported. It's turned down just if it's missing, null or a float,
+  or if looking it up finds a record that's new or stored, even one that this save deletes.
+- The session that `save` returns has the same records, values and links, and no changes left. `save`
+  can't change the session that it's called on.
+
+The proofs about `save` cover any answers from `perform`, and a failure at any write (proved.stet).
 
 ## What's only tested
-The rest: tracking edits and keys, passing them to the planner, turning its answer into writes and
-names, and putting in generated keys. Over a thousand random sessions are compared with a plain model,
-on a database that checks its constraints after every write. It's also only tested that planning ends
-without a panic, and that a field is only filled afterward when it's part of a loop.
+- That the fields you give to `load` and `create` are the ones that the record takes in.
+- Finding the record that a key means, and that one key never means two records at once.
+- That a call which fits is accepted, that one which doesn't is rejected, and the reason that's given.
+  The same goes for schemas.
+- That `save` hands `perform` each write of the plan once and in order, or none if it's refused, and
+  takes each generated key from what `perform` returns.
+- What `get`, `find`, `status` and `name` return, apart from the above, and which broken reference a
+  refusal names.
+- That an update is never empty, and that a record is only written twice if it's part of a loop.
+- That planning and saving end, and meet no other panic.
+
+Two thousand random sessions are compared with a plain model, on a fake database that checks its
+constraints after every write. They have generated, supplied, composite and shared keys, rows that are
+loaded in part or known only by their keys, rows that change between loads, reused keys, rejected calls
+and failed saves. Nothing has been tried on a real database.
