@@ -1,6 +1,6 @@
 import unitofwork { Rejected }
 
-import ./shop { load_customer, load_order, shop }
+import ./shop { load_customer, load_order, planned, shop }
 
 test "a record is changed only while it differs from what was loaded" {
   var session = shop()
@@ -50,6 +50,23 @@ test "a new record takes the place of a deleted one that had its key" {
   session.delete(ann)
   expect session.create("customer", [("id", :int(7))]) == ann
   expect session.status(ann) == :changed and session.get(ann, "name") == :null
+}
+
+test "loading a deleted record again doesn't put its values into the one that took its place" {
+  var session = shop()
+  session.delete(load_customer(edit session, 7, "Ann"))
+  other = session.create("customer", [("id", :int(7)), ("name", :text("Ann"))])
+  _ = session.load("customer", [
+    ("id", :int(7)),
+    ("name", :text("Annie")),
+    ("password", :text("hers")),
+    ("last_order", :int(1)),
+  ])
+
+  expect session.get(other, "password") == :null
+  expect session.get(other, "name") == :text("Ann") and session.get(other, "last_order") == :null
+  expect planned(session)
+    == ["update customer (id = 7) set name = 'Ann', password = null, last_order = null"]
 }
 
 test "two records can't have one key" {
