@@ -20,6 +20,8 @@ pub data Thing {
   is_stored: Bool = false,
   exists: Bool = false,
   is_loaded: Bool = false,
+  // Whether it came from `create`, and hasn't been saved since.
+  is_created: Bool = false,
   // Whether the database has since given its key to another record.
   has_lost_key: Bool = false,
 }
@@ -49,6 +51,7 @@ pub fn Thing.set(edit self, field: Str, datum: Datum) {
 pub fn Thing.create(edit self, fields: Fields) {
   @exists = true
   @is_loaded = true
+  @is_created = true
   for field in @seen.keys() + @table.references.map(reference => copy reference.field) {
     if not @key.has(field) { @set(field, :plain(:null)) }
   }
@@ -58,6 +61,7 @@ pub fn Thing.create(edit self, fields: Fields) {
 
 pub fn Thing.delete(edit self) {
   @exists = false
+  @is_created = false
   @edits.clear()
 }
 
@@ -66,6 +70,7 @@ pub fn Thing.commit(edit self) {
   if not @exists { @seen.clear() }
   @edits.clear()
   @is_stored = @exists
+  @is_created = false
 }
 
 pub fn reference_at(table: Table, field: Str) -> Reference? {
@@ -153,7 +158,11 @@ pub fn Model.load(edit self, id: RowId, row: Row) -> Int {
     if @things[at].key.has(field) { continue }
     datum = @datum_for(table, field, cell)
     if datum is :thing(target) { @note_stored(target) }
+    shown = @things[at].now(field) else Datum.plain(:null)
     @things[at].seen[field] = datum
+
+    // The row is a deleted record's, so it changes nothing in the one that has taken its key.
+    if @things[at].is_created { @things[at].set(field, shown) }
 
     // An edit that someone else has already made is no longer pending.
     @things[at].edits.retain((edited, held) => edited != field or held != datum)

@@ -165,6 +165,7 @@ fn World.load(edit self, id: RowId, needed: Str = "") -> Int {
   var fields = fields_of(row)
   @rng.shuffle(edit fields)
   at = @model.load(id, row)
+  if @model.things[at].is_created { @outcomes.push("loaded under a replacement") }
   bind(edit @model, at, @session.load(id.0, fields))
   at
 }
@@ -516,6 +517,7 @@ const common_outcomes: List<Text> = [
   "empty",
   "dangling",
   "replaced",
+  "loaded under a replacement",
   "changed under an edit",
   "relinked under a delete",
   "key reused",
