@@ -32,6 +32,8 @@
 - A reference that's left out of a new record is written as null. Any other field is left out of the
   insert, so it gets the database's default.
 - Loading a record again refreshes the fields that don't have a pending change, and keeps the others.
+- A new record that has taken a deleted one's key takes nothing from a load until it has been saved.
+  The row's fields that it leaves out become null, just as if they'd been loaded before the delete.
 - A record that's only known by its key has to be loaded before it's edited or deleted.
 - Editing or deleting a record that has been deleted is rejected.
 - Floats are compared by their bits, so a NaN that stays a NaN isn't a change, and 0 to -0 is one.

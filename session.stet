@@ -24,6 +24,10 @@ pub Record is Shown {
 // each of the table's references, and its targets are indexes of entries.
 type Image { values: Map<Text, Value>, links: Links }
 
+// Where a wanted image came from. One that's `created` owes nothing to the stored image, which can
+// only be that of a deleted record with the same key. It counts as `loaded` once it's saved.
+type Origin = key_alone | loaded | created
+
 // An entry with neither image only reserves its key, so that a key always means the same record.
 // The key is none until the database has generated it.
 type Entry {
@@ -31,7 +35,7 @@ type Entry {
   key: Key?,
   stored: Image? = none,
   wanted: Image? = none,
-  is_loaded: Bool = false,
+  origin: Origin = :key_alone,
 }
 
 pub type Session { schema: Schema, entries: List<Entry>, by_key: Map<(Size, Key), Size> }
@@ -91,7 +95,7 @@ pub fn Session.get(self, record: Record, field: Str) -> Value? {
   table = @table_of(record.index)
   if table.key_position(field) is some(position) { return @known_value((try entry.key)[position]) }
   slot = table.slot_of(field) else return image.values.get(field)
-  if not entry.is_loaded { return none }
+  if entry.origin is :key_alone { return none }
   target = image.links[slot].target else return :null
   @known_value(:key_of(target))
 }
@@ -107,7 +111,7 @@ pub fn Session.status(self, record: Record) -> Status {
   entry = @entries[record.index]
   stored = entry.stored else return if entry.wanted is none { :absent } else { :new }
   wanted = entry.wanted else return :deleted
-  if not entry.is_loaded { return :not_loaded }
+  if entry.origin is :key_alone { return :not_loaded }
   if stored.links == wanted.links and not entry.has_new_values() { :unchanged } else { :changed }
 }
 

@@ -17,7 +17,9 @@ pub fn Session.create(
 ) -> Record fails Rejected {
   claim if fails { @only_reserves(old self) }
   claim if succeeds {
-    @only_edits(old self, result) and @entries[result.index].wanted is not none
+    @only_edits(old self, result)
+      and @entries[result.index].wanted is not none
+      and @entries[result.index].origin is :created
   }
 
   // It never overwrites a record that exists.
@@ -38,7 +40,7 @@ pub fn Session.create(
   }
 
   if needs_generated_key(declared, fields) {
-    @entries.push(Entry { table, key: none, wanted: image, is_loaded: true })
+    @entries.push(Entry { table, key: none, wanted: image, origin: :created })
     return Record { index: @entries.size - 1 }
   }
 
@@ -48,14 +50,18 @@ pub fn Session.create(
   }
 
   edit entry = @entries[record.index]
-  if entry.stored is some(stored) {
-    // This will be written as an update, which has to wipe the deleted record's values.
-    for field, _ in stored.values { _ = image.values.get_or_insert(field, :null) }
-  }
-
+  if entry.stored is some(stored) { image.cover(stored) }
   entry.wanted = image
-  entry.is_loaded = true
+  entry.origin = :created
   record
+}
+
+// A new record that takes a deleted one's place is written as an update, which has to wipe the
+// values that it leaves out.
+fn Image.cover(edit self, deleted: Image) {
+  claim covers(deleted, old self, self)
+
+  for field, _ in deleted.values { _ = @values.get_or_insert(field, :null) }
 }
 
 fn needs_generated_key(table: Table, fields: [Field]) -> Bool {
@@ -123,7 +129,7 @@ fn Session.check_editable(self, record: Record) fails Rejected {
     fail Rejected { subject: @name(record), reason: :no_such_record }
   }
 
-  if not entry.is_loaded {
+  if entry.origin is :key_alone {
     fail Rejected { subject: @name(record), reason: :not_loaded }
   }
 }

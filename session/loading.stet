@@ -6,7 +6,8 @@ part of session
 // references, or its writes couldn't be ordered. The records that it refers to needn't be loaded.
 //
 // Loading a key again returns the same record. Its fields take the new values, except for those
-// that have been edited, and a deleted record stays deleted.
+// that have been edited, and a deleted record stays deleted. If a new record has taken a deleted
+// one's place, the row is the deleted one's, so the new one takes nothing from it.
 pub fn Session.load(edit self, table_name: Str, fields: [Field]) -> Record fails Rejected {
   claim if succeeds { is_stored(@entries, result.index) } else { @only_reserves(old self) }
 
@@ -153,7 +154,7 @@ fn Session.note_stored(edit self, take waiting: List<Size>) fails Rejected {
         or (was.stored is none
           and entry.table == was.table
           and entry.key == was.key
-          and not entry.is_loaded
+          and entry.origin is :key_alone
           and any (other, noted) in all {
             other == at and identical(entry.stored, noted) and identical(entry.wanted, noted)
           })
@@ -162,7 +163,7 @@ fn Session.note_stored(edit self, take waiting: List<Size>) fails Rejected {
     edit entry = @entries[index]
     entry.stored = image
     entry.wanted = image
-    entry.is_loaded = false
+    entry.origin = :key_alone
   }
 }
 
@@ -189,30 +190,39 @@ fn Session.unloaded_image(self, index: Size) -> Image {
 // Takes in what the database holds now, and keeps the caller's edits.
 fn Entry.refresh(edit self, take fresh: Image) {
   spec was = old self
-  claim @table == was.table and @key == was.key and @is_loaded
+  claim @table == was.table and @key == was.key
+  claim @origin == if was.origin is :created { Origin.created } else { Origin.loaded }
   claim was.stored is some(before) and @stored is some(after) and takes_in(old fresh, before, after)
   claim (@wanted is none) == (was.wanted is none)
   claim if was.stored is some(base) and was.wanted is some(before) and @wanted is some(after) {
-    keeps_edits(old fresh, base, before, after)
+    if was.origin is :created {
+      covers(old fresh, before, after)
+    } else {
+      keeps_edits(old fresh, base, before, after)
+    }
   }
 
   edit stored = @stored else panic("the record is stored")
   if edit @wanted is some(wanted) {
-    spec unrefreshed = wanted.links
-    for field, value in fresh.values {
-      invariant wanted.links == unrefreshed
-
-      is_kept = wanted.values.get(field) is some(held) and not stored.holds(field, held)
-      if not is_kept { wanted.values[field] = value }
-    }
-
-    for slot, link in fresh.links {
-      if wanted.links[slot] == stored.links[slot] { wanted.links[slot] = link }
-    }
+    if @origin is :created { wanted.cover(fresh) } else { wanted.follow(stored, fresh) }
   }
 
   for field, value in fresh.values { stored.values[field] = value }
 
   stored.links = fresh.links
-  @is_loaded = true
+  if @origin is :key_alone { @origin = :loaded }
+}
+
+// Takes the fresh row's values and links, except where this image has an edit to the stored one.
+fn Image.follow(edit self, stored: Image, fresh: Image) {
+  claim keeps_edits(fresh, stored, old self, self)
+
+  for field, value in fresh.values {
+    is_kept = @values.get(field) is some(held) and not stored.holds(field, held)
+    if not is_kept { @values[field] = value }
+  }
+
+  for slot, link in fresh.links {
+    if @links[slot] == stored.links[slot] { @links[slot] = link }
+  }
 }

@@ -41,6 +41,16 @@ spec fn keeps_edits(fresh: Image, stored: Image, before: Image, after: Image) ->
     }
 }
 
+// A created image has just what it had, and a null for each other field of the deleted one.
+spec fn covers(deleted: Image, before: Image, after: Image) -> Bool {
+  after.links == before.links and every field: Text {
+    identical(
+      after.values.get(field),
+      before.values.get(field) else deleted.values.get(field).map(_ => Value.null),
+    )
+  }
+}
+
 spec fn is_stored(entries: [Entry], index: Size) -> Bool {
   index < entries.size and entries[index].stored is not none
 }
@@ -104,7 +114,7 @@ spec fn Entry.is_well_keyed(self, table: Table, index: Int) -> Bool {
 // The links of a loaded or new record are required just where the schema says so. Any other record
 // has no edits, so it's never written.
 spec fn Entry.is_well_linked(self, table: Table) -> Bool {
-  if not @is_loaded {
+  if @origin is :key_alone {
     return identical(@stored, @wanted)
       and if @stored is some(image) { image.links.size == table.references.size }
   }
@@ -247,7 +257,7 @@ spec fn Session.only_edits(self, earlier: Session, record: Record) -> Bool {
         entry.stored is none and (entry.wanted is none or index == record.index)
       } else if index == record.index {
         was = earlier.entries[index]
-        identical(entry, Entry { ..was, wanted: entry.wanted, is_loaded: true })
+        identical(entry, Entry { ..was, wanted: entry.wanted, origin: entry.origin })
       } else {
         identical(entry, earlier.entries[index])
       }
@@ -258,6 +268,7 @@ spec fn Session.only_edits(self, earlier: Session, record: Record) -> Bool {
 spec fn Session.only_sets(self, earlier: Session, record: Record, field: Str) -> Bool {
   @only_edits(earlier, record)
     and record.index < earlier.entries.size
+    and @entries[record.index].origin == earlier.entries[record.index].origin
     and earlier.entries[record.index].wanted is some(before)
     and @entries[record.index].wanted is some(after)
     and (every other: Text {

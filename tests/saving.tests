@@ -47,6 +47,15 @@ test "a saved session carries on with the same records" {
   expect planned(session) == ["update customer (id = 100) set name = 'Anne'"]
 }
 
+test "once a replacement is saved it follows loads, even if it needed no write" {
+  var session = shop()
+  session.delete(load_customer(edit session, 7, "Ann"))
+  other = session.create("customer", [("id", :int(7)), ("name", :text(each("Ann", "Bo")))])
+  session = session.save(_ => none)
+  _ = load_customer(edit session, 7, "Cy")
+  expect session.get(other, "name") == :text("Cy") and planned(session) == []
+}
+
 test "a refused session hands out no write at all" {
   var session = with_a_loop(), log = Log {}
   ring = session.create("ring", [])
