@@ -18,6 +18,11 @@ pub fn Session.load(edit self, table_name: Str, fields: [Field]) -> Record fails
     }
   }
 
+  // Nor does the one that's loaded.
+  claim if succeeds and (old @entries).get(result.index) is some(was) {
+    keeps_changes(was, @entries[result.index])
+  }
+
   table = @table_named(table_name)
   image = @image_of(table, fields)
   declared = @schema.tables.value_at(table)
@@ -38,6 +43,11 @@ pub fn Session.load(edit self, table_name: Str, fields: [Field]) -> Record fails
 // loaded. It has to be loaded before it's edited or deleted.
 pub fn Session.assume_stored(edit self, table_name: Str, key: [Value]) -> Record fails Rejected {
   claim if succeeds { is_stored(@entries, result.index) } else { @only_reserves(old self) }
+
+  // It changes no record that the session already has, and doesn't undo a delete.
+  claim every index, entry in old @entries {
+    if entry.stored is not none or entry.wanted is not none { identical(@entries[index], entry) }
+  }
 
   index = @entry_for_values(@table_with_key(table_name, key), key)
   @note_stored([index])

@@ -51,6 +51,28 @@ spec fn covers(deleted: Image, before: Image, after: Image) -> Bool {
   }
 }
 
+// What the caller asked for still stands: a delete, each edit, and all of a created record, which
+// gains nothing but nulls.
+spec fn keeps_changes(was: Entry, now: Entry) -> Bool {
+  before = was.wanted else return was.stored is none or now.wanted is none
+  after = now.wanted else return false
+  stored = was.stored else return false
+  is_created = was.origin is :created
+  (now.origin is :created) == is_created
+    and after.links.size == before.links.size
+    and (every slot, link in before.links {
+      if is_created or stored.links.get(slot) != link { after.links[slot] == link }
+    })
+    and every field: Text {
+      if is_created {
+        identical(after.values.get(field) else :null, before.values.get(field) else :null)
+      } else {
+        not is_edited(stored, before, field)
+          or identical(after.values.get(field), before.values.get(field))
+      }
+    }
+}
+
 spec fn is_stored(entries: [Entry], index: Size) -> Bool {
   index < entries.size and entries[index].stored is not none
 }
