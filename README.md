@@ -63,18 +63,23 @@ a table whose key has one field.
 - **`plan` and `save` fail with a `Refusal`, before any write,** if a required reference is empty, a
   reference leads to a record that's deleted or unknown, or required references form a loop among new
   records or among deleted ones. It names the records and their fields.
-- **The session only knows the records that you load.** Before you delete one, load those that refer
-  to it. Deletes don't cascade.
+- **The session only knows the references of the records that you load.** Before you delete one, load
+  those that refer to it, even if the session has their keys. Deletes don't cascade.
+- **Deleting a record and creating one with its key is an update.** The new record inherits the old
+  one's referrers, and any columns that you never loaded. Loaded fields that it leaves out become
+  null, and not their defaults. For a fresh row, save in between.
 - **Inserts come first, then updates, then deletes.** Unique columns aren't considered, so to move a
   unique value from a deleted record to a new one, save in between.
 
 A call that doesn't fit the schema or the session fails with `Rejected`, and changes no record. Planning
 and saving take time roughly in proportion to the size of the session. test/large.stet creates, saves
-and deletes 200,000 records in about a third of a second, and peaks at about 1 KB a record.
+and deletes 200,000 records in about a third of a second, and peaks at about 1 KB a record. A session
+never forgets a record, even a deleted one, so start a new session for each batch of a long job.
 
 ## What's proved
-These hold for every schema and session, of the calls that return, and of the records that the
-session knows. A record's *changes* are how it differs from what was last loaded or saved.
+These hold for every schema and session, of the calls that return, and of the references that the
+session has been told of. Of a record that isn't loaded, it knows only those in its key. A record's
+*changes* are how it differs from what was last loaded or saved.
 
 **The order of the writes**
 - After each write, no reference leads to a missing record, and no required reference is empty. After
@@ -101,8 +106,8 @@ session knows. A record's *changes* are how it differs from what was last loaded
 - `set` and `link` change no other field or record, and `create` and `delete` no other record. A plain
   field that's set reads back as that value, and a link as that target. `create` never overwrites a
   record that exists. A rejected call changes no record.
-- When a row is taken into a record, it replaces what was stored, even if the record is deleted. Each
-  pending edit is kept, and other fields follow the row. No other record loses a change.
+- `load` and `assume_stored` lose no pending edit and undo no delete. A record that you've created
+  keeps all its values and links until it's saved, and gains nothing from a load but nulls.
 - A generated key is kept as it was reported. It's turned down just if it's missing, null or a float,
   or if looking it up finds a record that's new or stored, even one that this save deletes.
 - The session that `save` returns has the same records, values and links, and no changes left. `save`
@@ -111,7 +116,8 @@ session knows. A record's *changes* are how it differs from what was last loaded
 The proofs about `save` cover any answers from `perform`, and a failure at any write (proved.stet).
 
 ## What's only tested
-- That the fields you give to `load` and `create` are the ones that the record takes in.
+- That a record takes in the fields you give to `load` and `create`, so that a load refreshes those
+  that aren't edited, and that a record which takes a deleted one's key wipes that one's loaded fields.
 - Finding the record that a key means, and that one key never means two records at once.
 - That a call which fits is accepted, that one which doesn't is rejected, and the reason that's given.
   The same goes for schemas.
