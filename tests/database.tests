@@ -107,16 +107,14 @@ pub fn Database.perform(edit self, write: Write<Value>) -> Value? {
     }
   }
 
-  for (table, _), row in @rows {
-    for reference in @table(table).references {
-      cell = row[reference.field]
-      expect if cell is :null {
-        not reference.is_required
-      } else {
-        @rows.has((reference.to, [cell]))
-      }
-    }
-  }
-
+  for (table, _), row in @rows { expect @has_targets(@table(table), row) }
   generated
+}
+
+// Whether each of a row's references leads to a row, or is optional and null.
+pub fn Database.has_targets(self, table: Table, row: Row) -> Bool {
+  table.references.all(reference => {
+    cell = row[reference.field]
+    if cell is :null { not reference.is_required } else { @rows.has((reference.to, [cell])) }
+  })
 }

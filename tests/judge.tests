@@ -32,10 +32,13 @@ fn name_of(model: Model, at: Int) -> Text {
 // Expects every way of reading a record to agree with the model.
 pub fn expect_alike(edit model: Model, session: Session, at: Int) {
   thing = copy model.things[at]
-  if model.id_of(at) is some((table, key)) and model.owns_key(at) {
+  if model.id_of(at) is some((table, key)) and not model.has_lost_key(at) {
     found = session.find(table, key.map(cell => cell.value()))
-    expect (found is not none) == thing.exists
-    if found is some(record) { bind(edit model, at, record) }
+    if model.find(thing.table, thing.key) is some(holder) and model.things[holder].exists {
+      bind(edit model, holder, found else panic("its key finds it"))
+    } else {
+      expect found is none
+    }
   }
 
   record = thing.record else return

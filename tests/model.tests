@@ -22,9 +22,13 @@ pub data Thing {
   is_loaded: Bool = false,
   // Whether it came from `create`, and hasn't been saved since.
   is_created: Bool = false,
-  // Whether the database has since given its key to another record.
-  has_lost_key: Bool = false,
+  is_deleted: Bool = false,
+  // The new thing for which the database has since generated this one's key.
+  lost_key_to: Int? = none,
 }
+
+// Whether it has been deleted, and has no row. Nothing brings it back.
+pub fn Thing.is_gone(self) -> Bool { @is_deleted and not @is_stored }
 
 pub fn Thing.stored(self, field: Str) -> Datum? {
   if @is_stored { @key.get(field) else @seen.get(field) } else { none }
@@ -52,6 +56,7 @@ pub fn Thing.create(edit self, fields: Fields) {
   @exists = true
   @is_loaded = true
   @is_created = true
+  @is_deleted = false
   for field in @seen.keys() + @table.references.map(reference => copy reference.field) {
     if not @key.has(field) { @set(field, :plain(:null)) }
   }
@@ -62,6 +67,7 @@ pub fn Thing.create(edit self, fields: Fields) {
 pub fn Thing.delete(edit self) {
   @exists = false
   @is_created = false
+  @is_deleted = true
   @edits.clear()
 }
 
@@ -87,18 +93,42 @@ pub fn Model.positions(self, test: fn(Thing) -> Bool) -> List<Int> {
   List.filled_by(@things.size, at => Int(at)).filter(at => test(@things[at]))
 }
 
-fn Model.find(self, table: Table, key: Fields) -> Size? {
-  if key.is_empty() { return none }
-  @things.find_where(
-    thing => thing.key == key and thing.table.name == table.name and not thing.has_lost_key
-  )
+// Whether two things' keys have the same values, or wait for the same generated ones.
+fn Model.are_alike(self, a: Thing, b: Thing) -> Bool {
+  if a.key.is_empty() or b.key.is_empty() { return false }
+  a.table.name == b.table.name and a.lost_key_to == b.lost_key_to and a.key.all((field, datum) => {
+    datum == b.key[field]
+      or (datum is :thing(x) and b.key[field] is :thing(y) and @are_alike(@things[x], @things[y]))
+  })
+}
+
+// The things that have or had this key.
+fn Model.with_key(self, table: Table, key: Fields) -> List<Int> {
+  sought = Thing { table, key }
+  @positions(thing => @are_alike(thing, sought))
+}
+
+// The thing that a key means, if there's one yet.
+pub fn Model.find(self, table: Table, key: Fields) -> Int? {
+  @with_key(table, key).first_where(at => not @things[at].is_gone())
+}
+
+// Whether a thing has the key of one that's gone.
+pub fn Model.follows_another(self, at: Int) -> Bool {
+  @with_key(@things[at].table, @things[at].key).any(other => @things[other].is_gone())
+}
+
+// Whether the database has generated a thing's key, or a part of it, for another thing.
+pub fn Model.has_lost_key(self, at: Int) -> Bool {
+  thing = @things[at]
+  thing.lost_key_to is not none
+    or thing.key.any((_, datum) => datum is :thing(target) and @has_lost_key(target))
 }
 
 // Whether the values of a thing's key still mean that thing.
 pub fn Model.owns_key(self, at: Int) -> Bool {
   thing = @things[at]
-  not thing.has_lost_key
-    and thing.key.all((_, datum) => if datum is :thing(target) { @owns_key(target) } else { true })
+  not @has_lost_key(at) and @find(thing.table, thing.key) == at
 }
 
 // Gives a thing the key that was reported for it, or says what's wrong with that.
@@ -107,20 +137,23 @@ pub fn Model.accept_key(edit self, at: Int, reported: Cell?) -> KeyFault? {
   if cell is :null | :float(_) { return :not_a_key }
   table = copy @things[at].table
   key = Map.of(key_names(table), field => (copy field, Datum.plain(cell)))
-  if @find(table, key) is some(holder) {
-    if @things[holder].is_stored or @things[holder].exists { return :in_use }
-    @things[holder].has_lost_key = true
-  }
-
+  holders = @with_key(table, key)
+  if holders.any(holder => @things[holder].is_stored or @things[holder].exists) { return :in_use }
+  for holder in holders { @things[holder].lost_key_to = at }
   @things[at].key = key
   none
 }
 
-// Returns the thing that has a key, and adds one if there's none.
+// Returns the thing that a key means, and adds one if there's none.
 pub fn Model.thing_for(edit self, table: Table, key: Fields) -> Int {
-  if @find(table, key) is some(at) { return at }
-  @things.push(Thing { table, key })
-  @things.size - 1
+  at = @find(table, key) else {
+    @things.push(Thing { table, key })
+    return @things.size - 1
+  }
+
+  // Until there's a record, its key's references lead to whatever their values mean now.
+  if @things[at].status() is :absent { @things[at].key = key }
+  at
 }
 
 pub fn Model.thing_with_id(edit self, id: RowId) -> Int {

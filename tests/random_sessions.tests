@@ -166,6 +166,7 @@ fn World.load(edit self, id: RowId, needed: Str = "") -> Int {
   @rng.shuffle(edit fields)
   at = @model.load(id, row)
   if @model.things[at].is_created { @outcomes.push("loaded under a replacement") }
+  if @model.follows_another(at) { @outcomes.push("loaded with a gone record's key") }
   bind(edit @model, at, @session.load(id.0, fields))
   at
 }
@@ -188,6 +189,24 @@ fn World.change_elsewhere(edit self, id: RowId) {
   if thing.edits.has(field) { @outcomes.push("changed under an edit") }
   if not thing.exists and not columns.has(field) { @outcomes.push("relinked under a delete") }
   _ = @load(id, field)
+}
+
+// Someone else inserts a row with the key of one that was deleted.
+fn World.insert_elsewhere(edit self) {
+  id = @rng.choice(@db.deleted) else return
+  table = @model.table(id.0)
+  row = @any_row(id)
+  at = @model.thing_with_id(id)
+  if @db.rows.has(id) or @model.things[at].exists or not @db.has_targets(table, row) { return }
+  @db.rows[id] = row
+  if @one_in(2) { _ = @load(id) } else { @assume_stored(id) }
+}
+
+fn World.any_row(edit self, id: RowId) -> Row {
+  table = @model.table(id.0)
+  var row = Map.of(editable_fields(table), field => (copy field, @any_cell(table, field)))
+  for position, field in key_names(table) { row[field] = id.1[position] }
+  row
 }
 
 // A caller has to load the rows that refer to a deleted record, if the session can't tell that they
@@ -214,10 +233,19 @@ fn World.set(edit self, at: Int, field: Str) {
   @model.things[at].set(field, datum)
 }
 
+// What a reference's value would mean now, if it has one.
+fn World.heir(edit self, datum: Datum) -> Datum {
+  :thing(at) = datum else return datum
+  :thing(@model.thing_with_id(@model.id_of(at) else return datum))
+}
+
 // A key for a new record. It's often that of a deleted one, and empty if it's to be generated.
 fn World.any_key(edit self, table: Table) -> Fields {
   gone = @model.things.filter(thing => thing.table.name == table.name and not thing.exists)
-  if not gone.is_empty() and @one_in(3) { return @one_of(gone).key }
+  if not gone.is_empty() and @one_in(3) {
+    return Map.of(@one_of(gone).key.into_list(), ((field, datum)) => (copy field, @heir(datum)))
+  }
+
   if table.key is :generated(_) and not @one_in(5) { return Fields() }
   Map.of(key_names(table), field => (copy field, @any_datum(table, field)))
 }
@@ -231,6 +259,8 @@ fn World.create(edit self, table: Table) {
     @outcomes.push("replaced")
   } else if @model.id_of(at) is some(id) and @db.rows.has(id) {
     return  // Only the database could tell that this key is taken.
+  } else if @model.follows_another(at) {
+    @outcomes.push("created with a gone record's key")
   }
 
   var others = Fields(), fields = List<Field>(), links = List<(Text, Record)>()
@@ -293,8 +323,7 @@ fn World.blunder(edit self, at: Int) -> Reason? {
 
   // A row with this record's key, whose other fields mustn't be taken in.
   id = try @model.id_of(at)
-  var row = Map.of(editable_fields(table), field => (copy field, @any_cell(table, field)))
-  for position, field in key_names(table) { row[field] = id.1[position] }
+  var row = @any_row(id)
   key_field = @one_of(key_names(table))
   reference = try @rng.choice(table.references)
   if not @model.owns_key(at)
@@ -372,7 +401,7 @@ fn World.act(edit self) {
   editable = @model.positions(thing => thing.exists and thing.is_loaded)
   at = @rng.choice(editable)
   id = @rng.choice(@db.rows.keys())
-  match (@rng.below(17), at, id) {
+  match (@rng.below(18), at, id) {
     (0..=3, some(it), _) => @set(it, @one_of(editable_fields(@model.things[it].table)))
     (4, some(it), _) => @delete(it)
     (5, _, some(it)) => _ = @load(it)
@@ -380,6 +409,7 @@ fn World.act(edit self) {
     (7..=10, _, some(it)) => @change_elsewhere(it)
     (11, _, _) => @create_several()
     (12 | 13, _, _) => @create(table)
+    (14, _, _) => @insert_elsewhere()
     else => @try_blunder()
   }
 
@@ -489,8 +519,8 @@ fn World.save(edit self) {
   if @one_in(10) { return @outcomes.push("commit failed") }
 
   has_reused = model
-    .positions(thing => thing.has_lost_key and thing.record is not none)
-    .any(at => not @model.things[at].has_lost_key)
+    .positions(thing => thing.lost_key_to is not none and thing.record is not none)
+    .any(at => @model.things[at].lost_key_to is none)
   @outcomes.push(if has_reused { "key reused" } else { "saved" })
   @db = db
   @model = model
@@ -518,6 +548,8 @@ const common_outcomes: List<Text> = [
   "dangling",
   "replaced",
   "loaded under a replacement",
+  "created with a gone record's key",
+  "loaded with a gone record's key",
   "changed under an edit",
   "relinked under a delete",
   "key reused",
