@@ -10,8 +10,8 @@ import ./schema { Schema, Table }
 import ./value { Field, Value }
 import ./write { Delete, Insert, Planned, Update, Write }
 
-// Stands for one record. It works with the session that it came from, and with those that `save`
-// makes from that one.
+// Stands for one record for good. It works with the session that it came from, and with those that
+// `save` makes from that one.
 pub type Record { index: Size }
 
 pub Record is Equal
@@ -26,19 +26,28 @@ type Image { values: Map<Text, Value>, links: Links }
 
 // Where a wanted image came from. One that's `created` owes nothing to the stored image, which can
 // only be that of a deleted record with the same key. It counts as `loaded` once it's saved.
-type Origin = key_alone | loaded | created
+type Origin = key_alone | loaded | created | deleted
 
-// An entry with neither image only reserves its key, so that a key always means the same record.
-// The key is none until the database has generated it.
+// An entry with neither image, unless it's deleted, reserves its key for the next record to have
+// it. The key is none until the database has generated it.
 type Entry {
   table: Size,
   key: Key?,
+  // The first entry that had this key, which is this one unless the key has been reused.
+  first: Size,
   stored: Image? = none,
   wanted: Image? = none,
   origin: Origin = :key_alone,
 }
 
-pub type Session { schema: Schema, entries: List<Entry>, by_key: Map<(Size, Key), Size> }
+pub type Session {
+  schema: Schema,
+  entries: List<Entry>,
+  // The first entry that had each key.
+  by_key: Map<(Size, Key), Size>,
+  // For the first entry of a key that has been reused, the entries that the key may mean now.
+  holders: Map<Size, List<Size>>,
+}
   // No stored record refers to one that isn't stored, which is what the planner starts from.
   claim every entry in @entries {
     if entry.stored is some(image) { refers_to_stored(@entries, image) }
@@ -84,7 +93,7 @@ fn rejected_field(table: Table, field: Str, reason: Reason) -> Rejected {
 }
 
 pub fn Session.new(take schema: Schema) -> Session {
-  Session { schema, entries: [], by_key: Map() }
+  Session { schema, entries: [], by_key: Map(), holders: Map() }
 }
 
 // A field's value, with the session's edits. It's none if the record doesn't exist, the field was
@@ -131,6 +140,9 @@ fn Session.table_of(self, index: Size) -> read Table {
 fn Session.table_named(self, name: Str) -> Size fails Rejected {
   @schema.tables.position(name) else fail Rejected { subject: name, reason: :unknown_table }
 }
+
+// Whether a record has been deleted and has no row, so that its key can never mean it again.
+fn Entry.is_gone(self) -> Bool { @origin is :deleted and @stored is none }
 
 fn Entry.has_new_values(self) -> Bool {
   claim result

@@ -7,7 +7,7 @@ part of session
 // the links, as the target itself. One that's left out is null. A generated key may be left out or
 // null.
 //
-// If a record with this key was deleted in the session, the new one takes its place, and is
+// If a stored record with this key has been deleted, the new one takes its place, and is
 // returned as the same Record.
 pub fn Session.create(
   edit self,
@@ -40,8 +40,9 @@ pub fn Session.create(
   }
 
   if needs_generated_key(declared, fields) {
-    @entries.push(Entry { table, key: none, wanted: image, origin: :created })
-    return Record { index: @entries.size - 1 }
+    index = @entries.size
+    @entries.push(Entry { table, key: none, first: index, wanted: image, origin: :created })
+    return Record { index }
   }
 
   record = Record { index: @entry_for(table, @key_from(table, fields, image.links)) }
@@ -119,7 +120,9 @@ pub fn Session.delete(edit self, record: Record) fails Rejected {
   claim if fails { identical(self, old self) }
 
   @check_editable(record)
-  @entries[record.index].wanted = none
+  edit entry = @entries[record.index]
+  entry.wanted = none
+  entry.origin = :deleted
 }
 
 // Until a record is loaded its references are unknown, so its writes couldn't be ordered.

@@ -2,8 +2,8 @@
 
 part of session
 
-// A key field that's a reference holds its target's entry and not a value, so that the key stays
-// the same when the target's is generated.
+// A key field that's a reference holds the first entry with its target's key, and not a value. So
+// the key stays the same when the target's is generated, and whichever record has the target's key.
 type KeyPart = bool(Bool) | int(Int) | text(Text) | bytes(List<u8>) | key_of(Size)
 type Key = List<KeyPart>
 
@@ -23,7 +23,7 @@ fn KeyPart.of_value(value: Value) -> KeyPart? {
 
 // Returns the record that has this key, unless the session doesn't know of it or it was deleted.
 pub fn Session.find(self, table_name: Str, key: [Value]) -> Record? fails Rejected {
-  index = try @find_entry(@table_with_key(table_name, key), key)
+  index = try @holder(try @find_first(@table_with_key(table_name, key), key))
   if @entries[index].wanted is none { none } else { Record { index } }
 }
 
@@ -36,13 +36,14 @@ fn Session.table_with_key(self, name: Str, key: [Value]) -> Size fails Rejected 
   table
 }
 
+// The first entry that had a key.
 // allow(may-not-terminate): each level is another table, since a schema has no loop of keys.
-fn Session.find_entry(self, table: Size, values: [Value]) -> Size? {
+fn Session.find_first(self, table: Size, values: [Value]) -> Size? {
   var key = Key()
   for position, field in @schema.tables.value_at(table).key_fields() {
     key.push(
       if @target_table(table, field) is some(to) {
-        :key_of(try @find_entry(to, [values[position]]))
+        :key_of(try @find_first(to, [values[position]]))
       } else {
         try KeyPart.of_value(values[position])
       }
@@ -52,7 +53,18 @@ fn Session.find_entry(self, table: Size, values: [Value]) -> Size? {
   @by_key.get((table, key))
 }
 
-// Returns the entry for a key, and reserves one if there's none.
+// The entry that another's key means now, if it means any.
+fn Session.holder(self, index: Size) -> Size? {
+  @holders_of(index).first_where(holder => not @entries[holder].is_gone())
+}
+
+// The entries that have the same key as this one, apart from some that are gone.
+fn Session.holders_of(self, index: Size) -> List<Size> {
+  first = @entries[index].first
+  @holders.get(first) else [first]
+}
+
+// Returns the entry that a key means, and reserves one if there's none.
 fn Session.entry_for(edit self, table: Size, take key: Key) -> Size {
   proved require table < @schema.tables.size
     and is_key_of(@schema.tables.value_at(table), key, @entries.size)
@@ -61,8 +73,14 @@ fn Session.entry_for(edit self, table: Size, take key: Key) -> Size {
     and @entries[result].table == table
     and @entries[result].key == old key
 
-  index = @by_key.get_or_insert((table, key), @entries.size)
-  if index == @entries.size { @entries.push(Entry { table, key }) }
+  index = @entries.size
+  first = copy @by_key.get_or_insert((table, key), index)
+  if first != index {
+    if @holder(first) is some(holder) { return holder }
+    @holders[first] = [index]
+  }
+
+  @entries.push(Entry { table, key, first })
   index
 }
 
@@ -79,17 +97,31 @@ fn Session.entry_for_values(edit self, table: Size, values: [Value]) -> Size fai
   @entry_for(table, key)
 }
 
-// What a value means in a field that's a reference or part of a key.
+// What a value means in a field that's part of a key.
 fn Session.key_part(edit self, table: Size, field: Str, value: Value) -> KeyPart fails Rejected {
   claim @only_reserves(old self)
   claim if succeeds and result is :key_of(target) {
     target < @entries.size and @schema.tables.value_at(table).slot_of(field) is not none
   }
 
-  part = KeyPart.of_value(value)
-    else fail rejected_field(@schema.tables.value_at(table), field, :bad_key)
-  to = @target_table(table, field) else return part
-  :key_of(@entry_for_values(to, [value]))
+  if @schema.tables.value_at(table).slot_of(field) is none {
+    return @plain_part(table, field, value)
+  }
+
+  :key_of(@entries[@target_for(table, field, value)].first)
+}
+
+fn Session.plain_part(self, table: Size, field: Str, value: Value) -> KeyPart fails Rejected {
+  KeyPart.of_value(value) else fail rejected_field(@schema.tables.value_at(table), field, :bad_key)
+}
+
+// The entry that a value means in a field that's a reference.
+fn Session.target_for(edit self, table: Size, field: Str, value: Value) -> Size fails Rejected {
+  claim @only_reserves(old self)
+  claim if succeeds { result < @entries.size }
+
+  _ = @plain_part(table, field, value)
+  @entry_for_values(@target_table(table, field) else panic("the field is a reference"), [value])
 }
 
 // The table that a field refers to, if it's a reference.

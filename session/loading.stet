@@ -79,9 +79,7 @@ fn Session.image_of(edit self, table: Size, fields: [Field]) -> Image fails Reje
 
 fn Session.target_of_value(edit self, table: Size, field: Str, value: Value) -> Size?
     fails Rejected {
-  if value is :null { return none }
-  :key_of(target) = @key_part(table, field, value) else panic("the field is a reference")
-  target
+  if value is :null { none } else { @target_for(table, field, value) }
 }
 
 // Collects a record's key from its fields, and from its links where a key field is a reference.
@@ -100,7 +98,8 @@ fn Session.key_from(self, table: Size, fields: [Field], links: Links) -> Key fai
   declared = @schema.tables.value_at(table)
   declared.key_fields().map(name => {
     if declared.slot_of(name) is some(slot) {
-      KeyPart.key_of(links[slot].target else fail rejected_field(declared, name, :missing_field))
+      target = links[slot].target else fail rejected_field(declared, name, :missing_field)
+      KeyPart.key_of(@entries[target].first)
     } else {
       (_, value) = fields.first_where(((field, _)) => field == name)
         else fail rejected_field(declared, name, :missing_field)
@@ -187,7 +186,8 @@ fn Session.unloaded_image(self, index: Size) -> Image {
   table = @table_of(index)
   key = @entries[index].key else panic("the entry was found by its key")
   links = table.references.map(reference => {
-    if table.key_position(reference.field) is some(position) and key[position] is :key_of(target) {
+    if table.key_position(reference.field) is some(position) and key[position] is :key_of(first) {
+      target = @holder(first) else panic("looking up a key reserves those that it refers to")
       Link { target, is_required: true }
     } else {
       Link { target: none, is_required: false }
@@ -201,7 +201,7 @@ fn Session.unloaded_image(self, index: Size) -> Image {
 fn Entry.refresh(edit self, take fresh: Image) {
   spec was = old self
   claim @table == was.table and @key == was.key
-  claim @origin == if was.origin is :created { Origin.created } else { Origin.loaded }
+  claim @origin == if was.origin is :key_alone { Origin.loaded } else { was.origin }
   claim was.stored is some(before) and @stored is some(after) and takes_in(old fresh, before, after)
   claim (@wanted is none) == (was.wanted is none)
   claim if was.stored is some(base) and was.wanted is some(before) and @wanted is some(after) {

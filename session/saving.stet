@@ -156,8 +156,8 @@ fn Session.accept_key(edit self, index: Size, reported: Value?) fails BadGenerat
 
   // A database may reuse the key of a record that an earlier save deleted. It can't be one that
   // this save deletes, since the inserts come first.
-  if @by_key.get((table, key)) is some(holder)
-      and @status(Record { index: holder }) is not :absent {
+  if @by_key.get((table, key)) is some(first)
+      and @holders_of(first).any(holder => @status(Record { index: holder }) is not :absent) {
     fail @bad_key(index, :in_use)
   }
 

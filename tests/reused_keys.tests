@@ -47,3 +47,20 @@ test "a deleted record doesn't come back when the database gives its key to anot
   expect session.delete(mine) fails Rejected { reason: :no_such_record, .. }
   expect planned(session) == []
 }
+
+test "nor does one that was never saved, and what referred to it still does" {
+  var session = office()
+  cy = session.create("user", [("login", :text("cy"))])
+  tag = session.create("tag", [("user", :text("cy")), ("word", :text("x"))])
+  session.delete(cy)
+  other = match each(0..3) {
+    0 => session.create("user", [("login", :text("cy"))])
+    1 => session.load("user", [("login", :text("cy"))])
+    else => session.assume_stored("user", [:text("cy")])
+  }
+
+  expect other != cy and session.status(cy) == :absent
+  expect session.find("user", [:text("cy")]) == other
+  expect session.find("tag", [:text("cy"), :text("x")]) == tag and session.target(tag, "user") == cy
+  expect session.plan() fails :dangling_reference(_, "user 'cy'")
+}

@@ -134,7 +134,8 @@ test "a record that was deleted, and that someone else has put back, has to be l
   ann = load_customer(edit session, 7, "Ann")
   session.delete(ann)
   session = session.save(_ => none)
-  expect session.assume_stored("customer", [:int(7)]) == ann
-  expect session.status(ann) == :not_loaded and session.get(ann, "name") is none
-  expect session.delete(ann) fails Rejected { reason: :not_loaded, .. }
+  other = session.assume_stored("customer", [:int(7)])
+  expect other != ann and session.status(ann) == :absent
+  expect session.status(other) == :not_loaded and session.get(other, "name") is none
+  expect session.delete(other) fails Rejected { reason: :not_loaded, .. }
 }
