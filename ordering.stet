@@ -27,13 +27,13 @@ pub fn prerequisite(record: Size, link: Link, self_links: SelfLinks) -> Size? {
 }
 
 // Orders all the records. The target of an optional link comes first too, unless that link is part
-// of a loop.
-pub fn sort(rows: [Links], self_links: SelfLinks) -> Sorted {
+// of a loop. The `urgent` records, and those that they lead to, come before the rest.
+pub fn sort(rows: [Links], self_links: SelfLinks, urgent: [Int] = []) -> Sorted {
   claim if result is :order(order) { is_order(rows, self_links, order) }
   claim if result is :loop(hops) { is_loop(rows, self_links, hops) }
 
   var search = Search { marks: List.filled(rows.size, Mark.unseen) }
-  for start in preferred_order(rows) {
+  for start in preferred_order(rows, urgent) {
     if search.place(rows, self_links, start) is some(hops) { return :loop(hops) }
   }
 
@@ -47,7 +47,7 @@ pub fn sort(rows: [Links], self_links: SelfLinks) -> Sorted {
 
 // An order that only goes against links that are part of a loop, and against few of those. It takes
 // no notice of which links are required.
-fn preferred_order(rows: [Links]) -> List<Size> {
+fn preferred_order(rows: [Links], urgent: [Int]) -> List<Size> {
   links = graph.Graph.of(rows, (edit edges, row) => {
     for link in row {
       if link.target is some(target) { edges.add(target) }
@@ -55,8 +55,12 @@ fn preferred_order(rows: [Links]) -> List<Size> {
   })
 
   components = links.strongly_connected_components()
-  var records = links.postorder(List.filled_by(rows.size, record => record))
-  records.sort_by_int(record => Int(components.labels[record]))
+  var records = links.postorder(urgent + List.filled_by(rows.size, record => Int(record)))
+
+  // The search leaves a component only after it has left all that the component leads to.
+  var ends = List.filled(components.count, 0)
+  for at, record in records { ends[components.labels[record]] = at }
+  records.sort_by_int(record => ends[components.labels[record]])
   records.map(record => Size(record))
 }
 

@@ -1,14 +1,18 @@
 fn needs(target: Size) -> Link { Link { target, is_required: true } }
 fn likes(target: Size) -> Link { Link { target, is_required: false } }
 
-fn sorted_records(rows: [Links]) -> List<Size> {
-  :order(order) = sort(rows, :are_loops) else panic("there's no loop")
+fn sorted_records(rows: [Links], urgent: [Int] = []) -> List<Size> {
+  :order(order) = sort(rows, :are_loops, urgent) else panic("there's no loop")
   order.records
 }
 
 expect sorted_records([]) == []
 expect sorted_records([[], [], []]) == [0, 1, 2]
 expect sorted_records([[likes(2)], [], [needs(1)]]) == [1, 2, 0]
+
+test "urgent records come first, each after what it leads to" {
+  expect sorted_records([[], [], [likes(1)], [], [needs(3)]], urgent: [4, 2]) == [3, 4, 1, 2, 0]
+}
 
 test "a loop is broken at its optional link, wherever the search begins" {
   expect sorted_records([[likes(1)], [needs(2)], [needs(0)]]) == [0, 2, 1]
@@ -54,18 +58,21 @@ test "in every graph of three records, only an optional link in a loop points fo
   }
 }
 
-test "in larger graphs too" (links: List<(u8, u8, Bool)>) {
+test "in larger graphs too, whichever records are urgent" (
+  links: List<(u8, u8, Bool)>,
+  urgent: List<u8>,
+) {
   var rows = List.filled(12, Links())
   for (from, to, is_required) in links {
     rows[from % 12].push(Link { target: to % 12, is_required })
   }
 
-  expect_sorted(rows)
+  expect_sorted(rows, urgent.map(record => Int(record % 12)))
 }
 
-fn expect_sorted(rows: [Links]) {
+fn expect_sorted(rows: [Links], urgent: [Int] = []) {
   has_loop = List.filled_by(rows.size, record => leads(rows, record, record, true)).has(true)
-  :order(order) = sort(rows, :are_loops) else {
+  :order(order) = sort(rows, :are_loops, urgent) else {
     expect has_loop
     return
   }
