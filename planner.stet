@@ -1,7 +1,8 @@
 // Works out the steps that take the database from its stored records to the wanted ones, with every
-// reference valid after each step. It sees only links, and knows nothing of tables, keys or values.
+// reference valid after each step. It sees only links and which records share a key, and knows
+// nothing of tables or values.
 
-part planner/rules
+part planner/replacing, planner/rules
 
 import ./ordering { Hop, Link, Links, Order }
 
@@ -12,13 +13,22 @@ pub type Row = Links?
 // One write. It's an insert if `before` is none, a delete if `after` is, and otherwise an update.
 pub data Step { record: Size, before: Row, after: Row }
 
-// Why no steps can do it. The hops of a deleted loop are stored links, and the others wanted ones.
-pub type Obstacle = broken_link(Hop) | new_loop(List<Hop>) | deleted_loop(List<Hop>)
+// Why no steps can do it. The hops of a deleted loop are stored links, and those of a new loop or a
+// broken link wanted ones. If there's no order, each record waits for the next, and the last for
+// the first.
+pub type Obstacle =
+  | broken_link(Hop)
+  | new_loop(List<Hop>)
+  | deleted_loop(List<Hop>)
+  | no_order(List<Wait>)
 
-// Returns the inserts, then the updates, and then the deletes. `has_new_values` flags the records
-// that need an update even if their links are the same.
-pub fn plan(stored: [Row], wanted: [Row], has_new_values: [Bool]) -> List<Step> fails Obstacle {
-  require stored.size == wanted.size, stored.size == has_new_values.size
+// Returns any replacements with the steps that they wait for, and then the other inserts, updates
+// and deletes, in that order. `has_new_values` flags the records that need an update even if their
+// links are the same. `keys` gives each record the number of a record, which those that share a key
+// have in common.
+pub fn plan(stored: [Row], wanted: [Row], has_new_values: [Bool], keys: [Size]) -> List<Step>
+    fails Obstacle {
+  require stored.size == wanted.size, stored.size == has_new_values.size, stored.size == keys.size
   require find_broken_link(stored) is none
   proved require is_sound(stored)
 
@@ -79,7 +89,8 @@ pub fn plan(stored: [Row], wanted: [Row], has_new_values: [Bool]) -> List<Step> 
     :loop(hops) => fail :deleted_loop(hops)
   }
 
-  var script = Script { stored, wanted, has_new_values, rows: copy stored }
+  var script = Script { stored, wanted, has_new_values, keys, rows: copy stored }
+  script.insert_replacements()
   script.insert_new(new_order)
   script.update_kept()
   script.unlink_deleted(deleted_order)
@@ -138,6 +149,7 @@ type Script {
   stored: [Row],
   wanted: [Row],
   has_new_values: [Bool],
+  keys: [Size],
   rows: List<Row>,
   steps: List<Step> = [],
 }
@@ -178,6 +190,10 @@ fn Script.write(edit self, record: Size, take after: Row) {
 }
 
 // A link to a record that isn't there yet is left empty, for `update_kept` to fill.
+fn Script.insert(edit self, record: Size, links: Links) {
+  @write(record, emptied(links, target => @rows[target] is none))
+}
+
 fn Script.insert_new(edit self, order: Order) {
   proved require @is_valid(), @rows == @stored, puts_targets_first(order, @wanted, @stored, false)
   proved require @steps.is_empty()
@@ -201,9 +217,7 @@ fn Script.insert_new(edit self, order: Order) {
       }
     }
 
-    if @wanted[record] is some(links) and @stored[record] is none {
-      @write(record, emptied(links, target => @rows[target] is none))
-    }
+    if @wanted[record] is some(links) and @rows[record] is none { @insert(record, links) }
   }
 }
 
@@ -237,8 +251,11 @@ fn Script.update_kept(edit self) {
       row == if other < record { @wanted[other] else @stored[other] } else { (old @rows)[other] }
     }
 
+    // New values go with the update that completes a record's links, which may have been made
+    // already.
     row = @wanted[record]
-    if row is not none and (@rows[record] != row or @has_new_values[record]) { @write(record, row) }
+    needs_values = @has_new_values[record] and @stored[record] == row
+    if row is not none and (@rows[record] != row or needs_values) { @write(record, row) }
   }
 }
 

@@ -101,11 +101,13 @@ fn Session.steps(self) -> List<Step> fails Refusal {
 
   stored = @entries.map(entry => entry.stored.map(image => copy image.links))
   wanted = @entries.map(entry => entry.wanted.map(image => copy image.links))
-  planner.plan(stored, wanted, @entries.map(entry => entry.has_new_values())) catch obstacle {
+  has_new_values = @entries.map(entry => entry.has_new_values())
+  planner.plan(stored, wanted, has_new_values, @entries.map(entry => entry.first)) catch obstacle {
     fail match obstacle {
       :broken_link(hop) => @refusal_of_link(hop)
       :new_loop(hops) => Refusal.new_loop(hops.map(hop => @member(hop)))
       :deleted_loop(hops) => Refusal.deleted_loop(hops.map(hop => @member(hop)))
+      :no_order(_) => panic("a new record doesn't yet take a stored one's key")
     }
   }
 }
