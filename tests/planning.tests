@@ -1,6 +1,6 @@
 import unitofwork { Member, Value }
 
-import ./shop { load_customer, load_order, planned, shop }
+import ./shop { load_customer, load_order, planned, refusal, shop }
 
 test "only net changes are written" {
   var session = shop()
@@ -62,11 +62,6 @@ test "a key that's a reference waits for the key that it comes from" {
     "insert wallet (customer = #1)",
     "insert payment (wallet = #1) -> id",
   ]
-}
-
-fn refusal(session: unitofwork.Session) -> Text {
-  _ = session.plan() catch e { return "{e}" }
-  "accepted"
 }
 
 test "a loop of required references is refused, and its members are named" {

@@ -2,7 +2,7 @@
 
 import unitofwork { Record, Reference, Rejected, Schema, Session, Table }
 
-import ./shop { planned }
+import ./shop { planned, refusal }
 
 // A session that has loaded the users 'ann' and 'bo'.
 fn office() -> Session {
@@ -37,6 +37,16 @@ fn load_document(edit session: Session, id: Int, owner: Str) -> Record {
   session.load("document", [("id", :int(id)), ("owner", :text(owner)), ("reviewer", :null)])
 }
 
+fn user(session: Session, login: Str) -> Record {
+  session.find("user", [:text(login)]) else panic("{login} is a user")
+}
+
+// Deletes a user, and creates one with the same login.
+fn replace_user(edit session: Session, login: Str) -> Record {
+  session.delete(user(session, login))
+  session.create("user", [("login", :text(login))])
+}
+
 test "a deleted record doesn't come back when the database gives its key to another" {
   var session = office()
   mine = load_document(edit session, 1, "ann")
@@ -63,4 +73,93 @@ test "nor does one that was never saved, and what referred to it still does" {
   expect session.find("user", [:text("cy")]) == other
   expect session.find("tag", [:text("cy"), :text("x")]) == tag and session.target(tag, "user") == cy
   expect session.plan() fails :dangling_reference(_, "user 'cy'")
+}
+
+test "a record that takes a deleted one's key is a fresh row" {
+  var session = office()
+  ann = user(session, "ann")
+  session.delete(ann)
+  annika = session.create("user", [("login", :text("ann")), ("name", :text("Annika"))])
+  expect annika != ann and user(session, "ann") == annika
+  expect session.status(ann) == :deleted and session.status(annika) == :new
+  expect load_ann(edit session) == ann and session.assume_stored("user", [:text("ann")]) == ann
+  expect session.status(ann) == :deleted and session.get(annika, "state") is none
+  expect planned(session)
+    == ["delete user (login = 'ann')", "insert user (login = 'ann', name = 'Annika')"]
+
+  session = session.save(_ => none)
+  expect session.status(ann) == :absent and session.status(annika) == :unchanged
+  expect session.set(ann, "name", :null) fails Rejected { reason: :no_such_record, .. }
+}
+
+test "a required reference can neither stay with a replaced record nor move to its replacement" {
+  var session = office()
+  document = load_document(edit session, 1, "ann")
+  annika = replace_user(edit session, "ann")
+  expect refusal(session)
+    == "document 1 refers by owner to user 'ann', which is deleted or isn't in the session"
+
+  session.link(document, "owner", annika)
+  expect refusal(session)
+    == "required references leave no order in which to replace user 'ann': document 1 (owner)"
+
+  session.set(document, "owner", :text("bo"))
+  expect planned(session) == [
+    "update document (id = 1) set owner = 'bo'",
+    "delete user (login = 'ann')",
+    "insert user (login = 'ann')",
+  ]
+}
+
+test "an optional reference is emptied until the replacement is there, which may be created later" {
+  var session = office()
+  document =
+    session.load("document", [("id", :int(2)), ("owner", :text("bo")), ("reviewer", :text("ann"))])
+  session.delete(user(session, "ann"))
+  session.set(document, "reviewer", :text("ann"))
+  _ = session.create("user", [("login", :text("ann"))])
+  expect planned(session) == [
+    "update document (id = 2) set reviewer = null",
+    "delete user (login = 'ann')",
+    "insert user (login = 'ann')",
+    "update document (id = 2) set reviewer = 'ann'",
+  ]
+}
+
+test "records are deleted and inserted even if they look alike" {
+  var session = office()
+  session.delete(session.load("tag", [("user", :text("ann")), ("word", :text("x"))]))
+  session.delete(user(session, "ann"))
+  _ = session.create("user", [
+    ("login", :text("ann")),
+    ("name", :text("Ann")),
+    ("state", :text("locked")),
+  ])
+  _ = session.create("tag", [("user", :text("ann")), ("word", :text("x"))])
+  expect planned(session) == [
+    "delete tag (user = 'ann', word = 'x')",
+    "delete user (login = 'ann')",
+    "insert user (login = 'ann', name = 'Ann', state = 'locked')",
+    "insert tag (user = 'ann', word = 'x')",
+  ]
+}
+
+test "an update goes between two replacements if it has to" {
+  var session = office()
+  document = load_document(edit session, 3, "bo")
+  _ = replace_user(edit session, "bo")
+  session.link(document, "owner", replace_user(edit session, "ann"))
+  expect planned(session) == [
+    "delete user (login = 'ann')",
+    "insert user (login = 'ann')",
+    "update document (id = 3) set owner = 'ann'",
+    "delete user (login = 'bo')",
+    "insert user (login = 'bo')",
+  ]
+}
+
+test "deleting a replacement leaves just the first delete" {
+  var session = office()
+  session.delete(replace_user(edit session, "ann"))
+  expect planned(session) == ["delete user (login = 'ann')"]
 }

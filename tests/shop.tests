@@ -44,3 +44,8 @@ pub fn load_order(edit session: Session, id: Int, customer: Int) -> Record fails
 }
 
 pub fn planned(session: Session) -> List<Text> { session.plan().map(write => "{write}") }
+
+pub fn refusal(session: Session) -> Text {
+  _ = session.plan() catch e { return "{e}" }
+  "accepted"
+}
