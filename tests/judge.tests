@@ -34,7 +34,7 @@ pub fn expect_alike(edit model: Model, session: Session, at: Int) {
   thing = copy model.things[at]
   if model.id_of(at) is some((table, key)) and not model.has_lost_key(at) {
     found = session.find(table, key.map(cell => cell.value()))
-    if model.find(thing.table, thing.key) is some(holder) and model.things[holder].exists {
+    if model.find(thing.table, thing.key, :change) is some(holder) and model.things[holder].exists {
       bind(edit model, holder, found else panic("its key finds it"))
     } else {
       expect found is none
@@ -110,6 +110,44 @@ pub fn record_of(write: Write<Value>) -> Record {
 
 // Expects that these are just the writes that the model calls for, and returns their kinds.
 pub fn confirm_writes(model: Model, writes: [Write<Value>]) -> List<Text> {
+  for write in writes { _ = position_of(model, record_of(write)) }
+  replaces = model.positions(_ => true).any(at => model.rival(at) is not none)
+  if replaces { confirm_replacing(model, writes) } else { confirm_staged(model, writes) }
+}
+
+// A record may take several updates, but only if no order does without them.
+fn confirm_replacing(model: Model, writes: [Write<Value>]) -> List<Text> {
+  var kinds: List<Text> = ["replaced"]
+  is_direct = model.has_order(may_split: false)
+  for at, thing in model.things {
+    own = writes.filter(write => record_of(write) == thing.record)
+    updates = own.filter_map(write => if write is :update(update) { update } else { none })
+    match (thing.status(), own[..]) {
+      (:new, [:insert(_)] | [:insert(_), :update(_)]) => {}
+      (:deleted, [.., :delete(_)]) => expect updates.size == own.size - 1
+      (:changed, [_, ..]) => expect updates.size == own.size
+      (:unchanged | :not_loaded | :absent, []) => {}
+      else => panic("{name_of(model, at)} got the wrong writes: {writes}")
+    }
+
+    expect own.size <= 1 or not is_direct
+    if own.size > 1 { kinds.push("split a {thing.status()} record") }
+
+    // A field is given its new value once. Before that it can only be emptied, if it's a reference.
+    var done = Set<Text>()
+    for (field, value) in updates.flat_map(update => update.fields) {
+      expect not done.has(field) and (thing.edits.has(field) or thing.is_deleted)
+      if value is :null and not columns.has(field) { continue }
+      datum = thing.now(field) else panic("{field} was made up")
+      expect model.cell_of(datum) is none or model.cell_of(datum) == Cell.of(value)
+      done.add(field)
+    }
+  }
+
+  kinds
+}
+
+fn confirm_staged(model: Model, writes: [Write<Value>]) -> List<Text> {
   var kinds = List<Text>()
   expect writes
     .map(write => match write {
@@ -118,7 +156,6 @@ pub fn confirm_writes(model: Model, writes: [Write<Value>]) -> List<Text> {
       :delete(_) => 2
     })
     .is_sorted()
-  for write in writes { _ = position_of(model, record_of(write)) }
   for at, thing in model.things {
     status = thing.status()
     expect not model.leads(at, at, status, true) or status is not (:new | :deleted)

@@ -20,8 +20,6 @@ pub data Thing {
   is_stored: Bool = false,
   exists: Bool = false,
   is_loaded: Bool = false,
-  // Whether it came from `create`, and hasn't been saved since.
-  is_created: Bool = false,
   is_deleted: Bool = false,
   // The new thing for which the database has since generated this one's key.
   lost_key_to: Int? = none,
@@ -52,21 +50,19 @@ pub fn Thing.set(edit self, field: Str, datum: Datum) {
   if @seen.get(field) == datum { _ = @edits.swap_remove(field) } else { @edits[field] = datum }
 }
 
-pub fn Thing.create(edit self, fields: Fields) {
+pub fn Thing.create(edit self, key: Fields, fields: Fields) {
+  @key = key
   @exists = true
   @is_loaded = true
-  @is_created = true
-  @is_deleted = false
-  for field in @seen.keys() + @table.references.map(reference => copy reference.field) {
-    if not @key.has(field) { @set(field, :plain(:null)) }
+  for reference in @table.references {
+    if not @key.has(reference.field) { @edits[reference.field] = :plain(:null) }
   }
 
-  for field, datum in fields { @set(field, datum) }
+  for field, datum in fields { @edits[field] = datum }
 }
 
 pub fn Thing.delete(edit self) {
   @exists = false
-  @is_created = false
   @is_deleted = true
   @edits.clear()
 }
@@ -76,12 +72,14 @@ pub fn Thing.commit(edit self) {
   if not @exists { @seen.clear() }
   @edits.clear()
   @is_stored = @exists
-  @is_created = false
 }
 
 pub fn reference_at(table: Table, field: Str) -> Reference? {
   table.references.first_where(reference => reference.field == field)
 }
+
+// Where a key is given: in a row from the database, or in an edit.
+pub type Source = row | change
 
 pub data Model { tables: List<Table>, things: List<Thing> = [] }
 
@@ -108,9 +106,22 @@ fn Model.with_key(self, table: Table, key: Fields) -> List<Int> {
   @positions(thing => @are_alike(thing, sought))
 }
 
-// The thing that a key means, if there's one yet.
-pub fn Model.find(self, table: Table, key: Fields) -> Int? {
-  @with_key(table, key).first_where(at => not @things[at].is_gone())
+// The thing that a key means, if there's one yet. In an edit that's never a deleted one. In a row
+// it's the stored one, and never a new one whose key refers to other things than the row's does.
+pub fn Model.find(self, table: Table, key: Fields, source: Source) -> Int? {
+  holders = @with_key(table, key)
+  living = holders.filter(at => not @things[at].is_deleted)
+  if source is :change { return living.first() }
+  holders.first_where(at => @things[at].is_stored)
+    else living.first_where(at => not @things[at].exists or @things[at].key == key)
+}
+
+// The other thing that has this one's key, if one is to take the other's place.
+pub fn Model.rival(self, at: Int) -> Int? {
+  thing = @things[at]
+  @with_key(thing.table, thing.key).first_where(other => {
+    (thing.status(), @things[other].status()) is (:new, :deleted) | (:deleted, :new)
+  })
 }
 
 // Whether a thing has the key of one that's gone.
@@ -125,10 +136,10 @@ pub fn Model.has_lost_key(self, at: Int) -> Bool {
     or thing.key.any((_, datum) => datum is :thing(target) and @has_lost_key(target))
 }
 
-// Whether the values of a thing's key still mean that thing.
+// Whether the values of a thing's key still mean that thing in an edit.
 pub fn Model.owns_key(self, at: Int) -> Bool {
   thing = @things[at]
-  not @has_lost_key(at) and @find(thing.table, thing.key) == at
+  not @has_lost_key(at) and @find(thing.table, thing.key, :change) == at
 }
 
 // Gives a thing the key that was reported for it, or says what's wrong with that.
@@ -145,8 +156,8 @@ pub fn Model.accept_key(edit self, at: Int, reported: Cell?) -> KeyFault? {
 }
 
 // Returns the thing that a key means, and adds one if there's none.
-pub fn Model.thing_for(edit self, table: Table, key: Fields) -> Int {
-  at = @find(table, key) else {
+pub fn Model.thing_for(edit self, table: Table, key: Fields, source: Source) -> Int {
+  at = @find(table, key, source) else {
     @things.push(Thing { table, key })
     return @things.size - 1
   }
@@ -156,16 +167,20 @@ pub fn Model.thing_for(edit self, table: Table, key: Fields) -> Int {
   at
 }
 
-pub fn Model.thing_with_id(edit self, id: RowId) -> Int {
-  table = @table(id.0)
-  var key = Fields()
-  for at, field in key_names(table) { key[field] = @datum_for(table, field, id.1[at]) }
-  @thing_for(table, key)
+pub fn Model.thing_with_id(edit self, id: RowId, source: Source) -> Int {
+  @thing_for(@table(id.0), @key_of(id, source), source)
 }
 
-pub fn Model.datum_for(edit self, table: Table, field: Str, cell: Cell) -> Datum {
+pub fn Model.key_of(edit self, id: RowId, source: Source) -> Fields {
+  table = @table(id.0)
+  var key = Fields()
+  for at, field in key_names(table) { key[field] = @datum_for(table, field, id.1[at], source) }
+  key
+}
+
+pub fn Model.datum_for(edit self, table: Table, field: Str, cell: Cell, source: Source) -> Datum {
   reference = reference_at(table, field) else return :plain(cell)
-  if cell is :null { :plain(:null) } else { :thing(@thing_with_id((reference.to, [cell]))) }
+  if cell is :null { :plain(:null) } else { :thing(@thing_with_id((reference.to, [cell]), source)) }
 }
 
 // It's none while it waits for a generated key.
@@ -184,18 +199,14 @@ pub fn Model.id_of(self, at: Int) -> RowId? {
 }
 
 pub fn Model.load(edit self, id: RowId, row: Row) -> Int {
-  at = @thing_with_id(id)
+  at = @thing_with_id(id, :row)
   table = copy @things[at].table
   @note_stored(at)
   for field, cell in row {
     if @things[at].key.has(field) { continue }
-    datum = @datum_for(table, field, cell)
+    datum = @datum_for(table, field, cell, :row)
     if datum is :thing(target) { @note_stored(target) }
-    shown = @things[at].now(field) else Datum.plain(:null)
     @things[at].seen[field] = datum
-
-    // The row is a deleted record's, so it changes nothing in the one that has taken its key.
-    if @things[at].is_created { @things[at].set(field, shown) }
 
     // An edit that someone else has already made is no longer pending.
     @things[at].edits.retain((edited, held) => edited != field or held != datum)
@@ -242,18 +253,51 @@ pub fn Model.leads(self, from: Int, to: Int, status: Status, only_required: Bool
   reached.has(to)
 }
 
-// What a database that had these rows should hold once the edits are saved.
+// Whether the writes can be put in some order, which it finds by making any that's possible. If
+// they `may_split`, a thing can be written more than once, so only required references count.
+pub fn Model.has_order(self, may_split: Bool) -> Bool {
+  var waiting = @positions(thing => thing.status() is :new | :changed | :deleted)
+  while waiting.find_where(at => @can_write(at, waiting, may_split)) is some(next) {
+    _ = waiting.remove(next)
+  }
+
+  waiting.is_empty()
+}
+
+fn Model.can_write(self, at: Int, waiting: [Int], may_split: Bool) -> Bool {
+  thing = @things[at]
+  if thing.exists {
+    return not (@rival(at) is some(rival) and waiting.has(rival))
+      and thing.table.references.all(reference => {
+        (may_split and not reference.is_required) or @is_there(thing.now(reference.field), waiting)
+      })
+  }
+
+  waiting.all(
+    other => other == at or @things[other].table.references.all(reference => {
+      wanted = @things[other].now(reference.field)
+      can_let_go = not reference.is_required or (wanted is not none and @is_there(wanted, waiting))
+      @things[other].stored(reference.field) != Datum.thing(at) or (may_split and can_let_go)
+    })
+  )
+}
+
+fn Model.is_there(self, datum: Datum?, waiting: [Int]) -> Bool {
+  some(:thing(at)) = datum else return true
+  @things[at].is_stored or not waiting.has(at)
+}
+
+// What a database that had these rows should hold once the edits are saved. A new thing's row has
+// nothing from a deleted one's.
 pub fn Model.applied_to(self, before: Map<RowId, Row>) -> Map<RowId, Row> {
   var rows = copy before
-  for at, thing in @things {
-    if thing.status() is not (:new | :changed | :deleted) { continue }
-    id = @id_of(at) else panic("it has been saved")
-    if not thing.exists {
-      _ = rows.swap_remove(id)
-      continue
-    }
+  for at in @positions(thing => thing.status() is :deleted) {
+    _ = rows.swap_remove(@id_of(at) else panic("it's stored"))
+  }
 
-    edit row = rows.get_or_insert(id, Row())
+  for at in @positions(thing => thing.status() is :new | :changed) {
+    thing = @things[at]
+    edit row = rows.get_or_insert(@id_of(at) else panic("it has been saved"), Row())
     for (field, datum) in thing.key.into_list() + thing.edits.into_list() {
       row[field] = @cell_of(datum) else panic("it has been saved")
     }

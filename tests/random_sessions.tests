@@ -127,7 +127,7 @@ fn World.any_datum(edit self, table: Table, field: Str) -> Datum {
   if @one_in(15) {
     // The session may not know of this row.
     cell = @any_cell(table, field)
-    return @model.datum_for(table, field, cell)
+    return @model.datum_for(table, field, cell, :change)
   }
 
   may_be_gone = @one_in(20)
@@ -165,14 +165,14 @@ fn World.load(edit self, id: RowId, needed: Str = "") -> Int {
   var fields = fields_of(row)
   @rng.shuffle(edit fields)
   at = @model.load(id, row)
-  if @model.things[at].is_created { @outcomes.push("loaded under a replacement") }
+  if @model.rival(at) is not none { @outcomes.push("loaded under a replacement") }
   if @model.follows_another(at) { @outcomes.push("loaded with a gone record's key") }
   bind(edit @model, at, @session.load(id.0, fields))
   at
 }
 
 fn World.assume_stored(edit self, id: RowId) {
-  at = @model.thing_with_id(id)
+  at = @model.thing_with_id(id, :row)
   @model.note_stored(at)
   bind(edit @model, at, @session.assume_stored(id.0, id.1.map(cell => cell.value())))
 }
@@ -183,7 +183,7 @@ fn World.change_elsewhere(edit self, id: RowId) {
   field = @one_of(editable_fields(table))
   cell = @any_cell(table, field)
   @db.rows[id][field] = cell
-  at = @model.thing_with_id(id)
+  at = @model.thing_with_id(id, :row)
   thing = @model.things[at]
   if not thing.is_loaded { return }
   if thing.edits.has(field) { @outcomes.push("changed under an edit") }
@@ -196,7 +196,7 @@ fn World.insert_elsewhere(edit self) {
   id = @rng.choice(@db.deleted) else return
   table = @model.table(id.0)
   row = @any_row(id)
-  at = @model.thing_with_id(id)
+  at = @model.thing_with_id(id, :row)
   if @db.rows.has(id) or @model.things[at].exists or not @db.has_targets(table, row) { return }
   @db.rows[id] = row
   if @one_in(2) { _ = @load(id) } else { @assume_stored(id) }
@@ -214,9 +214,9 @@ fn World.any_row(edit self, id: RowId) -> Row {
 fn World.load_referrers(edit self) {
   for id, row in copy @db.rows {
     table = @model.table(id.0)
-    at = @model.thing_with_id(id)
+    at = @model.thing_with_id(id, :row)
     for reference in table.references {
-      datum = @model.datum_for(table, reference.field, row[reference.field])
+      datum = @model.datum_for(table, reference.field, row[reference.field], :row)
       is_deleted = datum is :thing(target) and @model.things[target].status() is :deleted
       if is_deleted and @model.things[at].stored(reference.field) != datum { _ = @load(id) }
     }
@@ -233,32 +233,34 @@ fn World.set(edit self, at: Int, field: Str) {
   @model.things[at].set(field, datum)
 }
 
-// What a reference's value would mean now, if it has one.
-fn World.heir(edit self, datum: Datum) -> Datum {
-  :thing(at) = datum else return datum
-  :thing(@model.thing_with_id(@model.id_of(at) else return datum))
+// A key with the same values, whose references lead to what those values mean now.
+fn World.renewed(edit self, key: Fields) -> Fields {
+  Map.of(key.into_list(), ((field, datum)) => {
+    id = if datum is :thing(at) { @model.id_of(at) } else { none }
+    (
+      copy field,
+      if id is some(it) { Datum.thing(@model.thing_with_id(it, :change)) } else { datum },
+    )
+  })
 }
 
 // A key for a new record. It's often that of a deleted one, and empty if it's to be generated.
 fn World.any_key(edit self, table: Table) -> Fields {
   gone = @model.things.filter(thing => thing.table.name == table.name and not thing.exists)
-  if not gone.is_empty() and @one_in(3) {
-    return Map.of(@one_of(gone).key.into_list(), ((field, datum)) => (copy field, @heir(datum)))
-  }
-
+  if not gone.is_empty() and @one_in(3) { return @renewed(@one_of(gone).key) }
   if table.key is :generated(_) and not @one_in(5) { return Fields() }
   Map.of(key_names(table), field => (copy field, @any_datum(table, field)))
 }
 
-fn World.create(edit self, table: Table) {
-  key = @any_key(table)
+fn World.create(edit self, table: Table, key: Fields) {
   if key.values().has(:plain(:null)) { return }
-  at = @model.thing_for(table, key)
+  at = @model.thing_for(table, key, :change)
   if @model.things[at].exists { return }
-  if @model.things[at].is_stored {
-    @outcomes.push("replaced")
-  } else if @model.id_of(at) is some(id) and @db.rows.has(id) {
-    return  // Only the database could tell that this key is taken.
+  if @model.id_of(at) is some(id) and @db.rows.has(id) {
+    // Unless the row is one that has to be deleted, only the database could tell that its key is
+    // taken.
+    is_known = @model.things[@model.thing_with_id(id, :row)].is_stored
+    if not is_known and @model.key_of(id, :row) == key { return }
   } else if @model.follows_another(at) {
     @outcomes.push("created with a gone record's key")
   }
@@ -279,14 +281,33 @@ fn World.create(edit self, table: Table) {
 
   @rng.shuffle(edit fields)
   bind(edit @model, at, @session.create(table.name, fields, links))
-  @model.things[at].create(others)
+  @model.things[at].create(key, others)
+}
+
+fn World.delete_alone(edit self, at: Int) {
+  if not @model.things[at].is_loaded { _ = @load(@model.id_of(at) else panic("it's stored")) }
+  @session.delete(@record(at))
+  @model.things[at].delete()
+}
+
+// Deletes a record, and creates one with its key. Its referrers are pointed at others, often the
+// new one, unless they're replaced too.
+fn World.replace(edit self, at: Int) {
+  @delete_alone(at)
+  thing = copy @model.things[at]
+  @create(thing.table, @renewed(thing.key))
+  @load_referrers()
+  for other in 0..@model.things.size {
+    for field in @model.things[other].table.references.map(reference => copy reference.field) {
+      if @model.things[other].now(field) != Datum.thing(at) { continue }
+      if @model.things[other].key.has(field) { @replace(other) } else { @set(other, field) }
+    }
+  }
 }
 
 // Deletes a record, and usually all that refers to it too.
 fn World.delete(edit self, at: Int) {
-  if not @model.things[at].is_loaded { _ = @load(@model.id_of(at) else panic("it's stored")) }
-  @session.delete(@record(at))
-  @model.things[at].delete()
+  @delete_alone(at)
   for other in 0..@model.things.size {
     thing = @model.things[other]
     refers = thing.table.references.any(reference => thing.now(reference.field) == Datum.thing(at))
@@ -297,7 +318,7 @@ fn World.delete(edit self, at: Int) {
 // Creates a record in most tables, and then points their references at each other.
 fn World.create_several(edit self) {
   for table in copy @model.tables {
-    if not @one_in(4) { @create(table) }
+    if not @one_in(4) { @create(table, @any_key(table)) }
   }
 
   for at in @model.positions(thing => thing.status() is :new) {
@@ -341,14 +362,16 @@ fn World.blunder(edit self, at: Int) -> Reason? {
       :duplicate_key
     }
     1 => {
-      // The database can't hold a record that's new, or a reference to one.
+      // The database can't hold a record that's new, or a reference to one, though it may hold the
+      // one that's replaced.
       if thing.is_stored {
         target = try @model.things.find_where(
           other => other.table.name == reference.to and other.status() is :new
         )
-        if thing.key.has(reference.field) or not @model.owns_key(target) { return none }
+        if thing.key.has(reference.field) or not @is_meant_by_rows(target) { return none }
         row[reference.field] = try @model.cell_of(:thing(target))
       } else {
+        if not @is_meant_by_rows(at) { return none }
         key = id.1.map(cell => cell.value())
         expect @session.assume_stored(table.name, key) fails Rejected { reason: :duplicate_key, .. }
       }
@@ -383,6 +406,10 @@ fn World.blunder(edit self, at: Int) -> Reason? {
   }
 }
 
+fn World.is_meant_by_rows(edit self, at: Int) -> Bool {
+  @model.id_of(at) is some(id) and @model.thing_with_id(id, :row) == at
+}
+
 fn World.expect_no_load(edit self, table: Table, fields: [Field], reason: Reason) -> Reason {
   expect @session.load(table.name, fields) fails Rejected(e) and e.reason == reason
   reason
@@ -401,15 +428,16 @@ fn World.act(edit self) {
   editable = @model.positions(thing => thing.exists and thing.is_loaded)
   at = @rng.choice(editable)
   id = @rng.choice(@db.rows.keys())
-  match (@rng.below(18), at, id) {
+  match (@rng.below(19), at, id) {
     (0..=3, some(it), _) => @set(it, @one_of(editable_fields(@model.things[it].table)))
     (4, some(it), _) => @delete(it)
     (5, _, some(it)) => _ = @load(it)
     (6, _, some(it)) => @assume_stored(it)
     (7..=10, _, some(it)) => @change_elsewhere(it)
     (11, _, _) => @create_several()
-    (12 | 13, _, _) => @create(table)
+    (12 | 13, _, _) => @create(table, @any_key(table))
     (14, _, _) => @insert_elsewhere()
+    (15, some(it), _) => @replace(it)
     else => @try_blunder()
   }
 
@@ -547,6 +575,10 @@ const common_outcomes: List<Text> = [
   "empty",
   "dangling",
   "replaced",
+  "no order",
+  "split a new record",
+  "split a changed record",
+  "split a deleted record",
   "loaded under a replacement",
   "created with a gone record's key",
   "loaded with a gone record's key",
@@ -575,12 +607,13 @@ fn expect_to_reach(tables: List<Table>, runs: Int, cases: [Text]) {
     for outcome in play(tables, seed) { outcomes.increment(outcome) }
   }
 
-  for outcome in common_outcomes + cases { expect (outcomes.get(outcome) else 0) >= 50 }
+  rare = (common_outcomes + cases).map(outcome => (copy outcome, outcomes.get(outcome) else 0))
+  expect rare.filter(((_, count)) => count < 50) == []
 }
 
 test "every save leaves the database as the model says, or is refused for a true reason" {
   set_time_limit(120s)
-  expect_to_reach(tangle(), 1000, ["new loop", "deleted loop"])
+  expect_to_reach(tangle(), 1800, ["new loop", "deleted loop"])
 }
 
 test "and so with composite and shared keys" {
