@@ -5,7 +5,7 @@ part session/keys, session/loading, session/editing, session/planning, session/s
 part session/write_rules
 
 import ./ordering { Hop, Link, Links }
-import ./planner { Step }
+import ./planner { Step, Wait }
 import ./schema { Schema, Table }
 import ./value { Field, Value }
 import ./write { Delete, Insert, Planned, Update, Write }
@@ -24,9 +24,9 @@ pub Record is Shown {
 // each of the table's references, and its targets are indexes of entries.
 type Image { values: Map<Text, Value>, links: Links }
 
-// Where a wanted image came from. One that's `created` owes nothing to the stored image, which can
-// only be that of a deleted record with the same key. It counts as `loaded` once it's saved.
-type Origin = key_alone | loaded | created | deleted
+// How far the caller has got with a record. One that's `editable` has been loaded or created, and
+// one that's `deleted` stays so.
+type State = key_alone | editable | deleted
 
 // An entry with neither image, unless it's deleted, reserves its key for the next record to have
 // it. The key is none until the database has generated it.
@@ -37,7 +37,7 @@ type Entry {
   first: Size,
   stored: Image? = none,
   wanted: Image? = none,
-  origin: Origin = :key_alone,
+  state: State = :key_alone,
 }
 
 pub type Session {
@@ -45,7 +45,8 @@ pub type Session {
   entries: List<Entry>,
   // The first entry that had each key.
   by_key: Map<(Size, Key), Size>,
-  // For the first entry of a key that has been reused, the entries that the key may mean now.
+  // For the first entry of a key that has been reused, the entries that the key may mean now. There
+  // are two while a deleted record's row waits to be replaced.
   holders: Map<Size, List<Size>>,
 }
   // No stored record refers to one that isn't stored, which is what the planner starts from.
@@ -104,7 +105,7 @@ pub fn Session.get(self, record: Record, field: Str) -> Value? {
   table = @table_of(record.index)
   if table.key_position(field) is some(position) { return @known_value((try entry.key)[position]) }
   slot = table.slot_of(field) else return image.values.get(field)
-  if entry.origin is :key_alone { return none }
+  if entry.state is :key_alone { return none }
   target = image.links[slot].target else return :null
   @known_value(:key_of(target))
 }
@@ -120,7 +121,7 @@ pub fn Session.status(self, record: Record) -> Status {
   entry = @entries[record.index]
   stored = entry.stored else return if entry.wanted is none { :absent } else { :new }
   wanted = entry.wanted else return :deleted
-  if entry.origin is :key_alone { return :not_loaded }
+  if entry.state is :key_alone { return :not_loaded }
   if stored.links == wanted.links and not entry.has_new_values() { :unchanged } else { :changed }
 }
 
@@ -142,7 +143,7 @@ fn Session.table_named(self, name: Str) -> Size fails Rejected {
 }
 
 // Whether a record has been deleted and has no row, so that its key can never mean it again.
-fn Entry.is_gone(self) -> Bool { @origin is :deleted and @stored is none }
+fn Entry.is_gone(self) -> Bool { @state is :deleted and @stored is none }
 
 fn Entry.has_new_values(self) -> Bool {
   claim result

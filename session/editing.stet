@@ -7,8 +7,8 @@ part of session
 // the links, as the target itself. One that's left out is null. A generated key may be left out or
 // null.
 //
-// If a stored record with this key has been deleted, the new one takes its place, and is
-// returned as the same Record.
+// A deleted record's key is free for a new one, which takes nothing over from it. Given as a
+// reference, here or to `set`, such a key means the new record, even if that's created later.
 pub fn Session.create(
   edit self,
   table_name: Str,
@@ -19,7 +19,7 @@ pub fn Session.create(
   claim if succeeds {
     @only_edits(old self, result)
       and @entries[result.index].wanted is not none
-      and @entries[result.index].origin is :created
+      and @entries[result.index].stored is none
   }
 
   // It never overwrites a record that exists.
@@ -28,7 +28,7 @@ pub fn Session.create(
   }
 
   table = @table_named(table_name)
-  var image = @image_of(table, fields)
+  var image = @image_of(table, fields, :wanted)
   declared = @schema.tables.value_at(table)
   for (field, target) in links {
     slot = @slot_for_link(table, field, target)
@@ -41,28 +41,19 @@ pub fn Session.create(
 
   if needs_generated_key(declared, fields) {
     index = @entries.size
-    @entries.push(Entry { table, key: none, first: index, wanted: image, origin: :created })
+    @entries.push(Entry { table, key: none, first: index, wanted: image, state: :editable })
     return Record { index }
   }
 
-  record = Record { index: @entry_for(table, @key_from(table, fields, image.links)) }
+  record = Record { index: @entry_for(table, @key_from(table, fields, image.links), :wanted) }
   if @entries[record.index].wanted is not none {
     fail Rejected { subject: @name(record), reason: :duplicate_key }
   }
 
   edit entry = @entries[record.index]
-  if entry.stored is some(stored) { image.cover(stored) }
   entry.wanted = image
-  entry.origin = :created
+  entry.state = :editable
   record
-}
-
-// A new record that takes a deleted one's place is written as an update, which has to wipe the
-// values that it leaves out.
-fn Image.cover(edit self, deleted: Image) {
-  claim covers(deleted, old self, self)
-
-  for field, _ in deleted.values { _ = @values.get_or_insert(field, :null) }
 }
 
 fn needs_generated_key(table: Table, fields: [Field]) -> Bool {
@@ -80,12 +71,15 @@ pub fn Session.set(edit self, record: Record, field: Str, value: Value) fails Re
   @check_editable(record)
   table = @table_of(record.index)
   if table.key_position(field) is not none {
-    if @get(record, field) == value { return }
+    // If the field's target has been deleted, the same value now means another record.
+    has_moved =
+      @target(record, field) is some(target) and @holder(target.index, :wanted) != target.index
+    if @get(record, field) == value and not has_moved { return }
     fail rejected_field(table, field, :fixed_key)
   }
 
   if table.slot_of(field) is some(slot) {
-    target = @target_of_value(@entries[record.index].table, field, value)
+    target = @target_of_value(@entries[record.index].table, field, value, :wanted)
     @wanted_image(record).links[slot].target = target
   } else {
     @wanted_image(record).values[field] = value
@@ -122,7 +116,7 @@ pub fn Session.delete(edit self, record: Record) fails Rejected {
   @check_editable(record)
   edit entry = @entries[record.index]
   entry.wanted = none
-  entry.origin = :deleted
+  entry.state = :deleted
 }
 
 // Until a record is loaded its references are unknown, so its writes couldn't be ordered.
@@ -132,7 +126,7 @@ fn Session.check_editable(self, record: Record) fails Rejected {
     fail Rejected { subject: @name(record), reason: :no_such_record }
   }
 
-  if entry.origin is :key_alone {
+  if entry.state is :key_alone {
     fail Rejected { subject: @name(record), reason: :not_loaded }
   }
 }

@@ -7,6 +7,11 @@ part of session
 type KeyPart = bool(Bool) | int(Int) | text(Text) | bytes(List<u8>) | key_of(Size)
 type Key = List<KeyPart>
 
+// Whether a key is given for what the database holds, or for what the caller wants it to hold. A
+// deleted record keeps its key on the first side until it's saved, and loses it on the other at
+// once.
+type Side = stored | wanted
+
 // Null identifies nothing, and databases disagree about which floats are equal.
 fn KeyPart.of_value(value: Value) -> KeyPart? {
   claim (result is none) == (value is :null | :float(_))
@@ -23,7 +28,7 @@ fn KeyPart.of_value(value: Value) -> KeyPart? {
 
 // Returns the record that has this key, unless the session doesn't know of it or it was deleted.
 pub fn Session.find(self, table_name: Str, key: [Value]) -> Record? fails Rejected {
-  index = try @holder(try @find_first(@table_with_key(table_name, key), key))
+  index = try @holder(try @find_first(@table_with_key(table_name, key), key), :wanted)
   if @entries[index].wanted is none { none } else { Record { index } }
 }
 
@@ -54,8 +59,25 @@ fn Session.find_first(self, table: Size, values: [Value]) -> Size? {
 }
 
 // The entry that another's key means now, if it means any.
-fn Session.holder(self, index: Size) -> Size? {
-  @holders_of(index).first_where(holder => not @entries[holder].is_gone())
+// allow(may-not-terminate): each level is another table, since a schema has no loop of keys.
+fn Session.holder(self, index: Size, side: Side) -> Size? {
+  @holders_of(index).first_where(holder => {
+    entry = @entries[holder]
+    if side is :stored and entry.stored is not none { return true }
+    entry.state is not :deleted and (side is :wanted or @could_be_stored(holder))
+  })
+}
+
+// A new record can't be what a row means if its key refers to other records than the row's does, as
+// with a replacement's own lines or tags.
+// allow(may-not-terminate): each level is another table, since a schema has no loop of keys.
+fn Session.could_be_stored(self, index: Size) -> Bool {
+  image = @entries[index].wanted else return true
+  table = @table_of(index)
+  table.key_fields().all(field => {
+    slot = table.slot_of(field) else return true
+    image.links[slot].target is some(target) and @holder(target, :stored) == target
+  })
 }
 
 // The entries that have the same key as this one, apart from some that are gone.
@@ -65,7 +87,7 @@ fn Session.holders_of(self, index: Size) -> List<Size> {
 }
 
 // Returns the entry that a key means, and reserves one if there's none.
-fn Session.entry_for(edit self, table: Size, take key: Key) -> Size {
+fn Session.entry_for(edit self, table: Size, take key: Key, side: Side) -> Size {
   proved require table < @schema.tables.size
     and is_key_of(@schema.tables.value_at(table), key, @entries.size)
   claim @only_reserves(old self)
@@ -76,8 +98,8 @@ fn Session.entry_for(edit self, table: Size, take key: Key) -> Size {
   index = @entries.size
   first = copy @by_key.get_or_insert((table, key), index)
   if first != index {
-    if @holder(first) is some(holder) { return holder }
-    @holders[first] = [index]
+    if @holder(first, side) is some(holder) { return holder }
+    @holders[first] = @holders_of(first).filter(holder => not @entries[holder].is_gone()) + [index]
   }
 
   @entries.push(Entry { table, key, first })
@@ -86,19 +108,21 @@ fn Session.entry_for(edit self, table: Size, take key: Key) -> Size {
 
 // The same, given the values of the key's fields.
 // allow(may-not-terminate): each level is another table, since a schema has no loop of keys.
-fn Session.entry_for_values(edit self, table: Size, values: [Value]) -> Size fails Rejected {
+fn Session.entry_for_values(edit self, table: Size, values: [Value], side: Side) -> Size
+    fails Rejected {
   claim @only_reserves(old self)
   claim if succeeds { result < @entries.size }
 
   fields = @schema.tables.value_at(table).key_fields()
   var key = Key()
-  for position, field in fields { key.push(@key_part(table, field, values[position])) }
+  for position, field in fields { key.push(@key_part(table, field, values[position], side)) }
 
-  @entry_for(table, key)
+  @entry_for(table, key, side)
 }
 
 // What a value means in a field that's part of a key.
-fn Session.key_part(edit self, table: Size, field: Str, value: Value) -> KeyPart fails Rejected {
+fn Session.key_part(edit self, table: Size, field: Str, value: Value, side: Side) -> KeyPart
+    fails Rejected {
   claim @only_reserves(old self)
   claim if succeeds and result is :key_of(target) {
     target < @entries.size and @schema.tables.value_at(table).slot_of(field) is not none
@@ -108,7 +132,7 @@ fn Session.key_part(edit self, table: Size, field: Str, value: Value) -> KeyPart
     return @plain_part(table, field, value)
   }
 
-  :key_of(@entries[@target_for(table, field, value)].first)
+  :key_of(@entries[@target_for(table, field, value, side)].first)
 }
 
 fn Session.plain_part(self, table: Size, field: Str, value: Value) -> KeyPart fails Rejected {
@@ -116,12 +140,17 @@ fn Session.plain_part(self, table: Size, field: Str, value: Value) -> KeyPart fa
 }
 
 // The entry that a value means in a field that's a reference.
-fn Session.target_for(edit self, table: Size, field: Str, value: Value) -> Size fails Rejected {
+fn Session.target_for(edit self, table: Size, field: Str, value: Value, side: Side) -> Size
+    fails Rejected {
   claim @only_reserves(old self)
   claim if succeeds { result < @entries.size }
 
   _ = @plain_part(table, field, value)
-  @entry_for_values(@target_table(table, field) else panic("the field is a reference"), [value])
+  @entry_for_values(
+    @target_table(table, field) else panic("the field is a reference"),
+    [value],
+    side,
+  )
 }
 
 // The table that a field refers to, if it's a reference.

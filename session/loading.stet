@@ -6,8 +6,8 @@ part of session
 // references, or its writes couldn't be ordered. The records that it refers to needn't be loaded.
 //
 // Loading a key again returns the same record. Its fields take the new values, except for those
-// that have been edited, and a deleted record stays deleted. If a new record has taken a deleted
-// one's place, the row is the deleted one's, so the new one takes nothing from it.
+// that have been edited, and a deleted record stays deleted. Until its delete is saved, its key
+// means that record, in this row and in those that refer to it, and not one that's to replace it.
 pub fn Session.load(edit self, table_name: Str, fields: [Field]) -> Record fails Rejected {
   claim if succeeds { is_stored(@entries, result.index) } else { @only_reserves(old self) }
 
@@ -24,7 +24,7 @@ pub fn Session.load(edit self, table_name: Str, fields: [Field]) -> Record fails
   }
 
   table = @table_named(table_name)
-  image = @image_of(table, fields)
+  image = @image_of(table, fields, :stored)
   declared = @schema.tables.value_at(table)
   for slot, reference in declared.references {
     is_given = fields.any(((field, _)) => field == reference.field)
@@ -33,7 +33,7 @@ pub fn Session.load(edit self, table_name: Str, fields: [Field]) -> Record fails
     }
   }
 
-  index = @entry_for(table, @key_from(table, fields, image.links))
+  index = @entry_for(table, @key_from(table, fields, image.links), :stored)
   @note_stored([index] + image.links.filter_map(link => link.target))
   @entries[index].refresh(image)
   Record { index }
@@ -49,13 +49,13 @@ pub fn Session.assume_stored(edit self, table_name: Str, key: [Value]) -> Record
     if entry.stored is not none or entry.wanted is not none { identical(@entries[index], entry) }
   }
 
-  index = @entry_for_values(@table_with_key(table_name, key), key)
+  index = @entry_for_values(@table_with_key(table_name, key), key, :stored)
   @note_stored([index])
   Record { index }
 }
 
 // Reads fields into an image. A reference that isn't among them is null.
-fn Session.image_of(edit self, table: Size, fields: [Field]) -> Image fails Rejected {
+fn Session.image_of(edit self, table: Size, fields: [Field], side: Side) -> Image fails Rejected {
   claim @only_reserves(old self)
   claim if succeeds {
     has_links_of(@schema.tables.value_at(table), result) and @has_targets_of(result.links)
@@ -68,7 +68,7 @@ fn Session.image_of(edit self, table: Size, fields: [Field]) -> Image fails Reje
     }
 
     if @schema.tables.value_at(table).slot_of(field) is some(slot) {
-      image.links[slot].target = @target_of_value(table, field, value)
+      image.links[slot].target = @target_of_value(table, field, value, side)
     } else if @schema.tables.value_at(table).key_position(field) is none {
       image.values[field] = value
     }
@@ -77,9 +77,9 @@ fn Session.image_of(edit self, table: Size, fields: [Field]) -> Image fails Reje
   image
 }
 
-fn Session.target_of_value(edit self, table: Size, field: Str, value: Value) -> Size?
+fn Session.target_of_value(edit self, table: Size, field: Str, value: Value, side: Side) -> Size?
     fails Rejected {
-  if value is :null { none } else { @target_for(table, field, value) }
+  if value is :null { none } else { @target_for(table, field, value, side) }
 }
 
 // Collects a record's key from its fields, and from its links where a key field is a reference.
@@ -163,7 +163,7 @@ fn Session.note_stored(edit self, take waiting: List<Size>) fails Rejected {
         or (was.stored is none
           and entry.table == was.table
           and entry.key == was.key
-          and entry.origin is :key_alone
+          and entry.state is :key_alone
           and any (other, noted) in all {
             other == at and identical(entry.stored, noted) and identical(entry.wanted, noted)
           })
@@ -172,7 +172,7 @@ fn Session.note_stored(edit self, take waiting: List<Size>) fails Rejected {
     edit entry = @entries[index]
     entry.stored = image
     entry.wanted = image
-    entry.origin = :key_alone
+    entry.state = :key_alone
   }
 }
 
@@ -187,7 +187,8 @@ fn Session.unloaded_image(self, index: Size) -> Image {
   key = @entries[index].key else panic("the entry was found by its key")
   links = table.references.map(reference => {
     if table.key_position(reference.field) is some(position) and key[position] is :key_of(first) {
-      target = @holder(first) else panic("looking up a key reserves those that it refers to")
+      target =
+        @holder(first, :stored) else panic("looking up a key reserves those that it refers to")
       Link { target, is_required: true }
     } else {
       Link { target: none, is_required: false }
@@ -201,26 +202,19 @@ fn Session.unloaded_image(self, index: Size) -> Image {
 fn Entry.refresh(edit self, take fresh: Image) {
   spec was = old self
   claim @table == was.table and @key == was.key
-  claim @origin == if was.origin is :key_alone { Origin.loaded } else { was.origin }
+  claim @state == if was.state is :key_alone { State.editable } else { was.state }
   claim was.stored is some(before) and @stored is some(after) and takes_in(old fresh, before, after)
   claim (@wanted is none) == (was.wanted is none)
   claim if was.stored is some(base) and was.wanted is some(before) and @wanted is some(after) {
-    if was.origin is :created {
-      covers(old fresh, before, after)
-    } else {
-      keeps_edits(old fresh, base, before, after)
-    }
+    keeps_edits(old fresh, base, before, after)
   }
 
   edit stored = @stored else panic("the record is stored")
-  if edit @wanted is some(wanted) {
-    if @origin is :created { wanted.cover(fresh) } else { wanted.follow(stored, fresh) }
-  }
-
+  if edit @wanted is some(wanted) { wanted.follow(stored, fresh) }
   for field, value in fresh.values { stored.values[field] = value }
 
   stored.links = fresh.links
-  if @origin is :key_alone { @origin = :loaded }
+  if @state is :key_alone { @state = :editable }
 }
 
 // Takes the fresh row's values and links, except where this image has an edit to the stored one.

@@ -6,12 +6,14 @@ part of session
 pub data Member { record: Record, name: Text, field: Text }
 
 // Why the session can't be written as it stands. A dangling reference comes with its target's name.
-// In a loop, each member refers to the next, and the last to the first.
+// In a loop, each member refers to the next, and the last to the first. If there's no order, the
+// members' references keep the named records from being replaced.
 pub type Refusal =
   | empty_reference(Member)
   | dangling_reference(Member, Text)
   | new_loop(List<Member>)
   | deleted_loop(List<Member>)
+  | no_order(List<Member>, List<Text>)
 
 pub Refusal is Shown {
   fn text(self) -> Text {
@@ -20,6 +22,10 @@ pub Refusal is Shown {
       :dangling_reference(member, target) => "{member.name} refers by {member.field} to {target}, which is deleted or isn't in the session"
       :new_loop(members) => "new records require each other in a loop: {loop_text(members)}"
       :deleted_loop(members) => "deleted records require each other in a loop: {loop_text(members)}"
+      :no_order(members, replaced) => {
+        fields = members.map(member => "{member.name} ({member.field})").join(", ")
+        "required references leave no order in which to replace {replaced.join(" and ")}: {fields}"
+      }
     }
   }
 }
@@ -107,7 +113,7 @@ fn Session.steps(self) -> List<Step> fails Refusal {
       :broken_link(hop) => @refusal_of_link(hop)
       :new_loop(hops) => Refusal.new_loop(hops.map(hop => @member(hop)))
       :deleted_loop(hops) => Refusal.deleted_loop(hops.map(hop => @member(hop)))
-      :no_order(_) => panic("a new record doesn't yet take a stored one's key")
+      :no_order(waits) => @refusal_of_waits(waits)
     }
   }
 }
@@ -116,6 +122,12 @@ fn Session.refusal_of_link(self, hop: Hop) -> Refusal {
   member = @member(hop)
   target = @target(member.record, member.field) else return :empty_reference(member)
   :dangling_reference(member, @name(target))
+}
+
+fn Session.refusal_of_waits(self, waits: [Wait]) -> Refusal {
+  members = waits.filter_map(wait => wait.hop).map(hop => @member(hop))
+  replacements = waits.filter(wait => wait.hop is none)
+  :no_order(members, replacements.map(wait => @name(Record { index: wait.record })))
 }
 
 fn Session.member(self, hop: Hop) -> Member {
@@ -176,13 +188,15 @@ fn Session.key_fields(self, index: Size) -> List<(Text, Planned)> {
 }
 
 // The plain fields that a step writes. A new record's all go in its insert, so an update that fills
-// its references has none, and nor has one that empties a deleted record's.
+// its references has none, and nor has one that empties a deleted record's. A stored record's go in
+// its last update.
 fn Session.values_to_write(self, step: Step) -> List<(Text, Planned)> {
   claim are_changed_values(@entries[step.record], step, result)
 
   entry = @entries[step.record]
   wanted = entry.wanted else return []
-  if entry.stored is none and step.before is not none { return [] }
+  is_due = if entry.stored is none { step.before is none } else { step.after == wanted.links }
+  if not is_due { return [] }
   wanted.values.filter_map((field, value) => {
     is_same = entry.stored is some(stored) and stored.holds(field, value)
     if is_same { none } else { (copy field, Planned.known(value)) }

@@ -41,35 +41,18 @@ spec fn keeps_edits(fresh: Image, stored: Image, before: Image, after: Image) ->
     }
 }
 
-// A created image has just what it had, and a null for each other field of the deleted one.
-spec fn covers(deleted: Image, before: Image, after: Image) -> Bool {
-  after.links == before.links and every field: Text {
-    identical(
-      after.values.get(field),
-      before.values.get(field) else deleted.values.get(field).map(_ => Value.null),
-    )
-  }
-}
-
-// What the caller asked for still stands: a delete, each edit, and all of a created record, which
-// gains nothing but nulls.
+// What the caller asked for still stands: a delete, and each edit.
 spec fn keeps_changes(was: Entry, now: Entry) -> Bool {
   before = was.wanted else return was.stored is none or now.wanted is none
   after = now.wanted else return false
   stored = was.stored else return false
-  is_created = was.origin is :created
-  (now.origin is :created) == is_created
-    and after.links.size == before.links.size
+  after.links.size == before.links.size
     and (every slot, link in before.links {
-      if is_created or stored.links.get(slot) != link { after.links[slot] == link }
+      if stored.links.get(slot) != link { after.links[slot] == link }
     })
     and every field: Text {
-      if is_created {
-        identical(after.values.get(field) else :null, before.values.get(field) else :null)
-      } else {
-        not is_edited(stored, before, field)
-          or identical(after.values.get(field), before.values.get(field))
-      }
+      not is_edited(stored, before, field)
+        or identical(after.values.get(field), before.values.get(field))
     }
 }
 
@@ -136,7 +119,7 @@ spec fn Entry.is_well_keyed(self, table: Table, index: Int) -> Bool {
 // The links of a loaded or new record are required just where the schema says so. Any other record
 // has no edits, so it's never written.
 spec fn Entry.is_well_linked(self, table: Table) -> Bool {
-  if @origin is :key_alone {
+  if @state is :key_alone {
     return identical(@stored, @wanted)
       and if @stored is some(image) { image.links.size == table.references.size }
   }
@@ -279,7 +262,7 @@ spec fn Session.only_edits(self, earlier: Session, record: Record) -> Bool {
         entry.stored is none and (entry.wanted is none or index == record.index)
       } else if index == record.index {
         was = earlier.entries[index]
-        identical(entry, Entry { ..was, wanted: entry.wanted, origin: entry.origin })
+        identical(entry, Entry { ..was, wanted: entry.wanted, state: entry.state })
       } else {
         identical(entry, earlier.entries[index])
       }
@@ -290,7 +273,7 @@ spec fn Session.only_edits(self, earlier: Session, record: Record) -> Bool {
 spec fn Session.only_sets(self, earlier: Session, record: Record, field: Str) -> Bool {
   @only_edits(earlier, record)
     and record.index < earlier.entries.size
-    and @entries[record.index].origin == earlier.entries[record.index].origin
+    and @entries[record.index].state == earlier.entries[record.index].state
     and earlier.entries[record.index].wanted is some(before)
     and @entries[record.index].wanted is some(after)
     and (every other: Text {

@@ -27,9 +27,7 @@ pub fn Session.save<E>(self, perform: fn(Write<Value>) -> Value? fails E) -> Ses
   // The saved session shows what this one does, and has nothing left to write.
   claim if succeeds {
     result.entries.size == @entries.size and every index, entry in result.entries {
-      identical(entry.wanted, @entries[index].wanted)
-        and not entry.is_pending()
-        and entry.origin is not :created
+      identical(entry.wanted, @entries[index].wanted) and not entry.is_pending()
     }
   }
 
@@ -70,11 +68,6 @@ pub fn Session.save<E>(self, perform: fn(Write<Value>) -> Value? fails E) -> Ses
 
     edit entry = saved.entries[step.record]
     entry.stored = entry.wanted
-  }
-
-  // This goes beyond the steps, since a record that's just like the one it replaced has none.
-  for edit entry in saved.entries {
-    if entry.origin is :created { entry.origin = :loaded }
   }
 
   prove every entry in saved.entries { not entry.is_pending() }

@@ -73,11 +73,12 @@ spec fn are_changed_values(entry: Entry, step: Step, fields: [(Text, Planned)]) 
     }
 }
 
-// A new record's values all go in its insert, and a stored one's edits in its update.
+// A new record's values all go in its insert, and a stored one's edits in the update that completes
+// its links.
 spec fn changed_value(entry: Entry, step: Step, field: Text) -> Value? {
   wanted = try entry.wanted
   is_due = if entry.stored is some(stored) {
-    is_edited(stored, wanted, field)
+    is_edited(stored, wanted, field) and step.after == wanted.links
   } else {
     step.before is none
   }

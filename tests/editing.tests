@@ -48,8 +48,9 @@ test "a new record takes the place of a deleted one that had its key" {
   var session = shop()
   ann = load_customer(edit session, 7, "Ann")
   session.delete(ann)
-  expect session.create("customer", [("id", :int(7))]) == ann
-  expect session.status(ann) == :changed and session.get(ann, "name") == :null
+  other = session.create("customer", [("id", :int(7))])
+  expect session.status(ann) == :deleted and session.status(other) == :new
+  expect session.get(other, "name") is none
 }
 
 test "loading a deleted record again doesn't put its values into the one that took its place" {
@@ -63,10 +64,10 @@ test "loading a deleted record again doesn't put its values into the one that to
     ("last_order", :int(1)),
   ])
 
-  expect session.get(other, "password") == :null
+  expect session.get(other, "password") is none
   expect session.get(other, "name") == :text("Ann") and session.get(other, "last_order") == :null
   expect planned(session)
-    == ["update customer (id = 7) set name = 'Ann', password = null, last_order = null"]
+    == ["delete customer (id = 7)", "insert customer (id = 7, name = 'Ann', last_order = null)"]
 }
 
 test "two records can't have one key" {

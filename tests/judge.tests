@@ -97,6 +97,19 @@ pub fn confirm(model: Model, refusal: Refusal) -> Text {
       expect_loop(model, members, :deleted)
       "deleted loop"
     }
+    :no_order(members, replaced) => {
+      expect not model.has_order(may_split: true) and members.size > 0 and replaced.size > 0
+      for member in members {
+        at = position_named(model, member)
+        thing = model.things[at]
+        expect is_required(model, at, member.field)
+        expect thing.stored(member.field) != thing.now(member.field)
+      }
+
+      rivals = model.positions(thing => thing.is_deleted).filter_map(at => model.rival(at))
+      expect replaced.all(name => rivals.any(at => name_of(model, at) == name))
+      "no order"
+    }
   }
 }
 

@@ -454,6 +454,10 @@ fn World.mend(edit self, refusal: Refusal) {
     :empty_reference(member) | :dangling_reference(member, _) => member
     :new_loop(members) => members[0]
     :deleted_loop(_) => return
+    :no_order(members, _) => {
+      members.first_where(each => @session.status(each.record) is :changed)
+        else panic("only a link that moves can tie an insert to a delete")
+    }
   }
 
   if @one_in(10) { return }

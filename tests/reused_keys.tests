@@ -1,6 +1,6 @@
 // A Record stands for one record for good, whatever takes its key later.
 
-import unitofwork { Record, Reference, Rejected, Schema, Session, Table }
+import unitofwork { Field, Record, Reference, Rejected, Schema, Session, Table }
 
 import ./shop { planned, refusal }
 
@@ -162,4 +162,63 @@ test "deleting a replacement leaves just the first delete" {
   var session = office()
   session.delete(replace_user(edit session, "ann"))
   expect planned(session) == ["delete user (login = 'ann')"]
+}
+
+test "a row that's loaded after a replacement still refers to the old record" {
+  var session = office()
+  ann = user(session, "ann")
+  annika = replace_user(edit session, "ann")
+  document = load_document(edit session, 1, "ann")
+  tag = session.assume_stored("tag", [:text("ann"), :text("x")])
+  expect session.target(document, "owner") == ann and session.target(tag, "user") == ann
+  session.set(document, "owner", :text("ann"))
+  expect load_document(edit session, 1, "ann") == document
+  expect session.target(document, "owner") == annika
+}
+
+test "a record whose key refers to a replaced one keeps that key until it's deleted too" {
+  var session = office()
+  fields: List<Field> = [("user", :text("ann")), ("word", :text("x"))]
+  tag = session.load("tag", fields)
+  _ = replace_user(edit session, "ann")
+  expect session.find("tag", [:text("ann"), :text("x")]) == tag
+  expect session.create("tag", fields) fails Rejected { reason: :duplicate_key, .. }
+  expect session.set(tag, "user", :text("ann")) fails Rejected { reason: :fixed_key, .. }
+}
+
+test "the old record's tag can be loaded, to delete it, after the new one has been given the same" {
+  var session = office()
+  fields: List<Field> = [("user", :text("ann")), ("word", :text("x"))]
+  _ = replace_user(edit session, "ann")
+  hers = session.create("tag", fields)
+  theirs = session.load("tag", fields)
+  expect theirs != hers and session.find("tag", [:text("ann"), :text("x")]) == hers
+  expect session.plan() fails :dangling_reference(member, _) and member.record == theirs
+  session.delete(theirs)
+  expect planned(session).size == 4
+}
+
+test "a stored record's values are written once, however many updates it takes" {
+  var session = office()
+  document = load_document(edit session, 1, "ann")
+  session.set(document, "title", :text("Plans"))
+  session.set(document, "owner", :text("bo"))
+  session.link(document, "reviewer", replace_user(edit session, "ann"))
+  expect planned(session) == [
+    "update document (id = 1) set owner = 'bo'",
+    "delete user (login = 'ann')",
+    "insert user (login = 'ann')",
+    "update document (id = 1) set title = 'Plans', reviewer = 'ann'",
+  ]
+}
+
+test "a refusal names all that stands in the way of an order" {
+  var session = office()
+  first = load_document(edit session, 1, "ann")
+  second = load_document(edit session, 2, "bo")
+  session.link(second, "owner", replace_user(edit session, "ann"))
+  session.link(first, "owner", replace_user(edit session, "bo"))
+  expect session.save(_ => panic("no write is handed out")) fails :no_order([_, _], [_, _])
+  expect refusal(session)
+    == "required references leave no order in which to replace user 'ann' and user 'bo': document 2 (owner), document 1 (owner)"
 }

@@ -47,12 +47,12 @@ test "a saved session carries on with the same records" {
   expect planned(session) == ["update customer (id = 100) set name = 'Anne'"]
 }
 
-test "once a replacement is saved it follows loads, even if it needed no write" {
+test "once a replacement is saved it follows loads" {
   var session = shop()
   session.delete(load_customer(edit session, 7, "Ann"))
   other = session.create("customer", [("id", :int(7)), ("name", :text(each("Ann", "Bo")))])
   session = session.save(_ => none)
-  _ = load_customer(edit session, 7, "Cy")
+  expect load_customer(edit session, 7, "Cy") == other
   expect session.get(other, "name") == :text("Cy") and planned(session) == []
 }
 
