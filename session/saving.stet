@@ -32,7 +32,7 @@ pub fn Session.save<E>(self, perform: fn(Write<Value>) -> Value? fails E) -> Ses
   }
 
   steps = @steps()
-  var saved = copy self
+  var saved = copy self, removed = Set<Size>()
   for at, step in steps {
     invariant saved.entries.size == @entries.size and every index, entry in saved.entries {
       was = @entries[index]
@@ -54,7 +54,8 @@ pub fn Session.save<E>(self, perform: fn(Write<Value>) -> Value? fails E) -> Ses
     }
 
     reported = perform(resolved(saved.write_for(step)))
-    if saved.entries[step.record].key is none { saved.accept_key(step.record, reported) }
+    if step.after is none { removed.add(step.record) }
+    if saved.entries[step.record].key is none { saved.accept_key(step.record, reported, removed) }
   }
 
   spec keyed = saved
@@ -107,7 +108,9 @@ fn known_fields(take fields: List<(Text, Planned)>) -> List<Field> {
   known
 }
 
-fn Session.accept_key(edit self, index: Size, reported: Value?) fails BadGeneratedKey {
+// `removed` has the records whose deletes this save has performed so far.
+fn Session.accept_key(edit self, index: Size, reported: Value?, removed: Set<Size>)
+    fails BadGeneratedKey {
   proved require index < @entries.size and @entries[index].key is none
   claim identical(@schema, old @schema) and @entries.size == old @entries.size
   claim every other, entry in old @entries {
@@ -147,10 +150,10 @@ fn Session.accept_key(edit self, index: Size, reported: Value?) fails BadGenerat
   key: Key = [KeyPart.of_value(value) else fail @bad_key(index, :not_a_key)]
   table = @entries[index].table
 
-  // A database may reuse the key of a record that an earlier save deleted. It can't be one that
-  // this save deletes, since the inserts come first.
-  if @by_key.get((table, key)) is some(first)
-      and @holders_of(first).any(holder => @status(Record { index: holder }) is not :absent) {
+  // A database may reuse the key of a row that has been deleted, by an earlier save or by this one.
+  if @by_key.get((table, key)) is some(first) and @holders_of(first).any(holder => {
+    @status(Record { index: holder }) is not :absent and not removed.has(holder)
+  }) {
     fail @bad_key(index, :in_use)
   }
 

@@ -54,9 +54,12 @@ pub data Database {
   // Whether it prefers to generate a key that a deleted row had.
   reuses_keys: Bool = false,
   deleted: List<RowId> = [],
+  // For some tables, a key that it prefers to any other whenever no row has it.
+  favorite_keys: Map<Text, Cell> = Map(),
 }
 
 fn Database.generate_key(edit self, table: Str) -> Cell {
+  if @favorite_keys.get(table) is some(key) and not @rows.has((table, [key])) { return key }
   freed = @deleted.last_where(id => id.0 == table and not @rows.has(id))
   if @reuses_keys and freed is some(id) { return id.1[0] }
   @next_key += 1

@@ -142,14 +142,16 @@ pub fn Model.owns_key(self, at: Int) -> Bool {
   not @has_lost_key(at) and @find(thing.table, thing.key, :change) == at
 }
 
-// Gives a thing the key that was reported for it, or says what's wrong with that.
-pub fn Model.accept_key(edit self, at: Int, reported: Cell?) -> KeyFault? {
+// Gives a thing the key that was reported for it, or says what's wrong with that. The save has
+// already deleted the rows of the `removed` things.
+pub fn Model.accept_key(edit self, at: Int, reported: Cell?, removed: [Int]) -> KeyFault? {
   cell = reported else return :not_reported
   if cell is :null | :float(_) { return :not_a_key }
   table = copy @things[at].table
   key = Map.of(key_names(table), field => (copy field, Datum.plain(cell)))
   holders = @with_key(table, key)
-  if holders.any(holder => @things[holder].is_stored or @things[holder].exists) { return :in_use }
+  if holders.any(holder => @things[holder].exists) { return :in_use }
+  if holders.any(holder => @things[holder].is_stored and not removed.has(holder)) { return :in_use }
   for holder in holders { @things[holder].lost_key_to = at }
   @things[at].key = key
   none

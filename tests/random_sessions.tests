@@ -291,7 +291,7 @@ fn World.delete_alone(edit self, at: Int) {
 }
 
 // Deletes a record, and creates one with its key. Its referrers are pointed at others, often the
-// new one, unless they're replaced too.
+// new one, unless they're replaced too, or give way to records whose keys will be generated.
 fn World.replace(edit self, at: Int) {
   @delete_alone(at)
   thing = copy @model.things[at]
@@ -300,7 +300,15 @@ fn World.replace(edit self, at: Int) {
   for other in 0..@model.things.size {
     for field in @model.things[other].table.references.map(reference => copy reference.field) {
       if @model.things[other].now(field) != Datum.thing(at) { continue }
-      if @model.things[other].key.has(field) { @replace(other) } else { @set(other, field) }
+      table = copy @model.things[other].table
+      if @model.things[other].key.has(field) {
+        @replace(other)
+      } else if table.key is :generated(_) and @one_in(2) {
+        @delete(other)
+        @create(table, Fields())
+      } else {
+        @set(other, field)
+      }
     }
   }
 }
@@ -492,7 +500,9 @@ fn Transaction.perform(edit self, write: Write<Value>) -> Value? fails Down {
   record = record_of(write)
   at = position_of(@model, record)
   reported = @false_keys.get(@model.things[at].table.name) else Cell.of(key)
-  if @model.accept_key(at, reported) is some(fault) { @fault = (record, fault) }
+  deletes = @writes.filter(earlier => earlier is :delete(_))
+  removed = deletes.map(delete => position_of(@model, record_of(delete)))
+  if @model.accept_key(at, reported, removed) is some(fault) { @fault = (record, fault) }
   reported.map(cell => cell.value())
 }
 
@@ -509,7 +519,12 @@ fn World.begin(edit self) -> Transaction {
         if @model.id_of(at) is some((_, key)) { choices.push(key[0]) }
       }
 
-      transaction.false_keys[table] = @one_of(choices)
+      // Such a key can be accepted once its row has been deleted, so then it has to be true.
+      key = @one_of(choices)
+      transaction.false_keys[table] = key
+      if key is some(cell) and cell is not (:null | :float(_)) {
+        transaction.db.favorite_keys[table] = cell
+      }
     }
   }
 
@@ -554,6 +569,10 @@ fn World.save(edit self) {
     .positions(thing => thing.lost_key_to is not none and thing.record is not none)
     .any(at => @model.things[at].lost_key_to is none)
   @outcomes.push(if has_reused { "key reused" } else { "saved" })
+  if model.things.any(thing => thing.is_stored and thing.lost_key_to is not none) {
+    @outcomes.push("key freed by the same save")
+  }
+
   @db = db
   @model = model
   for edit thing in @model.things { thing.commit() }
@@ -622,7 +641,11 @@ test "every save leaves the database as the model says, or is refused for a true
 
 test "and so with composite and shared keys" {
   set_time_limit(120s)
-  expect_to_reach(market(), 1000, ["composite key", "held by a key alone"])
+  expect_to_reach(market(), 1000, [
+    "composite key",
+    "held by a key alone",
+    "key freed by the same save",
+  ])
 }
 
 test "and so with any other seed" (seed: Int, has_loops: Bool) {

@@ -1,6 +1,8 @@
 // A Record stands for one record for good, whatever takes its key later.
 
-import unitofwork { Field, Record, Reference, Rejected, Schema, Session, Table }
+import unitofwork {
+  BadGeneratedKey, Field, Record, Reference, Rejected, Schema, Session, Table, Value,
+}
 
 import ./shop { planned, refusal }
 
@@ -221,4 +223,49 @@ test "a refusal names all that stands in the way of an order" {
   expect session.save(_ => panic("no write is handed out")) fails :no_order([_, _], [_, _])
   expect refusal(session)
     == "required references leave no order in which to replace user 'ann' and user 'bo': document 2 (owner), document 1 (owner)"
+}
+
+data Down {}
+
+test "a generated key may be one that the same save has freed" {
+  var session = office()
+  first = load_document(edit session, 1, "ann")
+  session.delete(first)
+  second = session.create("document", [], links: [("owner", replace_user(edit session, "ann"))])
+  var writes = List<Text>()
+  expect session.save(write => {
+    if writes.size == 2 { fail Down {} }
+    writes.push("{write}")
+    none
+  }) fails Down {}
+
+  writes.clear()
+  session = session.save(write => {
+    writes.push("{write}")
+    Value.int(1)
+  })
+
+  expect writes == [
+    "delete document (id = 1)",
+    "delete user (login = 'ann')",
+    "insert user (login = 'ann')",
+    "insert document (owner = 'ann', reviewer = null) -> id",
+  ]
+
+  expect session.find("document", [:int(1)]) == second and session.status(first) == :absent
+  expect load_document(edit session, 1, "ann") == second and planned(session) == []
+}
+
+test "but not one that a new record brings, that has been given out again, or that's freed later" {
+  var session = office()
+  session.delete(load_document(edit session, 1, "ann"))
+  session.delete(load_document(edit session, 2, "bo"))
+  annika = replace_user(edit session, "ann")
+  _ = session.create("document", [], links: [("owner", annika)])
+  (other, key) = each((some(Value.int(1)), 1), (Value.null, 1), (none, 2))
+  if other is some(id) {
+    _ = session.create("document", [("id", id)], links: [("owner", annika)])
+  }
+
+  expect session.save(_ => Value.int(key)) fails BadGeneratedKey { fault: :in_use, .. }
 }
