@@ -55,6 +55,8 @@ fn preferred_order(rows: [Links], urgent: [Int]) -> List<Size> {
   })
 
   components = links.strongly_connected_components()
+
+  // allow(slow-guard): the search goes through the same list.
   var records = links.postorder(urgent + List.filled_by(rows.size, record => Int(record)))
 
   // The search leaves a component only after it has left all that the component leads to.

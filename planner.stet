@@ -30,18 +30,19 @@ pub fn plan(stored: [Row], wanted: [Row], has_new_values: [Bool], keys: [Size]) 
     fails Obstacle {
   require stored.size == wanted.size, stored.size == has_new_values.size, stored.size == keys.size
   require find_broken_link(stored) is none
-  proved require is_sound(stored)
+  proved require is_sound(stored), have_same_slots(stored, wanted)
 
   claim if succeeds { is_safe(stored, result) and replay(stored, result) == wanted }
   claim if succeeds {
     every step in result { is_called_for(step, stored, wanted, has_new_values) }
   }
 
+  claim if succeeds { keeps_keys_unique(stored, keys, result) }
   claim if succeeds { is_sound(wanted) }
   claim if succeeds {
     every record, row in wanted {
       if row != stored[record] or (row is not none and has_new_values[record]) {
-        any step in result { step.record == record }
+        any step in result { step.record == record and step.after == row }
       }
     }
   }
@@ -63,12 +64,16 @@ pub fn plan(stored: [Row], wanted: [Row], has_new_values: [Bool], keys: [Size]) 
     every step in result { step.before != step.after or has_new_values[step.record] }
   }
 
-  claim if succeeds { is_staged(result) }
+  claim if succeeds and replaces_nothing(stored, wanted, keys) { is_staged(result) }
 
   // Each refusal is true, and no loop of new records gets through.
   claim if fails :broken_link(hop) { is_broken(wanted, hop) }
   claim if fails :new_loop(hops) { is_loop_in(wanted, stored, hops) }
   claim if fails :deleted_loop(hops) { is_loop_in(stored, wanted, hops) and hops.size > 1 }
+  claim if fails :no_order(waits) {
+    is_deadlock(stored, wanted, keys, waits) and not replaces_nothing(stored, wanted, keys)
+  }
+
   claim if succeeds {
     every hops: List<Hop> { not is_loop_in(wanted, stored, hops) }
   }
@@ -96,7 +101,8 @@ pub fn plan(stored: [Row], wanted: [Row], has_new_values: [Bool], keys: [Size]) 
   script.unlink_deleted(deleted_order)
   script.delete(deleted_order)
   prove every record in 0..stored.size {
-    wanted[record] == stored[record] or any step in script.steps { step.record == record }
+    wanted[record] == stored[record]
+      or any step in script.steps { step.record == record and step.after == wanted[record] }
   } by {
     only_steps_change_rows(stored, script.steps, record)
   }
@@ -155,16 +161,29 @@ type Script {
 }
 
 spec fn Script.is_valid(self) -> Bool {
-  @wanted.size == @stored.size
+  have_same_slots(@stored, @wanted)
     and @has_new_values.size == @stored.size
+    and @keys.size == @stored.size
     and @rows.size == @stored.size
+    and is_sound(@stored)
     and is_sound(@wanted)
     and is_sound(@rows)
+    and (every record in 0..@rows.size { @is_under_way(record) })
     and @rows == replay(@stored, @steps)
     and is_safe(@stored, @steps)
-    and is_staged(@steps)
+    and keeps_keys_unique(@stored, @keys, @steps)
+    and (not @is_plain() or is_staged(@steps))
     and (every step in @steps { step.before != step.after or @has_new_values[step.record] })
     and every step in @steps { is_called_for(step, @stored, @wanted, @has_new_values) }
+}
+
+spec fn Script.is_plain(self) -> Bool { replaces_nothing(@stored, @wanted, @keys) }
+
+// A record is somewhere on the way from how it's stored to how it's wanted.
+spec fn Script.is_under_way(self, record: Int) -> Bool {
+  if @stored[record] == @wanted[record] { return @rows[record] == @stored[record] }
+  links = @rows[record] else return @stored[record] is none or @wanted[record] is none
+  is_between(@stored[record], @wanted[record], links)
 }
 
 spec fn Script.continues(self, earlier: Script) -> Bool {
@@ -172,16 +191,30 @@ spec fn Script.continues(self, earlier: Script) -> Bool {
     and @stored == earlier.stored
     and @wanted == earlier.wanted
     and @has_new_values == earlier.has_new_values
+    and @keys == earlier.keys
     and earlier.steps.is_prefix_of(@steps)
+}
+
+// No two rows share a key, and nor will they once any more of the wanted records are inserted.
+spec fn Script.has_room(self) -> Bool {
+  has_unique_keys(@rows, @keys)
+    and has_unique_keys(@wanted, @keys)
+    and every record in 0..@rows.size {
+      every other in 0..@rows.size {
+        @rows[other] is none or not replaces(@stored, @wanted, @keys, record, other)
+      }
+    }
 }
 
 fn Script.write(edit self, record: Size, take after: Row) {
   proved require @is_valid(), record < @rows.size
   proved require can_refer(@rows, after), is_sound(@rows.with_item_at(record, after))
+  proved require has_unique_keys(@rows.with_item_at(record, after), @keys)
+  proved require @stored[record] != @wanted[record] or after == @wanted[record]
   proved require @rows[record] != after or @has_new_values[record]
   spec step = Step { record, before: (old @rows)[record], after: old after }
   proved require is_called_for(step, @stored, @wanted, @has_new_values)
-  proved require every earlier in @steps { may_precede(earlier, step) }
+  proved require not @is_plain() or every earlier in @steps { may_precede(earlier, step) }
   claim @continues(old self) and @rows == (old @rows).with_item_at(record, old after)
   claim @steps == old @steps + [step]
 
@@ -191,30 +224,34 @@ fn Script.write(edit self, record: Size, take after: Row) {
 
 // A link to a record that isn't there yet is left empty, for `update_kept` to fill.
 fn Script.insert(edit self, record: Size, links: Links) {
+  proved require @is_valid(), record < @rows.size, @wanted[record] == links, @rows[record] is none
+  proved require every link in links { not link.is_required or holds(@rows, link) }
+  proved require has_unique_keys(@rows, @keys)
+  proved require every other, row in @rows { row is none or @keys[other] != @keys[record] }
+  proved require not @is_plain()
+    or every step in @steps { stage_of(step) == 0 and step.record != record }
+
+  claim @continues(old self) and has_unique_keys(@rows, @keys)
+  claim @rows[record] is not none and @rows == (old @rows).with_item_at(record, @rows[record])
+  claim @steps == old @steps + [Step { record, before: none, after: @rows[record] }]
+
   @write(record, emptied(links, target => @rows[target] is none))
 }
 
 fn Script.insert_new(edit self, order: Order) {
-  proved require @is_valid(), @rows == @stored, puts_targets_first(order, @wanted, @stored, false)
-  proved require @steps.is_empty()
-  claim @continues(old self)
-  claim every step in @steps { stage_of(step) == 0 }
-  claim every record, row in @rows {
-    if @stored[record] is none {
-      (row is none) == (@wanted[record] is none)
-    } else {
-      row == @stored[record]
-    }
-  }
+  proved require @is_valid(), @has_room(), puts_targets_first(order, @wanted, @stored, false)
+  proved require not @is_plain() or @steps.is_empty()
+  claim @continues(old self) and has_unique_keys(@rows, @keys)
+  claim not @is_plain() or every step in @steps { stage_of(step) == 0 }
+  claim every record, row in @rows { row is not none or @wanted[record] is none }
 
   for at, record in order.records {
-    invariant every step in @steps { stage_of(step) == 0 and order.positions[step.record] < at }
+    invariant @continues(old self) and @has_room()
+    invariant not @is_plain()
+      or every step in @steps { stage_of(step) == 0 and order.positions[step.record] < at }
+
     invariant every other, row in @rows {
-      if @stored[other] is none and order.positions[other] < at {
-        (row is none) == (@wanted[other] is none)
-      } else {
-        row == @stored[other]
-      }
+      row is not none or @wanted[other] is none or order.positions[other] >= at
     }
 
     if @wanted[record] is some(links) and @rows[record] is none { @insert(record, links) }
@@ -222,33 +259,39 @@ fn Script.insert_new(edit self, order: Order) {
 }
 
 fn Script.update_kept(edit self) {
-  proved require @is_valid(), every step in @steps { stage_of(step) == 0 }
-  proved require every record, row in @rows {
-    if @stored[record] is none {
-      (row is none) == (@wanted[record] is none)
-    } else {
-      row == @stored[record]
-    }
-  }
+  proved require @is_valid(), has_unique_keys(@rows, @keys)
+  proved require not @is_plain() or every step in @steps { stage_of(step) == 0 }
+  proved require every record, row in @rows { row is not none or @wanted[record] is none }
+  claim @continues(old self) and has_unique_keys(@rows, @keys)
+  claim not @is_plain()
+    or every step in @steps { stage_of(step) < 2 and @wanted[step.record] is not none }
 
-  claim @continues(old self)
-  claim every step in @steps { stage_of(step) < 2 and @wanted[step.record] is not none }
-  claim every record, row in @rows { row == (@wanted[record] else @stored[record]) }
+  claim every record, row in @wanted { row is none or @rows[record] == row }
   claim every record, row in @wanted {
-    if row is not none and @has_new_values[record] {
-      any step in @steps { step.record == record }
+    if row is not none and @has_new_values[record] and @stored[record] == row {
+      any step in @steps { step.record == record and step.after == row }
     }
   }
 
   for record in 0..@rows.size {
-    invariant every step in @steps {
+    invariant @continues(old self) and has_unique_keys(@rows, @keys)
+    invariant not @is_plain() or every step in @steps {
       @wanted[step.record] is not none
         and (stage_of(step) == 0 or (stage_of(step) == 1 and step.record < record))
     }
 
-    // The records so far are as they're wanted, except that the deleted ones are still there.
+    // The records so far are as they're wanted, except that the deleted ones may still be there.
     invariant every other, row in @rows {
-      row == if other < record { @wanted[other] else @stored[other] } else { (old @rows)[other] }
+      row
+        == if other < record { @wanted[other] else (old @rows)[other] } else { (old @rows)[other] }
+    }
+
+    invariant every other in 0..record {
+      if @wanted[other] is not none
+          and @has_new_values[other]
+          and @stored[other] == @wanted[other] {
+        any step in @steps { step.record == other and step.after == @wanted[other] }
+      }
     }
 
     // New values go with the update that completes a record's links, which may have been made
@@ -261,19 +304,23 @@ fn Script.update_kept(edit self) {
 
 // Empties the links whose targets will be deleted before the records that hold them.
 fn Script.unlink_deleted(edit self, order: Order) {
-  proved require @is_valid(), puts_targets_first(order, @stored, @wanted, true)
-  proved require every record, row in @rows { row == (@wanted[record] else @stored[record]) }
-  proved require every step in @steps { stage_of(step) < 2 and @wanted[step.record] is not none }
-  claim @continues(old self)
-  claim every step in @steps { stage_of(step) < 2 }
+  proved require @is_valid(), has_unique_keys(@rows, @keys)
+  proved require puts_targets_first(order, @stored, @wanted, true)
+  proved require every record, row in @wanted { row is none or @rows[record] == row }
+  proved require not @is_plain()
+    or every step in @steps { stage_of(step) < 2 and @wanted[step.record] is not none }
+
+  claim @continues(old self) and has_unique_keys(@rows, @keys)
+  claim not @is_plain() or every step in @steps { stage_of(step) < 2 }
   claim every record in 0..@rows.size { @is_ready(order, record) }
 
   for record in 0..@rows.size {
-    invariant @continues(old self)
-    invariant every step in @steps {
+    invariant @continues(old self) and has_unique_keys(@rows, @keys)
+    invariant not @is_plain() or every step in @steps {
       stage_of(step) < 2 and (@wanted[step.record] is not none or step.record < record)
     }
 
+    invariant every other in 0..record { @is_ready(order, other) }
     invariant every other in record..@rows.size { @rows[other] == (old @rows)[other] }
 
     if @wanted[record] is none and @rows[record] is some(links) {
@@ -297,12 +344,15 @@ spec fn Script.is_ready(self, order: Order, record: Int) -> Bool {
 fn Script.delete(edit self, order: Order) {
   proved require @is_valid(), puts_targets_first(order, @stored, @wanted, true)
   proved require every record in 0..@rows.size { @is_ready(order, record) }
-  proved require every step in @steps { stage_of(step) < 2 }
+  proved require has_unique_keys(@rows, @keys)
+  proved require not @is_plain() or every step in @steps { stage_of(step) < 2 }
   claim @continues(old self) and @rows == @wanted
 
   for at, record in reverse order.records {
-    invariant @continues(old self)
-    invariant every step in @steps { stage_of(step) < 2 or @rows[step.record] is none }
+    invariant @continues(old self) and has_unique_keys(@rows, @keys)
+    invariant not @is_plain()
+      or every step in @steps { stage_of(step) < 2 or @rows[step.record] is none }
+
     invariant every other in 0..@rows.size {
       @is_ready(order, other) and if order.positions[other] >= at { @rows[other] == @wanted[other] }
     }

@@ -9,34 +9,145 @@ pub data Wait { record: Size, hop: Hop? }
 
 // Inserts each replacement, after just the writes that it waits for.
 fn Script.insert_replacements(edit self) fails Obstacle {
+  proved require @is_valid(), @rows == @stored, @steps.is_empty()
+  claim if succeeds { @continues(old self) and @has_room() }
+  claim if @is_plain() { succeeds and @steps.is_empty() }
+  claim @stored == old @stored and @wanted == old @wanted and @keys == old @keys
+  claim if fails {
+    fails :no_order(waits) and is_deadlock(@stored, @wanted, @keys, waits)
+  }
+
   replaced = replaced_records(@stored, @wanted, @keys)
   var replacements = List<Int>()
   for record, earlier in replaced {
+    invariant every each in replacements { 0 <= each < record and replaced[each] is not none }
+    invariant every each in 0..record { replaced[each] is none or replacements.has(each) }
+
     if earlier is not none { replacements.push(record) }
   }
 
   if replacements.is_empty() { return }
+  prove not @is_plain()
   referrers = referrers_of_deleted(@stored, @wanted)
-  waits =
-    List.filled_by(@stored.size, record => @waits_of(record, referrers[record], replaced[record]))
-  order = match ordering.sort(waits, :are_loops, urgent: replacements) {
-    :order(order) => order
-    :loop(hops) => fail :no_order(hops.map(hop => @explain(hop, referrers[hop.record])))
+  order = @order_of_writes(replaced, referrers, replacements)
+  var end = 0
+  for at, record in replacements {
+    invariant 0 <= end <= order.records.size
+    invariant every each in replacements[..at] { order.positions[each] < end }
+
+    end = max(end, order.positions[record] + 1)
   }
 
-  var end = 0
-  for record in replacements { end = max(end, order.positions[record] + 1) }
-  for record in order.records[..end] {
+  for at, record in order.records[..end] {
+    invariant @continues(old self) and has_unique_keys(@rows, @keys) and @has_got_to(order, at)
+
     if @wanted[record] is some(links) and @stored[record] is none {
+      prove every slot, link in links { not link.is_required or holds(@rows, link) } by {
+        prove if link.is_required and link.target is some(target) and @stored[target] is none {
+          waits_for(@stored, @wanted, @keys, Wait { record, hop: Hop { record, slot } }, target)
+        }
+      }
+
+      prove every other, row in @rows { row is none or @keys[other] != @keys[record] } by {
+        prove if replaces(@stored, @wanted, @keys, record, other) {
+          waits_for(@stored, @wanted, @keys, Wait { record, hop: none }, other)
+        }
+      }
+
       @insert(record, links)
     } else if @wanted[record] is none and @stored[record] is not none {
       @delete_early(order, record, referrers[record])
     }
   }
+
+  prove every record in 0..@rows.size {
+    every other in 0..@rows.size {
+      if replaces(@stored, @wanted, @keys, record, other) {
+        replacements.has(record)
+          and waits_for(@stored, @wanted, @keys, Wait { record, hop: none }, other)
+          and @rows[other] is none
+      }
+    }
+  }
+}
+
+// Of the new and the deleted records, just those before this position have been written.
+spec fn Script.has_got_to(self, order: Order, position: Int) -> Bool {
+  every record, row in @rows {
+    (row is none)
+      == if order.positions[record] < position {
+        @wanted[record] is none
+      } else {
+        @stored[record] is none
+      }
+  }
+}
+
+// Each record comes after all that it waits for.
+spec fn meets_waits(stored: [Row], wanted: [Row], keys: [Size], order: Order) -> Bool {
+  has_each_once(order, stored.size) and every wait: Wait {
+    every other: Size {
+      not waits_for(stored, wanted, keys, wait, other)
+        or order.positions[other] < order.positions[wait.record]
+    }
+  }
+}
+
+// An order for all the inserts and deletes, in which the replacements come as early as they can.
+fn Script.order_of_writes(
+  self,
+  replaced: [Size?],
+  referrers: [List<Hop>],
+  replacements: [Int],
+) -> Order fails Obstacle {
+  proved require @is_valid(), replaced.size == @stored.size, referrers.size == @stored.size
+  proved require every record in 0..@stored.size {
+    is_replaced_by(@stored, @wanted, @keys, replaced[record], record)
+      and are_referrers(@stored, @wanted, record, referrers[record])
+  }
+
+  claim if succeeds { meets_waits(@stored, @wanted, @keys, result) }
+  claim if fails {
+    fails :no_order(waits) and is_deadlock(@stored, @wanted, @keys, waits)
+  }
+
+  waits =
+    List.filled_by(@stored.size, record => @waits_of(record, referrers[record], replaced[record]))
+  match ordering.sort(waits, :are_loops, urgent: replacements) {
+    :order(order) => order
+    :loop(hops) => {
+      prove every hop in hops {
+        every other: Size {
+          if ordering.leads_to(waits, :are_loops, hop, other) {
+            waits_for(@stored, @wanted, @keys, @explain(hop, referrers[hop.record]), other)
+          }
+        }
+      }
+
+      fail :no_order(hops.map(hop => @explain(hop, referrers[hop.record])))
+    }
+  }
+}
+
+spec fn is_replaced_by(
+  stored: [Row],
+  wanted: [Row],
+  keys: [Size],
+  earlier: Size?,
+  record: Int,
+) -> Bool {
+  every other: Size {
+    replaces(stored, wanted, keys, record, other) == (earlier == other)
+  }
 }
 
 // For each record, the deleted one that it replaces, if any.
 fn replaced_records(stored: [Row], wanted: [Row], keys: [Size]) -> List<Size?> {
+  proved require stored.size == keys.size, wanted.size == keys.size
+  claim has_unique_keys(stored, keys) and has_unique_keys(wanted, keys)
+  claim result.size == keys.size
+    and every record, earlier in result { is_replaced_by(stored, wanted, keys, earlier, record) }
+
   before = holders_of_keys(stored, keys)
   after = holders_of_keys(wanted, keys)
   List.filled_by(keys.size, record => {
@@ -47,8 +158,13 @@ fn replaced_records(stored: [Row], wanted: [Row], keys: [Size]) -> List<Size?> {
 
 // For each key, the record that has it, if any.
 fn holders_of_keys(rows: [Row], keys: [Size]) -> List<Size?> {
+  proved require rows.size == keys.size
+  claim result.size == keys.size and are_holders(result, rows, keys, rows.size)
+
   var holders = List<Size?>.filled(keys.size, none)
   for record, row in rows {
+    invariant holders.size == keys.size and are_holders(holders, rows, keys, record)
+
     if row is none { continue }
     if holders[keys[record]] is not none { panic("two records that exist never share a key") }
     holders[keys[record]] = record
@@ -57,12 +173,32 @@ fn holders_of_keys(rows: [Row], keys: [Size]) -> List<Size?> {
   holders
 }
 
+// Whether these are the holders of the keys, among the first few records.
+spec fn are_holders(holders: [Size?], rows: [Row], keys: [Size], count: Int) -> Bool {
+  (every record in 0..count {
+    rows[record] is none or (keys[record] < holders.size and holders[keys[record]] == record)
+  })
+    and every key, holder in holders {
+      if holder is some(record) {
+        record < count and rows[record] is not none and keys[record] == key
+      }
+    }
+}
+
 // For each deleted record, the stored links that lead to it from other records.
 fn referrers_of_deleted(stored: [Row], wanted: [Row]) -> List<List<Hop>> {
+  proved require stored.size == wanted.size, is_sound(stored)
+  claim result.size == stored.size
+    and every record, hops in result { are_referrers(stored, wanted, record, hops) }
+
   var referrers = List.filled(stored.size, List<Hop>())
   for record, row in stored {
+    invariant lists_referrers(stored, wanted, referrers, record, 0)
+
     links = row else continue
     for slot, link in links {
+      invariant lists_referrers(stored, wanted, referrers, record, slot)
+
       if link.target is some(target) and target != record and wanted[target] is none {
         referrers[target].push(Hop { record, slot })
       }
@@ -70,6 +206,22 @@ fn referrers_of_deleted(stored: [Row], wanted: [Row]) -> List<List<Hop>> {
   }
 
   referrers
+}
+
+// The lists have just the links that come before this record's slot.
+spec fn lists_referrers(
+  stored: [Row],
+  wanted: [Row],
+  lists: [List<Hop>],
+  record: Int,
+  slot: Int,
+) -> Bool {
+  lists.size == stored.size and every target, hops in lists {
+    (every hop in hops { holds_back(stored, wanted, hop, target) }) and every hop: Hop {
+      is_passed = hop.record < record or (hop.record == record and hop.slot < slot)
+      if is_passed and holds_back(stored, wanted, hop, target) { hops.has(hop) }
+    }
+  }
 }
 
 // Links to the records whose writes should come before this one's. A wait that's optional can be
@@ -108,7 +260,21 @@ fn Script.explain(self, wait: Hop, referrers: [Hop]) -> Wait {
 
 // Deletes a record, once any links that still lead to it have been moved or emptied.
 fn Script.delete_early(edit self, order: Order, record: Size, referrers: [Hop]) {
-  for hop in referrers {
+  proved require @is_valid(), not @is_plain(), has_unique_keys(@rows, @keys)
+  proved require is_only_in(@stored, @wanted, record),
+    are_referrers(@stored, @wanted, record, referrers)
+  proved require meets_waits(@stored, @wanted, @keys, order),
+    @has_got_to(order, order.positions[record])
+  claim @continues(old self) and has_unique_keys(@rows, @keys)
+  claim @has_got_to(order, order.positions[record] + 1)
+
+  for at, hop in referrers {
+    invariant @continues(old self) and has_unique_keys(@rows, @keys)
+    invariant @has_got_to(order, order.positions[record])
+    invariant every earlier in referrers[..at] {
+      not (link_at(@rows, earlier) is some(link) and link.target == record)
+    }
+
     if @rows[hop.record] is some(links) and links[hop.slot].target == record {
       moved = List.filled_by(links.size, slot => {
         @next_link(order, Hop { record: hop.record, slot }, links[slot])
@@ -118,12 +284,33 @@ fn Script.delete_early(edit self, order: Order, record: Size, referrers: [Hop]) 
     }
   }
 
+  prove every other, row in @rows {
+    if other != record and row is some(links) {
+      every slot, link in links {
+        not holds_back(@stored, @wanted, Hop { record: other, slot }, record)
+          or link.target != record
+      }
+    }
+  }
+
+  prove every other, row in @rows {
+    if other != record and row is some(links) {
+      every link in links { link.target != record }
+    }
+  }
+
   @write(record, none)
 }
 
 // A link becomes what's wanted if its target is there. If not, it stays as it is, unless its
 // present target will be deleted before the link can move or go with its own record.
 fn Script.next_link(self, order: Order, hop: Hop, link: Link) -> Link {
+  proved require @is_valid(),
+    link_at(@rows, hop) == link,
+    meets_waits(@stored, @wanted, @keys, order)
+  claim holds(@rows, result) and result.is_required == link.is_required
+  claim result == link or result.target is none or result == link_at(@wanted, hop)
+
   var awaited = hop.record
   if @wanted[hop.record] is some(links) {
     awaited = links[hop.slot].target else return links[hop.slot]
@@ -132,5 +319,9 @@ fn Script.next_link(self, order: Order, hop: Hop, link: Link) -> Link {
 
   target = link.target else return link
   goes_first = @wanted[target] is none and order.positions[target] < order.positions[awaited]
+  prove if goes_first and link.is_required {
+    waits_for(@stored, @wanted, @keys, Wait { record: target, hop }, awaited)
+  }
+
   if goes_first { Link { ..link, target: none } } else { link }
 }

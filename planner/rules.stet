@@ -79,7 +79,7 @@ pub spec fn may_precede(earlier: Step, later: Step) -> Bool {
 }
 
 // A step touches only a record that has changed, inserts it only if it's new, deletes it only if
-// it's unwanted, and otherwise writes that record's own links, some of which may be emptied.
+// it's unwanted, and makes up no link.
 pub spec fn is_called_for(
   step: Step,
   stored: [Row],
@@ -90,12 +90,117 @@ pub spec fn is_called_for(
   if record >= min(stored.size, min(wanted.size, has_new_values.size)) { return false }
   if stored[record] == wanted[record] and not has_new_values[record] { return false }
   if step.before is none and stored[record] is not none { return false }
-  links = (wanted[record] else stored[record]) else return false
   written = step.after else return wanted[record] is none and step.before is not none
+  is_between(stored[record], wanted[record], written)
+}
+
+// Each link is empty, or is the record's own, either as it's stored or as it's wanted.
+pub spec fn is_between(stored: Row, wanted: Row, written: Links) -> Bool {
+  links = (wanted else stored) else return false
   written.size == links.size and every slot, link in written {
     link.is_required == links[slot].is_required
-      and (link.target is none or link.target == links[slot].target)
+      and (link.target is none
+        or link.target == links[slot].target
+        or (stored is some(before) and slot < before.size and link.target == before[slot].target))
   }
+}
+
+// A record that's kept has the same references, wherever they lead.
+pub spec fn have_same_slots(stored: [Row], wanted: [Row]) -> Bool {
+  stored.size == wanted.size and every record, row in stored {
+    if row is some(before) and wanted[record] is some(after) {
+      before.size == after.size
+        and every slot, link in before { link.is_required == after[slot].is_required }
+    }
+  }
+}
+
+pub spec fn is_only_in(rows: [Row], others: [Row], record: Int) -> Bool {
+  0 <= record < min(rows.size, others.size) and rows[record] is not none and others[record] is none
+}
+
+// No two records that exist share a key.
+pub spec fn has_unique_keys(rows: [Row], keys: [Size]) -> Bool {
+  keys.size == rows.size and every record, row in rows {
+    every other, rival in rows {
+      row is none or rival is none or record == other or keys[record] != keys[other]
+    }
+  }
+}
+
+pub spec fn keeps_keys_unique(start: [Row], keys: [Size], steps: [Step]) -> Bool {
+  every at in 0..steps.size { has_unique_keys(replay(start, steps[..at + 1]), keys) }
+}
+
+// The first record is new, and has the key of the second, which is deleted.
+pub spec fn replaces(stored: [Row], wanted: [Row], keys: [Size], record: Int, other: Int) -> Bool {
+  is_only_in(wanted, stored, record)
+    and is_only_in(stored, wanted, other)
+    and max(record, other) < keys.size
+    and keys[record] == keys[other]
+}
+
+pub spec fn replaces_nothing(stored: [Row], wanted: [Row], keys: [Size]) -> Bool {
+  opaque
+
+  every record in 0..stored.size {
+    every other in 0..stored.size { not replaces(stored, wanted, keys, record, other) }
+  }
+}
+
+// Why a record can't be inserted or deleted until another has been. A new one waits for its key to
+// be free, and for the new records that it requires. A deleted one waits for each required link to
+// it to go with its own record, or to have a new target to move to.
+pub spec fn waits_for(stored: [Row], wanted: [Row], keys: [Size], wait: Wait, other: Size) -> Bool {
+  hop = wait.hop else return replaces(stored, wanted, keys, wait.record, other)
+  if hop.record == wait.record {
+    return requires(wanted, stored, hop, other) and is_only_in(wanted, stored, other)
+  }
+
+  is_only_in(stored, wanted, wait.record)
+    and link_at(stored, hop) == Link { target: wait.record, is_required: true }
+    and if link_at(wanted, hop) is some(link) {
+      link.target == other and is_only_in(wanted, stored, other)
+    } else {
+      other == hop.record and is_only_in(stored, wanted, other)
+    }
+}
+
+pub spec fn link_at(rows: [Row], hop: Hop) -> Link? {
+  if hop.record >= rows.size { return none }
+  links = try rows[hop.record]
+  if hop.slot < links.size { links[hop.slot] } else { none }
+}
+
+// Each record waits for the next, and the last for the first.
+pub spec fn is_deadlock(stored: [Row], wanted: [Row], keys: [Size], waits: [Wait]) -> Bool {
+  waits.size > 0
+    and waits_for(stored, wanted, keys, waits[waits.size - 1], waits[0].record)
+    and every at in 1..waits.size {
+      waits_for(stored, wanted, keys, waits[at - 1], waits[at].record)
+    }
+}
+
+// The hops are just the stored links that lead to a deleted record from others.
+spec fn are_referrers(stored: [Row], wanted: [Row], record: Size, hops: [Hop]) -> Bool {
+  (every hop in hops { holds_back(stored, wanted, hop, record) })
+    and every hop: Hop { not holds_back(stored, wanted, hop, record) or hops.has(hop) }
+}
+
+spec fn holds_back(stored: [Row], wanted: [Row], hop: Hop, record: Size) -> Bool {
+  is_only_in(stored, wanted, record)
+    and hop.record != record
+    and link_at(stored, hop) is some(link)
+    and link.target == record
+}
+
+// The order has every record once.
+spec fn has_each_once(order: Order, size: Int) -> Bool {
+  order.positions.size == size
+    and (every at, record in order.records { record < size and order.positions[record] == at })
+    and every record, at in order.positions {
+      at < order.records.size and order.records[at] == record
+    }
 }
 
 // The hops are a loop of required links, among records that are in `rows` and not in `others`.
@@ -114,26 +219,20 @@ pub spec fn requires(rows: [Row], others: [Row], hop: Hop, target: Size) -> Bool
     and links[hop.slot].target == target
 }
 
-// The order has every record once. Those that are in `rows` and not in `others` come after all that
-// they require, except perhaps themselves.
+// The records that are in `rows` and not in `others` come after all that they require, except
+// perhaps themselves.
 spec fn puts_targets_first(order: Order, rows: [Row], others: [Row], allows_self: Bool) -> Bool {
-  order.positions.size == rows.size
-    and others.size == rows.size
-    and (every at, record in order.records { record < rows.size and order.positions[record] == at })
-    and (every record, at in order.positions {
-      at < order.records.size and order.records[at] == record
-    })
-    and every record, row in rows {
-      if row is some(links) and others[record] is none {
-        every link in links {
-          if link.is_required
-              and link.target is some(target)
-              and not (allows_self and target == record) {
-            target < rows.size and order.positions[target] < order.positions[record]
-          }
+  has_each_once(order, rows.size) and others.size == rows.size and every record, row in rows {
+    if row is some(links) and others[record] is none {
+      every link in links {
+        if link.is_required
+            and link.target is some(target)
+            and not (allows_self and target == record) {
+          target < rows.size and order.positions[target] < order.positions[record]
         }
       }
     }
+  }
 }
 
 // Positions fall at each hop, so the hops can't come back to where they began.
@@ -155,7 +254,9 @@ proof fn positions_fall(order: Order, rows: [Row], others: [Row], hops: [Hop], a
 
 proof fn only_steps_change_rows(start: [Row], steps: [Step], record: Int) {
   require 0 <= record < start.size
-  claim replay(start, steps)[record] == start[record] or any step in steps { step.record == record }
+  claim replay(start, steps)[record] == start[record] or any step in steps {
+    step.record == record and step.after == replay(start, steps)[record]
+  }
 
   if steps.size > 0 {
     only_steps_change_rows(start, steps[..steps.size - 1], record)
