@@ -56,13 +56,44 @@ pub type Session {
 
   claim every index, entry in @entries {
     entry.table < @schema.tables.size
-      and entry.is_well_keyed(@schema.tables.value_at(entry.table), index)
+      and entry.is_well_keyed(@schema.tables.value_at(entry.table))
       and entry.is_well_linked(@schema.tables.value_at(entry.table))
+      and (entry.state is :key_alone or (entry.wanted is none) == (entry.state is :deleted))
+      and shares_key_with_first(@entries, index)
+  }
+
+  claim every entry in @entries {
+    table = @schema.tables.value_at(entry.table)
+    if entry.key is some(key) {
+      (if entry.stored is some(image) { links_to_key(@entries, table, key, image) })
+        and if entry.wanted is some(image) { links_to_key(@entries, table, key, image) }
+    }
   }
 
   claim every place, index in @by_key {
-    index < @entries.size and @entries[index].table == place.0 and @entries[index].key == place.1
+    index < @entries.size
+      and @entries[index].table == place.0
+      and @entries[index].key == place.1
+      and @entries[index].first == index
   }
+
+  claim every first, holders in @holders {
+    first < @entries.size
+      and every holder in holders { holder < @entries.size and @entries[holder].first == first }
+  }
+
+  // Looking up a key overlooks no record but those that are gone.
+  claim every index, entry in @entries {
+    entry.is_gone()
+      or if @holders.get(entry.first) is some(holders) {
+        holders.has(index)
+      } else {
+        entry.first == index
+      }
+  }
+
+  // A Record stands for one record for good.
+  claim every pub method { keeps_records((old self).entries, @entries) }
 
 // A record that's `not_loaded` is known to be stored, but only its key is known. One that's
 // `absent` is neither stored nor going to be.

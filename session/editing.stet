@@ -22,9 +22,9 @@ pub fn Session.create(
       and @entries[result.index].stored is none
   }
 
-  // It never overwrites a record that exists.
-  claim if succeeds and result.index < old @entries.size {
-    (old @entries)[result.index].wanted is none
+  // It never overwrites a record that exists, or that has been deleted.
+  claim if succeeds and (old @entries).get(result.index) is some(was) {
+    was.wanted is none and was.state is not :deleted
   }
 
   table = @table_named(table_name)
@@ -108,7 +108,9 @@ pub fn Session.link(edit self, record: Record, field: Str, target: Record) fails
 // planned.
 pub fn Session.delete(edit self, record: Record) fails Rejected {
   claim if succeeds {
-    @only_edits(old self, record) and @entries[record.index].wanted is none
+    @only_edits(old self, record)
+      and (old @entries)[record.index].wanted is not none
+      and @entries[record.index].state is :deleted
   }
 
   claim if fails { identical(self, old self) }

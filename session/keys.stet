@@ -61,6 +61,10 @@ fn Session.find_first(self, table: Size, values: [Value]) -> Size? {
 // The entry that another's key means now, if it means any.
 // allow(may-not-terminate): each level is another table, since a schema has no loop of keys.
 fn Session.holder(self, index: Size, side: Side) -> Size? {
+  claim if result is some(found) {
+    have_same_key(@entries, found, index) and can_be_meant(@entries, found, side)
+  }
+
   @holders_of(index).first_where(holder => {
     entry = @entries[holder]
     if side is :stored and entry.stored is not none { return true }
@@ -91,7 +95,7 @@ fn Session.entry_for(edit self, table: Size, take key: Key, side: Side) -> Size 
   proved require table < @schema.tables.size
     and is_key_of(@schema.tables.value_at(table), key, @entries.size)
   claim @only_reserves(old self)
-  claim result < @entries.size
+  claim can_be_meant(@entries, result, side)
     and @entries[result].table == table
     and @entries[result].key == old key
 
@@ -111,7 +115,7 @@ fn Session.entry_for(edit self, table: Size, take key: Key, side: Side) -> Size 
 fn Session.entry_for_values(edit self, table: Size, values: [Value], side: Side) -> Size
     fails Rejected {
   claim @only_reserves(old self)
-  claim if succeeds { result < @entries.size }
+  claim if succeeds { can_be_meant(@entries, result, side) }
 
   fields = @schema.tables.value_at(table).key_fields()
   var key = Key()
@@ -143,7 +147,7 @@ fn Session.plain_part(self, table: Size, field: Str, value: Value) -> KeyPart fa
 fn Session.target_for(edit self, table: Size, field: Str, value: Value, side: Side) -> Size
     fails Rejected {
   claim @only_reserves(old self)
-  claim if succeeds { result < @entries.size }
+  claim if succeeds { can_be_meant(@entries, result, side) }
 
   _ = @plain_part(table, field, value)
   @entry_for_values(

@@ -58,7 +58,8 @@ pub fn Session.assume_stored(edit self, table_name: Str, key: [Value]) -> Record
 fn Session.image_of(edit self, table: Size, fields: [Field], side: Side) -> Image fails Rejected {
   claim @only_reserves(old self)
   claim if succeeds {
-    has_links_of(@schema.tables.value_at(table), result) and @has_targets_of(result.links)
+    has_links_of(@schema.tables.value_at(table), result)
+      and can_all_be_meant(@entries, result.links, side)
   }
 
   var image = Image.blank(@schema.tables.value_at(table)), seen = Set<Str>()
@@ -87,10 +88,11 @@ fn Session.key_from(self, table: Size, fields: [Field], links: Links) -> Key fai
   claim if succeeds {
     names = @schema.tables.value_at(table).key_names()
     result.size == names.size and every position, part in result {
-      if part is :key_of(target) {
+      if part is :key_of(first) {
         @schema.tables.value_at(table).slot_of(names[position]) is some(slot)
           and slot < links.size
-          and links[slot].target == target
+          and links[slot].target is some(target)
+          and have_same_key(@entries, target, first)
       }
     }
   }
@@ -110,6 +112,7 @@ fn Session.key_from(self, table: Size, fields: [Field], links: Links) -> Key fai
 
 // Notes that these entries' records are stored, and so are those that their keys refer to.
 fn Session.note_stored(edit self, take waiting: List<Size>) fails Rejected {
+  proved require every index in waiting { can_be_meant(@entries, index, :stored) }
   claim if fails { identical(self, old self) }
   claim if succeeds {
     every index in old waiting { is_stored(@entries, index) }
@@ -117,10 +120,11 @@ fn Session.note_stored(edit self, take waiting: List<Size>) fails Rejected {
 
   claim identical(@schema, old @schema) and @entries.size == old @entries.size
   claim every index, entry in old @entries {
-    if entry.stored is not none or entry.wanted is not none {
-      identical(@entries[index], entry)
+    now = @entries[index]
+    if entry.stored is not none or entry.wanted is not none or entry.state is :deleted {
+      identical(now, entry)
     } else {
-      @entries[index].table == entry.table and @entries[index].key == entry.key
+      now.table == entry.table and now.key == entry.key and now.first == entry.first
     }
   }
 
@@ -128,12 +132,13 @@ fn Session.note_stored(edit self, take waiting: List<Size>) fails Rejected {
   var found = List<(Size, Image)>()
   while waiting.pop() is some(index) {
     invariant every start in old waiting { is_covered(@entries, found, waiting, start) }
+    invariant every next in waiting { can_be_meant(@entries, next, :stored) }
     invariant every (at, image) in found {
-      at < @entries.size
+      can_be_meant(@entries, at, :stored)
         and @entries[at].stored is none
         and @entries[at].wanted is none
         and @entries[at].key is some(key)
-        and links_to_key(@table_of(at), key, image)
+        and links_to_key(@entries, @table_of(at), key, image)
         and image.links.size == @table_of(at).references.size
         and every link in image.links {
           if link.target is some(target) {
@@ -163,6 +168,7 @@ fn Session.note_stored(edit self, take waiting: List<Size>) fails Rejected {
         or (was.stored is none
           and entry.table == was.table
           and entry.key == was.key
+          and entry.first == was.first
           and entry.state is :key_alone
           and any (other, noted) in all {
             other == at and identical(entry.stored, noted) and identical(entry.wanted, noted)
@@ -179,7 +185,8 @@ fn Session.note_stored(edit self, take waiting: List<Size>) fails Rejected {
 // What a key alone says of a record. Its other links are unknown, so they count as optional and
 // null.
 fn Session.unloaded_image(self, index: Size) -> Image {
-  claim @entries[index].key is some(own) and links_to_key(@table_of(index), own, result)
+  claim @entries[index].key is some(own) and links_to_key(@entries, @table_of(index), own, result)
+  claim can_all_be_meant(@entries, result.links, :stored)
   claim result.links.size == @table_of(index).references.size
   claim every link in result.links { link.target is not none or not link.is_required }
 
@@ -201,7 +208,7 @@ fn Session.unloaded_image(self, index: Size) -> Image {
 // Takes in what the database holds now, and keeps the caller's edits.
 fn Entry.refresh(edit self, take fresh: Image) {
   spec was = old self
-  claim @table == was.table and @key == was.key
+  claim @table == was.table and @key == was.key and @first == was.first
   claim @state == if was.state is :key_alone { State.editable } else { was.state }
   claim was.stored is some(before) and @stored is some(after) and takes_in(old fresh, before, after)
   claim (@wanted is none) == (was.wanted is none)

@@ -61,7 +61,9 @@ fn Session.steps(self) -> List<Step> fails Refusal {
     planner.is_safe(before, result) and planner.replay(before, result) == after
   }
 
-  claim if succeeds { planner.is_staged(result) }
+  spec keys = @entries.map(entry => entry.first)
+  claim if succeeds { planner.keeps_keys_unique(before, keys, result) }
+  claim if succeeds and planner.replaces_nothing(before, after, keys) { planner.is_staged(result) }
   claim if succeeds {
     every hops: List<Hop> { not planner.is_loop_in(after, before, hops) }
   }
@@ -82,7 +84,15 @@ fn Session.steps(self) -> List<Step> fails Refusal {
     }
   }
 
-  // The records that are written are just those with a pending change.
+  claim if fails :no_order(members, _) {
+    any waits: List<Wait> {
+      planner.is_deadlock(before, after, keys, waits)
+        and @names_hops(members, waits.filter_map(wait => wait.hop))
+    }
+  }
+
+  // The records that are written are just those with a pending change, and each has a step that
+  // completes it.
   claim if succeeds {
     every step in result {
       step.record < @entries.size and @entries[step.record].is_pending()
@@ -92,7 +102,7 @@ fn Session.steps(self) -> List<Step> fails Refusal {
   claim if succeeds {
     every index, entry in @entries {
       if entry.is_pending() {
-        any step in result { step.record == index }
+        any step in result { step.record == index and step.after == after[index] }
       }
     }
   }

@@ -75,7 +75,7 @@ spec fn Session.only_reserves(self, earlier: Session) -> Bool {
       if index < earlier.entries.size {
         identical(entry, earlier.entries[index])
       } else {
-        entry.stored is none and entry.wanted is none
+        entry.stored is none and entry.wanted is none and entry.state is :key_alone
       }
     }
 }
@@ -109,11 +109,46 @@ spec fn Entry.is_pending(self) -> Bool {
 }
 
 // Only a new record can lack a key, and only if its table generates them.
-spec fn Entry.is_well_keyed(self, table: Table, index: Int) -> Bool {
+spec fn Entry.is_well_keyed(self, table: Table) -> Bool {
   key = @key else return @stored is none and table.key is :generated(_)
-  is_key_of(table, key, index)
-    and (if @stored is some(image) { links_to_key(table, key, image) })
-    and if @wanted is some(image) { links_to_key(table, key, image) }
+  is_key_of(table, key, @first)
+}
+
+spec fn shares_key_with_first(entries: [Entry], index: Size) -> Bool {
+  entry = entries[index]
+  entry.first == index
+    or (entry.first < index
+      and entry.key is not none
+      and entries[entry.first].first == entry.first
+      and entries[entry.first].table == entry.table
+      and entries[entry.first].key == entry.key)
+}
+
+spec fn have_same_key(entries: [Entry], index: Size, other: Size) -> Bool {
+  max(index, other) < entries.size and entries[index].first == entries[other].first
+}
+
+// Whether a record has the key of this first entry, and is new or still has its row.
+spec fn keeps_key(entries: [Entry], index: Size, first: Size, removed: Set<Size>) -> Bool {
+  entry = entries[index]
+  entry.first == first
+    and (entry.stored is not none or entry.wanted is not none)
+    and not removed.has(index)
+}
+
+// Each record keeps its table and any key that it has. One that's deleted stays so, and once its
+// row has gone it never gets another.
+spec fn keeps_records(before: [Entry], after: [Entry]) -> Bool {
+  before.size <= after.size and every index, was in before {
+    now = after[index]
+    now.table == was.table
+      and (was.key is none or now.key == was.key)
+      and if was.state is :deleted {
+        now.state is :deleted
+          and now.wanted is none
+          and (now.stored is none or was.stored is not none)
+      }
+  }
 }
 
 // The links of a loaded or new record are required just where the schema says so. Any other record
@@ -138,22 +173,29 @@ spec fn is_key_of(table: Table, key: Key, limit: Int) -> Bool {
   }
 }
 
-// Each record that the key refers to is the target of a required link, so the planner puts it
-// first.
-spec fn links_to_key(table: Table, key: Key, image: Image) -> Bool {
+// Each key that this one refers to is that of a required link's target, so the planner puts that
+// record first.
+spec fn links_to_key(entries: [Entry], table: Table, key: Key, image: Image) -> Bool {
   every position in 0..min(key.size, table.key_names().size) {
-    if key[position] is :key_of(target)
+    if key[position] is :key_of(first)
         and table.slot_of(table.key_names()[position]) is some(slot) {
       slot < image.links.size
         and image.links[slot].is_required
-        and image.links[slot].target == target
+        and image.links[slot].target is some(target)
+        and have_same_key(entries, target, first)
     }
   }
 }
 
-spec fn Session.has_targets_of(self, links: Links) -> Bool {
+// Whether a key that's given for this side can mean an entry.
+spec fn can_be_meant(entries: [Entry], index: Size, side: Side) -> Bool {
+  index < entries.size
+    and (entries[index].state is not :deleted or (side is :stored and is_stored(entries, index)))
+}
+
+spec fn can_all_be_meant(entries: [Entry], links: Links, side: Side) -> Bool {
   every link in links {
-    if link.target is some(target) { target < @entries.size }
+    if link.target is some(target) { can_be_meant(entries, target, side) }
   }
 }
 
@@ -175,12 +217,12 @@ spec fn is_reached(entries: [Entry], done: [Step], index: Size) -> Bool {
   is_stored(entries, index) or (index < entries.size and any step in done { step.record == index })
 }
 
+// A record's required links, among which are those in its key, lead to records that were reached.
 spec fn key_is_reached(entries: [Entry], done: [Step], index: Size) -> Bool {
   index < entries.size
-    and if entries[index].key is some(key) {
-      every part in key {
-        if part is :key_of(target) { is_reached(entries, done, target) }
-      }
+    and (entries[index].stored else entries[index].wanted) is some(image)
+    and every link in image.links {
+      if link.is_required and link.target is some(target) { is_reached(entries, done, target) }
     }
 }
 
@@ -226,20 +268,60 @@ spec fn Session.can_write(self, step: Step) -> Bool {
     }
 }
 
-// A key leads only to records that were reached earlier, and each of those has been given its own.
-proof fn reached_has_key_value(session: Session, done: [Step], index: Size) {
-  require every step in done {
+// Once the earlier steps have been given their keys, a step has all those that it needs.
+proof fn can_write_in_turn(session: Session, done: [Step], step: Step) {
+  require have_their_keys(session, done), is_in_turn(session.entries, done, step)
+  require step.before is not none or step.after is not none
+  claim session.can_write(step)
+
+  prove every index in 0..session.entries.size {
+    if is_reached(session.entries, done, index) { session.has_key_value(index) }
+  } by {
+    reached_has_key_value(session, done, index)
+  }
+
+  if session.entries[step.record].key is some(key) {
+    prove every position, part in key { meaning_of(session.entries, part) is :known(_) } by {
+      if part is :key_of(first) {
+        same_key_means_the_same(session, key_target(session, step.record, position), first)
+      }
+    }
+  }
+}
+
+spec fn have_their_keys(session: Session, done: [Step]) -> Bool {
+  every step in done {
     key_is_reached(session.entries, done, step.record)
       and session.entries[step.record].key is not none
   }
+}
 
-  require is_reached(session.entries, done, index)
+// A key leads only to records that were reached earlier, and each of those has been given its own.
+proof fn reached_has_key_value(session: Session, done: [Step], index: Size) {
+  require have_their_keys(session, done), is_reached(session.entries, done, index)
   claim session.has_key_value(index)
-  decreases index
+  decreases session.entries[index].first
 
-  if session.entries[index].key is some(key) and key[0] is :key_of(target) {
+  entry = session.entries[index]
+  if entry.key is some(key) and key[0] is :key_of(first) {
+    target = key_target(session, index, 0)
     reached_has_key_value(session, done, target)
+    same_key_means_the_same(session, target, first)
   }
+}
+
+// The record that a part of another's key leads to, as that one is stored or else as it's wanted.
+spec fn key_target(session: Session, index: Size, position: Size) -> Size {
+  entry = session.entries[index]
+  table = session.table_of(index)
+  image = (entry.stored else entry.wanted) else return index
+  slot = table.slot_of(table.key_names()[position]) else return index
+  image.links[slot].target else index
+}
+
+proof fn same_key_means_the_same(session: Session, index: Size, other: Size) {
+  require have_same_key(session.entries, index, other)
+  claim session.has_key_value(index) == session.has_key_value(other)
 }
 
 // The members are these hops' records and fields, in the same order.

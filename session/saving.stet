@@ -31,6 +31,8 @@ pub fn Session.save<E>(self, perform: fn(Write<Value>) -> Value? fails E) -> Ses
     }
   }
 
+  claim if succeeds { keeps_records(@entries, result.entries) }
+
   steps = @steps()
   var saved = copy self, removed = Set<Size>()
   for at, step in steps {
@@ -47,12 +49,7 @@ pub fn Session.save<E>(self, perform: fn(Write<Value>) -> Value? fails E) -> Ses
     }
 
     prove is_in_turn(saved.entries, steps[..at], step)
-    prove every index in 0..saved.entries.size {
-      if is_reached(saved.entries, steps[..at], index) { saved.has_key_value(index) }
-    } by {
-      reached_has_key_value(saved, steps[..at], index)
-    }
-
+    prove saved.can_write(step) by { can_write_in_turn(saved, steps[..at], step) }
     reported = perform(resolved(saved.write_for(step)))
     if step.after is none { removed.add(step.record) }
     if saved.entries[step.record].key is none { saved.accept_key(step.record, reported, removed) }
@@ -120,8 +117,8 @@ fn Session.accept_key(edit self, index: Size, reported: Value?, removed: Set<Siz
     )
   }
 
-  // The record gets the key that was reported, which mustn't be that of a record that's stored,
-  // even one that's being deleted, or of a new one.
+  // The record gets the key that was reported, which mustn't be that of a new record, or of one
+  // that still has its row.
   claim if succeeds {
     @entries[index].key is some([part])
       and part is not :key_of(_)
@@ -131,18 +128,18 @@ fn Session.accept_key(edit self, index: Size, reported: Value?, removed: Set<Siz
   claim if succeeds and @entries[index].key is some(accepted) {
     place = (@entries[index].table, accepted)
     @by_key.get(place) == index
-      and if (old @by_key).get(place) is some(other) {
-        @entries[other].stored is none and @entries[other].wanted is none
+      and if (old @by_key).get(place) is some(first) {
+        every other in 0..@entries.size { not keeps_key(@entries, other, first, removed) }
       }
   }
 
   // Any other key is accepted.
   claim if fails and reported is some(given) and given is not (:null | :float(_)) {
-    any (_, taken), other in @by_key {
+    any (table, taken), first in @by_key {
       taken is [part]
         and part.plain_value() == given
-        and @entries[other].table == @entries[index].table
-        and (@entries[other].stored is not none or @entries[other].wanted is not none)
+        and table == @entries[index].table
+        and any other in 0..@entries.size { keeps_key(@entries, other, first, removed) }
     }
   }
 
