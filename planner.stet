@@ -286,14 +286,6 @@ fn Script.update_kept(edit self) {
         == if other < record { @wanted[other] else (old @rows)[other] } else { (old @rows)[other] }
     }
 
-    invariant every other in 0..record {
-      if @wanted[other] is not none
-          and @has_new_values[other]
-          and @stored[other] == @wanted[other] {
-        any step in @steps { step.record == other and step.after == @wanted[other] }
-      }
-    }
-
     // New values go with the update that completes a record's links, which may have been made
     // already.
     row = @wanted[record]

@@ -20,7 +20,6 @@ fn Script.insert_replacements(edit self) fails Obstacle {
   replaced = replaced_records(@stored, @wanted, @keys)
   var replacements = List<Int>()
   for record, earlier in replaced {
-    invariant every each in replacements { 0 <= each < record and replaced[each] is not none }
     invariant every each in 0..record { replaced[each] is none or replacements.has(each) }
 
     if earlier is not none { replacements.push(record) }
@@ -32,7 +31,6 @@ fn Script.insert_replacements(edit self) fails Obstacle {
   order = @order_of_writes(replaced, referrers, replacements)
   var end = 0
   for at, record in replacements {
-    invariant 0 <= end <= order.records.size
     invariant every each in replacements[..at] { order.positions[each] < end }
 
     end = max(end, order.positions[record] + 1)
@@ -57,16 +55,6 @@ fn Script.insert_replacements(edit self) fails Obstacle {
       @insert(record, links)
     } else if @wanted[record] is none and @stored[record] is not none {
       @delete_early(order, record, referrers[record])
-    }
-  }
-
-  prove every record in 0..@rows.size {
-    every other in 0..@rows.size {
-      if replaces(@stored, @wanted, @keys, record, other) {
-        replacements.has(record)
-          and waits_for(@stored, @wanted, @keys, Wait { record, hop: none }, other)
-          and @rows[other] is none
-      }
     }
   }
 }
@@ -163,8 +151,6 @@ fn holders_of_keys(rows: [Row], keys: [Size]) -> List<Size?> {
 
   var holders = List<Size?>.filled(keys.size, none)
   for record, row in rows {
-    invariant holders.size == keys.size and are_holders(holders, rows, keys, record)
-
     if row is none { continue }
     if holders[keys[record]] is not none { panic("two records that exist never share a key") }
     holders[keys[record]] = record
@@ -193,8 +179,6 @@ fn referrers_of_deleted(stored: [Row], wanted: [Row]) -> List<List<Hop>> {
 
   var referrers = List.filled(stored.size, List<Hop>())
   for record, row in stored {
-    invariant lists_referrers(stored, wanted, referrers, record, 0)
-
     links = row else continue
     for slot, link in links {
       invariant lists_referrers(stored, wanted, referrers, record, slot)

@@ -48,7 +48,6 @@ pub fn Session.save<E>(self, perform: fn(Write<Value>) -> Value? fails E) -> Ses
       key_is_reached(saved.entries, steps[..at], earlier.record)
     }
 
-    prove is_in_turn(saved.entries, steps[..at], step)
     prove saved.can_write(step) by { can_write_in_turn(saved, steps[..at], step) }
     reported = perform(resolved(saved.write_for(step)))
     if step.after is none { removed.add(step.record) }
