@@ -2,7 +2,7 @@
 // reference valid after each step. It sees only links and which records share a key, and knows
 // nothing of tables or values.
 
-part planner/replacing, planner/rules
+part planner/replacing, planner/rules, planner/replacing_rules
 
 import ./ordering { Hop, Link, Links, Order }
 

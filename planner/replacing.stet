@@ -59,28 +59,6 @@ fn Script.insert_replacements(edit self) fails Obstacle {
   }
 }
 
-// Of the new and the deleted records, just those before this position have been written.
-spec fn Script.has_got_to(self, order: Order, position: Int) -> Bool {
-  every record, row in @rows {
-    (row is none)
-      == if order.positions[record] < position {
-        @wanted[record] is none
-      } else {
-        @stored[record] is none
-      }
-  }
-}
-
-// Each record comes after all that it waits for.
-spec fn meets_waits(stored: [Row], wanted: [Row], keys: [Size], order: Order) -> Bool {
-  has_each_once(order, stored.size) and every wait: Wait {
-    every other: Size {
-      not waits_for(stored, wanted, keys, wait, other)
-        or order.positions[other] < order.positions[wait.record]
-    }
-  }
-}
-
 // An order for all the inserts and deletes, in which the replacements come as early as they can.
 fn Script.order_of_writes(
   self,
@@ -90,7 +68,7 @@ fn Script.order_of_writes(
 ) -> Order fails Obstacle {
   proved require @is_valid(), replaced.size == @stored.size, referrers.size == @stored.size
   proved require every record in 0..@stored.size {
-    is_replaced_by(@stored, @wanted, @keys, replaced[record], record)
+    is_what_it_replaces(@stored, @wanted, @keys, replaced[record], record)
       and are_referrers(@stored, @wanted, record, referrers[record])
   }
 
@@ -117,24 +95,13 @@ fn Script.order_of_writes(
   }
 }
 
-spec fn is_replaced_by(
-  stored: [Row],
-  wanted: [Row],
-  keys: [Size],
-  earlier: Size?,
-  record: Int,
-) -> Bool {
-  every other: Size {
-    replaces(stored, wanted, keys, record, other) == (earlier == other)
-  }
-}
-
 // For each record, the deleted one that it replaces, if any.
 fn replaced_records(stored: [Row], wanted: [Row], keys: [Size]) -> List<Size?> {
   proved require stored.size == keys.size, wanted.size == keys.size
   claim has_unique_keys(stored, keys) and has_unique_keys(wanted, keys)
-  claim result.size == keys.size
-    and every record, earlier in result { is_replaced_by(stored, wanted, keys, earlier, record) }
+  claim result.size == keys.size and every record, earlier in result {
+    is_what_it_replaces(stored, wanted, keys, earlier, record)
+  }
 
   before = holders_of_keys(stored, keys)
   after = holders_of_keys(wanted, keys)
@@ -147,7 +114,7 @@ fn replaced_records(stored: [Row], wanted: [Row], keys: [Size]) -> List<Size?> {
 // For each key, the record that has it, if any.
 fn holders_of_keys(rows: [Row], keys: [Size]) -> List<Size?> {
   proved require rows.size == keys.size
-  claim result.size == keys.size and are_holders(result, rows, keys, rows.size)
+  claim result.size == keys.size and are_holders(result, rows, keys)
 
   var holders = List<Size?>.filled(keys.size, none)
   for record, row in rows {
@@ -157,18 +124,6 @@ fn holders_of_keys(rows: [Row], keys: [Size]) -> List<Size?> {
   }
 
   holders
-}
-
-// Whether these are the holders of the keys, among the first few records.
-spec fn are_holders(holders: [Size?], rows: [Row], keys: [Size], count: Int) -> Bool {
-  (every record in 0..count {
-    rows[record] is none or (keys[record] < holders.size and holders[keys[record]] == record)
-  })
-    and every key, holder in holders {
-      if holder is some(record) {
-        record < count and rows[record] is not none and keys[record] == key
-      }
-    }
 }
 
 // For each deleted record, the stored links that lead to it from other records.
@@ -190,22 +145,6 @@ fn referrers_of_deleted(stored: [Row], wanted: [Row]) -> List<List<Hop>> {
   }
 
   referrers
-}
-
-// The lists have just the links that come before this record's slot.
-spec fn lists_referrers(
-  stored: [Row],
-  wanted: [Row],
-  lists: [List<Hop>],
-  record: Int,
-  slot: Int,
-) -> Bool {
-  lists.size == stored.size and every target, hops in lists {
-    (every hop in hops { holds_back(stored, wanted, hop, target) }) and every hop: Hop {
-      is_passed = hop.record < record or (hop.record == record and hop.slot < slot)
-      if is_passed and holds_back(stored, wanted, hop, target) { hops.has(hop) }
-    }
-  }
 }
 
 // Links to the records whose writes should come before this one's. A wait that's optional can be

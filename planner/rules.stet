@@ -132,68 +132,6 @@ pub spec fn keeps_keys_unique(start: [Row], keys: [Size], steps: [Step]) -> Bool
   every at in 0..steps.size { has_unique_keys(replay(start, steps[..at + 1]), keys) }
 }
 
-// The first record is new, and has the key of the second, which is deleted.
-pub spec fn replaces(stored: [Row], wanted: [Row], keys: [Size], record: Int, other: Int) -> Bool {
-  is_only_in(wanted, stored, record)
-    and is_only_in(stored, wanted, other)
-    and max(record, other) < keys.size
-    and keys[record] == keys[other]
-}
-
-pub spec fn replaces_nothing(stored: [Row], wanted: [Row], keys: [Size]) -> Bool {
-  opaque
-
-  every record in 0..stored.size {
-    every other in 0..stored.size { not replaces(stored, wanted, keys, record, other) }
-  }
-}
-
-// Why a record can't be inserted or deleted until another has been. A new one waits for its key to
-// be free, and for the new records that it requires. A deleted one waits for each required link to
-// it to go with its own record, or to have a new target to move to.
-pub spec fn waits_for(stored: [Row], wanted: [Row], keys: [Size], wait: Wait, other: Size) -> Bool {
-  hop = wait.hop else return replaces(stored, wanted, keys, wait.record, other)
-  if hop.record == wait.record {
-    return requires(wanted, stored, hop, other) and is_only_in(wanted, stored, other)
-  }
-
-  is_only_in(stored, wanted, wait.record)
-    and link_at(stored, hop) == Link { target: wait.record, is_required: true }
-    and if link_at(wanted, hop) is some(link) {
-      link.target == other and is_only_in(wanted, stored, other)
-    } else {
-      other == hop.record and is_only_in(stored, wanted, other)
-    }
-}
-
-pub spec fn link_at(rows: [Row], hop: Hop) -> Link? {
-  if hop.record >= rows.size { return none }
-  links = try rows[hop.record]
-  if hop.slot < links.size { links[hop.slot] } else { none }
-}
-
-// Each record waits for the next, and the last for the first.
-pub spec fn is_deadlock(stored: [Row], wanted: [Row], keys: [Size], waits: [Wait]) -> Bool {
-  waits.size > 0
-    and waits_for(stored, wanted, keys, waits[waits.size - 1], waits[0].record)
-    and every at in 1..waits.size {
-      waits_for(stored, wanted, keys, waits[at - 1], waits[at].record)
-    }
-}
-
-// The hops are just the stored links that lead to a deleted record from others.
-spec fn are_referrers(stored: [Row], wanted: [Row], record: Size, hops: [Hop]) -> Bool {
-  (every hop in hops { holds_back(stored, wanted, hop, record) })
-    and every hop: Hop { not holds_back(stored, wanted, hop, record) or hops.has(hop) }
-}
-
-spec fn holds_back(stored: [Row], wanted: [Row], hop: Hop, record: Size) -> Bool {
-  is_only_in(stored, wanted, record)
-    and hop.record != record
-    and link_at(stored, hop) is some(link)
-    and link.target == record
-}
-
 // The order has every record once.
 spec fn has_each_once(order: Order, size: Int) -> Bool {
   order.positions.size == size
