@@ -61,6 +61,11 @@ fn Session.steps(self) -> List<Step> fails Refusal {
     planner.is_safe(before, result) and planner.replay(before, result) == after
   }
 
+  spec edited = @entries.map(entry => entry.has_new_values())
+  claim if succeeds {
+    every step in result { planner.is_called_for(step, before, after, edited) }
+  }
+
   spec keys = @entries.map(entry => entry.first)
   claim if succeeds { planner.keeps_keys_unique(before, keys, result) }
   claim if succeeds and planner.replaces_nothing(before, after, keys) { planner.is_staged(result) }
@@ -85,7 +90,7 @@ fn Session.steps(self) -> List<Step> fails Refusal {
   }
 
   claim if fails :no_order(members, _) {
-    any waits: List<Wait> {
+    not planner.replaces_nothing(before, after, keys) and any waits: List<Wait> {
       planner.is_deadlock(before, after, keys, waits)
         and @names_hops(members, waits.filter_map(wait => wait.hop))
     }
