@@ -61,20 +61,51 @@ a table whose key has one field.
 - **`save` doesn't change the session that it's called on.** If a write or the commit fails, roll back
   and save it again. Once you've committed, use the one that it returned, or you'll repeat the writes.
 - **`plan` and `save` fail with a `Refusal`, before any write,** if a required reference is empty, a
-  reference leads to a record that's deleted or unknown, or required references form a loop among new
-  records or among deleted ones. It names the records and their fields.
-- **The session only knows the references of the records that you load.** Before you delete one, load
-  those that refer to it, even if the session has their keys. Deletes don't cascade.
-- **Deleting a record and creating one with its key is an update.** The new record inherits the old
-  one's referrers, and any columns that you never loaded. Loaded fields that it leaves out become
-  null, and not their defaults. For a fresh row, save in between.
-- **Inserts come first, then updates, then deletes.** Unique columns aren't considered, so to move a
-  unique value from a deleted record to a new one, save in between.
+  reference leads to a record that's deleted or unknown, or required references leave no order. That's
+  so if they form a loop among new records or among deleted ones, or hold up a replacement (see below).
+  It names the records and their fields.
+- **A `Record` stands for one record for good.** Once that's deleted it stays deleted, before and after
+  a save, and editing or deleting it is rejected. A record that later takes its key has another `Record`.
+- **Only use a `Record` with its own session,** or with one that `save` made from that. It isn't tied to
+  its session, so in another it can mean another record, which you'd edit or delete without warning.
+- **The session only knows the references of the records that you load,** and leaves the rest to the
+  database's constraints. Before you delete a record, load those that refer to it, even if the session
+  has their keys. Deletes don't cascade.
+- **Inserts come first, then updates, then deletes,** unless a record is replaced. Unique columns aren't
+  considered, so to move a unique value from a deleted record to a new one, save in between.
 
-A call that doesn't fit the schema or the session fails with `Rejected`, and changes no record. Planning
-and saving take time roughly in proportion to the size of the session. test/large.stet creates, saves
-and deletes 200,000 records in about a third of a second, and peaks at about 1 KB a record. A session
-never forgets a record, even a deleted one, so start a new session for each batch of a long job.
+A call that doesn't fit the schema or the session fails with `Rejected`, and changes no record.
+
+## Replacing a record
+Deleting a stored record and creating one with its key is a real delete and then a real insert, in one
+save, even if the two look alike. The new one gets no value and no referrer from the old one. **To keep a
+record's referrers, edit it** rather than replace it.
+
+- References that led to the old record still do, so the plan is refused until you change them or delete
+  their records.
+- After the delete, the key means the new record in `create` and `set`, even if you create it later, and
+  in `find` once it exists. Until the save it means the old record in `load` and `assume_stored`, also
+  where a loaded row refers to it.
+- Other writes go before or after the pair, as their references need. An optional reference may be
+  emptied and filled later, so a stored record may take several updates.
+- A required reference can't be emptied, so it can't move from the old record to its replacement. If
+  required references leave no order, the refusal is `:no_order`.
+- A generated key may be one that an earlier delete in the same save freed, unless a new record in the
+  session brings that key.
+
+## Limits
+- A new record that requires itself is refused, even if it brings its own key. So is a loop of required
+  references among deleted records, though one that only refers to itself can be deleted.
+- New records that bring their own keys aren't inserted first. If the database generates such a key for
+  another insert, the save stops with `BadGeneratedKey`, and a retry may meet the same key.
+- Keys compare exactly, so `7` and `'7'` differ, and so do `'a'` and `'A'`, whatever your database thinks.
+- A simple loop costs one extra update. Overlapping loops may cost more than they need, up to one for
+  nearly every record.
+- Planning and saving take time roughly in proportion to the whole session, however little has changed
+  and however much is replaced. A session never forgets a record, even a deleted one, so start a new
+  session for each batch of a long job. test/large.stet creates, saves and deletes 200,000 records in
+  about half a second, and peaks at about 1 KB a record. test/replacements.stet replaces 100,000 in about
+  a second.
 
 ## What's proved
 These hold for every schema and session, of the calls that return, and of the references that the
@@ -86,49 +117,61 @@ session has been told of. Of a record that isn't loaded, it knows only those in 
   the last one, just the wanted records exist, with just the wanted references.
 - Every record that has changes is written, and no other is, so nor is one that was created and then
   deleted.
-- Inserts come first, then updates, then deletes, and a record gets at most one of each. Only a new
-  record is inserted, and only a deleted one is deleted.
+- Only a new record is inserted, and only a deleted one is deleted. If nothing is replaced, inserts come
+  first, then updates, then deletes, and a record gets at most one of each.
+- A reference is only ever written as null, as it's stored, or as it's wanted.
+- After each write, no two rows have a key that the session knows to be the same, so a replacement's
+  insert follows the delete. That holds if no two stored records share a key, and no two wanted ones do,
+  which is checked on every call. Telling which keys are the same is only tested.
 - A generated key is known before any write needs it.
 - A loop of required references among new records is always refused. A session is only refused if a
-  reference is broken or there's such a loop among new or among deleted records, and a loop's members
-  and fields are the ones that form it.
+  reference is broken, if there's such a loop among new or among deleted records, or if a record is
+  replaced and some inserts and deletes each wait for the next, in a loop, for a required reference or
+  for a key. A loop's members and fields are the ones that form it.
 - No series of calls can leave a session whose stored records refer to one that isn't stored. The
   planner depends on that, and also checks it on every call.
 
 **What a write says**
 - An update or a delete names its row by its whole key. An insert has its whole key, or asks for it to
   be generated.
-- An insert has all the record's values, and a stored record's update has just the ones that changed.
-  Floats are compared by their bits. A reference is written as its target's key.
+- An insert has all the record's values, and no others. A stored record's changed values go in an update
+  that leaves its references as they're wanted, and no other value is written. Floats are compared by
+  their bits. A reference is written as its target's key.
 - A value that's made into a part of a key comes back out as the same value.
 
 **Edits, loads and saves**
+- No call changes a record's table or a key that it has, or undoes a delete, and a deleted record whose
+  row has gone never gets another. `set`, `link` and `delete` are rejected for a deleted record.
 - `set` and `link` change no other field or record, and `create` and `delete` no other record. A plain
-  field that's set reads back as that value, and a link as that target. `create` never overwrites a
-  record that exists. A rejected call changes no record.
-- `load` and `assume_stored` lose no pending edit and undo no delete. A record that you've created
-  keeps all its values and links until it's saved, and gains nothing from a load but nulls.
+  field that's set reads back as that value, and a link as that target. `create` never returns a record
+  that exists or was deleted. A rejected call changes no record.
+- `load` and `assume_stored` lose no pending edit, and leave a new record just as it is.
 - A generated key is kept as it was reported. It's turned down just if it's missing, null or a float,
-  or if looking it up finds a record that's new or stored, even one that this save deletes.
+  or if looking it up finds a record that's new, or that's stored and isn't among those that this save
+  has deleted so far. Keeping track of those is only tested.
 - The session that `save` returns has the same records, values and links, and no changes left. `save`
   can't change the session that it's called on.
 
 The proofs about `save` cover any answers from `perform`, and a failure at any write (proved.stet).
 
 ## What's only tested
-- That a record takes in the fields you give to `load` and `create`, so that a load refreshes those
-  that aren't edited, and that a record which takes a deleted one's key wipes that one's loaded fields.
-- Finding the record that a key means, and that one key never means two records at once.
+- That a record takes in the fields you give to `load` and `create`, and no others, so that a load
+  refreshes those that aren't edited.
+- Finding the record that a key means, as when it's the old or the new one of a replacement.
+- That no other order would have worked when a plan is refused with `:no_order`, and which replaced
+  records that names.
 - That a call which fits is accepted, that one which doesn't is rejected, and the reason that's given.
   The same goes for schemas.
 - That `save` hands `perform` each write of the plan once and in order, or none if it's refused, and
   takes each generated key from what `perform` returns.
 - What `get`, `find`, `status` and `name` return, apart from the above, and which broken reference a
   refusal names.
-- That an update is never empty, and that a record is only written twice if it's part of a loop.
+- That an update is never empty, that a value is written only once, and that a record is only written
+  twice if it's part of a loop, or a save with replacements has no order in which each is written once.
 - That planning and saving end, and meet no other panic.
 
-Two thousand random sessions are compared with a plain model, on a fake database that checks its
+Some 2,800 random sessions are compared with a plain model, on a fake database that checks its
 constraints after every write. They have generated, supplied, composite and shared keys, rows that are
-loaded in part or known only by their keys, rows that change between loads, reused keys, rejected calls
-and failed saves. Nothing has been tried on a real database.
+loaded in part or known only by their keys, rows that change between loads, replaced records, reused
+keys, rejected calls and failed saves. Another 1,500 small plans are compared with a search of every
+series of writes. Nothing has been tried on a real database.

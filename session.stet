@@ -11,7 +11,7 @@ import ./value { Field, Value }
 import ./write { Delete, Insert, Planned, Update, Write }
 
 // Stands for one record for good. It works with the session that it came from, and with those that
-// `save` makes from that one.
+// `save` makes from that one. In any other session it can mean another record.
 pub type Record { index: Size }
 
 pub Record is Equal
@@ -45,8 +45,8 @@ pub type Session {
   entries: List<Entry>,
   // The first entry that had each key.
   by_key: Map<(Size, Key), Size>,
-  // For the first entry of a key that has been reused, the entries that the key may mean now. There
-  // are two while a deleted record's row waits to be replaced.
+  // For the first entry of a key that has been reused, the entries that the key may mean now. A
+  // deleted record and its replacement are both among them until the save.
   holders: Map<Size, List<Size>>,
 }
   // No stored record refers to one that isn't stored, which is what the planner starts from.
