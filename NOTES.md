@@ -9,20 +9,26 @@ None.
 2. Once the writes are done, the database holds just what the session showed. No edit is lost.
 3. Only net changes are written. A record that was created and deleted, or changed and changed back,
    produces no write. A record and its replacement are two records, however alike they look.
-4. A session is refused only for a broken reference, or where required references leave no order, and
-   then before any write is handed out. A loop of required references among new records is refused, with
-   its members named. A loop that has an optional reference in it is never refused.
+4. A session is refused only for a broken reference, for a clash, or where required references and unique
+   sets leave no order even with parking, and then before any write is handed out. A loop of required
+   references among new records is refused, with its members named. A loop that has an optional
+   reference in it is never refused.
 5. A reference to a new record is written with the key that the database gave that record.
 6. A save that fails loses nothing, and what has been saved isn't written again.
 7. A new record gets no value and no referrer from a deleted one, and a deleted record's `Record` never
    edits or deletes another row.
-8. No value is made up, except that an optional reference may be null for part of a save.
+8. No value is made up, except that for part of a save an optional reference may be null, and a stored
+   row's field may be parked as its table allows. No parked value outlasts a save.
+9. If no two rows clash in a unique set before a save or after it, none clash after any of its writes,
+   even rows that aren't loaded. So a set's changed fields go in one write, unless one of its fields is
+   parked meanwhile, and a record takes another's values only after that one has given them up.
+10. A record with no changes is never written, not even to park it.
 
 ## Other rules that a user would notice
 - A key can't be null or a float, and can't be changed.
 - A new record may bring its own key to a table that generates them.
-- A reference that's left out of a new record is written as null. Any other field is left out of the
-  insert, so it gets the database's default.
+- A reference or a plain field of a unique set that's left out of a new record is null, and is written so.
+  Any other field is left out of the insert, so it gets the database's default.
 - Loading a record again refreshes the fields that don't have a pending change, and keeps the others.
 - A record that's only known by its key has to be loaded before it's edited or deleted.
 - A record that was created and then deleted stays deleted too, and what referred to it still does.
@@ -32,8 +38,17 @@ None.
 - Such a record can be loaded, to delete it, after the replacement has been given one with the same key.
   The two have different `Record`s, and `find` gives the new one.
 - Replacements are written first, with the writes that they wait for. The other inserts, updates and
-  deletes follow, in that order.
-- If a stored record takes several updates, its plain fields go in the last.
+  deletes follow, in that order, except that a write that gives up unique values is brought forward to
+  come before the one that takes them.
+- If a stored record takes several updates, its plain fields go in the last, apart from those of a unique
+  set that has to move or be parked sooner.
+- An extra update gives a set its wanted values if it can, and otherwise parks the first of its fields
+  that can be parked. A parked field stays so until its record's last write.
+- A new record's plain fields are never parked.
+- A set's changed fields go in one write even if one of them is null, unless that one can be parked.
+- If several loaded rows have the same values, a record takes them only after all have given them up.
+- A record that's only known by its key can clash in a set that has just key fields, and in no other.
+- If a save would need a spare number below the least Int, it's refused for want of an order.
 - Floats are compared by their bits, so a NaN that stays a NaN isn't a change, and 0 to -0 is one.
 - If several things are wrong, a refusal names one of them.
 - A save stops if a generated key isn't reported, or belongs to another record in the session, even one
