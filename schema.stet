@@ -1,5 +1,5 @@
-// Says how each table's records are identified, and which of their fields refer to other records.
-// Other fields needn't be declared.
+// Says how each table's records are identified, which of their fields refer to other records, and
+// which have to be unique. Other fields needn't be declared.
 
 // A field that holds the key of a record in the table `to`.
 pub data Reference { field: Text, to: Text, is_required: Bool }
@@ -18,7 +18,23 @@ pub fn Reference.optional(field: Str, to: Str) -> Reference {
 // several fields, and they may be required references, as in a table that joins two others.
 pub type PrimaryKey = generated(Text) | supplied(List<Text>)
 
-pub data Table { name: Text, key: PrimaryKey, references: List<Reference> = [] }
+// Lets a plain field of a unique set hold a stand-in for part of a save, so that another row can
+// take its values. The stand-in is null if there's no `first_spare`.
+pub data Parking { field: Text, first_spare: Int? }
+
+pub fn Parking.at_null(field: Str) -> Parking { Parking { field, first_spare: none } }
+
+// The spare numbers count down from this one. No row outside the session may use them.
+pub fn Parking.at_spares(field: Str, from: Int) -> Parking { Parking { field, first_spare: from } }
+
+// No two rows may agree in every field of a `unique` set, unless one of those is null.
+pub data Table {
+  name: Text,
+  key: PrimaryKey,
+  references: List<Reference> = [],
+  unique: List<List<Text>> = [],
+  parking: List<Parking> = [],
+}
 
 pub fn Table.key_fields(self) -> List<Text> {
   claim result == @key_names()
@@ -61,6 +77,18 @@ pub fn Table.slot_of(self, field: Str) -> Size? {
   @references.find_where(reference => reference.field == field)
 }
 
+// The fields of the unique sets that are neither references nor part of the key, each once.
+pub fn Table.plain_unique_fields(self) -> List<Text> {
+  var fields = List<Text>()
+  for set in @unique {
+    for field in set {
+      if @slot_of(field) is none and @key_position(field) is none { _ = fields.push_unique(field) }
+    }
+  }
+
+  fields
+}
+
 pub table SchemaFault   | explanation: Str {
   repeated_table        | "is declared twice"
   no_key                | "has no key field"
@@ -70,6 +98,8 @@ pub table SchemaFault   | explanation: Str {
   optional_key          | "is part of the key, so it can't be an optional reference"
   generated_reference   | "is generated, so it can't be a reference"
   key_defined_by_itself | "has a key that refers to a loop of other keys"
+  empty_set             | "has a unique set with no fields"
+  not_parkable          | "isn't a plain field of a unique set, so it can't be declared as parked"
 }
 
 pub data BadSchema { table_name: Text, field: Text? = none, fault: SchemaFault }
@@ -108,6 +138,7 @@ pub fn Schema.new(tables: [Table]) -> Schema fails BadSchema {
 
   for _, table in declared { check_fields(declared, table) }
   for _, table in declared {
+    check_sets(table)
     if has_endless_key(declared, table) {
       fail BadSchema { table_name: table.name, fault: :key_defined_by_itself }
     }
@@ -140,6 +171,28 @@ fn fault_in_reference(tables: Map<Text, Table>, table: Table, slot: Size) -> Sch
   if table.key_position(reference.field) is none { return none }
   if table.key is :generated(_) { return :generated_reference }
   if reference.is_required { none } else { :optional_key }
+}
+
+fn check_sets(table: Table) fails BadSchema {
+  for set in table.unique {
+    if set.is_empty() { fail BadSchema { table_name: table.name, fault: :empty_set } }
+    check_each_once(table, set)
+  }
+
+  parked = table.parking.map(parking => copy parking.field)
+  check_each_once(table, parked)
+  plain = table.plain_unique_fields()
+  if parked.first_where(field => not plain.has(field)) is some(field) {
+    fail BadSchema { table_name: table.name, field, fault: :not_parkable }
+  }
+}
+
+fn check_each_once(table: Table, fields: [Text]) fails BadSchema {
+  for at, field in fields {
+    if fields[..at].has(field) {
+      fail BadSchema { table_name: table.name, field, fault: :repeated_field }
+    }
+  }
 }
 
 // A key that's a reference takes its value from its target's key, so that chain has to end.

@@ -45,3 +45,24 @@ test "a key can only be a reference if that gives it a value" {
     keyed("b", ["x"], [Reference.required("x", "a")]),
   ]) fails BadSchema { fault: :key_defined_by_itself, .. }
 }
+
+fn with_sets(unique: List<List<Text>>, parking: List<Parking> = []) -> Text {
+  refusal([Table { ..plain("a", [Reference.optional("parent", "a")]), unique, parking }])
+}
+
+test "unique sets may overlap, and have any kind of field, but have to have each once" {
+  expect with_sets([["x"], ["x", "parent"], ["id", "y"]]) == "accepted"
+  expect with_sets([["x"], []]) == "a has a unique set with no fields"
+  expect with_sets([["x", "y", "x"]]) == "a.x is declared twice"
+}
+
+test "only a plain field of a set can be declared as parked, and only once" {
+  sets: List<List<Text>> = [["id", "parent", "x", "y"]]
+  expect with_sets(sets, [Parking.at_null("x"), Parking.at_spares("y", from: -1)]) == "accepted"
+  expect with_sets(sets, [Parking.at_null("x"), Parking.at_spares("x", from: -1)])
+    == "a.x is declared twice"
+
+  field = each("id", "parent", "z")
+  expect with_sets(sets, [Parking.at_null(field)])
+    == "a.{field} isn't a plain field of a unique set, so it can't be declared as parked"
+}

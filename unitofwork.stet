@@ -15,6 +15,7 @@ pub type Schema = schema.Schema
 pub type Table = schema.Table
 pub type PrimaryKey = schema.PrimaryKey
 pub type Reference = schema.Reference
+pub type Parking = schema.Parking
 pub type BadSchema = schema.BadSchema
 pub type SchemaFault = schema.SchemaFault
 
