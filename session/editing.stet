@@ -4,8 +4,8 @@
 part of session
 
 // Adds a new record. A reference is given either among the fields, as its target's key, or among
-// the links, as the target itself. One that's left out is null. A generated key may be left out or
-// null.
+// the links, as the target itself. One that's left out is null, and so is a plain field of a unique
+// set. A generated key may be left out or null.
 //
 // A deleted record's key is free for a new one, which takes nothing over from it. Given as a
 // reference, here or to `set`, such a key means the new record, even if that's created later.
@@ -39,6 +39,8 @@ pub fn Session.create(
     image.links[slot].target = target.index
   }
 
+  // The database's default isn't known here, and might clash.
+  for field in declared.plain_unique_fields() { _ = image.values.get_or_insert(field, :null) }
   if needs_generated_key(declared, fields) {
     index = @entries.size
     @entries.push(Entry { table, key: none, first: index, wanted: image, state: :editable })

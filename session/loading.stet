@@ -2,8 +2,9 @@
 
 part of session
 
-// Adds a record as the database holds it. The fields have to include its key and all its
-// references, or its writes couldn't be ordered. The records that it refers to needn't be loaded.
+// Adds a record as the database holds it. The fields have to include its key, all its references
+// and all those of its unique sets, or its writes couldn't be ordered. The records that it refers
+// to needn't be loaded.
 //
 // Loading a key again returns the same record. Its fields take the new values, except for those
 // that have been edited, and a deleted record stays deleted. Until its delete is saved, its key
@@ -31,6 +32,10 @@ pub fn Session.load(edit self, table_name: Str, fields: [Field]) -> Record fails
     if not is_given or (reference.is_required and image.links[slot].target is none) {
       fail rejected_field(declared, reference.field, :missing_field)
     }
+  }
+
+  for field in declared.plain_unique_fields() {
+    if not image.values.has(field) { fail rejected_field(declared, field, :missing_field) }
   }
 
   index = @entry_for(table, @key_from(table, fields, image.links), :stored)
