@@ -5,6 +5,7 @@
 part planner/replacing, planner/rules, planner/replacing_rules
 
 import ./ordering { Hop, Link, Links, Order }
+import ./uniques { Seat, Uniques }
 
 // A record's links, or none if the record doesn't exist. A list of rows, indexed by record, stands
 // for a whole database.
@@ -21,13 +22,19 @@ pub type Obstacle =
   | new_loop(List<Hop>)
   | deleted_loop(List<Hop>)
   | no_order(List<Wait>)
+  | clash(Seat, Seat)
 
 // Returns any replacements with the steps that they wait for, and then the other inserts, updates
 // and deletes, in that order. `has_new_values` flags the records that need an update even if their
 // links are the same. `keys` gives each record the number of a record, which those that share a key
 // have in common.
-pub fn plan(stored: [Row], wanted: [Row], has_new_values: [Bool], keys: [Size]) -> List<Step>
-    fails Obstacle {
+pub fn plan(
+  stored: [Row],
+  wanted: [Row],
+  has_new_values: [Bool],
+  keys: [Size],
+  uniques: Uniques = Uniques {},
+) -> List<Step> fails Obstacle {
   require stored.size == wanted.size, stored.size == has_new_values.size, stored.size == keys.size
   require find_broken_link(stored) is none
   proved require is_sound(stored), have_same_slots(stored, wanted)
@@ -94,6 +101,7 @@ pub fn plan(stored: [Row], wanted: [Row], has_new_values: [Bool], keys: [Size]) 
     :loop(hops) => fail :deleted_loop(hops)
   }
 
+  if uniques.find_clash() is some((first, second)) { fail :clash(first, second) }
   var script = Script { stored, wanted, has_new_values, keys, rows: copy stored }
   script.insert_replacements()
   script.insert_new(new_order)

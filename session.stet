@@ -2,11 +2,12 @@
 // to hold. It keeps no log of edits, so the writes that it plans are always the net ones.
 
 part session/keys, session/loading, session/editing, session/planning, session/saving, session/rules
-part session/write_rules
+part session/sets, session/write_rules
 
 import ./ordering { Hop, Link, Links }
 import ./planner { Step, Wait }
 import ./schema { Schema, Table }
+import ./uniques { Holding, Seat, Uniques }
 import ./value { Field, Value }
 import ./write { Delete, Insert, Planned, Update, Write }
 

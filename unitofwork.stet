@@ -26,6 +26,7 @@ pub type Rejected = session.Rejected
 pub type Reason = session.Reason
 pub type Refusal = session.Refusal
 pub type Member = session.Member
+pub type Clash = session.Clash
 pub type BadGeneratedKey = session.BadGeneratedKey
 pub type KeyFault = session.KeyFault
 

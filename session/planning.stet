@@ -5,6 +5,9 @@ part of session
 // A record, its name for people to read, and its reference that's in the way.
 pub data Member { record: Record, name: Text, field: Text }
 
+// Two records that would agree in every field of a unique set, and their names for people to read.
+pub data Clash { records: (Record, Record), names: (Text, Text), fields: List<Text> }
+
 // Why the session can't be written as it stands. A dangling reference comes with its target's name.
 // In a loop, each member refers to the next, and the last to the first. If there's no order, the
 // members' references keep the named records from being replaced.
@@ -14,6 +17,7 @@ pub type Refusal =
   | new_loop(List<Member>)
   | deleted_loop(List<Member>)
   | no_order(List<Member>, List<Text>)
+  | clash(Clash)
 
 pub Refusal is Shown {
   fn text(self) -> Text {
@@ -26,6 +30,8 @@ pub Refusal is Shown {
         fields = members.map(member => "{member.name} ({member.field})").join(", ")
         "required references leave no order in which to replace {replaced.join(" and ")}: {fields}"
       }
+      :clash(clash) =>
+        "{clash.names.0} and {clash.names.1} would have the same {clash.fields.join(" and ")}"
     }
   }
 }
@@ -123,12 +129,14 @@ fn Session.steps(self) -> List<Step> fails Refusal {
   stored = @entries.map(entry => entry.stored.map(image => copy image.links))
   wanted = @entries.map(entry => entry.wanted.map(image => copy image.links))
   has_new_values = @entries.map(entry => entry.has_new_values())
-  planner.plan(stored, wanted, has_new_values, @entries.map(entry => entry.first)) catch obstacle {
+  firsts = @entries.map(entry => entry.first)
+  planner.plan(stored, wanted, has_new_values, firsts, @uniques()) catch obstacle {
     fail match obstacle {
       :broken_link(hop) => @refusal_of_link(hop)
       :new_loop(hops) => Refusal.new_loop(hops.map(hop => @member(hop)))
       :deleted_loop(hops) => Refusal.deleted_loop(hops.map(hop => @member(hop)))
       :no_order(waits) => @refusal_of_waits(waits)
+      :clash(first, second) => Refusal.clash(@clash(first, second))
     }
   }
 }
@@ -143,6 +151,12 @@ fn Session.refusal_of_waits(self, waits: [Wait]) -> Refusal {
   members = waits.filter_map(wait => wait.hop).map(hop => @member(hop))
   replacements = waits.filter(wait => wait.hop is none)
   :no_order(members, replacements.map(wait => @name(Record { index: wait.record })))
+}
+
+fn Session.clash(self, first: Seat, second: Seat) -> Clash {
+  records = (Record { index: first.record }, Record { index: second.record })
+  names = (@name(records.0), @name(records.1))
+  Clash { records, names, fields: @table_of(first.record).unique[first.set] }
 }
 
 fn Session.member(self, hop: Hop) -> Member {

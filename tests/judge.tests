@@ -110,6 +110,7 @@ pub fn confirm(model: Model, refusal: Refusal) -> Text {
       expect replaced.all(name => rivals.any(at => name_of(model, at) == name))
       "no order"
     }
+    :clash(_) => panic("these tables have no unique sets")
   }
 }
 

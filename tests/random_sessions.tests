@@ -461,7 +461,7 @@ fn World.mend(edit self, refusal: Refusal) {
   member = match refusal {
     :empty_reference(member) | :dangling_reference(member, _) => member
     :new_loop(members) => members[0]
-    :deleted_loop(_) => return
+    :deleted_loop(_) | :clash(_) => return
     :no_order(members, _) => {
       members.first_where(each => @session.status(each.record) is :changed)
         else panic("only a link that moves can tie an insert to a delete")

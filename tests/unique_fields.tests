@@ -1,8 +1,8 @@
 // Unique sets, and the saves that hand their values from one record to another.
 
-import unitofwork { Parking, Record, Reference, Rejected, Schema, Session, Table }
+import unitofwork { Parking, Record, Reference, Rejected, Schema, Session, Table, Value }
 
-import ./shop { planned }
+import ./shop { planned, refusal }
 
 // A session that has loaded two customers, and the first one's profile, order and three lines.
 fn store(can_park_email: Bool = false) -> Session {
@@ -41,6 +41,14 @@ fn load_line(edit session: Session, id: Int, order: Int, pos: Int) -> Record {
   session.load("line", [("id", :int(id)), ("order", :int(order)), ("pos", :int(pos))])
 }
 
+fn row(session: Session, table: Str, id: Int) -> Record {
+  session.find(table, [:int(id)]) else panic("{table} {id} is loaded")
+}
+
+fn set_email(edit session: Session, id: Int, email: Str) {
+  session.set(row(session, "customer", id), "email", :text(email))
+}
+
 test "a loaded row has to give every field of its table's sets, each time" {
   var session = store()
   expect session.load("customer", [("id", :int(each(1, 3)))]) fails Rejected {
@@ -60,4 +68,68 @@ test "a set's plain field that's left out of a new record is null" {
   expect session.get(first, "email") == :null
   expect planned(session)
     == ["insert customer (email = null) -> id", "insert customer (name = 'Di', email = null) -> id"]
+}
+
+test "a new record that would clash with a stored one is refused, and both are named" {
+  var session = store()
+  second = session.create("profile", [("customer", :int(1))])
+  expect session.save(_ => panic("no write is handed out")) fails :clash(clash)
+    and clash.records == (row(session, "profile", 1), second)
+    and clash.fields == ["customer"]
+
+  expect refusal(session) == "profile 1 and new profile {second} would have the same customer"
+}
+
+test "rows may clash as they're loaded, but no record may join them" {
+  var session = store()
+  third = load_customer(edit session, 3, "bo@x")
+  expect planned(session) == []
+  session.set(third, "name", :text("Cy"))
+  expect planned(session) == ["update customer (id = 3) set name = 'Cy'"]
+  set_email(edit session, 1, "bo@x")
+  expect refusal(session) == "customer 1 and customer 2 would have the same email"
+  set_email(edit session, 1, "ann@x")
+  expect planned(session).size == 1
+}
+
+test "references clash if they lead to the same record, even one with no key yet" {
+  var session = store()
+  _ = load_customer(edit session, 3, "bo@x")
+  for _ in 0..2 { _ = session.create("customer", []) }
+  order = session.create("order", [("customer", :int(2))])
+  first = session.create("line", [("pos", :int(1))], links: [("order", order)])
+  second = session.create("line", [("pos", :int(1))], links: [("order", order)])
+  expect refusal(session)
+    == "new line {first} and new line {second} would have the same order and pos"
+
+  session.link(second, "order", session.create("order", [("customer", :int(2))]))
+  expect session.plan().size == 6 and session.plan().all(write => write is :insert(_))
+}
+
+test "values compare exactly, floats by their bits, and nulls never clash" {
+  nan = Value.float(0.0 / 0.0)
+  (first, second, is_clash) = each(
+    (nan, nan, true),
+    (Value.bytes(['a']), Value.bytes(['a']), true),
+    (Value.float(0.0), Value.float(-0.0), false),
+    (Value.int(0), Value.float(0.0), false),
+    (Value.text("a"), Value.text("A"), false),
+    (Value.text("a"), Value.bytes(['a']), false),
+    (Value.null, Value.null, false),
+  )
+
+  var session = store()
+  for email in [first, second] { _ = session.create("customer", [("email", email)]) }
+  expect (refusal(session) != "accepted") == is_clash
+}
+
+test "a set may have key fields, which are known even of a record that isn't loaded" {
+  var session =
+    Session(Schema([Table { name: "seat", key: :supplied(["row", "guest"]), unique: [["guest"]] }]))
+
+  _ = session.assume_stored("seat", [:int(1), :text("ann")])
+  _ = session.create("seat", [("row", :int(1)), ("guest", :text("bo"))])
+  expect planned(session).size == 1
+  _ = session.create("seat", [("row", :int(2)), ("guest", :text("ann"))])
+  expect refusal(session) == "seat 1, 'ann' and seat 2, 'ann' would have the same guest"
 }

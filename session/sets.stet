@@ -1,0 +1,41 @@
+// Describes the records' unique sets to the planner.
+
+part of session
+
+// What a field holds, in a form that compares exactly. A reference holds its target's own entry, so
+// it differs between a record and its replacement.
+type Cell = exact(KeyPart) | float(u64)
+
+// A number for each table, set and values that have been met.
+type Numbering = Map<(Size, Size, List<Cell>), Size>
+
+fn Session.uniques(self) -> Uniques {
+  if @schema.tables.all((_, table) => table.unique.is_empty()) { return Uniques {} }
+  var numbers = Numbering()
+  holdings = @entries.map(entry => {
+    table = @schema.tables.value_at(entry.table)
+    List.filled_by(table.unique.size, set => Holding {
+      stored: entry.number_in(table, set, entry.stored, edit numbers),
+      wanted: entry.number_in(table, set, entry.wanted, edit numbers),
+    })
+  })
+
+  Uniques { holdings, value_count: numbers.size }
+}
+
+// The number of an image's values in a set, unless they can't clash.
+fn Entry.number_in(self, table: Table, set: Size, image: Image?, edit numbers: Numbering) -> Size? {
+  row = try image
+  var cells = List<Cell>()
+  for field in table.unique[set] { cells.push(try @cell(table, row, field)) }
+  next = numbers.size
+  numbers.get_or_insert((@table, set, cells), next)
+}
+
+// It's none if the field is null or isn't known, or is a key that's yet to be generated.
+fn Entry.cell(self, table: Table, image: Image, field: Str) -> Cell? {
+  if table.slot_of(field) is some(slot) { return :exact(:key_of(try image.links[slot].target)) }
+  if table.key_position(field) is some(position) { return :exact((try @key)[position]) }
+  value = try image.values.get(field)
+  if value is :float(number) { :float(number.bits()) } else { :exact(try KeyPart.of_value(value)) }
+}
