@@ -1,8 +1,10 @@
 // Works out the steps that take the database from its stored records to the wanted ones, with every
-// reference valid after each step. It sees only links and which records share a key, and knows
-// nothing of tables or values.
+// reference valid after each step. It sees only links, and which records share a key or the values
+// of a unique set. It knows nothing of tables, or of what those values are.
 
-part planner/replacing, planner/rules, planner/replacing_rules
+part planner/replacing, planner/scheduling, planner/rules, planner/replacing_rules
+
+import graph
 
 import ./ordering { Hop, Link, Links, Order }
 import ./uniques { Seat, Uniques }
@@ -16,18 +18,19 @@ pub data Step { record: Size, before: Row, after: Row }
 
 // Why no steps can do it. The hops of a deleted loop are stored links, and those of a new loop or a
 // broken link wanted ones. If there's no order, each record waits for the next, and the last for
-// the first.
+// the first. If they're stuck, each need's giver has the next need, and the last's has the first.
 pub type Obstacle =
   | broken_link(Hop)
   | new_loop(List<Hop>)
   | deleted_loop(List<Hop>)
   | no_order(List<Wait>)
   | clash(Seat, Seat)
+  | stuck(List<Need>)
 
 // Returns any replacements with the steps that they wait for, and then the other inserts, updates
-// and deletes, in that order. `has_new_values` flags the records that need an update even if their
-// links are the same. `keys` gives each record the number of a record, which those that share a key
-// have in common.
+// and deletes, in that order, unless one has to give up unique values sooner. `has_new_values`
+// flags the records that need an update even if their links are the same. `keys` gives each record
+// the number of a record, which those that share a key have in common.
 pub fn plan(
   stored: [Row],
   wanted: [Row],
@@ -102,6 +105,10 @@ pub fn plan(
   }
 
   if uniques.find_clash() is some((first, second)) { fail :clash(first, second) }
+  if uniques.has_handover() {
+    return schedule(stored, wanted, has_new_values, replaced_records(stored, wanted, keys), uniques)
+  }
+
   var script = Script { stored, wanted, has_new_values, keys, rows: copy stored }
   script.insert_replacements()
   script.insert_new(new_order)

@@ -5,7 +5,7 @@ part session/keys, session/loading, session/editing, session/planning, session/s
 part session/sets, session/write_rules
 
 import ./ordering { Hop, Link, Links }
-import ./planner { Step, Wait }
+import ./planner { Need, Step, Wait }
 import ./schema { Schema, Table }
 import ./uniques { Holding, Seat, Uniques }
 import ./value { Field, Value }

@@ -36,3 +36,24 @@ pub fn Uniques.find_clash(self) -> (Seat, Seat)? {
 
   none
 }
+
+// For each number, the records that have those values as they're stored. There's only more than one
+// if a row is stale.
+pub fn Uniques.stored_holders(self) -> List<List<Size>> {
+  var holders = List.filled(@value_count, List<Size>())
+  for record, holdings in @holdings {
+    for holding in holdings {
+      if holding.stored is some(value) { holders[value].push(record) }
+    }
+  }
+
+  holders
+}
+
+// Whether any record takes values that another has.
+pub fn Uniques.has_handover(self) -> Bool {
+  holders = @stored_holders()
+  @holdings.any(holdings => holdings.any(holding => {
+    holding.taken() is some(value) and not holders[value].is_empty()
+  }))
+}

@@ -2,7 +2,7 @@
 
 part of session
 
-// A record, its name for people to read, and its reference that's in the way.
+// A record, its name for people to read, and its field that's in the way.
 pub data Member { record: Record, name: Text, field: Text }
 
 // Two records that would agree in every field of a unique set, and their names for people to read.
@@ -10,7 +10,8 @@ pub data Clash { records: (Record, Record), names: (Text, Text), fields: List<Te
 
 // Why the session can't be written as it stands. A dangling reference comes with its target's name.
 // In a loop, each member refers to the next, and the last to the first. If there's no order, the
-// members' references keep the named records from being replaced.
+// members' references and unique fields keep each other waiting, and keep any named records from
+// being replaced.
 pub type Refusal =
   | empty_reference(Member)
   | dangling_reference(Member, Text)
@@ -28,6 +29,10 @@ pub Refusal is Shown {
       :deleted_loop(members) => "deleted records require each other in a loop: {loop_text(members)}"
       :no_order(members, replaced) => {
         fields = members.map(member => "{member.name} ({member.field})").join(", ")
+        if replaced.is_empty() {
+          return "unique fields leave no order for the writes: {fields}"
+        }
+
         "required references leave no order in which to replace {replaced.join(" and ")}: {fields}"
       }
       :clash(clash) =>
@@ -136,6 +141,7 @@ fn Session.steps(self) -> List<Step> fails Refusal {
       :new_loop(hops) => Refusal.new_loop(hops.map(hop => @member(hop)))
       :deleted_loop(hops) => Refusal.deleted_loop(hops.map(hop => @member(hop)))
       :no_order(waits) => @refusal_of_waits(waits)
+      :stuck(needs) => @refusal_of_needs(needs)
       :clash(first, second) => Refusal.clash(@clash(first, second))
     }
   }
@@ -151,6 +157,28 @@ fn Session.refusal_of_waits(self, waits: [Wait]) -> Refusal {
   members = waits.filter_map(wait => wait.hop).map(hop => @member(hop))
   replacements = waits.filter(wait => wait.hop is none)
   :no_order(members, replacements.map(wait => @name(Record { index: wait.record })))
+}
+
+fn Session.refusal_of_needs(self, needs: [Need]) -> Refusal {
+  var places = Set<(Size, Text)>(), replaced = List<Text>()
+  for need in needs {
+    match need.gift {
+      :target(slot) => places.add((need.waiter, @table_of(need.waiter).references[slot].field))
+      :unlink(slot) => places.add((need.giver, @table_of(need.giver).references[slot].field))
+      :values(set) => {
+        for index in [need.waiter, need.giver] {
+          for field in @table_of(index).unique[set] { places.add((index, field)) }
+        }
+      }
+      :key => replaced.push(@name(Record { index: need.waiter }))
+    }
+  }
+
+  members = places.map(((index, field)) => {
+    Member { record: Record { index }, name: @name(Record { index }), field }
+  })
+
+  :no_order(members, replaced)
 }
 
 fn Session.clash(self, first: Seat, second: Seat) -> Clash {

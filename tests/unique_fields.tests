@@ -49,6 +49,18 @@ fn set_email(edit session: Session, id: Int, email: Str) {
   session.set(row(session, "customer", id), "email", :text(email))
 }
 
+fn move_line(edit session: Session, id: Int, pos: Int) {
+  session.set(row(session, "line", id), "pos", :int(pos))
+}
+
+// Deletes customer 1, and gives her email, profile and order to a new one.
+fn renew_ann(edit session: Session) -> Record {
+  session.delete(row(session, "customer", 1))
+  ann = session.create("customer", [("email", :text("ann@x"))])
+  for table in ["profile", "order"] { session.link(row(session, table, 1), "customer", ann) }
+  ann
+}
+
 test "a loaded row has to give every field of its table's sets, each time" {
   var session = store()
   expect session.load("customer", [("id", :int(each(1, 3)))]) fails Rejected {
@@ -132,4 +144,75 @@ test "a set may have key fields, which are known even of a record that isn't loa
   expect planned(session).size == 1
   _ = session.create("seat", [("row", :int(2)), ("guest", :text("ann"))])
   expect refusal(session) == "seat 1, 'ann' and seat 2, 'ann' would have the same guest"
+}
+
+test "a record is deleted before another takes its values" {
+  var session = store()
+  _ = session.create("profile", [("customer", :int(1))])
+  session.delete(row(session, "profile", 1))
+  expect planned(session) == ["delete profile (id = 1)", "insert profile (customer = 1) -> id"]
+}
+
+test "a record is updated before another takes its values, and so is each stale one that has them" {
+  var session = store()
+  _ = session.create("customer", [("email", :text("bo@x"))])
+  set_email(edit session, 2, "bo@y")
+  expect planned(session)
+    == ["update customer (id = 2) set email = 'bo@y'", "insert customer (email = 'bo@x') -> id"]
+
+  session.delete(load_customer(edit session, 3, "bo@x"))
+  expect planned(session)[1..]
+    == ["delete customer (id = 3)", "insert customer (email = 'bo@x') -> id"]
+}
+
+test "an update goes between a delete and its replacement if their values call for it" {
+  var session = store()
+  session.delete(row(session, "customer", 2))
+  _ = session.create("customer", [("id", :int(2)), ("email", :text("ann@x"))])
+  set_email(edit session, 1, "bo@x")
+  expect planned(session) == [
+    "delete customer (id = 2)",
+    "update customer (id = 1) set email = 'bo@x'",
+    "insert customer (id = 2, email = 'ann@x')",
+  ]
+}
+
+test "a chain is written from its free end, with no extra update" {
+  var session = store()
+  _ = session.create("line", [("order", :int(1)), ("pos", :int(1))])
+  for id in 1..=3 { move_line(edit session, id, id + 1) }
+  expect planned(session) == [
+    "update line (id = 3) set pos = 4",
+    "update line (id = 2) set pos = 3",
+    "update line (id = 1) set pos = 2",
+    "insert line (pos = 1, order = 1) -> id",
+  ]
+}
+
+test "if no values are handed over, inserts still come first, then updates, then deletes" {
+  var session = store()
+  session.delete(row(session, "line", 1))
+  move_line(edit session, 2, 5)
+  _ = session.create("line", [("order", :int(1)), ("pos", :int(4))])
+  expect planned(session) == [
+    "insert line (pos = 4, order = 1) -> id",
+    "update line (id = 2) set pos = 5",
+    "delete line (id = 1)",
+  ]
+}
+
+test "a swap of values that can't be parked is refused" {
+  var session = store()
+  set_email(edit session, 1, "bo@x")
+  set_email(edit session, 2, "ann@x")
+  expect session.save(_ => panic("no write is handed out")) fails :no_order([_, _], [])
+  expect refusal(session)
+    == "unique fields leave no order for the writes: customer 2 (email), customer 1 (email)"
+}
+
+test "and so is a loop that runs through such values and required references" {
+  var session = store()
+  ann = renew_ann(edit session)
+  expect refusal(session)
+    == "unique fields leave no order for the writes: profile 1 (customer), new customer {ann} (email), customer 1 (email)"
 }
