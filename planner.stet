@@ -2,19 +2,28 @@
 // reference valid after each step. It sees only links, and which records share a key or the values
 // of a unique set. It knows nothing of tables, or of what those values are.
 
-part planner/replacing, planner/scheduling, planner/rules, planner/replacing_rules
+part planner/replacing, planner/scheduling, planner/splitting
+part planner/rules, planner/replacing_rules
 
 import graph
 
 import ./ordering { Hop, Link, Links, Order }
-import ./uniques { Seat, Uniques }
+import ./uniques { Seat, Stage, Stages, Uniques }
 
 // A record's links, or none if the record doesn't exist. A list of rows, indexed by record, stands
 // for a whole database.
 pub type Row = Links?
 
 // One write. It's an insert if `before` is none, a delete if `after` is, and otherwise an update.
-pub data Step { record: Size, before: Row, after: Row }
+pub data Step {
+  record: Size,
+  before: Row,
+  after: Row,
+  // The stages of a stored record's plain columns, if an earlier update has left them so.
+  found: Stages = [],
+  // How it leaves them, if it's an early update for a loop that the schedule had to break.
+  left: Stages? = none,
+}
 
 // Why no steps can do it. The hops of a deleted loop are stored links, and those of a new loop or a
 // broken link wanted ones. If there's no order, each record waits for the next, and the last for
@@ -105,7 +114,7 @@ pub fn plan(
   }
 
   if uniques.find_clash() is some((first, second)) { fail :clash(first, second) }
-  if uniques.has_handover() {
+  if must_schedule(stored, wanted, keys, uniques) {
     return schedule(stored, wanted, has_new_values, replaced_records(stored, wanted, keys), uniques)
   }
 

@@ -13,8 +13,28 @@ pub fn Holding.taken(self) -> Size? {
 // One set of one record.
 pub data Seat { record: Size, set: Size }
 
-// `holdings[record][set]` has numbers below `value_count`. It's empty if no table has a set.
-pub data Uniques { holdings: List<List<Holding>> = [], value_count: Size = 0 }
+// A table's sets, as lists of columns. Its columns are its links, and then the plain fields of its
+// sets. A plain field of the key never changes, so it has no column.
+pub data Layout { sets: List<List<Size>>, can_park: List<Bool> }
+
+// What a column holds partway through a save. It's the `same` if it has no change to write, and is
+// parked either at a number or at null.
+pub type Stage = same | stored | wanted | parked(Int?)
+pub type Stages = List<Stage>
+
+// Everything is empty if no table has a set.
+pub data Uniques {
+  layouts: List<Layout> = [],
+  // For each record: which layout is its table's, whether each plain column has a change, and its
+  // values in each set.
+  tables: List<Size> = [],
+  edits: List<List<Bool>> = [],
+  holdings: List<List<Holding>> = [],
+  // The numbers of values are below this.
+  value_count: Size = 0,
+}
+
+pub fn Uniques.layout(self, record: Size) -> read Layout { @layouts[@tables[record]] }
 
 // Finds two records that would end with the same values, of which one doesn't have them yet. Two
 // that both have them already are let be, since one may be stale.

@@ -245,17 +245,37 @@ fn Session.key_fields(self, index: Size) -> List<(Text, Planned)> {
 }
 
 // The plain fields that a step writes. A new record's all go in its insert, so an update that fills
-// its references has none, and nor has one that empties a deleted record's. A stored record's go in
-// its last update.
+// its references has none. A stored record's go in its last update, apart from those of its sets
+// that an early one writes.
 fn Session.values_to_write(self, step: Step) -> List<(Text, Planned)> {
-  claim are_changed_values(@entries[step.record], step, result)
+  claim @are_changed_values(step, result)
 
   entry = @entries[step.record]
+  if step.left is some(stages) {
+    return @table_of(step.record).plain_unique_fields().filter_map(field => {
+      @change(step, field, try @value_at(step.record, stages, field))
+    })
+  }
+
   wanted = entry.wanted else return []
   is_due = if entry.stored is none { step.before is none } else { step.after == wanted.links }
   if not is_due { return [] }
-  wanted.values.filter_map((field, value) => {
-    is_same = entry.stored is some(stored) and stored.holds(field, value)
-    if is_same { none } else { (copy field, Planned.known(value)) }
-  })
+  wanted.values.filter_map((field, value) => @change(step, field, value))
+}
+
+// A field and its value, unless the step finds that there already.
+fn Session.change(self, step: Step, field: Str, value: Value) -> (Text, Planned)? {
+  is_same = @value_at(step.record, step.found, field) is some(held) and held.is_same_as(value)
+  if is_same { none } else { (field, Planned.known(value)) }
+}
+
+// What a record's row has in a plain field, when the plain fields of its sets are at these stages.
+fn Session.value_at(self, index: Size, stages: Stages, field: Str) -> Value? {
+  entry = @entries[index]
+  column = if stages.is_empty() { none } else { @table_of(index).plain_unique_fields().find(field) }
+  match column.map(at => stages[at]) else Stage.stored {
+    :same | :stored => (try entry.stored).values.get(field)
+    :wanted => (try entry.wanted).values.get(field)
+    :parked(spare) => spare.map(number => Value.int(number)) else Value.null
+  }
 }

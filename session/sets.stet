@@ -20,7 +20,31 @@ fn Session.uniques(self) -> Uniques {
     })
   })
 
-  Uniques { holdings, value_count: numbers.size }
+  plain = @schema.tables.map((_, table) => table.plain_unique_fields())
+  Uniques {
+    layouts: @schema.tables.map((_, table) => layout_of(table)),
+    tables: @entries.map(entry => entry.table),
+    edits: @entries.map(entry => plain[entry.table].map(field => not entry.keeps(field))),
+    holdings,
+    value_count: numbers.size,
+  }
+}
+
+fn layout_of(table: Table) -> Layout {
+  plain = table.plain_unique_fields()
+  columns = table.references.map(reference => copy reference.field) + plain
+  Layout {
+    sets: table.unique.map(set => set.filter_map(field => columns.find(field))),
+    can_park: table.references.map(reference => not reference.is_required) + plain.map(_ => false),
+  }
+}
+
+// Whether a record is stored and wanted with the same value in a plain field.
+fn Entry.keeps(self, field: Str) -> Bool {
+  @stored is some(stored)
+    and @wanted is some(wanted)
+    and wanted.values.get(field) is some(value)
+    and stored.holds(field, value)
 }
 
 // The number of an image's values in a set, unless they can't clash.

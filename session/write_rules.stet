@@ -58,32 +58,48 @@ spec fn Session.are_changes(self, step: Step, fields: [(Text, Planned)]) -> Bool
   if step.record >= @entries.size { return false }
   links = @changed_links(step, @table_of(step.record).references.size)
   fields.size >= links.size
-    and are_changed_values(@entries[step.record], step, fields[..fields.size - links.size])
+    and @are_changed_values(step, fields[..fields.size - links.size])
     and identical(fields[fields.size - links.size..], links)
 }
 
-spec fn are_changed_values(entry: Entry, step: Step, fields: [(Text, Planned)]) -> Bool {
+spec fn Session.are_changed_values(self, step: Step, fields: [(Text, Planned)]) -> Bool {
   (every (field, planned) in fields {
-    changed_value(entry, step, field) is some(value) and identical(planned, Planned.known(value))
+    @changed_value(step, field) is some(value) and identical(planned, Planned.known(value))
   })
     and every field: Text {
-      if changed_value(entry, step, field) is not none {
+      if @changed_value(step, field) is not none {
         any (name, _) in fields { name == field }
       }
     }
 }
 
-// A new record's values all go in its insert, and a stored one's edits in the update that completes
-// its links.
-spec fn changed_value(entry: Entry, step: Step, field: Text) -> Value? {
-  wanted = try entry.wanted
-  is_due = if entry.stored is some(stored) {
-    is_edited(stored, wanted, field) and step.after == wanted.links
+// A new record's values all go in its insert. A stored one's go in the update that completes its
+// links, if its row doesn't have them by then. An early update writes just the plain fields of sets
+// whose stages call for another value.
+spec fn Session.changed_value(self, step: Step, field: Text) -> Value? {
+  entry = try @entries.get(step.record)
+  value = if step.left is some(stages) {
+    if not @table_of(step.record).plain_unique_fields().has(field) { return none }
+    @staged_value(step.record, stages, field)
   } else {
-    step.before is none
+    wanted = try entry.wanted
+    is_due = if entry.stored is none { step.before is none } else { step.after == wanted.links }
+    if is_due { wanted.values.get(field) } else { none }
   }
 
-  if is_due { wanted.values.get(field) } else { none }
+  if identical(value, @staged_value(step.record, step.found, field)) { none } else { value }
+}
+
+// A field that has no stage is as it's stored.
+spec fn Session.staged_value(self, index: Size, stages: Stages, field: Text) -> Value? {
+  entry = try @entries.get(index)
+  if @table_of(index).plain_unique_fields().find(field) is some(column) and column < stages.size {
+    if stages[column] is :wanted { return (try entry.wanted).values.get(field) }
+    if stages[column] is :parked(some(number)) { return :int(number) }
+    if stages[column] is :parked(none) { return :null }
+  }
+
+  (try entry.stored).values.get(field)
 }
 
 // The references that a step changes among the first few, apart from those in the key. Each gets

@@ -214,5 +214,5 @@ test "and so is a loop that runs through such values and required references" {
   var session = store()
   ann = renew_ann(edit session)
   expect refusal(session)
-    == "unique fields leave no order for the writes: profile 1 (customer), new customer {ann} (email), customer 1 (email)"
+    == "unique fields leave no order for the writes: new customer {ann} (email), customer 1 (email), profile 1 (customer)"
 }

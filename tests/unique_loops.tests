@@ -1,0 +1,115 @@
+// Loops of waits that run through several sets, or through sets and references.
+
+import unitofwork { Field, Parking, Record, Reference, Schema, Session, Table, Value }
+
+import ./shop { planned, refusal }
+
+// A session that has loaded the users 1, 2 and 3.
+fn office(unique: List<List<Text>>, parking: List<Parking> = []) -> Session {
+  references: List<Reference> = [
+    Reference.required("owner", "user"),
+    Reference.optional("guest", "user"),
+  ]
+  var session = Session(Schema([
+    Table { name: "user", key: :supplied(["id"]) },
+    Table { name: "desk", key: :generated("id"), references, unique, parking },
+  ]))
+
+  for id in 1..=3 { _ = session.load("user", [("id", :int(id))]) }
+  session
+}
+
+// Every field of the desk starts as its id.
+fn load_desk(edit session: Session, id: Int) -> Record {
+  fields: List<Text> = ["id", "owner", "guest", "x", "y"]
+  session.load("desk", fields.map(field => (copy field, Value.int(id))))
+}
+
+fn edit_desk(edit session: Session, id: Int, fields: [(Text, Int)]) {
+  desk = load_desk(edit session, id)
+  for (field, number) in fields { session.set(desk, field, :int(number)) }
+}
+
+fn replace_user(edit session: Session, id: Int) {
+  session.delete(session.load("user", [("id", :int(id))]))
+  _ = session.create("user", [("id", :int(id))])
+}
+
+test "an optional reference is parked at null without being declared so" {
+  var session = office([["guest"]])
+  edit_desk(edit session, 1, [("guest", 2)])
+  edit_desk(edit session, 2, [("guest", 1)])
+  expect planned(session) == [
+    "update desk (id = 1) set guest = null",
+    "update desk (id = 2) set guest = 1",
+    "update desk (id = 1) set guest = 2",
+  ]
+}
+
+test "even if it has no change of its own" {
+  var session = office([["guest", "x"]])
+  _ = session.load("desk", [
+    ("id", :int(2)),
+    ("owner", :int(2)),
+    ("guest", :int(1)),
+    ("x", :int(2)),
+  ])
+  session.set(session.find("desk", [:int(2)]) else panic("it's loaded"), "x", :int(1))
+  edit_desk(edit session, 1, [("x", 2), ("y", 7)])
+  expect planned(session) == [
+    "update desk (id = 2) set guest = null",
+    "update desk (id = 1) set x = 2, y = 7",
+    "update desk (id = 2) set x = 1, guest = 1",
+  ]
+}
+
+test "a record's sets may go in different writes, unless they share a changed field" {
+  is_tied = each(false, true)
+  var session = office(if is_tied { [["x"], ["y"], ["x", "y"]] } else { [["x"], ["y"]] })
+  edit_desk(edit session, 1, [("x", 5), ("y", 2), ("z", 0)])
+  edit_desk(edit session, 2, [("x", 1), ("y", 5)])
+  if is_tied {
+    expect refusal(session)
+      == "unique fields leave no order for the writes: desk 2 (x), desk 1 (x), desk 1 (y), desk 2 (y)"
+    return
+  }
+
+  expect planned(session) == [
+    "update desk (id = 1) set x = 5",
+    "update desk (id = 2) set x = 1, y = 5",
+    "update desk (id = 1) set y = 2, z = 0",
+  ]
+}
+
+test "a set's changed fields stay together when a replacement splits its record's update" {
+  var session = office([["owner", "x"]])
+  _ = load_desk(edit session, 1)
+  replace_user(edit session, 1)
+  edit_desk(edit session, 1, [("owner", 2), ("guest", 1), ("x", 5), ("y", 5)])
+  expect planned(session) == [
+    "update desk (id = 1) set x = 5, owner = 2, guest = null",
+    "delete user (id = 1)",
+    "insert user (id = 1)",
+    "update desk (id = 1) set y = 5, guest = 1",
+  ]
+}
+
+test "a loop of new records is still broken at its optional reference" {
+  var session = Session(Schema([
+    Table {
+      name: "node",
+      key: :generated("id"),
+      references: [Reference.optional("next", "node")],
+      unique: [["x"]],
+    },
+  ]))
+
+  session.delete(session.load("node", [("id", :int(1)), ("next", :null), ("x", :int(1))]))
+  node = session.create("node", [("x", :int(1))])
+  session.link(node, "next", node)
+  expect planned(session) == [
+    "delete node (id = 1)",
+    "insert node (x = 1, next = null) -> id",
+    "update node (id = #1) set next = #1",
+  ]
+}
