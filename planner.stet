@@ -28,6 +28,7 @@ pub data Step {
 // Why no steps can do it. The hops of a deleted loop are stored links, and those of a new loop or a
 // broken link wanted ones. If there's no order, each record waits for the next, and the last for
 // the first. If they're stuck, each need's giver has the next need, and the last's has the first.
+// If there's no spare number left, it's for a record's column.
 pub type Obstacle =
   | broken_link(Hop)
   | new_loop(List<Hop>)
@@ -35,6 +36,7 @@ pub type Obstacle =
   | no_order(List<Wait>)
   | clash(Seat, Seat)
   | stuck(List<Need>)
+  | no_spare(Size, Size)
 
 // Returns any replacements with the steps that they wait for, and then the other inserts, updates
 // and deletes, in that order, unless one has to give up unique values sooner. `has_new_values`

@@ -7,7 +7,7 @@ part session/sets, session/write_rules
 import ./ordering { Hop, Link, Links }
 import ./planner { Need, Step, Wait }
 import ./schema { Schema, Table }
-import ./uniques { Holding, Layout, Seat, Stage, Stages, Uniques }
+import ./uniques { Holding, Layout, Seat, Spares, Spot, Stage, Stages, Uniques }
 import ./value { Field, Value }
 import ./write { Delete, Insert, Planned, Update, Write }
 

@@ -13,9 +13,22 @@ pub fn Holding.taken(self) -> Size? {
 // One set of one record.
 pub data Seat { record: Size, set: Size }
 
-// A table's sets, as lists of columns. Its columns are its links, and then the plain fields of its
-// sets. A plain field of the key never changes, so it has no column.
-pub data Layout { sets: List<List<Size>>, can_park: List<Bool> }
+// A table's sets, as lists of columns, and where each column can be parked. Its columns are its
+// links, and then the plain fields of its sets. A plain field of the key never changes, so it has
+// no column.
+pub data Layout { sets: List<List<Size>>, spots: List<Spot?> }
+
+pub type Spot = null | spares(Spares)
+
+// The numbers from `first` down, apart from those that records have.
+pub data Spares { first: Int, in_use: Set<Int> }
+
+// The spare number after the last one that was taken, if any was. It's none if they've run out.
+pub fn Spares.next(self, last: Int?) -> Int? {
+  var number = if last is some(taken) { try taken.checked_sub(1) } else { @first }
+  while @in_use.has(number) { number = try number.checked_sub(1) }
+  number
+}
 
 // What a column holds partway through a save. It's the `same` if it has no change to write, and is
 // parked either at a number or at null.

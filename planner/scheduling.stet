@@ -127,6 +127,8 @@ type Schedule {
   holders: List<Size>,
   // The records that have had a need met since they were last looked at.
   woken: List<Size> = [],
+  // The last spare number that was taken, for each table and column.
+  spares: Map<(Size, Size), Int> = Map(),
   steps: List<Step> = [],
 }
 
@@ -170,13 +172,13 @@ fn Schedule.untie(edit self, members: [u32]) fails Obstacle {
     } else if blocked.pop_front() is some(record) {
       stages = @early_stages(record) else continue
       if @frees_a_waiter(record, stages) {
-        @write(record, stages)
+        @write_early(record, stages)
       } else {
         second_choices.push_back(record)
       }
     } else {
       record = second_choices.pop_front() else break
-      if @early_stages(record) is some(stages) { @write(record, stages) }
+      if @early_stages(record) is some(stages) { @write_early(record, stages) }
     }
   }
 
@@ -197,6 +199,21 @@ fn Schedule.frees_a_waiter(self, record: Size, stages: Stages) -> Bool {
   }
 
   met.any((waiter, count) => count == @tasks[waiter].unmet)
+}
+
+// Gives each newly parked column the next of its spare numbers, if it has them, and writes the
+// record.
+fn Schedule.write_early(edit self, record: Size, take stages: Stages) fails Obstacle {
+  for column, spot in @uniques.layout(record).spots {
+    if spot is some(:spares(spares)) and stages[column] is :parked(none) {
+      place = (@uniques.tables[record], column)
+      number = spares.next(@spares.get(place)) else fail :no_spare(record, column)
+      @spares[place] = number
+      stages[column] = :parked(number)
+    }
+  }
+
+  @write(record, stages)
 }
 
 // Writes a record early, or else as it's wanted if there are no `stages`.

@@ -106,9 +106,10 @@ fn advanced(take stages: Stages, columns: [Size]) -> Stages {
   stages
 }
 
-// Parks the first of some columns that can be parked, if there is one.
+// Parks the first of some columns that can be parked, if there is one. It gets any spare number
+// when it's written.
 fn Schedule.parked(self, record: Size, take stages: Stages, columns: [Size]) -> Stages? {
-  column = try columns.first_where(each => @uniques.layout(record).can_park[each])
+  column = try columns.first_where(each => @uniques.layout(record).spots[each] is not none)
   stages[column] = :parked(none)
   stages
 }

@@ -142,6 +142,8 @@ fn Session.steps(self) -> List<Step> fails Refusal {
       :deleted_loop(hops) => Refusal.deleted_loop(hops.map(hop => @member(hop)))
       :no_order(waits) => @refusal_of_waits(waits)
       :stuck(needs) => @refusal_of_needs(needs)
+      :no_spare(index, column) =>
+        Refusal.no_order([@member_at(index, columns_of(@table_of(index))[column])], [])
       :clash(first, second) => Refusal.clash(@clash(first, second))
     }
   }
@@ -174,11 +176,7 @@ fn Session.refusal_of_needs(self, needs: [Need]) -> Refusal {
     }
   }
 
-  members = places.map(((index, field)) => {
-    Member { record: Record { index }, name: @name(Record { index }), field }
-  })
-
-  :no_order(members, replaced)
+  :no_order(places.map(((index, field)) => @member_at(index, field)), replaced)
 }
 
 fn Session.clash(self, first: Seat, second: Seat) -> Clash {
@@ -188,8 +186,12 @@ fn Session.clash(self, first: Seat, second: Seat) -> Clash {
 }
 
 fn Session.member(self, hop: Hop) -> Member {
-  record = Record { index: hop.record }
-  Member { record, name: @name(record), field: @table_of(hop.record).references[hop.slot].field }
+  @member_at(hop.record, @table_of(hop.record).references[hop.slot].field)
+}
+
+fn Session.member_at(self, index: Size, field: Str) -> Member {
+  record = Record { index }
+  Member { record, name: @name(record), field }
 }
 
 fn Session.write_for(self, step: Step) -> Write<Planned> {

@@ -22,7 +22,7 @@ fn Session.uniques(self) -> Uniques {
 
   plain = @schema.tables.map((_, table) => table.plain_unique_fields())
   Uniques {
-    layouts: @schema.tables.map((_, table) => layout_of(table)),
+    layouts: List.filled_by(@schema.tables.size, table => @layout(table)),
     tables: @entries.map(entry => entry.table),
     edits: @entries.map(entry => plain[entry.table].map(field => not entry.keeps(field))),
     holdings,
@@ -30,13 +30,41 @@ fn Session.uniques(self) -> Uniques {
   }
 }
 
-fn layout_of(table: Table) -> Layout {
-  plain = table.plain_unique_fields()
-  columns = table.references.map(reference => copy reference.field) + plain
+fn Session.layout(self, table: Size) -> Layout {
+  declared = @schema.tables.value_at(table)
+  columns = columns_of(declared)
   Layout {
-    sets: table.unique.map(set => set.filter_map(field => columns.find(field))),
-    can_park: table.references.map(reference => not reference.is_required) + plain.map(_ => false),
+    sets: declared.unique.map(set => set.filter_map(field => columns.find(field))),
+    spots: columns.map(field => @spot(table, field)),
   }
+}
+
+fn columns_of(table: Table) -> List<Text> {
+  table.references.map(reference => copy reference.field) + table.plain_unique_fields()
+}
+
+// Where a field can be parked, if anywhere.
+fn Session.spot(self, table: Size, field: Str) -> Spot? {
+  declared = @schema.tables.value_at(table)
+  if declared.slot_of(field) is some(slot) {
+    return if declared.references[slot].is_required { none } else { :null }
+  }
+
+  parking = try declared.parking.first_where(each => each.field == field)
+  first = parking.first_spare else return :null
+  var in_use = Set<Int>()
+  for entry in @entries {
+    if entry.table != table { continue }
+    if entry.stored?.values.get(field) is some(:int(number)) and number <= first {
+      in_use.add(number)
+    }
+
+    if entry.wanted?.values.get(field) is some(:int(number)) and number <= first {
+      in_use.add(number)
+    }
+  }
+
+  :spares(Spares { first, in_use })
 }
 
 // Whether a record is stored and wanted with the same value in a plain field.

@@ -216,3 +216,84 @@ test "and so is a loop that runs through such values and required references" {
   expect refusal(session)
     == "unique fields leave no order for the writes: new customer {ann} (email), customer 1 (email), profile 1 (customer)"
 }
+
+data Down {}
+
+test "a swap parks one line, and a save that fails does so again" {
+  var session = store()
+  move_line(edit session, 1, 2)
+  move_line(edit session, 2, 1)
+  var writes = List<Text>()
+  expect session.save(write => {
+    if writes.size == 1 { fail Down {} }
+    writes.push("{write}")
+    none
+  }) fails Down {}
+
+  writes.clear()
+  saved = session.save(write => {
+    writes.push("{write}")
+    none
+  })
+
+  expect writes == [
+    "update line (id = 1) set pos = -1",
+    "update line (id = 2) set pos = 1",
+    "update line (id = 1) set pos = 2",
+  ]
+
+  expect saved.get(row(saved, "line", 1), "pos") == :int(2)
+  expect saved.get(row(saved, "line", 2), "pos") == :int(1)
+  expect planned(saved) == []
+
+  move_line(edit session, 3, -1)
+  expect planned(session) == [
+    "update line (id = 1) set pos = -2",
+    "update line (id = 2) set pos = 1",
+    "update line (id = 1) set pos = 2",
+    "update line (id = 3) set pos = -1",
+  ]
+}
+
+test "a field with no change of its own is parked while the rest of its set moves" {
+  var session = store()
+  _ = session.load("order", [("id", :int(2)), ("customer", :int(2))])
+  session.set(load_line(edit session, 4, order: 2, pos: 1), "order", :int(1))
+  session.set(row(session, "line", 1), "order", :int(2))
+  expect planned(session) == [
+    "update line (id = 1) set pos = -1",
+    "update line (id = 4) set order = 1",
+    "update line (id = 1) set pos = 1, order = 2",
+  ]
+}
+
+test "a field can be parked at null" {
+  var session = store(can_park_email: true)
+  set_email(edit session, 1, "bo@x")
+  set_email(edit session, 2, "ann@x")
+  expect planned(session) == [
+    "update customer (id = 1) set email = null",
+    "update customer (id = 2) set email = 'ann@x'",
+    "update customer (id = 1) set email = 'bo@x'",
+  ]
+}
+
+test "a deleted record is parked until its referrers have moved to the one that takes its values" {
+  var session = store(can_park_email: true)
+  ann = renew_ann(edit session)
+  expect planned(session) == [
+    "update customer (id = 1) set email = null",
+    "insert customer (email = 'ann@x') -> id",
+    "update order (id = 1) set customer = {ann}",
+    "update profile (id = 1) set customer = {ann}",
+    "delete customer (id = 1)",
+  ]
+
+  var written = List<Text>()
+  _ = session.save(write => {
+    written.push("{write}")
+    Value.int(9)
+  })
+
+  expect written == planned(session).map(write => write.replace("{ann}", "9"))
+}

@@ -1,6 +1,6 @@
 // Loops of waits that run through several sets, or through sets and references.
 
-import unitofwork { Field, Parking, Record, Reference, Schema, Session, Table, Value }
+import unitofwork { Parking, Record, Reference, Schema, Session, Table, Value }
 
 import ./shop { planned, refusal }
 
@@ -112,4 +112,70 @@ test "a loop of new records is still broken at its optional reference" {
     "insert node (x = 1, next = null) -> id",
     "update node (id = #1) set next = #1",
   ]
+}
+
+// Has each pair of desks swap the values of a field.
+fn swap_desks(edit session: Session, field: Str, pairs: [(Int, Int)]) {
+  for (a, b) in pairs {
+    edit_desk(edit session, a, [(field, b)])
+    edit_desk(edit session, b, [(field, a)])
+  }
+}
+
+fn parkings(session: Session) -> List<Text> {
+  planned(session).filter(write => write.contains("x = -") or write.contains("y = -"))
+}
+
+test "each parking of a field takes its next spare number, and each save starts again" {
+  var session =
+    office([["x"], ["y"]], [Parking.at_spares("x", from: -1), Parking.at_spares("y", from: -2)])
+  session.delete(load_desk(edit session, -2))
+  edit_desk(edit session, -3, [("x", 9), ("y", 9)])
+  swap_desks(edit session, "x", [(1, 2), (3, 4)])
+  swap_desks(edit session, "y", [(5, 6)])
+  expect parkings(session) == [
+    "update desk (id = 1) set x = -1",
+    "update desk (id = 3) set x = -4",
+    "update desk (id = 5) set y = -4",
+  ]
+
+  session = session.save(_ => none)
+  swap_desks(edit session, "x", [(11, 12), (13, 14)])
+  expect parkings(session)
+    == ["update desk (id = 11) set x = -1", "update desk (id = 13) set x = -2"]
+}
+
+test "a save that runs out of spare numbers is refused" {
+  var session = office([["x"]], [Parking.at_spares("x", from: Int.min_value())])
+  swap_desks(edit session, "x", [(1, 2)])
+  expect planned(session).size == 3
+  swap_desks(edit session, "x", [(3, 4)])
+  expect refusal(session) == "unique fields leave no order for the writes: desk 3 (x)"
+}
+
+test "one update parks all that a loop needs" {
+  var session = office([["x"], ["y"]], [Parking.at_spares("x", from: -1), Parking.at_null("y")])
+  for field in ["x", "y"] { swap_desks(edit session, field, [(1, 2)]) }
+  expect planned(session) == [
+    "update desk (id = 1) set x = -1, y = null",
+    "update desk (id = 2) set x = 1, y = 1",
+    "update desk (id = 1) set x = 2, y = 2",
+  ]
+}
+
+test "a loop is broken at the record that can give up all that's needed of it" {
+  var session = office([["x"], ["y"]], [Parking.at_spares("x", from: -1)])
+  swap_desks(edit session, "x", [(1, 2)])
+  edit_desk(edit session, 1, [("y", 3)])
+  edit_desk(edit session, 2, [("y", 1)])
+  edit_desk(edit session, 3, [("y", 9)])
+  expect planned(session).size == 4
+}
+
+test "two loops that share a record cost no more than one update each" {
+  var session =
+    office([["x"], ["y"]], [Parking.at_spares("x", from: -1), Parking.at_spares("y", from: -1)])
+  for id in 1..=9 { edit_desk(edit session, id, [("x", id % 9 + 1)]) }
+  for id in 9..=17 { edit_desk(edit session, id, [("y", (id - 8) % 9 + 9)]) }
+  expect planned(session).size <= 17 + 2
 }
