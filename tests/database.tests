@@ -110,8 +110,20 @@ pub fn Database.perform(edit self, write: Write<Value>) -> Value? {
     }
   }
 
-  for (table, _), row in @rows { expect @has_targets(@table(table), row) }
+  for id, row in @rows {
+    expect @has_targets(@table(id.0), row) and not @clashes(id, row)
+  }
+
   generated
+}
+
+// Whether a row agrees with any but the one that has this id, in all of a unique set.
+pub fn Database.clashes(self, id: RowId, row: Row) -> Bool {
+  @table(id.0).unique.any(set => @rows.any((other_id, other) => {
+    other_id.0 == id.0 and other_id != id and set.all(field => {
+      row.get(field) is some(cell) and cell is not :null and other.get(field) == cell
+    })
+  }))
 }
 
 // Whether each of a row's references leads to a row, or is optional and null.

@@ -97,6 +97,17 @@ pub fn confirm(model: Model, refusal: Refusal) -> Text {
       expect_loop(model, members, :deleted)
       "deleted loop"
     }
+    // unique_puzzles.tests checks that such a refusal was the only way.
+    :no_order(members, _) if model.has_handover() or model.edits_a_set() => {
+      for member in members {
+        thing = model.things[position_named(model, member)]
+        is_in_set = thing.table.unique.any(set => set.has(member.field))
+        expect thing.status() is :new | :changed | :deleted
+        expect is_in_set or is_required(model, position_of(model, member.record), member.field)
+      }
+
+      if model.has_order(may_split: true) { "no order for sets" } else { "no order" }
+    }
     :no_order(members, replaced) => {
       expect not model.has_order(may_split: true) and members.size > 0 and replaced.size > 0
       for member in members {
@@ -110,7 +121,15 @@ pub fn confirm(model: Model, refusal: Refusal) -> Text {
       expect replaced.all(name => rivals.any(at => name_of(model, at) == name))
       "no order"
     }
-    :clash(_) => panic("these tables have no unique sets")
+    :clash(clash) => {
+      (a, b) = (position_of(model, clash.records.0), position_of(model, clash.records.1))
+      (first, second) = (model.things[a], model.things[b])
+      expect a != b and clash.names == (name_of(model, a), name_of(model, b))
+      expect first.table.unique.has(clash.fields)
+      expect first.takes_from(second, clash.fields, :change)
+        or second.takes_from(first, clash.fields, :change)
+      "clash"
+    }
   }
 }
 
@@ -126,7 +145,41 @@ pub fn record_of(write: Write<Value>) -> Record {
 pub fn confirm_writes(model: Model, writes: [Write<Value>]) -> List<Text> {
   for write in writes { _ = position_of(model, record_of(write)) }
   replaces = model.positions(_ => true).any(at => model.rival(at) is not none)
+  if model.has_handover() or (replaces and model.edits_a_set()) {
+    return confirm_handing_over(model, writes)
+  }
+
   if replaces { confirm_replacing(model, writes) } else { confirm_staged(model, writes) }
+}
+
+// A field is only written with its new value, or parked by an update that isn't its record's last.
+// The database checks that no rows clash.
+fn confirm_handing_over(model: Model, writes: [Write<Value>]) -> List<Text> {
+  var kinds: List<Text> = ["handed over"]
+  for thing in model.things {
+    own = writes.filter(write => record_of(write) == thing.record)
+    expect own.is_empty() == (thing.status() is :unchanged | :not_loaded | :absent)
+    if own.size > 1 { kinds.push("split a {thing.status()} record") }
+    for at, write in own {
+      :update(update) = write else continue
+      for (field, value) in update.fields {
+        wanted = thing.now(field).map(datum => model.cell_of(datum) else Cell.of(value))
+        if wanted == Cell.of(value) { continue }
+        expect at < own.size - 1 and thing.is_stored
+        if reference_at(thing.table, field) is some(reference) {
+          expect value is :null and not reference.is_required
+          continue
+        }
+
+        parking = thing.table.parking.first_where(each => each.field == field)
+          else panic("{field} was made up")
+        expect if parking.first_spare is none { value is :null } else { value is :int(n) and n < 0 }
+        kinds.push("parked")
+      }
+    }
+  }
+
+  kinds
 }
 
 // A record may take several updates, but only if no order does without them.

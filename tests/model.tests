@@ -58,7 +58,25 @@ pub fn Thing.create(edit self, key: Fields, fields: Fields) {
     if not @key.has(reference.field) { @edits[reference.field] = :plain(:null) }
   }
 
+  for field in @table.unique.flat_map(set => set) {
+    if not key_names(@table).has(field) { @edits[field] = :plain(:null) }
+  }
+
   for field, datum in fields { @edits[field] = datum }
+}
+
+// Its data in a unique set, now or as it's stored. There are none if they can't clash.
+pub fn Thing.data_in(self, set: [Text], source: Source) -> List<Datum>? {
+  data = set.filter_map(field => if source is :row { @stored(field) } else { @now(field) })
+  if data.size < set.size or data.has(:plain(:null)) { none } else { data }
+}
+
+// Whether it's to have data in a set that it doesn't yet, and which another has in this source.
+pub fn Thing.takes_from(self, other: Thing, set: [Text], source: Source) -> Bool {
+  @data_in(set, :change) is some(data)
+    and @data_in(set, :row) != data
+    and other.table.name == @table.name
+    and other.data_in(set, source) == data
 }
 
 pub fn Thing.delete(edit self) {
@@ -121,6 +139,20 @@ pub fn Model.rival(self, at: Int) -> Int? {
   thing = @things[at]
   @with_key(thing.table, thing.key).first_where(other => {
     (thing.status(), @things[other].status()) is (:new, :deleted) | (:deleted, :new)
+  })
+}
+
+// Whether any thing takes another's data in a unique set.
+pub fn Model.has_handover(self) -> Bool {
+  @things.any(thing => thing.table.unique.any(set => {
+    @things.any(other => thing.takes_from(other, set, :row))
+  }))
+}
+
+// Whether any thing has an edit to a unique set that it's already stored with.
+pub fn Model.edits_a_set(self) -> Bool {
+  @things.any(thing => {
+    thing.is_stored and thing.table.unique.any(set => set.any(field => thing.edits.has(field)))
   })
 }
 

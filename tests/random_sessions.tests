@@ -2,8 +2,8 @@
 
 import random
 import unitofwork {
-  BadGeneratedKey, KeyFault, Field, Reason, Record, Rejected, Reference, Refusal, Schema, Session,
-  Table, Value, Write,
+  BadGeneratedKey, KeyFault, Field, Parking, Reason, Record, Rejected, Reference, Refusal, Schema,
+  Session, Table, Value, Write,
 }
 
 import ./database { Cell, Database, Row, RowId, fields_of, key_names }
@@ -48,6 +48,32 @@ fn market() -> List<Table> {
   ]
 }
 
+// Unique sets of every kind of field. Each has one that may be null, so that any row can be made to
+// fit.
+fn library() -> List<Table> {
+  references: List<Reference> = [
+    Reference.required("shelf", "shelf"),
+    Reference.optional("sequel", "book"),
+  ]
+  [
+    Table { name: "shelf", key: :generated("id"), unique: [["n"], ["id", "x"]] },
+    Table {
+      name: "book",
+      key: :generated("id"),
+      references,
+      unique: [["shelf", "n"], ["sequel"], ["x"]],
+      parking: [Parking.at_spares("n", from: -1), Parking.at_null("x")],
+    },
+    Table {
+      name: "label",
+      key: :supplied(["shelf", "word"]),
+      references,
+      unique: [["shelf", "n"], ["word", "x"], ["n", "x"]],
+      parking: [Parking.at_null("x")],
+    },
+  ]
+}
+
 // There are few of each, so that they're often the same, and some only look alike.
 fn some_keys() -> List<Cell> {
   [:bool(true), :bool(false), :int(7), :text("7"), :text("a"), :text("A"), :bytes(['a'])]
@@ -87,6 +113,7 @@ fn World.new(tables: List<Table>, seed: Int) -> World {
     for field in editable_fields(table) {
       cell = world.any_cell(table, field)
       world.db.rows[id][field] = cell
+      if world.db.clashes(id, world.db.rows[id]) { world.db.rows[id][field] = :null }
     }
   }
 
@@ -155,11 +182,13 @@ fn World.given(edit self, datum: Datum) -> Given {
   :value((cell else panic("it isn't a reference")).value())
 }
 
-// Loads a row, and leaves out some of its plain fields, though not the one that's needed.
+// Loads a row, and leaves out some of its plain fields, though not the one that's needed or those
+// of its sets.
 fn World.load(edit self, id: RowId, needed: Str = "") -> Int {
   var row = copy @db.rows[id]
   for field in columns {
-    if field != needed and @one_in(4) { _ = row.swap_remove(field) }
+    is_in_set = @db.table(id.0).unique.any(set => set.has(field))
+    if field != needed and not is_in_set and @one_in(4) { _ = row.swap_remove(field) }
   }
 
   var fields = fields_of(row)
@@ -181,8 +210,10 @@ fn World.assume_stored(edit self, id: RowId) {
 fn World.change_elsewhere(edit self, id: RowId) {
   table = @model.table(id.0)
   field = @one_of(editable_fields(table))
-  cell = @any_cell(table, field)
-  @db.rows[id][field] = cell
+  var row = copy @db.rows[id]
+  row[field] = @any_cell(table, field)
+  if @db.clashes(id, row) { return }
+  @db.rows[id] = row
   at = @model.thing_with_id(id, :row)
   thing = @model.things[at]
   if not thing.is_loaded { return }
@@ -198,6 +229,7 @@ fn World.insert_elsewhere(edit self) {
   row = @any_row(id)
   at = @model.thing_with_id(id, :row)
   if @db.rows.has(id) or @model.things[at].exists or not @db.has_targets(table, row) { return }
+  if @db.clashes(id, row) { return }
   @db.rows[id] = row
   if @one_in(2) { _ = @load(id) } else { @assume_stored(id) }
 }
@@ -223,8 +255,38 @@ fn World.load_referrers(edit self) {
   }
 }
 
+// A clash with a row that isn't loaded is left to the database, so this loads any that has the
+// values which a record is to have. The others are there to catch a mix of old and new values.
+fn World.load_rivals(edit self) {
+  for id, row in copy @db.rows {
+    is_rival = @model.things.any(
+      thing => thing.table.name == id.0 and thing.table.unique.any(set => {
+        thing.data_in(set, :change) is some(data)
+          and data.map(datum => @model.cell_of(datum)) == set.map(field => row.get(field))
+      })
+    )
+
+    if is_rival and not @model.things[@model.thing_with_id(id, :row)].is_loaded { _ = @load(id) }
+  }
+}
+
+// Has two records of a table exchange their data in one of its sets.
+fn World.exchange(edit self, at: Int) {
+  thing = copy @model.things[at]
+  others = @model.positions(each => each.table == thing.table and each.exists and each.is_loaded)
+  other = @one_of(others)
+  for field in @rng.choice(thing.table.unique) else [] {
+    if key_names(thing.table).has(field) { continue }
+    @set_to(at, field, @model.things[other].now(field) else panic("it's in a set"))
+    @set_to(other, field, thing.now(field) else panic("it's in a set"))
+  }
+}
+
 fn World.set(edit self, at: Int, field: Str) {
-  datum = @any_datum(copy @model.things[at].table, field)
+  @set_to(at, field, @any_datum(copy @model.things[at].table, field))
+}
+
+fn World.set_to(edit self, at: Int, field: Str, datum: Datum) {
   match @given(datum) {
     :value(value) => @session.set(@record(at), field, value)
     :link(target) => @session.link(@record(at), field, target)
@@ -446,6 +508,7 @@ fn World.act(edit self) {
     (12 | 13, _, _) => @create(table, @any_key(table))
     (14, _, _) => @insert_elsewhere()
     (15, some(it), _) => @replace(it)
+    (16 | 17, some(it), _) if not @model.things[it].table.unique.is_empty() => @exchange(it)
     else => @try_blunder()
   }
 
@@ -461,7 +524,11 @@ fn World.mend(edit self, refusal: Refusal) {
   member = match refusal {
     :empty_reference(member) | :dangling_reference(member, _) => member
     :new_loop(members) => members[0]
-    :deleted_loop(_) | :clash(_) => return
+    :deleted_loop(_) => return
+    :clash(clash) => {
+      @delete(position_of(@model, clash.records.1))
+      return @save()
+    }
     :no_order(members, _) => {
       members.first_where(each => @session.status(each.record) is :changed)
         else panic("only a link that moves can tie an insert to a delete")
@@ -535,6 +602,7 @@ fn World.begin(edit self) -> Transaction {
 // session and the database as they were.
 fn World.save(edit self) {
   @load_referrers()
+  @load_rivals()
   @expect_all_alike()
   var transaction = @begin()
   saved = @session.save(write => transaction.perform(write)) catch failure {
@@ -648,6 +716,13 @@ test "and so with composite and shared keys" {
   ])
 }
 
+test "and so with unique sets" {
+  set_time_limit(120s)
+  expect_to_reach(library(), 1000, ["clash", "handed over", "parked", "no order for sets"])
+}
+
 test "and so with any other seed" (seed: Int, has_loops: Bool) {
   _ = play(if has_loops { tangle() } else { market() }, seed)
 }
+
+test "and with unique sets and any other seed" (seed: Int) { _ = play(library(), seed) }
