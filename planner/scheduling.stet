@@ -89,6 +89,8 @@ fn schedule(
   // leaves it only after it has left all that the knot waits for.
   knots = waits.strongly_connected_components()
   var left = List.filled(knots.count, 0)
+
+  // allow(slow-guard): the search goes through the same list.
   for record in waits.postorder(starts) {
     knot = knots.labels[record]
     left[knot] += 1

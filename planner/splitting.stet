@@ -108,10 +108,11 @@ fn advanced(take stages: Stages, columns: [Size]) -> Stages {
 
 // Parks the first of some columns that can be parked, if there is one. It gets any spare number
 // when it's written.
-fn Schedule.parked(self, record: Size, take stages: Stages, columns: [Size]) -> Stages? {
+fn Schedule.parked(self, record: Size, stages: Stages, columns: [Size]) -> Stages? {
   column = try columns.first_where(each => @uniques.layout(record).spots[each] is not none)
-  stages[column] = :parked(none)
-  stages
+  var next = copy stages
+  next[column] = :parked(none)
+  next
 }
 
 // Moves or parks more columns, until every set is fit to write.
