@@ -2,7 +2,7 @@
 // reference valid after each step. It sees only links, and which records share a key or the values
 // of a unique set. It knows nothing of tables, or of what those values are.
 
-part planner/replacing, planner/scheduling, planner/splitting
+part planner/replacing, planner/scheduling, planner/splitting, planner/auditing
 part planner/rules, planner/replacing_rules
 
 import graph
@@ -60,13 +60,7 @@ pub fn plan(
 
   claim if succeeds { keeps_keys_unique(stored, keys, result) }
   claim if succeeds { is_sound(wanted) }
-  claim if succeeds {
-    every record, row in wanted {
-      if row != stored[record] or (row is not none and has_new_values[record]) {
-        any step in result { step.record == record and step.after == row }
-      }
-    }
-  }
+  claim if succeeds { completes_changes(stored, wanted, has_new_values, result) }
 
   // A record that was created and then deleted is never written.
   claim if succeeds {
@@ -82,10 +76,12 @@ pub fn plan(
 
   // No step is wasted, and none is repeated.
   claim if succeeds {
-    every step in result { step.before != step.after or has_new_values[step.record] }
+    every step in result { is_of_use(step, has_new_values) }
   }
 
-  claim if succeeds and replaces_nothing(stored, wanted, keys) { is_staged(result) }
+  claim if succeeds and replaces_nothing(stored, wanted, keys) and not uniques.hands_over() {
+    is_staged(result)
+  }
 
   // Each refusal is true, and no loop of new records gets through.
   claim if fails :broken_link(hop) { is_broken(wanted, hop) }
@@ -95,6 +91,13 @@ pub fn plan(
     is_deadlock(stored, wanted, keys, waits) and not replaces_nothing(stored, wanted, keys)
   }
 
+  claim if fails :stuck(_) or fails :no_spare(_, _) {
+    not uniques.holdings.is_empty()
+      and (uniques.hands_over() or not replaces_nothing(stored, wanted, keys))
+  }
+
+  claim if fails :clash(first, second) { uniques.is_clash(first, second) }
+  claim if succeeds { uniques.ends_without_clash() }
   claim if succeeds {
     every hops: List<Hop> { not is_loop_in(wanted, stored, hops) }
   }
@@ -116,8 +119,54 @@ pub fn plan(
   }
 
   if uniques.find_clash() is some((first, second)) { fail :clash(first, second) }
-  if must_schedule(stored, wanted, keys, uniques) {
-    return schedule(stored, wanted, has_new_values, replaced_records(stored, wanted, keys), uniques)
+  steps = if must_schedule(stored, wanted, keys, uniques) {
+    scheduled =
+      schedule(stored, wanted, has_new_values, replaced_records(stored, wanted, keys), uniques)
+    audit_links(stored, wanted, has_new_values, keys, scheduled)
+    scheduled
+  } else {
+    in_stages(stored, wanted, has_new_values, keys, new_order, deleted_order)
+  }
+
+  prove every at, step in steps { comes_after_its_targets(stored, steps[..at], step) } by {
+    prove every record in 0..stored.size {
+      if replay(stored, steps[..at])[record] is not none { is_reached(stored, steps[..at], record) }
+    } by {
+      only_steps_change_rows(stored, steps[..at], record)
+    }
+  }
+
+  steps
+}
+
+// The steps of a save in which no unique set holds anything up.
+fn in_stages(
+  stored: [Row],
+  wanted: [Row],
+  has_new_values: [Bool],
+  keys: [Size],
+  new_order: Order,
+  deleted_order: Order,
+) -> List<Step> fails Obstacle {
+  proved require have_same_slots(stored, wanted), is_sound(stored), is_sound(wanted)
+  proved require has_new_values.size == stored.size, keys.size == stored.size
+  proved require puts_targets_first(new_order, wanted, stored, false)
+  proved require puts_targets_first(deleted_order, stored, wanted, true)
+  claim if succeeds { is_safe(stored, result) and replay(stored, result) == wanted }
+  claim if succeeds { keeps_keys_unique(stored, keys, result) }
+  claim if succeeds { completes_changes(stored, wanted, has_new_values, result) }
+  claim if succeeds {
+    every step in result {
+      is_called_for(step, stored, wanted, has_new_values)
+        and is_of_use(step, has_new_values)
+        and step.found.is_empty()
+        and step.left is none
+    }
+  }
+
+  claim if replaces_nothing(stored, wanted, keys) { succeeds and is_staged(result) }
+  claim if fails {
+    fails :no_order(waits) and is_deadlock(stored, wanted, keys, waits)
   }
 
   var script = Script { stored, wanted, has_new_values, keys, rows: copy stored }
@@ -131,18 +180,6 @@ pub fn plan(
       or any step in script.steps { step.record == record and step.after == wanted[record] }
   } by {
     only_steps_change_rows(stored, script.steps, record)
-  }
-
-  prove every at, step in script.steps {
-    comes_after_its_targets(stored, script.steps[..at], step)
-  } by {
-    prove every record in 0..stored.size {
-      if replay(stored, script.steps[..at])[record] is not none {
-        is_reached(stored, script.steps[..at], record)
-      }
-    } by {
-      only_steps_change_rows(stored, script.steps[..at], record)
-    }
   }
 
   script.steps
@@ -199,6 +236,7 @@ spec fn Script.is_valid(self) -> Bool {
     and is_safe(@stored, @steps)
     and keeps_keys_unique(@stored, @keys, @steps)
     and (not @is_plain() or is_staged(@steps))
+    and (every step in @steps { step.found.is_empty() and step.left is none })
     and (every step in @steps { step.before != step.after or @has_new_values[step.record] })
     and every step in @steps { is_called_for(step, @stored, @wanted, @has_new_values) }
 }

@@ -78,7 +78,7 @@ pub fn Table.slot_of(self, field: Str) -> Size? {
 }
 
 // The fields of the unique sets that are neither references nor part of the key, each once.
-pub fn Table.plain_unique_fields(self) -> List<Text> {
+fn Table.plain_unique_fields(self) -> List<Text> {
   var fields = List<Text>()
   for set in @unique {
     for field in set {
@@ -112,7 +112,12 @@ pub BadSchema is Shown {
 }
 
 // Tables that have been checked against each other.
-pub type Schema { pub readonly tables: Map<Text, Table> }
+pub type Schema {
+  pub readonly tables: Map<Text, Table>,
+  // For each table, in the same order, the plain fields of its unique sets.
+  pub readonly plain_unique: List<List<Text>>,
+}
+  claim @plain_unique.size == @tables.size
   claim every _, table in @tables { table.has_sound_key() }
 
 // The key has some fields, which all differ, and none of them is an optional reference.
@@ -144,7 +149,8 @@ pub fn Schema.new(tables: [Table]) -> Schema fails BadSchema {
     }
   }
 
-  Schema { tables: declared }
+  plain_unique = declared.map((_, table) => table.plain_unique_fields())
+  Schema { tables: declared, plain_unique }
 }
 
 fn check_fields(tables: Map<Text, Table>, table: Table) fails BadSchema {

@@ -52,9 +52,29 @@ pub fn Uniques.layout(self, record: Size) -> read Layout { @layouts[@tables[reco
 // Finds two records that would end with the same values, of which one doesn't have them yet. Two
 // that both have them already are let be, since one may be stale.
 pub fn Uniques.find_clash(self) -> (Seat, Seat)? {
+  claim if result is some((first, second)) {
+    @is_clash(first, second)
+  } else {
+    @ends_without_clash()
+  }
+
   var firsts = List<Seat?>.filled(@value_count, none)
   for record, holdings in @holdings {
     for set, holding in holdings {
+      invariant every value, first in firsts {
+        if first is some(seat) {
+          is_before(seat, record, set) and @holding(seat).wanted == value
+        }
+      }
+
+      invariant every seat: Seat {
+        if is_before(seat, record, set) and @holding(seat).wanted is some(value) {
+          firsts.get(value) is some(some(first))
+            and (first == seat
+              or (@holding(first).stored == value and @holding(seat).stored == value))
+        }
+      }
+
       value = holding.wanted else continue
       first = firsts[value] else {
         firsts[value] = Seat { record, set }
@@ -73,9 +93,18 @@ pub fn Uniques.find_clash(self) -> (Seat, Seat)? {
 // For each number, the records that have those values as they're stored. There's only more than one
 // if a row is stale.
 pub fn Uniques.stored_holders(self) -> List<List<Size>> {
+  claim every value, records in result {
+    records.is_empty() or any seat: Seat { @holding(seat).stored == value }
+  }
+
   var holders = List.filled(@value_count, List<Size>())
   for record, holdings in @holdings {
-    for holding in holdings {
+    for set, holding in holdings {
+      invariant every value, records in holders {
+        records.is_empty() or any seat: Seat { @holding(seat).stored == value }
+      }
+
+      prove @holding(Seat { record, set }) == holding
       if holding.stored is some(value) { holders[value].push(record) }
     }
   }
@@ -85,8 +114,46 @@ pub fn Uniques.stored_holders(self) -> List<List<Size>> {
 
 // Whether any record takes values that another has.
 pub fn Uniques.has_handover(self) -> Bool {
+  claim if result { @hands_over() }
+
   holders = @stored_holders()
-  @holdings.any(holdings => holdings.any(holding => {
-    holding.taken() is some(value) and not holders[value].is_empty()
-  }))
+  for record, holdings in @holdings {
+    for set, holding in holdings {
+      prove @holding(Seat { record, set }) == holding
+      if holding.taken() is some(value) and not holders[value].is_empty() { return true }
+    }
+  }
+
+  false
+}
+
+pub spec fn Uniques.holding(self, seat: Seat) -> Holding {
+  (@holdings.get(seat.record) else []).get(seat.set) else Holding { stored: none, wanted: none }
+}
+
+// The two would end with the same values, and at least one is new or has changed in that set.
+pub spec fn Uniques.is_clash(self, first: Seat, second: Seat) -> Bool {
+  (a, b) = (@holding(first), @holding(second))
+  first != second
+    and a.wanted is not none
+    and a.wanted == b.wanted
+    and (a.stored != a.wanted or b.stored != b.wanted)
+}
+
+pub spec fn Uniques.ends_without_clash(self) -> Bool {
+  every first: Seat {
+    every second: Seat { not @is_clash(first, second) }
+  }
+}
+
+pub spec fn Uniques.hands_over(self) -> Bool {
+  any taker: Seat {
+    @holding(taker).wanted is some(value)
+      and @holding(taker).stored != value
+      and any giver: Seat { @holding(giver).stored == value }
+  }
+}
+
+spec fn is_before(seat: Seat, record: Int, set: Int) -> Bool {
+  seat.record < record or (seat.record == record and seat.set < set)
 }

@@ -94,6 +94,44 @@ pub spec fn is_called_for(
   is_between(stored[record], wanted[record], written)
 }
 
+// A step changes its record's links, its values, or the stages of its plain columns.
+pub spec fn is_of_use(step: Step, has_new_values: [Bool]) -> Bool {
+  step.before != step.after
+    or has_new_values.get(step.record) == true
+    or step.found != (step.left else [])
+}
+
+// Each record that has changes has a step that leaves it as it's wanted, values and all.
+pub spec fn completes_changes(
+  stored: [Row],
+  wanted: [Row],
+  has_new_values: [Bool],
+  steps: [Step],
+) -> Bool {
+  stored.size == wanted.size
+    and has_new_values.size == wanted.size
+    and every record, row in wanted {
+      if row != stored[record] or (row is not none and has_new_values[record]) {
+        any step in steps { completes(step, record, row) }
+      }
+    }
+}
+
+pub spec fn completes(step: Step, record: Int, row: Row) -> Bool {
+  step.record == record and step.after == row and step.left is none
+}
+
+// Each record is somewhere on the way from how it's stored to how it's wanted.
+spec fn are_under_way(stored: [Row], wanted: [Row], rows: [Row]) -> Bool {
+  rows.size == stored.size and wanted.size == stored.size and every record, row in rows {
+    if row is some(links) {
+      is_between(stored[record], wanted[record], links)
+    } else {
+      stored[record] is none or wanted[record] is none
+    }
+  }
+}
+
 // Each link is empty, or is the record's own, either as it's stored or as it's wanted.
 pub spec fn is_between(stored: Row, wanted: Row, written: Links) -> Bool {
   links = (wanted else stored) else return false

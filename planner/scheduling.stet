@@ -16,6 +16,8 @@ pub type Gift =
 // A replacement's need for its key is its last, so that the delete comes right before the insert if
 // it can.
 fn needs_of(stored: [Row], wanted: [Row], replaced: [Size?], uniques: Uniques) -> List<Need> {
+  proved require stored.size == wanted.size, is_sound(stored)
+
   referrers = referrers_of_deleted(stored, wanted)
   holders = uniques.stored_holders()
   var needs = List<Need>()
@@ -48,6 +50,12 @@ fn needs_of(stored: [Row], wanted: [Row], replaced: [Size?], uniques: Uniques) -
 // Whether the planner's stages could break a unique set. They take no notice of who has which
 // values, and around a replacement they move a record's links apart from its other fields.
 fn must_schedule(stored: [Row], wanted: [Row], keys: [Size], uniques: Uniques) -> Bool {
+  proved require stored.size == keys.size, wanted.size == keys.size
+  claim if result {
+    not uniques.holdings.is_empty()
+      and (uniques.hands_over() or not replaces_nothing(stored, wanted, keys))
+  }
+
   if uniques.holdings.is_empty() { return false }
   if uniques.has_handover() { return true }
   if replaced_records(stored, wanted, keys).all(earlier => earlier is none) { return false }
@@ -71,6 +79,9 @@ fn schedule(
   replaced: [Size?],
   uniques: Uniques,
 ) -> List<Step> fails Obstacle {
+  proved require stored.size == wanted.size, is_sound(stored)
+  claim if fails { fails :stuck(_) or fails :no_spare(_, _) }
+
   needs = needs_of(stored, wanted, replaced, uniques)
   var plan = Schedule(stored, wanted, uniques, needs)
   waits = graph.Graph.of(plan.tasks, (edit edges, task) => {

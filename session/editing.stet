@@ -40,7 +40,7 @@ pub fn Session.create(
   }
 
   // The database's default isn't known here, and might clash.
-  for field in declared.plain_unique_fields() { _ = image.values.get_or_insert(field, :null) }
+  for field in @schema.plain_unique[table] { _ = image.values.get_or_insert(field, :null) }
   if needs_generated_key(declared, fields) {
     index = @entries.size
     @entries.push(Entry { table, key: none, first: index, wanted: image, state: :editable })

@@ -34,7 +34,7 @@ pub fn Session.load(edit self, table_name: Str, fields: [Field]) -> Record fails
     }
   }
 
-  for field in declared.plain_unique_fields() {
+  for field in @schema.plain_unique[table] {
     if not image.values.has(field) { fail rejected_field(declared, field, :missing_field) }
   }
 

@@ -79,7 +79,13 @@ fn Session.steps(self) -> List<Step> fails Refusal {
 
   spec keys = @entries.map(entry => entry.first)
   claim if succeeds { planner.keeps_keys_unique(before, keys, result) }
-  claim if succeeds and planner.replaces_nothing(before, after, keys) { planner.is_staged(result) }
+  claim if succeeds and @uniques() returns sets {
+    sets.ends_without_clash()
+      and if planner.replaces_nothing(before, after, keys) and not sets.hands_over() {
+        planner.is_staged(result)
+      }
+  }
+
   claim if succeeds {
     every hops: List<Hop> { not planner.is_loop_in(after, before, hops) }
   }
@@ -100,10 +106,23 @@ fn Session.steps(self) -> List<Step> fails Refusal {
     }
   }
 
-  claim if fails :no_order(members, _) {
+  claim if fails :no_order(members, _)
+      and @schema.tables.all((_, table) => table.unique.is_empty()) {
     not planner.replaces_nothing(before, after, keys) and any waits: List<Wait> {
       planner.is_deadlock(before, after, keys, waits)
         and @names_hops(members, waits.filter_map(wait => wait.hop))
+    }
+  }
+
+  claim if fails :no_order(_, _) and @uniques() returns sets {
+    sets.hands_over() or not planner.replaces_nothing(before, after, keys)
+  }
+
+  claim if fails :clash(clash) and @uniques() returns sets {
+    any first: Seat {
+      any second: Seat {
+        sets.is_clash(first, second) and @names_clash(clash, first, second)
+      }
     }
   }
 
@@ -118,7 +137,7 @@ fn Session.steps(self) -> List<Step> fails Refusal {
   claim if succeeds {
     every index, entry in @entries {
       if entry.is_pending() {
-        any step in result { step.record == index and step.after == after[index] }
+        any step in result { planner.completes(step, index, after[index]) }
       }
     }
   }
@@ -143,7 +162,7 @@ fn Session.steps(self) -> List<Step> fails Refusal {
       :no_order(waits) => @refusal_of_waits(waits)
       :stuck(needs) => @refusal_of_needs(needs)
       :no_spare(index, column) =>
-        Refusal.no_order([@member_at(index, columns_of(@table_of(index))[column])], [])
+        Refusal.no_order([@member_at(index, @columns(@entries[index].table)[column])], [])
       :clash(first, second) => Refusal.clash(@clash(first, second))
     }
   }
@@ -254,7 +273,7 @@ fn Session.values_to_write(self, step: Step) -> List<(Text, Planned)> {
 
   entry = @entries[step.record]
   if step.left is some(stages) {
-    return @table_of(step.record).plain_unique_fields().filter_map(field => {
+    return @schema.plain_unique[entry.table].filter_map(field => {
       @change(step, field, try @value_at(step.record, stages, field))
     })
   }
@@ -267,14 +286,21 @@ fn Session.values_to_write(self, step: Step) -> List<(Text, Planned)> {
 
 // A field and its value, unless the step finds that there already.
 fn Session.change(self, step: Step, field: Str, value: Value) -> (Text, Planned)? {
+  claim (result is none) == identical(@staged_value(step.record, step.found, field), value)
+  claim if result is some((name, planned)) {
+    name == field and identical(planned, Planned.known(value))
+  }
+
   is_same = @value_at(step.record, step.found, field) is some(held) and held.is_same_as(value)
   if is_same { none } else { (field, Planned.known(value)) }
 }
 
 // What a record's row has in a plain field, when the plain fields of its sets are at these stages.
 fn Session.value_at(self, index: Size, stages: Stages, field: Str) -> Value? {
+  claim identical(result, @staged_value(index, stages, field))
+
   entry = @entries[index]
-  column = if stages.is_empty() { none } else { @table_of(index).plain_unique_fields().find(field) }
+  column = if stages.is_empty() { none } else { @schema.plain_unique[entry.table].find(field) }
   match column.map(at => stages[at]) else Stage.stored {
     :same | :stored => (try entry.stored).values.get(field)
     :wanted => (try entry.wanted).values.get(field)

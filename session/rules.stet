@@ -334,6 +334,13 @@ spec fn Session.names_hops(self, members: [Member], hops: [Hop]) -> Bool {
   }
 }
 
+// The clash has these two records, and the fields of the first one's set.
+spec fn Session.names_clash(self, clash: Clash, first: Seat, second: Seat) -> Bool {
+  clash.records == (Record { index: first.record }, Record { index: second.record })
+    and first.record < @entries.size
+    and @table_of(first.record).unique.get(first.set) == clash.fields
+}
+
 // Only what's wanted of one record has changed, though more keys may have been reserved.
 spec fn Session.only_edits(self, earlier: Session, record: Record) -> Bool {
   identical(@schema, earlier.schema)

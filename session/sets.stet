@@ -20,27 +20,29 @@ fn Session.uniques(self) -> Uniques {
     })
   })
 
-  plain = @schema.tables.map((_, table) => table.plain_unique_fields())
   Uniques {
     layouts: List.filled_by(@schema.tables.size, table => @layout(table)),
     tables: @entries.map(entry => entry.table),
-    edits: @entries.map(entry => plain[entry.table].map(field => not entry.keeps(field))),
+    edits: @entries.map(
+      entry => @schema.plain_unique[entry.table].map(field => not entry.keeps(field))
+    ),
     holdings,
     value_count: numbers.size,
   }
 }
 
 fn Session.layout(self, table: Size) -> Layout {
-  declared = @schema.tables.value_at(table)
-  columns = columns_of(declared)
+  columns = @columns(table)
   Layout {
-    sets: declared.unique.map(set => set.filter_map(field => columns.find(field))),
+    sets: @schema.tables.value_at(table).unique
+      .map(set => set.filter_map(field => columns.find(field))),
     spots: columns.map(field => @spot(table, field)),
   }
 }
 
-fn columns_of(table: Table) -> List<Text> {
-  table.references.map(reference => copy reference.field) + table.plain_unique_fields()
+fn Session.columns(self, table: Size) -> List<Text> {
+  references = @schema.tables.value_at(table).references
+  references.map(reference => copy reference.field) + @schema.plain_unique[table]
 }
 
 // Where a field can be parked, if anywhere.

@@ -79,7 +79,7 @@ spec fn Session.are_changed_values(self, step: Step, fields: [(Text, Planned)]) 
 spec fn Session.changed_value(self, step: Step, field: Text) -> Value? {
   entry = try @entries.get(step.record)
   value = if step.left is some(stages) {
-    if not @table_of(step.record).plain_unique_fields().has(field) { return none }
+    if not @schema.plain_unique[entry.table].has(field) { return none }
     @staged_value(step.record, stages, field)
   } else {
     wanted = try entry.wanted
@@ -91,9 +91,9 @@ spec fn Session.changed_value(self, step: Step, field: Text) -> Value? {
 }
 
 // A field that has no stage is as it's stored.
-spec fn Session.staged_value(self, index: Size, stages: Stages, field: Text) -> Value? {
+spec fn Session.staged_value(self, index: Size, stages: Stages, field: Str) -> Value? {
   entry = try @entries.get(index)
-  if @table_of(index).plain_unique_fields().find(field) is some(column) and column < stages.size {
+  if @schema.plain_unique[entry.table].find(field) is some(column) and column < stages.size {
     if stages[column] is :wanted { return (try entry.wanted).values.get(field) }
     if stages[column] is :parked(some(number)) { return :int(number) }
     if stages[column] is :parked(none) { return :null }
