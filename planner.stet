@@ -3,10 +3,12 @@
 // of a unique set. It knows nothing of tables, or of what those values are.
 
 part planner/replacing, planner/scheduling, planner/splitting, planner/auditing
-part planner/rules, planner/replacing_rules
+part planner/auditing_sets
+part planner/rules, planner/replacing_rules, planner/set_rules
 
 import graph
 
+import ./ledger { Ledger }
 import ./ordering { Hop, Link, Links, Order }
 import ./uniques { Seat, Stage, Stages, Uniques }
 
@@ -59,6 +61,11 @@ pub fn plan(
   }
 
   claim if succeeds { keeps_keys_unique(stored, keys, result) }
+  claim if succeeds and not uniques.holdings.is_empty() {
+    keeps_sets_unique(stored, wanted, uniques, result)
+  }
+
+  claim if succeeds { clears_stages(wanted, result) }
   claim if succeeds { is_sound(wanted) }
   claim if succeeds { completes_changes(stored, wanted, has_new_values, result) }
 
@@ -96,6 +103,7 @@ pub fn plan(
       and (uniques.hands_over() or not replaces_nothing(stored, wanted, keys))
   }
 
+  claim if fails :stuck(needs) { is_firm_loop(stored, wanted, keys, uniques, needs) }
   claim if fails :clash(first, second) { uniques.is_clash(first, second) }
   claim if succeeds { uniques.ends_without_clash() }
   claim if succeeds {
@@ -120,14 +128,20 @@ pub fn plan(
 
   if uniques.find_clash() is some((first, second)) { fail :clash(first, second) }
   steps = if must_schedule(stored, wanted, keys, uniques) {
-    scheduled =
-      schedule(stored, wanted, has_new_values, replaced_records(stored, wanted, keys), uniques)
+    replaced = replaced_records(stored, wanted, keys)
+    scheduled = schedule(stored, wanted, has_new_values, replaced, uniques) catch obstacle {
+      if obstacle is :stuck(needs) { audit_loop(stored, wanted, keys, uniques, needs) }
+      fail obstacle
+    }
+
     audit_links(stored, wanted, has_new_values, keys, scheduled)
+    audit_stages(wanted, scheduled)
     scheduled
   } else {
     in_stages(stored, wanted, has_new_values, keys, new_order, deleted_order)
   }
 
+  if not uniques.holdings.is_empty() { audit_sets(stored, wanted, uniques, steps) }
   prove every at, step in steps { comes_after_its_targets(stored, steps[..at], step) } by {
     prove every record in 0..stored.size {
       if replay(stored, steps[..at])[record] is not none { is_reached(stored, steps[..at], record) }
@@ -155,12 +169,10 @@ fn in_stages(
   claim if succeeds { is_safe(stored, result) and replay(stored, result) == wanted }
   claim if succeeds { keeps_keys_unique(stored, keys, result) }
   claim if succeeds { completes_changes(stored, wanted, has_new_values, result) }
+  claim if succeeds { clears_stages(wanted, result) }
   claim if succeeds {
     every step in result {
-      is_called_for(step, stored, wanted, has_new_values)
-        and is_of_use(step, has_new_values)
-        and step.found.is_empty()
-        and step.left is none
+      is_called_for(step, stored, wanted, has_new_values) and is_of_use(step, has_new_values)
     }
   }
 
@@ -182,6 +194,13 @@ fn in_stages(
     only_steps_change_rows(stored, script.steps, record)
   }
 
+  prove every at, step in script.steps {
+    stages_after(script.steps[..at], step.record).is_empty()
+  } by {
+    only_early_steps_leave_stages(script.steps[..at])
+  }
+
+  proof only_early_steps_leave_stages(script.steps)
   script.steps
 }
 

@@ -1,5 +1,7 @@
 import random
 
+import ./uniques { Layout }
+
 fn needs(target: Size) -> Row { [Link { target, is_required: true }] }
 fn likes(target: Size?) -> Row { [Link { target, is_required: false }] }
 fn bare() -> Row { Links() }
@@ -162,4 +164,28 @@ test "a plan is refused just if no order works, and has extra updates just if it
   }
 
   expect outcomes.size == 4 and outcomes.all((_, count) => count >= 20)
+}
+
+// The claims about unique sets are stated in terms of this.
+test "a set's standing is read off a step's links and stages" {
+  // One set, of a link and two plain columns, of which only the first has a change.
+  layouts: List<Layout> = [Layout { sets: [[0, 1, 2]], spots: [none, none, none] }]
+  sets = Uniques { layouts, tables: [0], edits: [[true, false]] }
+  cases: List<(Row, Stages?, Standing)> = [
+    (none, none, :deleted),
+    (needs(2), none, :as_wanted),
+    (needs(1), none, :as_stored),
+    (needs(2), [:wanted, :same], :as_wanted),
+    (needs(1), [:stored, :same], :as_stored),
+    (needs(2), [:stored, :same], :mixed),
+    (needs(1), [:wanted, :same], :mixed),
+    (needs(3), [:wanted, :same], :mixed),
+    (needs(2), [:stored, :parked(-1)], :parked),
+    (likes(none), [:wanted, :same], :parked),
+  ]
+
+  for (after, left, expected) in cases {
+    step = Step { record: 0, before: needs(1), after, left }
+    expect standing([needs(1)], [needs(2)], sets, step, 0) == expected
+  }
 }

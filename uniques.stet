@@ -63,12 +63,12 @@ pub fn Uniques.find_clash(self) -> (Seat, Seat)? {
     for set, holding in holdings {
       invariant every value, first in firsts {
         if first is some(seat) {
-          is_before(seat, record, set) and @holding(seat).wanted == value
+          seat.is_before(record, set) and @holding(seat).wanted == value
         }
       }
 
       invariant every seat: Seat {
-        if is_before(seat, record, set) and @holding(seat).wanted is some(value) {
+        if seat.is_before(record, set) and @holding(seat).wanted is some(value) {
           firsts.get(value) is some(some(first))
             and (first == seat
               or (@holding(first).stored == value and @holding(seat).stored == value))
@@ -140,6 +140,15 @@ pub spec fn Uniques.is_clash(self, first: Seat, second: Seat) -> Bool {
     and (a.stored != a.wanted or b.stored != b.wanted)
 }
 
+pub spec fn Uniques.starts_without_clash(self) -> Bool {
+  every first: Seat {
+    every second: Seat {
+      values = @holding(first).stored
+      first == second or values is none or values != @holding(second).stored
+    }
+  }
+}
+
 pub spec fn Uniques.ends_without_clash(self) -> Bool {
   every first: Seat {
     every second: Seat { not @is_clash(first, second) }
@@ -154,6 +163,6 @@ pub spec fn Uniques.hands_over(self) -> Bool {
   }
 }
 
-spec fn is_before(seat: Seat, record: Int, set: Int) -> Bool {
-  seat.record < record or (seat.record == record and seat.set < set)
+pub spec fn Seat.is_before(self, record: Int, set: Int) -> Bool {
+  @record < record or (@record == record and @set < set)
 }

@@ -79,6 +79,11 @@ fn Session.steps(self) -> List<Step> fails Refusal {
 
   spec keys = @entries.map(entry => entry.first)
   claim if succeeds { planner.keeps_keys_unique(before, keys, result) }
+  claim if succeeds { planner.clears_stages(after, result) }
+  claim if succeeds and @uniques() returns sets {
+    sets.holdings.is_empty() or planner.keeps_sets_unique(before, after, sets, result)
+  }
+
   claim if succeeds and @uniques() returns sets {
     sets.ends_without_clash()
       and if planner.replaces_nothing(before, after, keys) and not sets.hands_over() {
