@@ -1,7 +1,7 @@
 # unitofwork
 Collects new, changed and deleted records that refer to each other, and turns them into an ordered
-list of writes that keeps every reference valid. It doesn't talk to a database: you perform the
-writes, and report the keys that they generate.
+list of writes that keeps every reference valid and every unique field unique. It doesn't talk to a
+database: you perform the writes, and report the keys that they generate.
 
 Add it to a Stet program with `stet add DIR local/unitofwork`, where DIR is this folder.
 
@@ -42,13 +42,13 @@ Ann is player 42
 demo/main.stet is a longer example, which also loads and deletes.
 
 ## The calls
-A `Table` declares its key and its references, and no other fields. A key is `:generated("id")` or
+A `Table` declares its key, its references and any unique sets. A key is `:generated("id")` or
 `:supplied(["order", "product"])`, and a supplied key's fields may be references. A reference leads to
 a table whose key has one field.
 
 | Call | What it does |
 |-|-|
-| `load(table, fields)` | Adds a stored record, and returns its `Record`. Give its key and all its references. |
+| `load(table, fields)` | Adds a stored record, and returns its `Record`. Give its key, its references and the fields of its unique sets. |
 | `assume_stored(table, key)` | Vouches for a stored record, so that you can refer to it without loading it. |
 | `create(table, fields, links)` | Adds a new record. |
 | `set(record, field, value)` | Sets a field. For a reference, the value is the target's key, or null. |
@@ -63,7 +63,8 @@ a table whose key has one field.
 - **`plan` and `save` fail with a `Refusal`, before any write,** if a required reference is empty, a
   reference leads to a record that's deleted or unknown, or required references leave no order. That's
   so if they form a loop among new records or among deleted ones, or hold up a replacement (see below).
-  It names the records and their fields.
+  They also fail if records would clash in a unique set, or if such sets leave no order. The refusal
+  names the records and their fields.
 - **A `Record` stands for one record for good.** Once that's deleted it stays deleted, before and after
   a save, and editing or deleting it is rejected. A record that later takes its key has another `Record`.
 - **Only use a `Record` with its own session,** or with one that `save` made from that. It isn't tied to
@@ -71,8 +72,8 @@ a table whose key has one field.
 - **The session only knows the references of the records that you load,** and leaves the rest to the
   database's constraints. Before you delete a record, load those that refer to it, even if the session
   has their keys. Deletes don't cascade.
-- **Inserts come first, then updates, then deletes,** unless a record is replaced. Unique columns aren't
-  considered, so to move a unique value from a deleted record to a new one, save in between.
+- **Inserts come first, then updates, then deletes,** unless a record is replaced, or takes another's
+  values in a unique set.
 
 A call that doesn't fit the schema or the session fails with `Rejected`, and changes no record.
 
@@ -93,7 +94,56 @@ record's referrers, edit it** rather than replace it.
 - A generated key may be one that an earlier delete in the same save freed, unless a new record in the
   session brings that key.
 
+## Unique fields
+Declare each unique index as a set of plain fields, references or key fields. Sets may overlap. A record
+then takes another's values only after that one has given them up. A swap needs somewhere to put one of
+them meanwhile, so say which plain fields can be *parked*, with `Parking.at_null` or `Parking.at_spares`.
+
+```stet
+import local/unitofwork { Parking, Reference, Schema, Session, Table }
+
+fn main() {
+  var session = Session(Schema([
+    Table { name: "order", key: :generated("id") },
+    Table {
+      name: "line",
+      key: :generated("id"),
+      references: [Reference.required("order", "order")],
+      unique: [["order", "pos"]],
+      parking: [Parking.at_spares("pos", from: -1)],
+    },
+  ]))
+
+  first = session.load("line", [("id", :int(1)), ("order", :int(7)), ("pos", :int(1))])
+  second = session.load("line", [("id", :int(2)), ("order", :int(7)), ("pos", :int(2))])
+  session.set(first, "pos", :int(2))
+  session.set(second, "pos", :int(1))
+  for write in session.plan() { Console.print("{write}") }
+}
+```
+```text
+update line (id = 1) set pos = -1
+update line (id = 2) set pos = 1
+update line (id = 1) set pos = 2
+```
+
+- Two rows clash if they agree in every field of a set, and none of those is null. Values compare exactly,
+  and floats by their bits. References agree if they lead to the same record, even one with no key yet.
+- A loaded row has to give every field of its table's sets. A plain one that's left out of a new record is
+  null, and is written so, whatever the database's default.
+- Edits and loads may clash along the way. If two records would clash at the end, and either is new or has
+  changed in that set, the refusal is `:clash`.
+- A set's changed fields go in one write, unless one of its fields is parked meanwhile. A record's other
+  sets and fields may go in another.
+- Where writes wait for each other in a loop, an extra update may park a field of a stored row, which
+  later gets its wanted value or is deleted. An optional reference can always be parked at null. A chain
+  costs no extra update. If even parking leaves no order, the refusal is `:no_order`.
+- In each save, a field's spare numbers count down from the one that you give, and skip any that a record
+  in the session has there, as stored or as wanted. **You vouch that no other row uses them.**
+
 ## Limits
+- A clash with a row that isn't loaded is left to the database. So is one that only the database sees, as
+  when it ignores case, or takes `1` and `1.0` to be the same.
 - A new record that requires itself is refused, even if it brings its own key. So is a loop of required
   references among deleted records, though one that only refers to itself can be deleted.
 - New records that bring their own keys aren't inserted first. If the database generates such a key for
@@ -105,20 +155,25 @@ record's referrers, edit it** rather than replace it.
   and however much is replaced. A session never forgets a record, even a deleted one, so start a new
   session for each batch of a long job. test/large.stet creates, saves and deletes 200,000 records in
   about half a second, and peaks at about 1 KB a record. test/replacements.stet replaces 100,000 in about
-  a second.
+  a second, and test/positions.stet shifts or reverses 100,000 lines in under half a second.
 
 ## What's proved
 These hold for every schema and session, of the calls that return, and of the references that the
 session has been told of. Of a record that isn't loaded, it knows only those in its key. A record's
 *changes* are how it differs from what was last loaded or saved.
 
+If a save hands over unique values, or replaces a record and changes several fields of one set, its order
+comes from a search that isn't proved. The rules below about its writes and its loops hold because they're
+**checked on every call,** before any write is handed out, and a plan that broke one would panic.
+
 **The order of the writes**
 - After each write, no reference leads to a missing record, and no required reference is empty. After
   the last one, just the wanted records exist, with just the wanted references.
 - Every record that has changes is written, and no other is, so nor is one that was created and then
   deleted.
-- Only a new record is inserted, and only a deleted one is deleted. If nothing is replaced, inserts come
-  first, then updates, then deletes, and a record gets at most one of each.
+- Only a new record is inserted, and only a deleted one is deleted. If nothing is replaced and no unique
+  values are handed over, inserts come first, then updates, then deletes, and a record gets at most one
+  of each.
 - A reference is only ever written as null, as it's stored, or as it's wanted.
 - After each write, no two rows have a key that the session knows to be the same, so a replacement's
   insert follows the delete. That holds if no two stored records share a key, and no two wanted ones do,
@@ -127,16 +182,29 @@ session has been told of. Of a record that isn't loaded, it knows only those in 
 - A loop of required references among new records is always refused. A session is only refused if a
   reference is broken, if there's such a loop among new or among deleted records, or if a record is
   replaced and some inserts and deletes each wait for the next, in a loop, for a required reference or
-  for a key. A loop's members and fields are the ones that form it.
+  for a key. A loop's members and fields are the ones that form it. Unique sets add the refusals below,
+  and in a schema that has any, the names in a `:no_order` are only tested.
 - No series of calls can leave a session whose stored records refer to one that isn't stored. The
   planner depends on that, and also checks it on every call.
+
+**Unique sets.** Telling which records agree in a set, which of its fields have changed and which can be
+parked is only tested. Given that:
+- A plan is never accepted if two records would clash at the end and either is new or has changed in that
+  set. A `:clash` names two such records, and the set's fields.
+- After each write, each set of its record is as stored, is as wanted or has a parked field. If no two of
+  the session's rows clash at the start, none do after any write. Both are checked on every call.
+- A record that has a field parked is later written as it's wanted, or deleted.
+- Sets only cause a `:no_order` in a save that hands over values or replaces a record. Then either the
+  spare numbers have run out, or some records each wait for the next, in a loop, for a required reference,
+  a key, or the values of a set in which nothing can be parked.
 
 **What a write says**
 - An update or a delete names its row by its whole key. An insert has its whole key, or asks for it to
   be generated.
-- An insert has all the record's values, and no others. A stored record's changed values go in an update
-  that leaves its references as they're wanted, and no other value is written. Floats are compared by
-  their bits. A reference is written as its target's key.
+- An insert has all the record's values, and no others. An update that leaves a stored record as it's
+  wanted has just the values that its row doesn't have by then. An earlier one can only write the plain
+  fields of its sets, each as it's stored, as it's wanted or as it's parked. Floats are compared by their
+  bits. A reference is written as its target's key.
 - A value that's made into a part of a key comes back out as the same value.
 
 **Edits, loads and saves**
@@ -160,6 +228,8 @@ The proofs about `save` cover any answers from `perform`, and a failure at any w
 - Finding the record that a key means, as when it's the old or the new one of a replacement.
 - That no other order would have worked when a plan is refused with `:no_order`, and which replaced
   records that names.
+- That a field is only parked where its table allows, and at the right spare number, and that a loaded or
+  new record has every field of its sets.
 - That a call which fits is accepted, that one which doesn't is rejected, and the reason that's given.
   The same goes for schemas.
 - That `save` hands `perform` each write of the plan once and in order, or none if it's refused, and
@@ -168,10 +238,12 @@ The proofs about `save` cover any answers from `perform`, and a failure at any w
   refusal names.
 - That an update is never empty, that a value is written only once, and that a record is only written
   twice if it's part of a loop, or a save with replacements has no order in which each is written once.
+  So is the cost of a simple loop.
 - That planning and saving end, and meet no other panic.
 
-Some 2,800 random sessions are compared with a plain model, on a fake database that checks its
+Some 3,800 random sessions are compared with a plain model, on a fake database that checks its
 constraints after every write. They have generated, supplied, composite and shared keys, rows that are
 loaded in part or known only by their keys, rows that change between loads, replaced records, reused
-keys, rejected calls and failed saves. Another 1,500 small plans are compared with a search of every
-series of writes. Nothing has been tried on a real database.
+keys, unique sets, rejected calls and failed saves. Another 1,500 small plans, and 3,000 small sessions
+with random unique sets, are compared with a search of every series of writes. Nothing has been tried on
+a real database.
