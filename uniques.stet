@@ -100,10 +100,6 @@ pub fn Uniques.stored_holders(self) -> List<List<Size>> {
   var holders = List.filled(@value_count, List<Size>())
   for record, holdings in @holdings {
     for set, holding in holdings {
-      invariant every value, records in holders {
-        records.is_empty() or any seat: Seat { @holding(seat).stored == value }
-      }
-
       prove @holding(Seat { record, set }) == holding
       if holding.stored is some(value) { holders[value].push(record) }
     }

@@ -21,6 +21,8 @@ fn audit_links(stored: [Row], wanted: [Row], has_new_values: [Bool], keys: [Size
   var rows = copy stored, is_done = List.filled(stored.size, false)
   for at, step in steps {
     invariant rows == replay(stored, steps[..at]) and is_safe(stored, steps[..at])
+
+    // Only a stored link can lead to a deleted record, so a delete need only look at those.
     invariant is_sound(rows) and are_under_way(stored, wanted, rows)
     invariant has_unique_keys(rows, keys) and keeps_keys_unique(stored, keys, steps[..at])
     invariant every earlier in steps[..at] {
