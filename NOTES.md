@@ -1,7 +1,12 @@
 # Notes
 
 ## Open questions about the spec
-None.
+- What should reverting a deleted record do while a new one has its key? The ticket says that it comes
+  back, but two records can't share a key (rule 1), and the new one mustn't be dropped (rule 12). So it's
+  rejected with `:duplicate_key`, until the new one is reverted or deleted.
+- Should a reference that was set to a deleted record's key, after the delete, lead to that record once
+  it's reverted? It meant a replacement, and a revert changes no other record (rule 12). So it stays
+  broken until it's set again or its own record is reverted.
 
 ## Rules that must always hold
 1. After every write, no two rows of a table share a key, no reference leads to a missing record, and no
@@ -23,6 +28,10 @@ None.
    even rows that aren't loaded. So a set's changed fields go in one write, unless one of its fields is
    parked meanwhile, and a record takes another's values only after that one has given them up.
 10. A record with no changes is never written, not even to park it.
+11. A reverted record produces no write, unless it's changed again. A stored one is as it was last loaded
+    or saved, and a new one is dropped as if it had been deleted.
+12. A revert changes no other record, and loses no other record's edits. A rejected one changes nothing.
+13. Only a revert undoes a delete. A delete that has been saved is final, and so is a new record's.
 
 ## Other rules that a user would notice
 - A key can't be null or a float, and can't be changed.
@@ -32,6 +41,9 @@ None.
 - Loading a record again refreshes the fields that don't have a pending change, and keeps the others.
 - A record that's only known by its key has to be loaded before it's edited or deleted.
 - A record that was created and then deleted stays deleted too, and what referred to it still does.
+- Reverting a record that's `:absent` is rejected with `:no_such_record`. That includes the target of a
+  reference to a key that the session doesn't know.
+- A row that's loaded again while it's deleted comes back from a revert with what that load gave it.
 - A record whose key refers to a replaced one, as a tag's does to its user, keeps that key until it's
   deleted too. So `find` gives it, and creating one with the same key is rejected. So is setting its key
   field to the same value, since that now means the replacement.
