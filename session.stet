@@ -26,7 +26,7 @@ pub Record is Shown {
 type Image { values: Map<Text, Value>, links: Links }
 
 // How far the caller has got with a record. One that's `editable` has been loaded or created, and
-// one that's `deleted` stays so.
+// one that's `deleted` stays so, unless it's reverted while it still has its row.
 type State = key_alone | editable | deleted
 
 // An entry with neither image, unless it's deleted, reserves its key for the next record to have
@@ -47,7 +47,8 @@ pub type Session {
   // The first entry that had each key.
   by_key: Map<(Size, Key), Size>,
   // For the first entry of a key that has been reused, the entries that the key may mean now. A
-  // deleted record and its replacement are both among them until the save.
+  // deleted record and its replacement are both among them until the save. An entry that only
+  // reserves the key is always the last, so a deleted record that's reverted gets its key back.
   holders: Map<Size, List<Size>>,
 }
   // No stored record refers to one that isn't stored, which is what the planner starts from.
@@ -95,6 +96,9 @@ pub type Session {
 
   // A Record stands for one record for good.
   claim every pub method { keeps_records((old self).entries, @entries) }
+
+  // Only a revert undoes a delete.
+  claim every pub method except [revert] { keeps_deletes((old self).entries, @entries) }
 
 // A record that's `not_loaded` is known to be stored, but only its key is known. One that's
 // `absent` is neither stored nor going to be.

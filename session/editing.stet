@@ -1,5 +1,5 @@
-// Creates, changes and deletes records. References may be broken along the way, and are only
-// checked when the writes are planned.
+// Creates, changes, deletes and reverts records. References may be broken along the way, and are
+// only checked when the writes are planned.
 
 part of session
 
@@ -121,6 +121,31 @@ pub fn Session.delete(edit self, record: Record) fails Rejected {
   edit entry = @entries[record.index]
   entry.wanted = none
   entry.state = :deleted
+}
+
+// Drops a record's pending changes, and no other record's. A stored one is again as it was last
+// loaded or saved, even if it has been deleted since, and a new one is deleted.
+//
+// A deleted record can't come back while a new one has its key, so revert that one first.
+pub fn Session.revert(edit self, record: Record) fails Rejected {
+  match @status(record) {
+    :unchanged | :not_loaded => {}
+    :new => @delete(record)
+    :changed => @entries[record.index].restore()
+    :deleted => {
+      if @holders_of(record.index).any(holder => @entries[holder].wanted is not none) {
+        fail Rejected { subject: @name(record), reason: :duplicate_key }
+      }
+
+      @entries[record.index].restore()
+    }
+    :absent => fail Rejected { subject: @name(record), reason: :no_such_record }
+  }
+}
+
+fn Entry.restore(edit self) {
+  @wanted = @stored
+  @state = :editable
 }
 
 // Until a record is loaded its references are unknown, so its writes couldn't be ordered.

@@ -136,18 +136,25 @@ spec fn keeps_key(entries: [Entry], index: Size, first: Size, removed: Set<Size>
     and not removed.has(index)
 }
 
-// Each record keeps its table and any key that it has. One that's deleted stays so, and once its
-// row has gone it never gets another.
+// Each record keeps its table and any key that it has. One that's deleted and has no row stays
+// deleted, and never gets a row.
 spec fn keeps_records(before: [Entry], after: [Entry]) -> Bool {
   before.size <= after.size and every index, was in before {
     now = after[index]
     now.table == was.table
       and (was.key is none or now.key == was.key)
-      and if was.state is :deleted {
-        now.state is :deleted
-          and now.wanted is none
-          and (now.stored is none or was.stored is not none)
+      and if was.state is :deleted and was.stored is none {
+        now.state is :deleted and now.wanted is none and now.stored is none
       }
+  }
+}
+
+// Each record that's deleted stays so, even if it still has its row.
+spec fn keeps_deletes(before: [Entry], after: [Entry]) -> Bool {
+  before.size <= after.size and every index, was in before {
+    if was.state is :deleted {
+      after[index].state is :deleted and after[index].wanted is none
+    }
   }
 }
 

@@ -32,6 +32,7 @@ pub fn Session.save<E>(self, perform: fn(Write<Value>) -> Value? fails E) -> Ses
   }
 
   claim if succeeds { keeps_records(@entries, result.entries) }
+  claim if succeeds { keeps_deletes(@entries, result.entries) }
 
   steps = @steps()
   var saved = copy self, removed = Set<Size>()
