@@ -1,7 +1,7 @@
 // A slow, plain model of a session. Where a session keeps two images of a record, this keeps a list
 // of pending edits, so the two are unlikely to share a mistake.
 
-import unitofwork { KeyFault, Record, Reference, Status, Table }
+import unitofwork { KeyFault, Reason, Record, Reference, Status, Table }
 
 import ./database { Cell, Row, RowId, key_names }
 
@@ -259,6 +259,17 @@ pub fn Model.note_stored(edit self, at: Int) {
   for datum in thing.key.values() {
     if datum is :thing(target) { @note_stored(target) }
   }
+}
+
+// Drops a thing's pending changes, or says why it can't.
+pub fn Model.revert(edit self, at: Int) -> Reason? {
+  if @things[at].status() is :absent { return :no_such_record }
+  if @things[at].is_deleted and @rival(at) is not none { return :duplicate_key }
+  edit thing = @things[at]
+  thing.edits.clear()
+  thing.exists = thing.is_stored
+  thing.is_deleted = not thing.is_stored
+  none
 }
 
 // The thing that a new thing refers to by a field, or that a deleted one did.

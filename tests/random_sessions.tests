@@ -385,6 +385,30 @@ fn World.delete(edit self, at: Int) {
   }
 }
 
+// Reverts a record, which usually has a pending change.
+fn World.revert(edit self) {
+  may_be_any = @one_in(3)
+  choices = @model.positions(thing => {
+    thing.record is not none and (may_be_any or thing.status() is :new | :changed | :deleted)
+  })
+
+  at = @rng.choice(choices) else return
+  status = @model.things[at].status()
+  if @model.revert(at) is some(reason) {
+    expect @session.revert(@record(at)) fails Rejected(e) and e.reason == reason
+    @outcomes.push("couldn't revert: {reason.name}")
+  } else {
+    @session.revert(@record(at))
+    @outcomes.push("reverted: {status.name}")
+    if status is :deleted {
+      (table, key) = @model.id_of(at) else panic("it's stored")
+      expect @session.find(table, key.map(cell => cell.value())) == @record(at)
+    }
+  }
+
+  @expect_all_alike()
+}
+
 // Creates a record in most tables, and then points their references at each other.
 fn World.create_several(edit self) {
   for table in copy @model.tables {
@@ -649,10 +673,14 @@ fn World.save(edit self) {
 }
 
 // Returns the kinds of outcome that it had.
-fn play(tables: List<Table>, seed: Int) -> List<Text> {
+fn play(tables: List<Table>, seed: Int, reverts: Bool = false) -> List<Text> {
   var world = World(tables, seed)
   for _ in 0..8 {
-    for _ in 0..world.rng.below(16) { world.act() }
+    for _ in 0..world.rng.below(16) {
+      world.act()
+      while reverts and world.one_in(4) { world.revert() }
+    }
+
     world.save()
   }
 
@@ -691,34 +719,56 @@ const common_outcomes: List<Text> = [
   "wrong_table",
 ]
 
+const revert_outcomes: List<Text> = [
+  "saved",
+  "dangling",
+  "replaced",
+  "reverted: new",
+  "reverted: changed",
+  "reverted: deleted",
+  "reverted: unchanged",
+  "reverted: not_loaded",
+  "couldn't revert: no_such_record",
+  "couldn't revert: duplicate_key",
+]
+
 // The runs are only worth having if they reach each case.
-fn expect_to_reach(tables: List<Table>, runs: Int, cases: [Text]) {
+fn expect_to_reach(tables: List<Table>, runs: Int, cases: [Text], reverts: Bool = false) {
   var outcomes = Map<Text, Int>()
   for seed in 0..runs {
-    for outcome in play(tables, seed) { outcomes.increment(outcome) }
+    for outcome in play(tables, seed, reverts) { outcomes.increment(outcome) }
   }
 
-  rare = (common_outcomes + cases).map(outcome => (copy outcome, outcomes.get(outcome) else 0))
+  rare = cases.map(outcome => (copy outcome, outcomes.get(outcome) else 0))
   expect rare.filter(((_, count)) => count < 50) == []
 }
 
 test "every save leaves the database as the model says, or is refused for a true reason" {
   set_time_limit(120s)
-  expect_to_reach(tangle(), 1800, ["new loop", "deleted loop"])
+  expect_to_reach(tangle(), 1800, common_outcomes + ["new loop", "deleted loop"])
 }
 
 test "and so with composite and shared keys" {
   set_time_limit(120s)
-  expect_to_reach(market(), 1000, [
-    "composite key",
-    "held by a key alone",
-    "key freed by the same save",
-  ])
+  expect_to_reach(
+    market(),
+    1000,
+    common_outcomes + ["composite key", "held by a key alone", "key freed by the same save"],
+  )
 }
 
 test "and so with unique sets" {
   set_time_limit(120s)
-  expect_to_reach(library(), 1000, ["clash", "handed over", "parked", "no order for sets"])
+  expect_to_reach(
+    library(),
+    1000,
+    common_outcomes + ["clash", "handed over", "parked", "no order for sets"],
+  )
+}
+
+test "and so with reverts" {
+  set_time_limit(120s)
+  expect_to_reach(each(tangle(), market(), library()), 400, revert_outcomes, reverts: true)
 }
 
 test "and so with any other seed" (seed: Int, has_loops: Bool) {
@@ -726,3 +776,8 @@ test "and so with any other seed" (seed: Int, has_loops: Bool) {
 }
 
 test "and with unique sets and any other seed" (seed: Int) { _ = play(library(), seed) }
+
+test "and with reverts and any other seed" (seed: Int) {
+  set_time_limit(120s)
+  for tables in [tangle(), market(), library()] { _ = play(tables, seed, reverts: true) }
+}

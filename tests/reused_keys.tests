@@ -269,3 +269,52 @@ test "but not one that a new record brings, that has been given out again, or th
 
   expect session.save(_ => Value.int(key)) fails BadGeneratedKey { fault: :in_use, .. }
 }
+
+test "a replaced record can only be reverted once its replacement has been dropped" {
+  var session = office()
+  ann = user(session, "ann")
+  annika = replace_user(edit session, "ann")
+  expect session.revert(ann) fails Rejected { subject: "user 'ann'", reason: :duplicate_key }
+  expect user(session, "ann") == annika
+  expect planned(session) == ["delete user (login = 'ann')", "insert user (login = 'ann')"]
+
+  session.revert(annika)
+  expect planned(session) == ["delete user (login = 'ann')"]
+  session.revert(ann)
+  expect user(session, "ann") == ann and planned(session) == []
+  expect session.get(ann, "state") == Value.text("locked") and session.status(annika) == :absent
+}
+
+test "a reference that meant a replacement doesn't move to the record that's reverted" {
+  var session = office()
+  ann = user(session, "ann")
+  document = load_document(edit session, 1, "bo")
+  session.delete(ann)
+  session.set(document, "owner", :text("ann"))
+  session.revert(ann)
+  expect user(session, "ann") == ann and session.target(document, "owner") != ann
+  expect session.plan() fails :dangling_reference(member, _) and member.record == document
+  expect session.create("user", [("login", :text("ann"))]) fails Rejected(e)
+    and e.reason == :duplicate_key
+
+  session.set(document, "owner", :text("ann"))
+  expect planned(session) == ["update document (id = 1) set owner = 'ann'"]
+}
+
+test "a reverted record whose key refers to a replaced one still leads to the old one" {
+  var session = office()
+  ann = user(session, "ann")
+  fields: List<Field> = [("user", :text("ann")), ("word", :text("x"))]
+  tag = session.load("tag", fields)
+  session.delete(tag)
+  annika = replace_user(edit session, "ann")
+  hers = session.create("tag", fields)
+  expect session.revert(tag) fails Rejected { reason: :duplicate_key, .. }
+
+  for record in [hers, tag] { session.revert(record) }
+  expect session.find("tag", [:text("ann"), :text("x")]) == tag
+  expect session.target(tag, "user") == ann
+  expect session.plan() fails :dangling_reference(member, _) and member.record == tag
+  for record in [annika, ann] { session.revert(record) }
+  expect planned(session) == []
+}
