@@ -128,6 +128,24 @@ pub fn Session.delete(edit self, record: Record) fails Rejected {
 //
 // A deleted record can't come back while a new one has its key, so revert that one first.
 pub fn Session.revert(edit self, record: Record) fails Rejected {
+  spec was = (old @entries)[record.index]
+
+  // It has nothing left to write, and every other record is as it was.
+  claim if succeeds {
+    @only_edits(old self, record) and not @entries[record.index].is_pending()
+  }
+
+  claim if fails or not was.is_pending() { identical(self, old self) }
+  claim if succeeds and was.is_pending() {
+    now = @entries[record.index]
+    identical(now.wanted, was.stored)
+      and now.state == if was.stored is none { State.deleted } else { State.editable }
+  }
+
+  // It never brings back a record whose key another has. Otherwise only an absent one is rejected.
+  claim fails
+    == (was.wanted is none and (was.stored is none or is_key_wanted(old @entries, record.index)))
+
   match @status(record) {
     :unchanged | :not_loaded => {}
     :new => @delete(record)

@@ -128,6 +128,13 @@ spec fn have_same_key(entries: [Entry], index: Size, other: Size) -> Bool {
   max(index, other) < entries.size and entries[index].first == entries[other].first
 }
 
+// Whether any record that's to exist has this entry's key.
+spec fn is_key_wanted(entries: [Entry], index: Size) -> Bool {
+  any other, entry in entries {
+    entry.wanted is not none and have_same_key(entries, other, index)
+  }
+}
+
 // Whether a record has the key of this first entry, and is new or still has its row.
 spec fn keeps_key(entries: [Entry], index: Size, first: Size, removed: Set<Size>) -> Bool {
   entry = entries[index]
