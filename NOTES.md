@@ -40,7 +40,7 @@
   Any other field is left out of the insert, so it gets the database's default.
 - Loading a record again refreshes the fields that don't have a pending change, and keeps the others.
 - A record that's only known by its key has to be loaded before it's edited or deleted.
-- A record that was created and then deleted stays deleted too, and what referred to it still does.
+- A record that was created and then deleted stays deleted, and what referred to it still does.
 - Reverting a record that's `:absent` is rejected with `:no_such_record`. That includes the target of a
   reference to a key that the session doesn't know.
 - A row that's loaded again while it's deleted comes back from a revert with what that load gave it.

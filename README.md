@@ -54,6 +54,7 @@ a table whose key has one field.
 | `set(record, field, value)` | Sets a field. For a reference, the value is the target's key, or null. |
 | `link(record, field, target)` | Points a reference at a record, which needn't have a key yet. |
 | `delete(record)` | Deletes a record. |
+| `revert(record)` | Drops a record's pending changes, even a delete. |
 | `find`, `get`, `target`, `status`, `name` | Read the session, with its edits. |
 | `plan()` | Lists the writes without performing them. A key that's yet to be generated is `:key_of(record)`. |
 | `save(perform)` | Calls `perform` with each write, and returns the session as it is afterward. |
@@ -65,8 +66,8 @@ a table whose key has one field.
   so if they form a loop among new records or among deleted ones, or hold up a replacement (see below).
   They also fail if records would clash in a unique set, or if such sets leave no order. The refusal
   names the records and their fields.
-- **A `Record` stands for one record for good.** Once that's deleted it stays deleted, before and after
-  a save, and editing or deleting it is rejected. A record that later takes its key has another `Record`.
+- **A `Record` stands for one record for good.** While that's deleted, editing or deleting it is
+  rejected, and once the delete is saved it's final. A record that later takes its key has another `Record`.
 - **Only use a `Record` with its own session,** or with one that `save` made from that. It isn't tied to
   its session, so in another it can mean another record, which you'd edit or delete without warning.
 - **The session only knows the references of the records that you load,** and leaves the rest to the
@@ -76,6 +77,25 @@ a table whose key has one field.
   values in a unique set.
 
 A call that doesn't fit the schema or the session fails with `Rejected`, and changes no record.
+
+## Reverting a record
+`session.revert(record)` is a Cancel button for one record. That record then produces no write, unless
+you change it again, and every other keeps its edits. Its time doesn't grow with the session.
+
+| The record's `status` | What a revert does |
+|-|-|
+| `:changed` | It gets back the values and references that it had when it was last loaded or saved. A field that was set, but never loaded or saved, has no value again. |
+| `:deleted` | It comes back in the same way, as the same `Record`. Its key finds it, you can edit it, and references that still lead to it are good again. |
+| `:new` | It's dropped, just as if you had deleted it. |
+| `:unchanged`, `:not_loaded` | Nothing. |
+| `:absent` | It's rejected with `:no_such_record`. That's so once a delete has been saved, or a new record has been deleted or dropped. |
+
+- **A revert doesn't cascade.** Like any edit, it may leave a broken reference or a clash, for the plan to
+  refuse.
+- **A deleted record can't come back while a new one has its key.** That's rejected with `:duplicate_key`,
+  so revert the replacement first.
+- A reference that was given a record's key while that was deleted means a replacement (see below), and
+  still does after the revert. Set it again to have it lead to the reverted record.
 
 ## Replacing a record
 Deleting a stored record and creating one with its key is a real delete and then a real insert, in one
@@ -208,11 +228,17 @@ parked is only tested. Given that:
 - A value that's made into a part of a key comes back out as the same value.
 
 **Edits, loads and saves**
-- No call changes a record's table or a key that it has, or undoes a delete, and a deleted record whose
-  row has gone never gets another. `set`, `link` and `delete` are rejected for a deleted record.
+- No call changes a record's table or a key that it has, and none but `revert` undoes a delete. A deleted
+  record that has no row stays deleted, and never gets one. `set`, `link` and `delete` are rejected for a
+  deleted record.
 - `set` and `link` change no other field or record, and `create` and `delete` no other record. A plain
   field that's set reads back as that value, and a link as that target. `create` never returns a record
   that exists or was deleted. A rejected call changes no record.
+- `revert` changes no other record, and leaves its own with no changes, so that it isn't written. A changed
+  or deleted record gets just its stored values and references, a new one is deleted, and one that had no
+  changes is left as it is.
+- `revert` is rejected just if the record is absent, or if it's deleted and a record that exists has a key
+  that the session knows to be the same.
 - `load` and `assume_stored` lose no pending edit, and leave a new record just as it is.
 - A generated key is kept as it was reported. It's turned down just if it's missing, null or a float,
   or if looking it up finds a record that's new, or that's stored and isn't among those that this save
@@ -225,7 +251,8 @@ The proofs about `save` cover any answers from `perform`, and a failure at any w
 ## What's only tested
 - That a record takes in the fields you give to `load` and `create`, and no others, so that a load
   refreshes those that aren't edited.
-- Finding the record that a key means, as when it's the old or the new one of a replacement.
+- Finding the record that a key means, as when it's the old or the new one of a replacement, or one that
+  a revert brought back.
 - That no other order would have worked when a plan is refused with `:no_order`, and which replaced
   records that names.
 - That a field is only parked where its table allows, and at the right spare number, and that a loaded or
@@ -241,9 +268,9 @@ The proofs about `save` cover any answers from `perform`, and a failure at any w
   So is the cost of a simple loop.
 - That planning and saving end, and meet no other panic.
 
-Some 3,800 random sessions are compared with a plain model, on a fake database that checks its
+Some 5,000 random sessions are compared with a plain model, on a fake database that checks its
 constraints after every write. They have generated, supplied, composite and shared keys, rows that are
 loaded in part or known only by their keys, rows that change between loads, replaced records, reused
-keys, unique sets, rejected calls and failed saves. Another 1,500 small plans, and 3,000 small sessions
-with random unique sets, are compared with a search of every series of writes. Nothing has been tried on
-a real database.
+keys, unique sets, reverts, rejected calls and failed saves. Another 1,500 small plans, and 3,000 small
+sessions with random unique sets, are compared with a search of every series of writes. Nothing has been
+tried on a real database.
