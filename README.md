@@ -180,7 +180,11 @@ update line (id = 1) set pos = 2
 ## What's proved
 These hold for every schema and session, of the calls that return, and of the references that the
 session has been told of. Of a record that isn't loaded, it knows only those in its key. A record's
-*changes* are how it differs from what was last loaded or saved.
+*changes* are how it differs from what was last loaded or saved. It's *stored* as it was then, and
+*wanted* as it is with your edits. A save *hands over* unique values if one record takes another's.
+
+The proofs go from the session's records to the list of writes. Taking in the fields that you load or
+create, finding the record that a key means, and passing each write to `perform` are only tested.
 
 If a save hands over unique values, or replaces a record and changes several fields of one set, its order
 comes from a search that isn't proved. The rules below about its writes and its loops hold because they're
@@ -199,16 +203,18 @@ comes from a search that isn't proved. The rules below about its writes and its 
   insert follows the delete. That holds if no two stored records share a key, and no two wanted ones do,
   which is checked on every call. Telling which keys are the same is only tested.
 - A generated key is known before any write needs it.
-- A loop of required references among new records is always refused. A session is only refused if a
-  reference is broken, if there's such a loop among new or among deleted records, or if a record is
-  replaced and some inserts and deletes each wait for the next, in a loop, for a required reference or
-  for a key. A loop's members and fields are the ones that form it. Unique sets add the refusals below,
-  and in a schema that has any, the names in a `:no_order` are only tested.
+- A loop of required references among new records is always refused.
+- Unique sets aside, a session is only refused for a broken reference or a loop. That's a loop of required
+  references among new or among deleted records, or a loop of inserts and deletes that wait for each other
+  because of required references and a replaced record's key.
+- A refusal for a loop names the records and fields that form it. For a `:no_order` in a schema that has
+  unique sets, that's only tested.
 - No series of calls can leave a session whose stored records refer to one that isn't stored. The
   planner depends on that, and also checks it on every call.
 
 **Unique sets.** Telling which records agree in a set, which of its fields have changed and which can be
-parked is only tested. Given that:
+parked is only tested. So is choosing spare numbers: the proofs take it that a parked row clashes with no
+other, and that the numbers have run out when the planner says so. Given that:
 - A plan is never accepted if two records would clash at the end and either is new or has changed in that
   set. A `:clash` names two such records, and the set's fields.
 - After each write, each set of its record is as stored, is as wanted or has a parked field. If no two of
@@ -255,8 +261,8 @@ The proofs about `save` cover any answers from `perform`, and a failure at any w
   a revert brought back.
 - That no other order would have worked when a plan is refused with `:no_order`, and which replaced
   records that names.
-- That a field is only parked where its table allows, and at the right spare number, and that a loaded or
-  new record has every field of its sets.
+- That a field is only parked where its table allows, and at a spare number that no other record has or is
+  parked at, and that a loaded or new record has every field of its sets.
 - That a call which fits is accepted, that one which doesn't is rejected, and the reason that's given.
   The same goes for schemas.
 - That `save` hands `perform` each write of the plan once and in order, or none if it's refused, and
@@ -272,5 +278,5 @@ Some 5,000 random sessions are compared with a plain model, on a fake database t
 constraints after every write. They have generated, supplied, composite and shared keys, rows that are
 loaded in part or known only by their keys, rows that change between loads, replaced records, reused
 keys, unique sets, reverts, rejected calls and failed saves. Another 1,500 small plans, and 3,000 small
-sessions with random unique sets, are compared with a search of every series of writes. Nothing has been
-tried on a real database.
+sessions with random unique sets, are compared with a search of every series of writes. None of these
+tests uses a real database. A review ran random sessions on SQLite once (REVIEWS.md).
