@@ -53,3 +53,48 @@ README.md or NOTES.md names each of these, and each was tried. The worst come fi
 - Slips in a scratch copy, to test what README.md calls proved. `stet prove` still passed when a swap parked
   a row at a number that another loaded row had, and when it was refused with spare numbers left. The
   committed code gets both right.
+
+## 2027-01-06, of 0eb762b
+No new bug. This review looked where the one above didn't, mainly at sessions that load only some of the
+rows. The code hasn't changed since that one, so its bug and its gaps are still open.
+
+### More gaps, for the owner to decide
+Each was tried, and none breaks a rule as it's written. The worst come first.
+1. **A reference whose name is spelled in another case is taken for a plain field, and isn't checked.** `order`
+   has an optional `customer`. Load customer 1 and order 1, which has none. Set the order's `Customer` to 1,
+   and delete the customer. The plan is `update order (id = 1) set Customer = 1` and then the delete. SQLite
+   takes that for the same column, and with `on delete cascade` it loses the order. Setting `ID` likewise
+   plans a change of key. README.md says that keys and values compare exactly, but not that names do.
+2. **A loaded reference whose value is of another kind doesn't protect its target.** Load customer `7`, and an
+   order whose `customer` is `'7'`, as a text column would give. Delete the customer. The plan is that
+   delete, though the order is loaded. README.md says that `7` and `'7'` differ, but nothing warns of a
+   table that has both.
+3. **A reference to a row that the session doesn't know yet can pass to its replacement.** `profile` has the
+   key (`user`), a reference, and `badge` has a required `profile`. Load user 'ann', but not her profile.
+   Create a badge with the profile 'ann', and then replace ann. Create her new profile, and then load and
+   delete the old one, as NOTES.md allows. The plan gives the badge to the new profile. If the old profile is
+   loaded and deleted before the new one is created, the plan is refused because of the badge.
+4. **A key that the session has only seen in a reference can block its saves.** Load order 1 of customer 9.
+   Someone else deletes that customer, and you load the order again, with none. Create a customer. If the
+   database reuses the id 9, the save stops, since that "belongs to another record in the session", and so
+   does a retry. Customer 9 can't be deleted, since it "has to be loaded first", and reverting it does nothing.
+5. **Values that only the database takes to be the same can make a valid save fail.** With a unique `email`,
+   delete the user with 'Ann' and create one with 'ann'. The insert comes first, which an index that ignores
+   case would turn down. And a swap of float positions parks a line at `-1` though a loaded one has `-1.0`.
+
+### What was tried
+- Adding the package to a new program with `stet add`, and building that. All the trials used that program,
+  whose `perform` waited for each answer from another process.
+- About 85,000 random sessions with random schemas, against a new model, on SQLite with its foreign keys and
+  unique indexes on. Rows were loaded only when needed, often after their targets had been deleted or
+  replaced, so at a save about a tenth were known only by their keys, and a quarter not at all. There were
+  also inserts and updates by someone else, references set before their targets were vouched for, rejected
+  calls, failed saves, chains of shared keys, and keys such as '', empty bytes and the least and greatest Int.
+  SQLite turned down no write, and held just the wanted rows after each of the 390,000 saves that finished.
+  An earlier run found gap 3, and these left that case out.
+- The number of writes in 145,000 of those saves. The 127,000 with no loop of waits wrote each record once,
+  and the 18,000 with only simple loops took just one extra update for each.
+- 50,000 and 200,000 records: keys that differ only in their high bits or in the middle of a long text, unique
+  floats, replacing a record while all its referrers swap positions, a shuffled ring of required and
+  optional references, and chains of keys that are only vouched for. Also 4,000 rows of 1,000 fields with 60
+  overlapping sets, and 160,000 calls around a row of 10 MB. Time grew about in proportion, to under 3 s.
