@@ -32,6 +32,7 @@
     or saved, and a new one is dropped as if it had been deleted.
 12. A revert changes no other record, and loses no other record's edits. A rejected one changes nothing.
 13. Only a revert undoes a delete. A delete that has been saved is final, and so is a new record's.
+14. No spelling in another case gets a field past the checks on keys, references or unique sets.
 
 ## Other rules that a user would notice
 - A key can't be null or a float, and can't be changed.

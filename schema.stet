@@ -100,6 +100,7 @@ pub table SchemaFault   | explanation: Str {
   key_defined_by_itself | "has a key that refers to a loop of other keys"
   empty_set             | "has a unique set with no fields"
   not_parkable          | "isn't a plain field of a unique set, so it can't be declared as parked"
+  two_spellings         | "differs only in case from another of the table's fields"
 }
 
 pub data BadSchema { table_name: Text, field: Text? = none, fault: SchemaFault }
@@ -116,6 +117,8 @@ pub type Schema {
   pub readonly tables: Map<Text, Table>,
   // For each table, in the same order, the plain fields of its unique sets.
   pub readonly plain_unique: List<List<Text>>,
+  // For each table, how it spells each field that it declares, by that name in lower case.
+  spellings: List<Map<Text, Text>>,
 }
   claim @plain_unique.size == @tables.size
   claim every _, table in @tables { table.has_sound_key() }
@@ -150,7 +153,27 @@ pub fn Schema.new(tables: [Table]) -> Schema fails BadSchema {
   }
 
   plain_unique = declared.map((_, table) => table.plain_unique_fields())
-  Schema { tables: declared, plain_unique }
+  var spellings = List<Map<Text, Text>>()
+  for _, table in declared { spellings.push(spellings_of(table)) }
+  Schema { tables: declared, plain_unique, spellings }
+}
+
+// Whether a name differs only in the case of A to Z from one that a table declares. A database may
+// take it for that field, while the session would check nothing about it.
+pub fn Schema.is_respelling(self, table: Size, field: Str) -> Bool {
+  @spellings[table].get(field.lower_ascii()) is some(declared) and declared != field
+}
+
+fn spellings_of(table: Table) -> Map<Text, Text> fails BadSchema {
+  var spellings = Map<Text, Text>()
+  references = table.references.map(reference => copy reference.field)
+  for field in table.key_fields() + references + table.unique.flat_map(set => set) {
+    if spellings.get_or_insert(field.lower_ascii(), field) != field {
+      fail BadSchema { table_name: table.name, field, fault: :two_spellings }
+    }
+  }
+
+  spellings
 }
 
 fn check_fields(tables: Map<Text, Table>, table: Table) fails BadSchema {

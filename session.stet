@@ -116,6 +116,7 @@ pub table Reason  | explanation: Str {
   wrong_table     | "refers to a different table"
   no_such_record  | "has been deleted, or never existed"
   not_loaded      | "has to be loaded first"
+  wrong_case      | "differs only in case from a field that its table declares"
 }
 
 // A call that was turned down, and changed nothing. The subject names a table, a record or a field.
@@ -176,6 +177,13 @@ fn Session.table_of(self, index: Size) -> read Table {
 
 fn Session.table_named(self, name: Str) -> Size fails Rejected {
   @schema.tables.position(name) else fail Rejected { subject: name, reason: :unknown_table }
+}
+
+// Every name that's taken for a plain field has to pass this.
+fn Session.check_spelling(self, table: Size, field: Str) fails Rejected {
+  if @schema.is_respelling(table, field) {
+    fail rejected_field(@schema.tables.value_at(table), field, :wrong_case)
+  }
 }
 
 // Whether a record has been deleted and has no row, so that its key can never mean it again.

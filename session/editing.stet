@@ -84,6 +84,7 @@ pub fn Session.set(edit self, record: Record, field: Str, value: Value) fails Re
     target = @target_of_value(@entries[record.index].table, field, value, :wanted)
     @wanted_image(record).links[slot].target = target
   } else {
+    @check_spelling(@entries[record.index].table, field)
     @wanted_image(record).values[field] = value
   }
 }

@@ -76,6 +76,7 @@ fn Session.image_of(edit self, table: Size, fields: [Field], side: Side) -> Imag
     if @schema.tables.value_at(table).slot_of(field) is some(slot) {
       image.links[slot].target = @target_of_value(table, field, value, side)
     } else if @schema.tables.value_at(table).key_position(field) is none {
+      @check_spelling(table, field)
       image.values[field] = value
     }
   }

@@ -10,7 +10,11 @@ test "a key, a reference or a unique field is rejected in another case, and othe
   var session = forum()
   order = session.load("order", [("id", :int(1)), ("customer", :null)])
   expect session.set(order, "Customer", :int(1)) fails Rejected { subject: "order.Customer", .. }
-  expect session.set(order, "ID", :int(20)) fails Rejected { subject: "order.ID", .. }
+  expect session.set(order, "ID", :int(20)) fails Rejected {
+    subject: "order.ID",
+    reason: :wrong_case,
+  }
+
   expect session.create("customer", [("Email", :text("ann@x"))]) fails Rejected(e)
     and e.subject == "customer.Email"
   expect session.load("order", [
@@ -33,7 +37,7 @@ test "a table can't spell one field in two ways" {
       references: [Reference.required("order", "order")],
       unique: [["Order", "pos"]],
     },
-  ]) fails BadSchema { table_name: "line", field: some("Order"), .. }
+  ]) fails BadSchema { table_name: "line", field: some("Order"), fault: :two_spellings }
 }
 
 // Each list has the spellings of one column. Only the case of A to Z is ignored.
