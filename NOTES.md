@@ -36,6 +36,8 @@
 
 ## Other rules that a user would notice
 - A key can't be null or a float, and can't be changed.
+- `create`, `set` and `save` don't check a number against its text. If a save has stored both, a load or a
+  voucher that gives either is rejected, and one that gives neither isn't.
 - A new record may bring its own key to a table that generates them.
 - A reference or a plain field of a unique set that's left out of a new record is null, and is written so.
   Any other field is left out of the insert, so it gets the database's default.

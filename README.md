@@ -81,6 +81,12 @@ A call that doesn't fit the schema or the session fails with `Rejected`, and cha
 - **Spell a key field, a reference or a unique field just as its table does.** Your database may take
   `Customer` for `customer`, so `load`, `create` and `set` reject a name that differs from one of those only
   in case, with `:wrong_case`. A table that spells one of them in two such ways is a `BadSchema`.
+- **Give a key as the same kind of value everywhere.** If a table's key has one field, `load` and
+  `assume_stored` are rejected with `:number_and_text` when the session would then know both a whole number
+  and its plain decimal text as stored, such as `7` and `'7'`. That includes keys that it only knows from
+  references, and records whose delete isn't saved.
+- **A key that's once been seen in a loaded reference counts as stored from then on,** even if you load that
+  row again with another. That only ends when the session saves a delete of its record.
 
 ## Reverting a record
 `session.revert(record)` is a Cancel button for one record. That record then produces no write, unless
@@ -173,6 +179,9 @@ update line (id = 1) set pos = 2
 - New records that bring their own keys aren't inserted first. If the database generates such a key for
   another insert, the save stops with `BadGeneratedKey`, and a retry may meet the same key.
 - Keys compare exactly, so `7` and `'7'` differ, and so do `'a'` and `'A'`, whatever your database thinks.
+  Only a number and its plain decimal text are caught, and only by `load` and `assume_stored`. Other
+  look-alikes such as `'07'`, the plain fields of a composite key, and keys that you give to `create` or `set`
+  are left to the database.
 - Names are only checked for the case of A to Z, and only against a table's key fields, references and unique
   fields. So `Note` and `note` are two fields to the session, and so are `É` and `é`. Any other name that
   your database has for a field, such as a quoted one or `rowid`, passes as a plain field.
@@ -271,7 +280,7 @@ The proofs about `save` cover any answers from `perform`, and a failure at any w
 - That a field is only parked where its table allows, and at a spare number that no other record has or is
   parked at, and that a loaded or new record has every field of its sets.
 - That a call which fits is accepted, that one which doesn't is rejected, and the reason that's given.
-  The same goes for schemas. That includes names in another case.
+  The same goes for schemas. That includes names in another case, and a key that's both a number and text.
 - That `save` hands `perform` each write of the plan once and in order, or none if it's refused, and
   takes each generated key from what `perform` returns.
 - What `get`, `find`, `status` and `name` return, apart from the above, and which broken reference a

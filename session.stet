@@ -2,7 +2,7 @@
 // to hold. It keeps no log of edits, so the writes that it plans are always the net ones.
 
 part session/keys, session/loading, session/editing, session/planning, session/saving, session/rules
-part session/sets, session/write_rules
+part session/sets, session/twins, session/write_rules
 
 import ./ordering { Hop, Link, Links }
 import ./planner { Need, Step, Wait }
@@ -50,6 +50,8 @@ pub type Session {
   // deleted record and its replacement are both among them until the save. An entry that only
   // reserves the key is always the last, so a deleted record that's reverted gets its key back.
   holders: Map<Size, List<Size>>,
+  // The tables in which a key has been a whole number's text. No other has twins to look for.
+  with_numerals: Set<Size> = Set(),
 }
   // No stored record refers to one that isn't stored, which is what the planner starts from.
   claim every entry in @entries {
@@ -117,6 +119,7 @@ pub table Reason  | explanation: Str {
   no_such_record  | "has been deleted, or never existed"
   not_loaded      | "has to be loaded first"
   wrong_case      | "differs only in case from a field that its table declares"
+  number_and_text | "would have one key stored both as a number and as text"
 }
 
 // A call that was turned down, and changed nothing. The subject names a table, a record or a field.

@@ -106,6 +106,7 @@ fn Session.entry_for(edit self, table: Size, take key: Key, side: Side) -> Size 
     @holders[first] = @holders_of(first).filter(holder => not @entries[holder].is_gone()) + [index]
   }
 
+  if is_numeral(key) { @with_numerals.add(table) }
   @entries.push(Entry { table, key, first })
   index
 }

@@ -39,6 +39,7 @@ pub fn Session.load(edit self, table_name: Str, fields: [Field]) -> Record fails
   }
 
   index = @entry_for(table, @key_from(table, fields, image.links), :stored)
+  @check_twins(index, image.links)
   @note_stored([index] + image.links.filter_map(link => link.target))
   @entries[index].refresh(image)
   Record { index }
@@ -55,6 +56,7 @@ pub fn Session.assume_stored(edit self, table_name: Str, key: [Value]) -> Record
   }
 
   index = @entry_for_values(@table_with_key(table_name, key), key, :stored)
+  @check_twins(index, @unloaded_image(index).links)
   @note_stored([index])
   Record { index }
 }

@@ -154,6 +154,7 @@ fn Session.accept_key(edit self, index: Size, reported: Value?, removed: Set<Siz
     fail @bad_key(index, :in_use)
   }
 
+  if is_numeral(key) { @with_numerals.add(table) }
   @by_key[(table, key)] = index
   @entries[index].key = key
 }

@@ -25,7 +25,7 @@ test "a reference can't be loaded as text if its target's key is that number" {
     and e.subject == "customer.id ('7' and 7)"
 
   session.delete(customer)
-  expect load_order(edit session, :text("7")) fails Rejected { .. }
+  expect load_order(edit session, :text("7")) fails Rejected { reason: :number_and_text, .. }
   _ = load_order(edit session, :int(7))
   expect refusal(session)
     == "order 2 refers by customer to customer 7, which is deleted or isn't in the session"
@@ -156,8 +156,18 @@ test "a key counts as stored from when its insert is saved until its delete is" 
   expect unsaved.status(load_order(edit unsaved, twin)) == :unchanged
 
   session = session.save(_ => id)
-  expect load_order(edit session, twin) fails Rejected { .. }
+  expect load_order(edit session, twin) fails Rejected { reason: :number_and_text, .. }
   session.delete(customer)
   session = session.save(_ => none)
   expect session.status(load_order(edit session, twin)) == :unchanged
+}
+
+test "if a save has stored both, neither can be loaded, and other keys still can" {
+  var session = forum()
+  _ = load_customer(edit session, :int(7))
+  _ = session.create("customer", [("id", :text("7"))])
+  session = session.save(_ => none)
+  expect load_order(edit session, each(:int(7), :text("7"))) fails Rejected(e)
+    and e.reason == :number_and_text
+  expect session.status(load_order(edit session, :int(8))) == :unchanged
 }

@@ -74,9 +74,11 @@ fn library() -> List<Table> {
   ]
 }
 
-// There are few of each, so that they're often the same, and some only look alike.
-fn some_keys() -> List<Cell> {
-  [:bool(true), :bool(false), :int(7), :text("7"), :text("a"), :text("A"), :bytes(['a'])]
+// There are few of each, so that they're often the same, and some only look alike. A key of one
+// field can't be loaded both as 7 and as '7', which look_alike_keys.tests covers.
+fn some_keys(table: Table) -> List<Cell> {
+  seven = if key_names(table).size > 1 { "7" } else { "07" }
+  [:bool(true), :bool(false), :int(7), :text(seven), :text("a"), :text("A"), :bytes(['a'])]
 }
 
 fn some_values() -> List<Cell> {
@@ -140,7 +142,7 @@ fn World.one_of<T: Copy>(edit self, choices: [T]) -> T {
 fn World.any_cell(edit self, table: Table, field: Str) -> Cell {
   if table.key == :generated(field) { return :int(@rng.below(9)) }
   reference = reference_at(table, field)
-    else return @one_of(if columns.has(field) { some_values() } else { some_keys() })
+    else return @one_of(if columns.has(field) { some_values() } else { some_keys(table) })
   if not reference.is_required and @one_in(3) { return :null }
   target = @rng.choice(@db.rows.keys().filter(id => id.0 == reference.to)) else return :null
   target.1[0]

@@ -1,0 +1,56 @@
+// Keeps a session from knowing both 7 and '7' as stored keys of one table. The database may take
+// them for one row, and then a reference to one wouldn't protect the other from a delete.
+
+part of session
+
+// A whole number's plain decimal text, or the number that a text is that of.
+fn KeyPart.twin(self) -> KeyPart? {
+  match self {
+    :int(number) => :text("{number}")
+    :text(text) => {
+      number = try text.to_int()
+      if "{number}" == text { :int(number) } else { none }
+    }
+    :bool(_) | :bytes(_) | :key_of(_) => none
+  }
+}
+
+// Whether a key is just a whole number's plain decimal text.
+fn is_numeral(key: Key) -> Bool {
+  key is [part] and part is :text(_) and part.twin() is not none
+}
+
+// Checks each key that's about to count as stored: an entry's own, and those of its links' targets.
+fn Session.check_twins(self, index: Size, links: Links) fails Rejected {
+  table = @table_of(index)
+  for slot, link in links {
+    if link.target is some(target) and @clashing_twins(target, index, links) is some(twins) {
+      fail rejected_field(table, "{table.references[slot].field} ({twins})", :number_and_text)
+    }
+  }
+
+  if @clashing_twins(index, index, links) is some(twins) {
+    fail rejected_field(table, "{table.key_fields()[0]} ({twins})", :number_and_text)
+  }
+}
+
+// Shows an entry's key and its twin, if the twin is stored or comes in this row or its links.
+fn Session.clashing_twins(self, index: Size, row: Size, links: Links) -> Text? {
+  origin = @entries[@key_origin(index)]
+  if not @with_numerals.has(origin.table) { return none }
+  some([part]) = origin.key else return none
+  twin = try part.twin()
+  first = try @by_key.get((origin.table, [twin]))
+  is_stored = @holders_of(first).any(holder => @entries[holder].stored is not none)
+  is_given =
+    ([row] + links.filter_map(link => link.target)).any(other => @key_origin(other) == first)
+  if is_stored or is_given { "{@planned_value(part)} and {@planned_value(twin)}" } else { none }
+}
+
+// The first entry with the key that this one's comes from, if its key is just a reference, and
+// otherwise with its own. A record is only stored if one with that key is.
+fn Session.key_origin(self, index: Size) -> Size {
+  var origin = @entries[index].first
+  while @entries[origin].key is some([:key_of(first)]) { origin = first }
+  origin
+}
