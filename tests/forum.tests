@@ -1,6 +1,6 @@
 // A second schema for tests to share, which has unique sets, and keys that refer to supplied ones.
 
-import unitofwork { Parking, Reference, Schema, Session, Table }
+import unitofwork { Parking, Record, Reference, Schema, Session, Table }
 
 pub fn forum() -> Session {
   of_user: List<Reference> = [Reference.required("user", "user")]
@@ -28,4 +28,12 @@ pub fn forum() -> Session {
       references: [Reference.required("profile", "profile")],
     },
   ]))
+}
+
+pub fn load_user(edit session: Session, name: Str) -> Record {
+  session.load("user", [("name", :text(name))])
+}
+
+pub fn create_user(edit session: Session, name: Str) -> Record {
+  session.create("user", [("name", :text(name))])
 }

@@ -1,0 +1,81 @@
+// References that meant a replacement, once a revert has called that off.
+
+import unitofwork { Field, Record, Rejected, Session }
+
+import ./forum { create_user, forum, load_user }
+import ./shop { planned, refusal }
+
+const tag_key: List<Field> = [("user", :text("ann")), ("word", :text("x"))]
+
+fn create_red_tag(edit session: Session) -> Record {
+  session.create("tag", tag_key + [("color", :text("red"))])
+}
+
+fn needs_setting(name: Str, field: Str) -> Text {
+  "{name} can't be saved: its {field} meant a replacement and has to be set again"
+}
+
+test "the refusal says to set it again, and that works in a new record's key too" {
+  var session = forum()
+  ann = load_user(edit session, "ann")
+  post = session.load("post", [("id", :int(1)), ("user", :text("ann"))])
+  session.delete(ann)
+  session.set(post, "user", :text("ann"))
+  tag = create_red_tag(edit session)
+  session.revert(ann)
+  expect refusal(session) == needs_setting("post 1", "user")
+  session.set(post, "user", :text("ann"))
+  expect refusal(session) == needs_setting("tag 'ann', 'x'", "user")
+
+  expect session.set(tag, "user", :text("bo")) fails Rejected { reason: :fixed_key, .. }
+  session.set(tag, "user", :text("ann"))
+  expect session.find("tag", [:text("ann"), :text("x")]) == tag
+  expect planned(session) == ["insert tag (user = 'ann', word = 'x', color = 'red')"]
+  expect session.set(tag, "user", :text("bo")) fails Rejected { reason: :fixed_key, .. }
+}
+
+test "a key that led to a dropped replacement can be linked to the reverted record, and no other" {
+  var session = forum()
+  (ann, bo) = (load_user(edit session, "ann"), load_user(edit session, "bo"))
+  session.delete(ann)
+  annika = create_user(edit session, "ann")
+  tag = session.create("tag", [("word", :text("x"))], links: [("user", annika)])
+  for record in [annika, ann] { session.revert(record) }
+  expect refusal(session) == needs_setting("tag 'ann', 'x'", "user")
+  expect session.link(tag, "user", bo) fails Rejected { reason: :fixed_key, .. }
+  session.link(tag, "user", ann)
+  expect planned(session) == ["insert tag (user = 'ann', word = 'x')"]
+}
+
+test "but not while another record has the new one's key" {
+  var session = forum()
+  ann = load_user(edit session, "ann")
+  session.delete(ann)
+  tag = create_red_tag(edit session)
+  stored = session.load("tag", tag_key)
+  session.revert(ann)
+  expect session.set(tag, "user", :text("ann")) fails Rejected { reason: :duplicate_key, .. }
+  expect session.link(tag, "user", ann) fails Rejected { reason: :duplicate_key, .. }
+
+  session.delete(stored)
+  session.set(tag, "user", :text("ann"))
+  expect session.load("tag", tag_key) == stored
+  expect planned(session) == [
+    "delete tag (user = 'ann', word = 'x')",
+    "insert tag (user = 'ann', word = 'x', color = 'red')",
+  ]
+
+  expect session.revert(stored) fails Rejected { reason: :duplicate_key, .. }
+}
+
+test "a key that never meant a replacement can't be moved to another record" {
+  var session = forum()
+  is_stored = each(false, true)
+  ann = if is_stored { load_user(edit session, "ann") } else { create_user(edit session, "ann") }
+  tag = create_red_tag(edit session)
+  session.delete(ann)
+  other = if is_stored { create_user(edit session, "ann") } else { load_user(edit session, "ann") }
+  expect session.plan() fails :dangling_reference(_, "user 'ann'")
+  expect session.set(tag, "user", :text("ann")) fails Rejected { reason: :fixed_key, .. }
+  expect session.link(tag, "user", other) fails Rejected { reason: :fixed_key, .. }
+}
