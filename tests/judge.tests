@@ -87,7 +87,9 @@ pub fn confirm(model: Model, refusal: Refusal) -> Text {
       datum = model.things[position_named(model, member)].now(member.field)
       some(:thing(target)) = datum else panic("the reference has a target")
       expect not model.things[target].exists and name == name_of(model, target)
-      "dangling"
+      is_called_off = model.is_called_off(target)
+      expect "{refusal}".contains("meant a replacement and has to be set again") == is_called_off
+      if is_called_off { "meant a replacement" } else { "dangling" }
     }
     :new_loop(members) => {
       expect_loop(model, members, :new)

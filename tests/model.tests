@@ -21,6 +21,8 @@ pub data Thing {
   exists: Bool = false,
   is_loaded: Bool = false,
   is_deleted: Bool = false,
+  // Whether it was created as a replacement, or for one, since the last save.
+  was_replacement: Bool = false,
   // The new thing for which the database has since generated this one's key.
   lost_key_to: Int? = none,
 }
@@ -90,6 +92,7 @@ pub fn Thing.commit(edit self) {
   if not @exists { @seen.clear() }
   @edits.clear()
   @is_stored = @exists
+  @was_replacement = false
 }
 
 pub fn reference_at(table: Table, field: Str) -> Reference? {
@@ -140,6 +143,56 @@ pub fn Model.rival(self, at: Int) -> Int? {
   @with_key(thing.table, thing.key).first_where(other => {
     (thing.status(), @things[other].status()) is (:new, :deleted) | (:deleted, :new)
   })
+}
+
+// The thing that the values of another's key mean in an edit, if there's one yet.
+pub fn Model.heir(self, at: Int) -> Int? {
+  if @has_lost_key(at) { none } else { @find(@things[at].table, @things[at].key, :change) }
+}
+
+// The things that a key leads to, directly or through further keys, as far as they aren't stored.
+// The key of one that doesn't exist leads to whatever its values mean now.
+fn Model.unsaved_above(self, key: Fields, is_firm: Bool = true) -> List<Int> {
+  key.values().flat_map(datum => {
+    :thing(given) = datum else return []
+    meant = if is_firm { given } else { @heir(given) }
+    if meant is some(it) and @things[it].is_stored { return [] }
+    at = meant else given
+    [at] + @unsaved_above(@things[at].key, is_firm: @things[at].exists)
+  })
+}
+
+// Whether a thing is new, and a stored one has its key, or one that its key leads to.
+pub fn Model.is_replacement(self, at: Int) -> Bool {
+  not @things[at].is_stored and ([at] + @unsaved_above(@things[at].key)).any(unsaved => {
+    @with_key(@things[unsaved].table, @things[unsaved].key).any(other => @things[other].is_stored)
+  })
+}
+
+// Whether a thing is a replacement that was dropped or never created, and its key means a record
+// that isn't one.
+pub fn Model.is_called_off(self, at: Int) -> Bool {
+  thing = @things[at]
+  heir = @heir(at) else return false
+  thing.status() is :absent
+    and @things[heir].exists
+    and not @is_replacement(heir)
+    and if thing.is_deleted { thing.was_replacement } else { @things[heir].is_stored }
+}
+
+// Has a reference in a thing's key lead to what its value means now, or says why it can't.
+pub fn Model.set_key_again(edit self, at: Int, field: Str, target: Int) -> Reason? {
+  thing = @things[at]
+  :thing(current) = thing.key[field] else panic("it's a reference")
+  if current != target {
+    if thing.is_stored or not @is_called_off(current) { return :fixed_key }
+    if @with_key(thing.table, thing.key).any(other => other != at and @things[other].exists) {
+      return :duplicate_key
+    }
+  }
+
+  @things[at].key[field] = :thing(target)
+  none
 }
 
 // Whether any thing takes another's data in a unique set.

@@ -74,6 +74,20 @@ fn library() -> List<Table> {
   ]
 }
 
+// A chain of keys, with references to each of its links from plain fields and from other keys.
+fn chain() -> List<Table> {
+  user = Reference.required("user", "user")
+  profile = Reference.required("profile", "profile")
+  theme = Reference.optional("theme", "theme")
+  [
+    Table { name: "user", key: :supplied(["name"]) },
+    Table { name: "profile", key: :supplied(["user"]), references: [theme, user] },
+    Table { name: "theme", key: :supplied(["profile"]), references: [profile, theme] },
+    Table { name: "vote", key: :supplied(["user", "profile"]), references: [user, profile] },
+    Table { name: "badge", key: :generated("id"), references: [profile, theme] },
+  ]
+}
+
 // There are few of each, so that they're often the same, and some only look alike. A key of one
 // field can't be loaded both as 7 and as '7', which look_alike_keys.tests covers.
 fn some_keys(table: Table) -> List<Cell> {
@@ -94,8 +108,8 @@ type World {
   outcomes: List<Text> = [],
 }
 
-// Up to three rows of each table, which refer to each other in any way that the constraints allow.
-fn World.new(tables: List<Table>, seed: Int) -> World {
+// A few rows of each table, which refer to each other in any way that the constraints allow.
+fn World.new(tables: List<Table>, seed: Int, most_rows: Int = 3) -> World {
   var world = World {
     rng: random.new(seed),
     session: Session(Schema(tables)),
@@ -104,7 +118,7 @@ fn World.new(tables: List<Table>, seed: Int) -> World {
   }
 
   for table in tables {
-    for _ in 0..3 {
+    for _ in 0..most_rows {
       row = Map.of(key_names(table), field => (copy field, world.any_cell(table, field)))
       world.db.rows[world.db.id_of(table.name, row)] = row
     }
@@ -289,12 +303,15 @@ fn World.set(edit self, at: Int, field: Str) {
 }
 
 fn World.set_to(edit self, at: Int, field: Str, datum: Datum) {
-  match @given(datum) {
+  @give(at, field, @given(datum))
+  @model.things[at].set(field, datum)
+}
+
+fn World.give(edit self, at: Int, field: Str, given: Given) fails Rejected {
+  match given {
     :value(value) => @session.set(@record(at), field, value)
     :link(target) => @session.link(@record(at), field, target)
   }
-
-  @model.things[at].set(field, datum)
 }
 
 // A key with the same values, whose references lead to what those values mean now.
@@ -346,6 +363,7 @@ fn World.create(edit self, table: Table, key: Fields) {
   @rng.shuffle(edit fields)
   bind(edit @model, at, @session.create(table.name, fields, links))
   @model.things[at].create(key, others)
+  @model.things[at].was_replacement = @model.is_replacement(at)
 }
 
 fn World.delete_alone(edit self, at: Int) {
@@ -394,7 +412,10 @@ fn World.revert(edit self) {
     thing.record is not none and (may_be_any or thing.status() is :new | :changed | :deleted)
   })
 
-  at = @rng.choice(choices) else return
+  if @rng.choice(choices) is some(at) { @revert_one(at) }
+}
+
+fn World.revert_one(edit self, at: Int) {
   status = @model.things[at].status()
   if @model.revert(at) is some(reason) {
     expect @session.revert(@record(at)) fails Rejected(e) and e.reason == reason
@@ -409,6 +430,29 @@ fn World.revert(edit self) {
   }
 
   @expect_all_alike()
+}
+
+// Gives a reference the value that it has, which may mean another record by now.
+fn World.set_again(edit self, at: Int, field: Str) {
+  some(:thing(current)) = @model.things[at].now(field) else return
+  id = @model.id_of(current) else return
+  if @model.has_lost_key(current) { return }
+  target = @model.thing_with_id(id, :change)
+  if not @model.things[at].key.has(field) { return @set_to(at, field, :thing(target)) }
+
+  // Only the database could tell that a row which isn't loaded has the record's key.
+  if @model.id_of(at) is some(own) and @db.rows.has(own) and not @is_meant_by_rows(at) {
+    _ = @load(own)
+  }
+
+  given = @given(:thing(target))
+  if @model.set_key_again(at, field, target) is some(reason) {
+    expect @give(at, field, given) fails Rejected(e) and e.reason == reason
+    @outcomes.push("couldn't set again: {reason.name}")
+  } else {
+    @give(at, field, given)
+    if target != current { @outcomes.push("moved a key's reference") }
+  }
 }
 
 // Creates a record in most tables, and then points their references at each other.
@@ -539,6 +583,34 @@ fn World.act(edit self) {
   }
 
   if at is some(it) { expect_alike(edit @model, @session, it) }
+}
+
+// Does something to the records whose keys have one value. Nothing cascades, and rows are loaded
+// late or never.
+fn World.act_on_key(edit self, cell: Cell) {
+  table = @one_of(copy @model.tables)
+  id: RowId = (table.name, key_names(table).map(_ => copy cell))
+  at = @rng.choice(@model.positions(thing => thing.exists and thing.is_loaded))
+  reference = if at is some(it) { @rng.choice(@model.things[it].table.references) } else { none }
+  match (@rng.below(16), at, reference) {
+    (0..=3 | 11 | 12, _, _) if table.key is :supplied(_) =>
+      @create(table, @model.key_of(id, :change))
+    (0..=3, _, _) => @create(table, Fields())
+    (4 | 5, _, _) if @db.rows.has(id) => _ = @load(id)
+    (6 | 7, some(it), _) => @delete_alone(it)
+    (8..=10, _, _) => @revert()
+    (_, some(it), some(Reference { field, to, .. })) => {
+      if @model.things[it].key.has(field) or @one_in(3) {
+        @set_again(it, field)
+      } else {
+        @set_to(it, field, :thing(@model.thing_with_id((to, [cell]), :change)))
+      }
+    }
+    else => {}
+  }
+
+  @expect_all_alike()
+  _ = @session.plan() catch refusal { @outcomes.push(confirm(@model, refusal)) }
 }
 
 fn World.expect_all_alike(edit self) {
@@ -689,6 +761,34 @@ fn play(tables: List<Table>, seed: Int, reverts: Bool = false) -> List<Text> {
   world.outcomes
 }
 
+// The same for a session in which the records with one user's key come and go.
+fn play_with_key(seed: Int) -> List<Text> {
+  var world = World(chain(), seed, most_rows: if seed % 3 == 0 { 2 } else { 1 })
+  user = world.db.rows.keys()[0]
+  for _ in 0..2 {
+    for _ in 0..world.rng.below(10) { world.act_on_key(user.1[0]) }
+    if not world.db.rows.has(user) { break }
+    at = world.load(user)
+    if world.model.things[at].exists { world.delete_alone(at) }
+    for _ in 0..world.rng.below(24) { world.act_on_key(user.1[0]) }
+    if not world.one_in(4) {
+      if world.model.rival(at) is some(rival) { world.delete_alone(rival) }
+      world.revert_one(at)
+    }
+
+    for new in world.model.positions(thing => thing.status() is :new) {
+      for reference in copy world.model.things[new].table.references {
+        if not world.one_in(4) { world.set_again(new, reference.field) }
+      }
+    }
+
+    for _ in 0..world.rng.below(12) { world.act_on_key(user.1[0]) }
+    world.save()
+  }
+
+  world.outcomes
+}
+
 const common_outcomes: List<Text> = [
   "saved",
   "filled",
@@ -736,9 +836,13 @@ const revert_outcomes: List<Text> = [
 
 // The runs are only worth having if they reach each case.
 fn expect_to_reach(tables: List<Table>, runs: Int, cases: [Text], reverts: Bool = false) {
+  expect_outcomes(runs, cases, seed => play(tables, seed, reverts))
+}
+
+fn expect_outcomes(runs: Int, cases: [Text], run: fn(Int) -> List<Text>) {
   var outcomes = Map<Text, Int>()
   for seed in 0..runs {
-    for outcome in play(tables, seed, reverts) { outcomes.increment(outcome) }
+    for outcome in run(seed) { outcomes.increment(outcome) }
   }
 
   rare = cases.map(outcome => (copy outcome, outcomes.get(outcome) else 0))
@@ -773,6 +877,20 @@ test "and so with reverts" {
   expect_to_reach(each(tangle(), market(), library()), 400, revert_outcomes, reverts: true)
 }
 
+test "and so as one key's records come and go, and references to them are set again" {
+  set_time_limit(120s)
+  cases: List<Text> = [
+    "saved",
+    "replaced",
+    "dangling",
+    "meant a replacement",
+    "moved a key's reference",
+    "couldn't set again: fixed_key",
+    "couldn't set again: duplicate_key",
+  ]
+  expect_outcomes(1500, cases, seed => play_with_key(seed))
+}
+
 test "and so with any other seed" (seed: Int, has_loops: Bool) {
   _ = play(if has_loops { tangle() } else { market() }, seed)
 }
@@ -783,3 +901,5 @@ test "and with reverts and any other seed" (seed: Int) {
   set_time_limit(120s)
   for tables in [tangle(), market(), library()] { _ = play(tables, seed, reverts: true) }
 }
+
+test "and with one key and any other seed" (seed: Int) { _ = play_with_key(seed) }
