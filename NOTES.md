@@ -1,12 +1,10 @@
 # Notes
 
 ## Open questions about the spec
-- What should reverting a deleted record do while a new one has its key? The ticket says that it comes
-  back, but two records can't share a key (rule 1), and the new one mustn't be dropped (rule 12). So it's
-  rejected with `:duplicate_key`, until the new one is reverted or deleted.
-- Should a reference that was set to a deleted record's key, after the delete, lead to that record once
-  it's reverted? It meant a replacement, and a revert changes no other record (rule 12). So it stays
-  broken until it's set again or its own record is reverted.
+- Should a new record's key be mendable if the record that it refers to was dropped, and no stored one has
+  come back? Create user 'cy' and his tag, revert him, and create 'cy' again. A reference that's broken after
+  a revert should be mendable, but other changes of key stay rejected, and a dropped record is as if it had
+  been deleted (rule 11). So setting the tag's `user` again is still rejected with `:fixed_key`.
 
 ## Rules that must always hold
 1. After every write, no two rows of a table share a key, no reference leads to a missing record, and no
@@ -33,6 +31,8 @@
 12. A revert changes no other record, and loses no other record's edits. A rejected one changes nothing.
 13. Only a revert undoes a delete. A delete that has been saved is final, and so is a new record's.
 14. No spelling in another case gets a field past the checks on keys, references or unique sets.
+15. A reference that's broken after a revert, because it meant a replacement, can be mended without losing
+    its record's edits.
 
 ## Other rules that a user would notice
 - A key can't be null or a float, and can't be changed.
@@ -52,6 +52,8 @@
   field to the same value, since that now means the replacement.
 - Such a record can be loaded, to delete it, after the replacement has been given one with the same key.
   The two have different `Record`s, and `find` gives the new one.
+- A new record whose key refers to a replacement, as the new user's profile does, counts as a replacement
+  itself. If it's dropped, a reference to it has to be set again once its key means a record that isn't one.
 - Replacements are written first, with the writes that they wait for. The other inserts, updates and
   deletes follow, in that order, except that a write that gives up unique values is brought forward to
   come before the one that takes them.

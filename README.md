@@ -105,7 +105,10 @@ you change it again, and every other keeps its edits. Its time doesn't grow with
 - **A deleted record can't come back while a new one has its key.** That's rejected with `:duplicate_key`,
   so revert the replacement first.
 - A reference that was given a record's key while that was deleted means a replacement (see below), and
-  still does after the revert. Set it again to have it lead to the reverted record.
+  still does after the revert. The plan is refused with `:meant_replacement` until you set it to the same
+  key again, or link it to the reverted record.
+- That works in a new record's key too, and the record keeps its edits. It's rejected with `:duplicate_key`
+  while another record that isn't deleted has the new one's key.
 
 ## Replacing a record
 Deleting a stored record and creating one with its key is a real delete and then a real insert, in one
@@ -274,7 +277,8 @@ The proofs about `save` cover any answers from `perform`, and a failure at any w
 - That a record takes in the fields you give to `load` and `create`, and no others, so that a load
   refreshes those that aren't edited.
 - Finding the record that a key means, as when it's the old or the new one of a replacement, or one that
-  a revert brought back.
+  a revert brought back. So is telling which references meant a replacement, and when one in a key can be
+  set again.
 - That no other order would have worked when a plan is refused with `:no_order`, and which replaced
   records that names.
 - That a field is only parked where its table allows, and at a spare number that no other record has or is

@@ -2,7 +2,7 @@
 // to hold. It keeps no log of edits, so the writes that it plans are always the net ones.
 
 part session/keys, session/loading, session/editing, session/planning, session/saving, session/rules
-part session/sets, session/twins, session/write_rules
+part session/replacements, session/sets, session/twins, session/write_rules
 
 import ./ordering { Hop, Link, Links }
 import ./planner { Need, Step, Wait }
@@ -50,6 +50,8 @@ pub type Session {
   // deleted record and its replacement are both among them until the save. An entry that only
   // reserves the key is always the last, so a deleted record that's reverted gets its key back.
   holders: Map<Size, List<Size>>,
+  // The records that have been created as replacements since the last save, even if they're gone.
+  replacements: Set<Size> = Set(),
   // The tables in which a key has been a whole number's text. No other has twins to look for.
   with_numerals: Set<Size> = Set(),
 }

@@ -55,6 +55,7 @@ pub fn Session.create(
   edit entry = @entries[record.index]
   entry.wanted = image
   entry.state = :editable
+  if @is_replacement(record.index) { @replacements.add(record.index) }
   record
 }
 
@@ -73,11 +74,12 @@ pub fn Session.set(edit self, record: Record, field: Str, value: Value) fails Re
   @check_editable(record)
   table = @table_of(record.index)
   if table.key_position(field) is not none {
-    // If the field's target has been deleted, the same value now means another record.
-    has_moved =
-      @target(record, field) is some(target) and @holder(target.index, :wanted) != target.index
-    if @get(record, field) == value and not has_moved { return }
-    fail rejected_field(table, field, :fixed_key)
+    if @get(record, field) != value { fail rejected_field(table, field, :fixed_key) }
+
+    // If the field is a reference, the same value may mean another record by now, or none.
+    current = @target(record, field) else return
+    meant = @holder(current.index, :wanted) else fail rejected_field(table, field, :fixed_key)
+    return @link(record, field, Record { index: meant })
   }
 
   if table.slot_of(field) is some(slot) {
@@ -99,9 +101,8 @@ pub fn Session.link(edit self, record: Record, field: Str, target: Record) fails
 
   @check_editable(record)
   slot = @slot_for_link(@entries[record.index].table, field, target)
-  table = @table_of(record.index)
-  if table.key_position(field) is not none and @target(record, field) != target {
-    fail rejected_field(table, field, :fixed_key)
+  if @table_of(record.index).key_position(field) is not none {
+    @check_key_reference(record, field, target.index)
   }
 
   @wanted_image(record).links[slot].target = target.index
@@ -152,7 +153,7 @@ pub fn Session.revert(edit self, record: Record) fails Rejected {
     :new => @delete(record)
     :changed => @entries[record.index].restore()
     :deleted => {
-      if @holders_of(record.index).any(holder => @entries[holder].wanted is not none) {
+      if @is_key_taken(record.index) {
         fail Rejected { subject: @name(record), reason: :duplicate_key }
       }
 

@@ -65,10 +65,13 @@ fn Session.holder(self, index: Size, side: Side) -> Size? {
     have_same_key(@entries, found, index) and can_be_meant(@entries, found, side)
   }
 
-  @holders_of(index).first_where(holder => {
-    entry = @entries[holder]
-    if side is :stored and entry.stored is not none { return true }
-    entry.state is not :deleted and (side is :wanted or @could_be_stored(holder))
+  holders = @holders_of(index)
+  if side is :stored and holders.first_where(at => @entries[at].stored is not none) is some(row) {
+    return row
+  }
+
+  holders.first_where(holder => {
+    @entries[holder].state is not :deleted and (side is :wanted or @could_be_stored(holder))
   })
 }
 
@@ -88,6 +91,16 @@ fn Session.could_be_stored(self, index: Size) -> Bool {
 fn Session.holders_of(self, index: Size) -> List<Size> {
   first = @entries[index].first
   @holders.get(first) else [first]
+}
+
+// Whether this record or another with its key is stored, even if it's deleted.
+fn Session.is_key_stored(self, index: Size) -> Bool {
+  @holders_of(index).any(holder => @entries[holder].stored is not none)
+}
+
+// Whether another record with this one's key is to exist.
+fn Session.is_key_taken(self, index: Size) -> Bool {
+  @holders_of(index).any(holder => holder != index and @entries[holder].wanted is not none)
 }
 
 // Returns the entry that a key means, and reserves one if there's none.

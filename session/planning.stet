@@ -9,12 +9,14 @@ pub data Member { record: Record, name: Text, field: Text }
 pub data Clash { records: (Record, Record), names: (Text, Text), fields: List<Text> }
 
 // Why the session can't be written as it stands. A dangling reference comes with its target's name.
+// One that meant a replacement has to be set again, since a revert has called that off.
 // In a loop, each member refers to the next, and the last to the first. If there's no order, the
 // members' references and unique fields keep each other waiting, and keep any named records from
 // being replaced.
 pub type Refusal =
   | empty_reference(Member)
   | dangling_reference(Member, Text)
+  | meant_replacement(Member)
   | new_loop(List<Member>)
   | deleted_loop(List<Member>)
   | no_order(List<Member>, List<Text>)
@@ -25,6 +27,7 @@ pub Refusal is Shown {
     match self {
       :empty_reference(member) => "{member.name} requires a value for {member.field}"
       :dangling_reference(member, target) => "{member.name} refers by {member.field} to {target}, which is deleted or isn't in the session"
+      :meant_replacement(member) => "{member.name} can't be saved: its {member.field} meant a replacement and has to be set again"
       :new_loop(members) => "new records require each other in a loop: {loop_text(members)}"
       :deleted_loop(members) => "deleted records require each other in a loop: {loop_text(members)}"
       :no_order(members, replaced) => {
@@ -95,7 +98,9 @@ fn Session.steps(self) -> List<Step> fails Refusal {
     every hops: List<Hop> { not planner.is_loop_in(after, before, hops) }
   }
 
-  claim if fails :empty_reference(_) or fails :dangling_reference(_, _) {
+  claim if fails :empty_reference(_)
+      or fails :dangling_reference(_, _)
+      or fails :meant_replacement(_) {
     not planner.is_sound(after)
   }
 
@@ -176,6 +181,7 @@ fn Session.steps(self) -> List<Step> fails Refusal {
 fn Session.refusal_of_link(self, hop: Hop) -> Refusal {
   member = @member(hop)
   target = @target(member.record, member.field) else return :empty_reference(member)
+  if @is_called_off(target.index) { return :meant_replacement(member) }
   :dangling_reference(member, @name(target))
 }
 

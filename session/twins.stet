@@ -41,10 +41,10 @@ fn Session.clashing_twins(self, index: Size, row: Size, links: Links) -> Text? {
   some([part]) = origin.key else return none
   twin = try part.twin()
   first = try @by_key.get((origin.table, [twin]))
-  is_stored = @holders_of(first).any(holder => @entries[holder].stored is not none)
   is_given =
     ([row] + links.filter_map(link => link.target)).any(other => @key_origin(other) == first)
-  if is_stored or is_given { "{@planned_value(part)} and {@planned_value(twin)}" } else { none }
+  if not is_given and not @is_key_stored(first) { return none }
+  "{@planned_value(part)} and {@planned_value(twin)}"
 }
 
 // The first entry with the key that this one's comes from, if its key is just a reference, and

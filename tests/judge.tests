@@ -61,6 +61,13 @@ fn position_named(model: Model, member: Member) -> Int {
   at
 }
 
+fn missing_target(model: Model, member: Member) -> Int {
+  datum = model.things[position_named(model, member)].now(member.field)
+  some(:thing(target)) = datum else panic("the reference has a target")
+  expect not model.things[target].exists
+  target
+}
+
 fn is_required(model: Model, at: Int, field: Str) -> Bool {
   (reference_at(model.things[at].table, field) else panic("it's a reference")).is_required
 }
@@ -84,12 +91,13 @@ pub fn confirm(model: Model, refusal: Refusal) -> Text {
       "empty"
     }
     :dangling_reference(member, name) => {
-      datum = model.things[position_named(model, member)].now(member.field)
-      some(:thing(target)) = datum else panic("the reference has a target")
-      expect not model.things[target].exists and name == name_of(model, target)
-      is_called_off = model.is_called_off(target)
-      expect "{refusal}".contains("meant a replacement and has to be set again") == is_called_off
-      if is_called_off { "meant a replacement" } else { "dangling" }
+      target = missing_target(model, member)
+      expect name == name_of(model, target) and not model.is_called_off(target)
+      "dangling"
+    }
+    :meant_replacement(member) => {
+      expect model.is_called_off(missing_target(model, member))
+      "meant a replacement"
     }
     :new_loop(members) => {
       expect_loop(model, members, :new)

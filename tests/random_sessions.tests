@@ -620,7 +620,7 @@ fn World.expect_all_alike(edit self) {
 // Usually deletes the record that a refusal names and tries again, so that the run can carry on.
 fn World.mend(edit self, refusal: Refusal) {
   member = match refusal {
-    :empty_reference(member) | :dangling_reference(member, _) => member
+    :empty_reference(member) | :dangling_reference(member, _) | :meant_replacement(member) => member
     :new_loop(members) => members[0]
     :deleted_loop(_) => return
     :clash(clash) => {

@@ -293,7 +293,7 @@ test "a reference that meant a replacement doesn't move to the record that's rev
   session.set(document, "owner", :text("ann"))
   session.revert(ann)
   expect user(session, "ann") == ann and session.target(document, "owner") != ann
-  expect session.plan() fails :dangling_reference(member, _) and member.record == document
+  expect session.plan() fails :meant_replacement(member) and member.record == document
   expect session.create("user", [("login", :text("ann"))]) fails Rejected(e)
     and e.reason == :duplicate_key
 
