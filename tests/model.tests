@@ -23,6 +23,10 @@ pub data Thing {
   is_deleted: Bool = false,
   // Whether it was created as a replacement, or for one, since the last save.
   was_replacement: Bool = false,
+  // For each reference, the things that have been deleted since it was given.
+  predates: Map<Text, List<Int>> = Map(),
+  // Whether a new thing has had this one's key since the last save, and left it some referrers.
+  was_passed_over: Bool = false,
   // The new thing for which the database has since generated this one's key.
   lost_key_to: Int? = none,
 }
@@ -49,10 +53,11 @@ pub fn Thing.status(self) -> Status {
 }
 
 pub fn Thing.set(edit self, field: Str, datum: Datum) {
+  @predates[field] = []
   if @seen.get(field) == datum { _ = @edits.swap_remove(field) } else { @edits[field] = datum }
 }
 
-pub fn Thing.create(edit self, key: Fields, fields: Fields) {
+fn Thing.create(edit self, key: Fields, fields: Fields) {
   @key = key
   @exists = true
   @is_loaded = true
@@ -81,7 +86,7 @@ pub fn Thing.takes_from(self, other: Thing, set: [Text], source: Source) -> Bool
     and other.data_in(set, source) == data
 }
 
-pub fn Thing.delete(edit self) {
+fn Thing.delete(edit self) {
   @exists = false
   @is_deleted = true
   @edits.clear()
@@ -93,6 +98,7 @@ pub fn Thing.commit(edit self) {
   @edits.clear()
   @is_stored = @exists
   @was_replacement = false
+  @was_passed_over = false
 }
 
 pub fn reference_at(table: Table, field: Str) -> Reference? {
@@ -131,7 +137,10 @@ fn Model.with_key(self, table: Table, key: Fields) -> List<Int> {
 // it's the stored one, and never a new one whose key refers to other things than the row's does.
 pub fn Model.find(self, table: Table, key: Fields, source: Source) -> Int? {
   holders = @with_key(table, key)
-  living = holders.filter(at => not @things[at].is_deleted)
+  living = holders
+    .filter(at => not @things[at].is_deleted)
+    .sorted_by(at => { (not @things[at].exists, @things[at].is_stored) })
+
   if source is :change { return living.first() }
   holders.first_where(at => @things[at].is_stored)
     else living.first_where(at => not @things[at].exists or @things[at].key == key)
@@ -163,7 +172,7 @@ fn Model.unsaved_above(self, key: Fields, is_firm: Bool = true) -> List<Int> {
 }
 
 // Whether a thing is new, and a stored one has its key, or one that its key leads to.
-pub fn Model.is_replacement(self, at: Int) -> Bool {
+fn Model.is_replacement(self, at: Int) -> Bool {
   not @things[at].is_stored and ([at] + @unsaved_above(@things[at].key)).any(unsaved => {
     @with_key(@things[unsaved].table, @things[unsaved].key).any(other => @things[other].is_stored)
   })
@@ -185,14 +194,67 @@ pub fn Model.set_key_again(edit self, at: Int, field: Str, target: Int) -> Reaso
   thing = @things[at]
   :thing(current) = thing.key[field] else panic("it's a reference")
   if current != target {
-    if thing.is_stored or not @is_called_off(current) { return :fixed_key }
+    was_passed_over = @things[current].was_passed_over and @things[target].exists
+    if thing.is_stored or not (@is_called_off(current) or was_passed_over) { return :fixed_key }
     if @with_key(thing.table, thing.key).any(other => other != at and @things[other].exists) {
       return :duplicate_key
     }
   }
 
   @things[at].key[field] = :thing(target)
+  @things[at].predates[field] = []
   none
+}
+
+pub fn Model.delete(edit self, at: Int) {
+  if @heir(at) == at {
+    for edit thing in @things {
+      if not thing.exists { continue }
+      for reference in thing.table.references {
+        thing.predates.get_or_insert(reference.field, []).push(at)
+      }
+    }
+  }
+
+  @things[at].delete()
+}
+
+// Creates the thing that a key means, and returns it. If its key leads to a replacement, references
+// from before that delete keep the thing that they have, and the others get a fresh one.
+pub fn Model.create(edit self, meant: Int, key: Fields, others: Fields) -> Int {
+  above = @unsaved_above(key)
+  var staying = List<(Int, Text)>(), moving = List<(Int, Text)>()
+  for referrer, thing in @things {
+    for reference in thing.table.references {
+      if thing.now(reference.field) != Datum.thing(meant) { continue }
+      is_earlier = (thing.predates.get(reference.field) else []).any(deleted => {
+        above.any(at => @are_alike(@things[at], @things[deleted]))
+      })
+
+      edit group = if is_earlier { staying } else { moving }
+      group.push((referrer, reference.field))
+    }
+  }
+
+  var at = meant
+  if not staying.is_empty() {
+    at = @things.size
+    @things[meant].was_passed_over = true
+    @things.push(Thing { table: @things[meant].table, key })
+    for field, datum in others {
+      if datum == Datum.thing(meant) { moving.push((at, field)) }
+    }
+  }
+
+  @things[at].create(key, others)
+  @things[at].was_replacement = @is_replacement(at)
+  for (referrer, field) in moving {
+    edit thing = @things[referrer]
+    edit fields = if thing.key.has(field) { thing.key } else { thing.edits }
+    fields[field] = :thing(at)
+  }
+
+  at
 }
 
 // Whether any thing takes another's data in a unique set.
@@ -318,6 +380,7 @@ pub fn Model.note_stored(edit self, at: Int) {
 pub fn Model.revert(edit self, at: Int) -> Reason? {
   if @things[at].status() is :absent { return :no_such_record }
   if @things[at].is_deleted and @rival(at) is not none { return :duplicate_key }
+  if @things[at].status() is :new { @delete(at) }
   edit thing = @things[at]
   thing.edits.clear()
   thing.exists = thing.is_stored

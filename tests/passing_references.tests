@@ -1,6 +1,7 @@
 // A reference to a record whose key refers to another mustn't pass to that one's replacement.
 
-import unitofwork { Record, Session }
+import random
+import unitofwork { Record, Reference, Rejected, Schema, Session, Table }
 
 import ./forum { create_user, forum, load_user }
 import ./shop { planned, refusal }
@@ -74,4 +75,69 @@ test "after a revert, references from before and after the delete both lead to h
   session.revert(bo)
   _ = load_profile(edit session)
   expect planned(session) == List.filled(earlier + 1, "insert badge (profile = 'bo') -> id")
+}
+
+// Each table's key is a reference to the one before.
+const levels: List<Text> = ["user", "profile", "theme", "font"]
+
+fn chain() -> Session {
+  var tables = List.filled_by(levels.size, level => Table {
+    name: levels[level],
+    key: :supplied(["id"]),
+    references: if level == 0 { [] } else { [Reference.required("id", levels[level - 1])] },
+  })
+
+  references = levels.map(level => Reference.optional(level, level))
+  Session(Schema(tables + [Table { name: "badge", key: :generated("id"), references }]))
+}
+
+// Deletes the record at one level, after giving a badge the keys from there on. The records from
+// there on are then created, and the old ones loaded and deleted or not, in any order.
+fn replace_in_any_order(edit rng: random.Rng) {
+  var session = chain()
+  top = rng.below(levels.size - 1)
+  badge = session.create("badge", levels[top..].map(level => (copy level, :int(1))))
+  session.delete(session.load(levels[top], [("id", :int(1))]))
+
+  var steps = levels[top..].flat_map(level => [(copy level, true), (copy level, false)])
+  rng.shuffle(edit steps)
+  for (level, creates) in steps {
+    // A record that the session knows to be stored has to be deleted before its key is taken.
+    is_known = session.find(level, [:int(1)]) is some(record) and session.status(record) is not :new
+    if (is_known and creates) or (not creates and rng.below(2) == 0) {
+      // A row can't be loaded beside a new record whose key leads to the same records as its own.
+      old_one = session.load(level, [
+        ("id", :int(1)),
+      ]) catch Rejected { reason: :duplicate_key, .. } {
+        expect not creates
+        continue
+      }
+
+      if session.status(old_one) is not :deleted { session.delete(old_one) }
+    }
+
+    if creates { _ = session.create(level, [("id", :int(1))]) }
+  }
+
+  var above: Record? = none
+  for level in levels[top..] {
+    new_one = session.find(level, [:int(1)]) else panic("it was created")
+
+    // One that was created too early belongs to the old record above it, and can't be saved.
+    if above is not none and session.target(new_one, "id") != above {
+      expect session.plan() fails :dangling_reference(_, _)
+      return
+    }
+
+    above = new_one
+    expect session.target(badge, level) != new_one
+    expect session.plan() fails :dangling_reference(_, _)
+    session.set(badge, level, :int(1))
+    expect session.target(badge, level) == new_one
+  }
+}
+
+test "a new record gets no referrer from a deleted one, in whatever order they're loaded" {
+  var rng = random.new(1)
+  for _ in 0..1000 { replace_in_any_order(edit rng) }
 }

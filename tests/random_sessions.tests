@@ -361,15 +361,15 @@ fn World.create(edit self, table: Table, key: Fields) {
   }
 
   @rng.shuffle(edit fields)
-  bind(edit @model, at, @session.create(table.name, fields, links))
-  @model.things[at].create(key, others)
-  @model.things[at].was_replacement = @model.is_replacement(at)
+  created = @model.create(at, key, others)
+  if created != at { @outcomes.push("left a reference behind") }
+  bind(edit @model, created, @session.create(table.name, fields, links))
 }
 
 fn World.delete_alone(edit self, at: Int) {
   if not @model.things[at].is_loaded { _ = @load(@model.id_of(at) else panic("it's stored")) }
   @session.delete(@record(at))
-  @model.things[at].delete()
+  @model.delete(at)
 }
 
 // Deletes a record, and creates one with its key. Its referrers are pointed at others, often the
@@ -884,6 +884,7 @@ test "and so as one key's records come and go, and references to them are set ag
     "replaced",
     "dangling",
     "meant a replacement",
+    "left a reference behind",
     "moved a key's reference",
     "couldn't set again: fixed_key",
     "couldn't set again: duplicate_key",
