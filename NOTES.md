@@ -18,8 +18,8 @@
    reference in it is never refused.
 5. A reference to a new record is written with the key that the database gave that record.
 6. A save that fails loses nothing, and what has been saved isn't written again.
-7. A new record gets no value and no referrer from a deleted one, and a deleted record's `Record` never
-   edits or deletes another row.
+7. A new record gets no value and no referrer from a deleted one, in whatever order they're loaded, and a
+   deleted record's `Record` never edits or deletes another row.
 8. No value is made up, except that for part of a save an optional reference may be null, and a stored
    row's field may be parked as its table allows. No parked value outlasts a save.
 9. If no two rows clash in a unique set before a save or after it, none clash after any of its writes,
@@ -52,6 +52,13 @@
   field to the same value, since that now means the replacement.
 - Such a record can be loaded, to delete it, after the replacement has been given one with the same key.
   The two have different `Record`s, and `find` gives the new one.
+- A reference stays behind from any delete that came after it was given, even a new record's, and even if an
+  earlier delete of the same record was reverted. Deleting a row that was loaded under its replacement
+  doesn't count.
+- If a replacement leaves some references behind, the `Record` that `target` gave for its key stays with
+  them, and the others lead to the one that `create` returns.
+- A reference that was left behind can be set again in a new record's key too, unless the old record was
+  already loaded or vouched for when the new one was created.
 - A new record whose key refers to a replacement, as the new user's profile does, counts as a replacement
   itself. If it's dropped, a reference to it has to be set again once its key means a record that isn't one.
 - Replacements are written first, with the writes that they wait for. The other inserts, updates and

@@ -117,6 +117,9 @@ record's referrers, edit it** rather than replace it.
 
 - References that led to the old record still do, so the plan is refused until you change them or delete
   their records.
+- That also holds where a key refers to the replaced record, directly or through further keys, as a profile's
+  does to its user. A reference that was given the profile's key before the user's delete never passes to the
+  new user's profile, even if you never load the old one. Setting it again moves it.
 - After the delete, the key means the new record in `create` and `set`, even if you create it later, and
   in `find` once it exists. Until the save it means the old record in `load` and `assume_stored`, also
   where a loaded row refers to it.

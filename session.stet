@@ -50,8 +50,7 @@ pub type Session {
   // deleted record and its replacement are both among them until the save. An entry that only
   // reserves the key is always the last, so a deleted record that's reverted gets its key back.
   holders: Map<Size, List<Size>>,
-  // The records that have been created as replacements since the last save, even if they're gone.
-  replacements: Set<Size> = Set(),
+  history: History = History {},
   // The tables in which a key has been a whole number's text. No other has twins to look for.
   with_numerals: Set<Size> = Set(),
 }

@@ -41,22 +41,24 @@ pub fn Session.create(
 
   // The database's default isn't known here, and might clash.
   for field in @schema.plain_unique[table] { _ = image.values.get_or_insert(field, :null) }
+  var index = @entries.size
   if needs_generated_key(declared, fields) {
-    index = @entries.size
     @entries.push(Entry { table, key: none, first: index, wanted: image, state: :editable })
-    return Record { index }
+  } else {
+    reserved = @entry_for(table, @key_from(table, fields, image.links), :wanted)
+    if @entries[reserved].wanted is not none {
+      fail Rejected { subject: @name(Record { index: reserved }), reason: :duplicate_key }
+    }
+
+    index = @entry_to_create(reserved, edit image)
+    edit entry = @entries[index]
+    entry.wanted = image
+    entry.state = :editable
+    if @is_replacement(index) { @history.replacements.add(index) }
   }
 
-  record = Record { index: @entry_for(table, @key_from(table, fields, image.links), :wanted) }
-  if @entries[record.index].wanted is not none {
-    fail Rejected { subject: @name(record), reason: :duplicate_key }
-  }
-
-  edit entry = @entries[record.index]
-  entry.wanted = image
-  entry.state = :editable
-  if @is_replacement(record.index) { @replacements.add(record.index) }
-  record
+  for slot in 0..@table_of(index).references.size { @note_link(Hop { record: index, slot }) }
+  Record { index }
 }
 
 fn needs_generated_key(table: Table, fields: [Field]) -> Bool {
@@ -85,6 +87,7 @@ pub fn Session.set(edit self, record: Record, field: Str, value: Value) fails Re
   if table.slot_of(field) is some(slot) {
     target = @target_of_value(@entries[record.index].table, field, value, :wanted)
     @wanted_image(record).links[slot].target = target
+    @note_link(Hop { record: record.index, slot })
   } else {
     @check_spelling(@entries[record.index].table, field)
     @wanted_image(record).values[field] = value
@@ -106,6 +109,7 @@ pub fn Session.link(edit self, record: Record, field: Str, target: Record) fails
   }
 
   @wanted_image(record).links[slot].target = target.index
+  @note_link(Hop { record: record.index, slot })
 }
 
 // Deletes a record. Whatever refers to it has to be deleted or changed before the writes are
@@ -120,6 +124,7 @@ pub fn Session.delete(edit self, record: Record) fails Rejected {
   claim if fails { identical(self, old self) }
 
   @check_editable(record)
+  @note_delete(record.index)
   edit entry = @entries[record.index]
   entry.wanted = none
   entry.state = :deleted

@@ -1,6 +1,90 @@
-// Tells which references meant a replacement, and which of those in a key may be set again.
+// Tells which references mean a replacement, and which of those in a key may be set again.
+//
+// A delete moves its key on to another entry at once. It can't do that for the keys that come from
+// its own, such as that of its profile, since an unloaded profile may exist or not. All references
+// to such a key wait on one reserved entry, and are only told apart when a record is created there.
 
 part of session
+
+// What has happened since the last save. Time is counted in deletes.
+type History {
+  now: Size = 0,
+  // For a key's first entry, when the record that it meant was last deleted.
+  deleted_at: Map<Size, Size> = Map(),
+  // For a reserved entry whose key is a reference, the links that were given it and when, oldest
+  // first. Some may lead elsewhere by now.
+  waiting: Map<Size, List<(Hop, Size)>> = Map(),
+  // The records that were created as replacements, even if they're gone.
+  replacements: Set<Size> = Set(),
+  // The reserved entries that kept their earlier referrers when a replacement took their key.
+  passed_over: Set<Size> = Set(),
+}
+
+// Has to be called whenever a wanted link is given a target, even the one that it had.
+fn Session.note_link(edit self, hop: Hop) {
+  target = @wanted_target(hop) else return
+  entry = @entries[target]
+  if entry.state is :key_alone and entry.stored is none and entry.key is some([:key_of(_)]) {
+    @history.waiting.get_or_insert(target, []).push((hop, @history.now))
+  }
+}
+
+// Has to be called just before a record is deleted.
+fn Session.note_delete(edit self, index: Size) {
+  // A row that's loaded under its replacement isn't what any edit has meant by that key.
+  if @history.waiting.is_empty() or @holder(index, :wanted) != index { return }
+  @history.now += 1
+  @history.deleted_at[@entries[index].first] = @history.now
+}
+
+fn Session.wanted_target(self, hop: Hop) -> Size? {
+  (try @entries[hop.record].wanted).links[hop.slot].target
+}
+
+// Returns the entry for a new record whose key is reserved. That's the reserved one, unless a link
+// to it dates from before the delete of a record that the key comes from. Such links then keep it,
+// for the old record to be loaded into, and the others are moved to a fresh entry.
+fn Session.entry_to_create(edit self, reserved: Size, edit image: Image) -> Size {
+  var waiting = @history.waiting.swap_remove(reserved) else return reserved
+  since =
+    @unsaved_above(reserved, image).filter_map(key => @history.deleted_at.get(key)).max() else 0
+
+  // This stops at the first link that stays, so no create looks at those twice.
+  var moving = Set<Hop>()
+  while waiting.last() is some((hop, given_at)) {
+    if @wanted_target(hop) == reserved and not moving.has(hop) {
+      if given_at < since { break }
+      moving.add(hop)
+    }
+
+    _ = waiting.pop()
+  }
+
+  if waiting.is_empty() { return reserved }
+  @history.waiting[reserved] = waiting
+  @history.passed_over.add(reserved)
+  fresh = @reserve_before(reserved)
+  for hop in moving {
+    @wanted_image(Record { index: hop.record }).links[hop.slot].target = fresh
+  }
+
+  for edit link in image.links {
+    if link.target == reserved { link.target = fresh }
+  }
+
+  fresh
+}
+
+// Adds an entry with a reserved one's key, which the key means for as long as it isn't deleted.
+fn Session.reserve_before(edit self, reserved: Size) -> Size {
+  index = @entries.size
+  Entry { table, key, first, .. } = copy @entries[reserved]
+  others =
+    @holders_of(reserved).filter(holder => holder != reserved and not @entries[holder].is_gone())
+  @holders[first] = others + [index, reserved]
+  @entries.push(Entry { table, key, first })
+  index
+}
 
 // The keys that a record's own comes from, each as its first entry, as far as they mean records
 // that aren't stored. For a theme, those are the keys of its profile and of that profile's user.
@@ -34,15 +118,20 @@ fn Session.is_called_off(self, index: Size) -> Bool {
   if entry.stored is not none or entry.wanted is not none { return false }
   holder = @holder(index, :wanted) else return false
   if not entry.is_gone() { return @entries[holder].stored is not none }
-  @replacements.has(index) and @entries[holder].wanted is not none and not @is_replacement(holder)
+  @history.replacements.has(index)
+    and @entries[holder].wanted is not none
+    and not @is_replacement(holder)
 }
 
-// A reference in a key stays with its target. Only a new record's can move, if it has been left
-// without one, and only to the record that the same value means now.
+// A reference in a key stays with its target. Only a new record's can move, if it meant a
+// replacement that's called off or was passed over by one, and only to the record that the same
+// value means now.
 fn Session.check_key_reference(self, record: Record, field: Str, target: Size) fails Rejected {
   current = (@target(record, field) else panic("a key's references are required")).index
   if target == current { return }
-  can_move = @entries[record.index].stored is none and @is_called_off(current)
+  can_move = @entries[record.index].stored is none
+    and @entries[target].wanted is not none
+    and (@is_called_off(current) or @history.passed_over.has(current))
   if not can_move or @holder(current, :wanted) != target {
     fail rejected_field(@table_of(record.index), field, :fixed_key)
   }

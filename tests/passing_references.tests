@@ -77,6 +77,36 @@ test "after a revert, references from before and after the delete both lead to h
   expect planned(session) == List.filled(earlier + 1, "insert badge (profile = 'bo') -> id")
 }
 
+test "a reference that stayed behind is good again once the replacement is called off" {
+  var session = forum()
+  bo = load_user(edit session, "bo")
+  earlier = create_badge(edit session)
+  session.delete(bo)
+  later = create_badge(edit session)
+  (user, profile) = (create_user(edit session, "bo"), create_profile(edit session))
+  expect session.target(later, "profile") == profile
+    and session.target(earlier, "profile") != profile
+
+  for record in [profile, user, bo] { session.revert(record) }
+  old_profile = load_profile(edit session)
+  expect session.target(earlier, "profile") == old_profile
+  expect session.plan() fails :meant_replacement(member) and member.record == later
+}
+
+test "setting it again moves it even in a new record's key, before or after the profile is created" {
+  var session = chain()
+  user = session.load("user", [("id", :int(1))])
+  theme = session.create("theme", [("id", :int(1))])
+  session.delete(user)
+  _ = session.create("user", [("id", :int(1))])
+  is_early = each(false, true)
+  if is_early { session.set(theme, "id", :int(1)) }
+  profile = session.create("profile", [("id", :int(1))])
+  expect (session.target(theme, "id") == profile) == is_early
+  session.set(theme, "id", :int(1))
+  expect session.target(theme, "id") == profile and planned(session).size == 4
+}
+
 // Each table's key is a reference to the one before.
 const levels: List<Text> = ["user", "profile", "theme", "font"]
 
