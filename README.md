@@ -175,7 +175,8 @@ update line (id = 1) set pos = 2
   later gets its wanted value or is deleted. An optional reference can always be parked at null. A chain
   costs no extra update. If even parking leaves no order, the refusal is `:no_order`.
 - In each save, a field's spare numbers count down from the one that you give, and skip any that a record
-  in the session has there, as stored or as wanted. **You vouch that no other row uses them.**
+  in the session has there, as stored or as wanted, even as a float such as `-1.0`.
+  **You vouch that no other row uses them.**
 
 ## Limits
 - A clash with a row that isn't loaded is left to the database. So is one that only the database sees, as

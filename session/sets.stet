@@ -57,16 +57,20 @@ fn Session.spot(self, table: Size, field: Str) -> Spot? {
   var in_use = Set<Int>()
   for entry in @entries {
     if entry.table != table { continue }
-    if entry.stored?.values.get(field) is some(:int(number)) and number <= first {
-      in_use.add(number)
-    }
-
-    if entry.wanted?.values.get(field) is some(:int(number)) and number <= first {
-      in_use.add(number)
-    }
+    if whole_number(entry.stored, field) is some(number) and number <= first { in_use.add(number) }
+    if whole_number(entry.wanted, field) is some(number) and number <= first { in_use.add(number) }
   }
 
   :spares(Spares { first, in_use })
+}
+
+// The whole number that a field holds. A database takes -1.0 for -1, so a float can be one.
+fn whole_number(image: Image?, field: Str) -> Int? {
+  match try (try image).values.get(field) {
+    :int(number) => number
+    :float(number) if number == number.floor() => number.to_int()
+    else => none
+  }
 }
 
 // Whether a record is stored and wanted with the same value in a plain field.
