@@ -260,9 +260,11 @@ other, and that the numbers have run out when the planner says so. Given that:
 - No call changes a record's table or a key that it has, and none but `revert` undoes a delete. A deleted
   record that has no row stays deleted, and never gets one. `set`, `link` and `delete` are rejected for a
   deleted record.
-- `set` and `link` change no other field or record, and `create` and `delete` no other record. A plain
-  field that's set reads back as that value, and a link as that target. `create` never returns a record
-  that exists or was deleted. A rejected call changes no record.
+- `set` and `link` change no other field or record, and `delete` no other record. Nor does `create`, except
+  that references which were waiting for its key may now lead to it. It takes none from a record that
+  exists or was deleted, and never returns such a record. Which of the waiting ones it takes is only tested.
+- A plain field that's set reads back as that value, and a link as that target. A rejected call changes no
+  record.
 - `revert` changes no other record, and leaves its own with no changes, so that it isn't written. A changed
   or deleted record gets just its stored values and references, a new one is deleted, and one that had no
   changes is left as it is.
@@ -283,6 +285,7 @@ The proofs about `save` cover any answers from `perform`, and a failure at any w
 - Finding the record that a key means, as when it's the old or the new one of a replacement, or one that
   a revert brought back. So is telling which references meant a replacement, and when one in a key can be
   set again.
+- That a reference from before a delete never passes to a record whose key refers to the replacement.
 - That no other order would have worked when a plan is refused with `:no_order`, and which replaced
   records that names.
 - That a field is only parked where its table allows, and at a spare number that no other record has or is
@@ -298,9 +301,10 @@ The proofs about `save` cover any answers from `perform`, and a failure at any w
   So is the cost of a simple loop.
 - That planning and saving end, and meet no other panic.
 
-Some 5,000 random sessions are compared with a plain model, on a fake database that checks its
+Some 6,500 random sessions are compared with a plain model, on a fake database that checks its
 constraints after every write. They have generated, supplied, composite and shared keys, rows that are
 loaded in part or known only by their keys, rows that change between loads, replaced records, reused
-keys, unique sets, reverts, rejected calls and failed saves. Another 1,500 small plans, and 3,000 small
+keys, unique sets, reverts, references that are set again, rejected calls and failed saves.
+Another 1,500 small plans, and 3,000 small
 sessions with random unique sets, are compared with a search of every series of writes. None of these
 tests uses a real database. A review ran random sessions on SQLite once (REVIEWS.md).

@@ -190,6 +190,9 @@ fn Session.check_spelling(self, table: Size, field: Str) fails Rejected {
   }
 }
 
+// Whether an entry only holds its key for the next record to have it.
+fn Entry.is_reserved(self) -> Bool { @state is :key_alone and @stored is none }
+
 // Whether a record has been deleted and has no row, so that its key can never mean it again.
 fn Entry.is_gone(self) -> Bool { @state is :deleted and @stored is none }
 

@@ -17,7 +17,7 @@ pub fn Session.create(
 ) -> Record fails Rejected {
   claim if fails { @only_reserves(old self) }
   claim if succeeds {
-    @only_edits(old self, result)
+    @only_creates(old self, result)
       and @entries[result.index].wanted is not none
       and @entries[result.index].stored is none
   }

@@ -24,7 +24,7 @@ type History {
 fn Session.note_link(edit self, hop: Hop) {
   target = @wanted_target(hop) else return
   entry = @entries[target]
-  if entry.state is :key_alone and entry.stored is none and entry.key is some([:key_of(_)]) {
+  if entry.is_reserved() and entry.key is some([:key_of(_)]) {
     @history.waiting.get_or_insert(target, []).push((hop, @history.now))
   }
 }
@@ -45,6 +45,18 @@ fn Session.wanted_target(self, hop: Hop) -> Size? {
 // to it dates from before the delete of a record that the key comes from. Such links then keep it,
 // for the old record to be loaded into, and the others are moved to a fresh entry.
 fn Session.entry_to_create(edit self, reserved: Size, edit image: Image) -> Size {
+  proved require reserved < @entries.size
+    and @entries[reserved].is_reserved()
+    and @entries[reserved].key is not none
+  claim have_same_key(@entries, reserved, result) and @entries[result].is_reserved()
+  claim identical(@schema, old @schema) and are_relinked(old @entries, @entries, reserved, result)
+  claim is_relinked(old image, image, reserved, result)
+  claim if result == reserved {
+    identical(@entries, old @entries)
+  } else {
+    result >= (old @entries).size
+  }
+
   var waiting = @history.waiting.swap_remove(reserved) else return reserved
   since =
     @unsaved_above(reserved, image).filter_map(key => @history.deleted_at.get(key)).max() else 0
@@ -64,10 +76,7 @@ fn Session.entry_to_create(edit self, reserved: Size, edit image: Image) -> Size
   @history.waiting[reserved] = waiting
   @history.passed_over.add(reserved)
   fresh = @reserve_before(reserved)
-  for hop in moving {
-    @wanted_image(Record { index: hop.record }).links[hop.slot].target = fresh
-  }
-
+  @relink(moving, reserved, fresh)
   for edit link in image.links {
     if link.target == reserved { link.target = fresh }
   }
@@ -75,8 +84,28 @@ fn Session.entry_to_create(edit self, reserved: Size, edit image: Image) -> Size
   fresh
 }
 
+// Moves those of these links that lead to a reserved entry to another with its key.
+fn Session.relink(edit self, hops: Set<Hop>, from: Size, to: Size) {
+  proved require have_same_key(@entries, from, to) and @entries[from].is_reserved()
+  claim identical(@schema, old @schema) and @entries.size == (old @entries).size
+  claim are_relinked(old @entries, @entries, from, to)
+
+  for hop in hops {
+    invariant identical(@schema, old @schema) and @entries.size == (old @entries).size
+    invariant are_relinked(old @entries, @entries, from, to)
+
+    if @wanted_target(hop) == from {
+      @wanted_image(Record { index: hop.record }).links[hop.slot].target = to
+    }
+  }
+}
+
 // Adds an entry with a reserved one's key, which the key means for as long as it isn't deleted.
 fn Session.reserve_before(edit self, reserved: Size) -> Size {
+  proved require reserved < @entries.size and @entries[reserved].key is not none
+  claim @only_reserves(old self) and result == (old @entries).size and @entries.size == result + 1
+  claim have_same_key(@entries, reserved, result)
+
   index = @entries.size
   Entry { table, key, first, .. } = copy @entries[reserved]
   others =

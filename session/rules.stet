@@ -372,6 +372,56 @@ spec fn Session.only_edits(self, earlier: Session, record: Record) -> Bool {
     }
 }
 
+// The same, except that links which were waiting for the record's key may now lead to it.
+spec fn Session.only_creates(self, earlier: Session, record: Record) -> Bool {
+  identical(@schema, earlier.schema)
+    and @entries.size >= earlier.entries.size
+    and record.index < @entries.size
+    and every index, entry in @entries {
+      if index >= earlier.entries.size {
+        entry.stored is none and (entry.wanted is none or index == record.index)
+      } else if index == record.index {
+        was = earlier.entries[index]
+        identical(entry, Entry { ..was, wanted: entry.wanted, state: entry.state })
+      } else {
+        identical(entry, earlier.entries[index]) or any reserved in 0..@entries.size {
+          @entries[reserved].is_reserved()
+            and have_same_key(@entries, reserved, record.index)
+            and entry.is_relinked(earlier.entries[index], reserved, record.index)
+        }
+      }
+    }
+}
+
+// The entries are as they were, though more keys may have been reserved, except that some wanted
+// links have moved from one target to another.
+spec fn are_relinked(before: [Entry], after: [Entry], from: Size, to: Size) -> Bool {
+  after.size >= before.size and every index, entry in after {
+    if index < before.size {
+      entry.is_relinked(before[index], from, to)
+    } else {
+      entry.is_reserved()
+    }
+  }
+}
+
+spec fn Entry.is_relinked(self, was: Entry, from: Size, to: Size) -> Bool {
+  identical(self, was)
+    or (identical(self, Entry { ..was, wanted: @wanted })
+      and was.wanted is some(before)
+      and @wanted is some(after)
+      and is_relinked(before, after, from, to))
+}
+
+spec fn is_relinked(before: Image, after: Image, from: Size, to: Size) -> Bool {
+  identical(after.values, before.values)
+    and after.links.size == before.links.size
+    and every slot, link in before.links {
+      after.links[slot] == link
+        or (link.target == from and after.links[slot] == Link { ..link, target: to })
+    }
+}
+
 // The record has all the fields that it had, except perhaps this one.
 spec fn Session.only_sets(self, earlier: Session, record: Record, field: Str) -> Bool {
   @only_edits(earlier, record)
