@@ -60,7 +60,8 @@
 - A reference that was left behind can be set again in a new record's key too, unless the old record was
   already loaded or vouched for when the new one was created.
 - A new record whose key refers to a replacement, as the new user's profile does, counts as a replacement
-  itself. If it's dropped, a reference to it has to be set again once its key means a record that isn't one.
+  itself. If it's dropped, a reference to it has to be set again once that user is reverted and the key means
+  a record that isn't one.
 - Replacements are written first, with the writes that they wait for. The other inserts, updates and
   deletes follow, in that order, except that a write that gives up unique values is brought forward to
   come before the one that takes them.

@@ -163,6 +163,7 @@ pub fn Session.revert(edit self, record: Record) fails Rejected {
       }
 
       @entries[record.index].restore()
+      @history.restored.add(@entries[record.index].first)
     }
     :absent => fail Rejected { subject: @name(record), reason: :no_such_record }
   }

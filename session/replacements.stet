@@ -16,6 +16,8 @@ type History {
   waiting: Map<Size, List<(Hop, Size)>> = Map(),
   // The records that were created as replacements, even if they're gone.
   replacements: Set<Size> = Set(),
+  // The first entry of each key whose record a revert has brought back.
+  restored: Set<Size> = Set(),
   // The reserved entries that kept their earlier referrers when a replacement took their key.
   passed_over: Set<Size> = Set(),
 }
@@ -136,8 +138,8 @@ fn Session.is_replacement(self, index: Size) -> Bool {
     and (@is_key_stored(index) or @unsaved_above(index, entry.wanted).any(at => @is_key_stored(at)))
 }
 
-// Whether an entry stands for a replacement that was dropped or never created, while its key has
-// gone back to a record that isn't one.
+// Whether an entry stands for a replacement that was dropped or never created, while a revert has
+// given its key back to a record that isn't one.
 fn Session.is_called_off(self, index: Size) -> Bool {
   claim if result {
     @entries[index].stored is none and @entries[index].wanted is none
@@ -148,8 +150,20 @@ fn Session.is_called_off(self, index: Size) -> Bool {
   holder = @holder(index, :wanted) else return false
   if not entry.is_gone() { return @entries[holder].stored is not none }
   @history.replacements.has(index)
+    and @was_restored(index)
     and @entries[holder].wanted is not none
     and not @is_replacement(holder)
+}
+
+// Whether a revert has brought back a record with this one's key, or one that its key comes from.
+fn Session.was_restored(self, index: Size) -> Bool {
+  var first = @entries[index].first
+  while not @history.restored.has(first) {
+    some([:key_of(above)]) = @entries[first].key else return false
+    first = above
+  }
+
+  true
 }
 
 // A reference in a key stays with its target. Only a new record's can move, if it meant a

@@ -79,3 +79,16 @@ test "a key that never meant a replacement can't be moved to another record" {
   expect session.set(tag, "user", :text("ann")) fails Rejected { reason: :fixed_key, .. }
   expect session.link(tag, "user", other) fails Rejected { reason: :fixed_key, .. }
 }
+
+test "a dropped replacement is just a missing record until something has been reverted" {
+  var session = forum()
+  ann = load_user(edit session, "ann")
+  session.delete(ann)
+  _ = session.create("badge", [("profile", :text("ann"))])
+  profile = session.create("profile", [("user", :text("ann"))])
+  _ = session.load("profile", [("user", :text("ann"))])
+  session.delete(profile)
+  expect session.plan() fails :dangling_reference(member, _) and member.field == "profile"
+  session.revert(ann)
+  expect session.plan() fails :meant_replacement(member) and member.field == "profile"
+}

@@ -23,6 +23,8 @@ pub data Thing {
   is_deleted: Bool = false,
   // Whether it was created as a replacement, or for one, since the last save.
   was_replacement: Bool = false,
+  // Whether a revert has brought it back since then.
+  was_restored: Bool = false,
   // For each reference, the things that have been deleted since it was given.
   predates: Map<Text, List<Int>> = Map(),
   // Whether a new thing has had this one's key since the last save, and left it some referrers.
@@ -98,6 +100,7 @@ pub fn Thing.commit(edit self) {
   @edits.clear()
   @is_stored = @exists
   @was_replacement = false
+  @was_restored = false
   @was_passed_over = false
 }
 
@@ -186,7 +189,18 @@ pub fn Model.is_called_off(self, at: Int) -> Bool {
   thing.status() is :absent
     and @things[heir].exists
     and not @is_replacement(heir)
-    and if thing.is_deleted { thing.was_replacement } else { @things[heir].is_stored }
+    and if thing.is_deleted {
+      thing.was_replacement and @follows_revert(at)
+    } else {
+      @things[heir].is_stored
+    }
+}
+
+// Whether a revert has brought back a thing with this one's key, or one that its key leads to.
+fn Model.follows_revert(self, at: Int) -> Bool {
+  thing = @things[at]
+  @with_key(thing.table, thing.key).any(other => @things[other].was_restored)
+    or thing.key.any((_, datum) => datum is :thing(target) and @follows_revert(target))
 }
 
 // Has a reference in a thing's key lead to what its value means now, or says why it can't.
@@ -382,6 +396,7 @@ pub fn Model.revert(edit self, at: Int) -> Reason? {
   if @things[at].is_deleted and @rival(at) is not none { return :duplicate_key }
   if @things[at].status() is :new { @delete(at) }
   edit thing = @things[at]
+  if thing.status() is :deleted { thing.was_restored = true }
   thing.edits.clear()
   thing.exists = thing.is_stored
   thing.is_deleted = not thing.is_stored
