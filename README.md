@@ -199,6 +199,7 @@ update line (id = 1) set pos = 2
   session for each batch of a long job. test/large.stet creates, saves and deletes 200,000 records in
   about half a second, and peaks at about 1 KB a record. test/replacements.stet replaces 100,000 in about
   a second, and test/positions.stet shifts or reverses 100,000 lines in under half a second.
+  test/left_behind.stet leaves 200,000 references behind and sets them again in about a second.
 
 ## What's proved
 These hold for every schema and session, of the calls that return, and of the references that the
