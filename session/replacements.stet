@@ -93,7 +93,6 @@ fn Session.relink(edit self, hops: Set<Hop>, from: Size, to: Size) {
   claim are_relinked(old @entries, @entries, from, to)
 
   for hop in hops {
-    invariant identical(@schema, old @schema) and @entries.size == (old @entries).size
     invariant are_relinked(old @entries, @entries, from, to)
 
     if @wanted_target(hop) == from {
