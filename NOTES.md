@@ -36,8 +36,8 @@
 
 ## Other rules that a user would notice
 - A key can't be null or a float, and can't be changed.
-- `create`, `set` and `save` don't check a number against its text. If a save has stored both, a load or a
-  voucher that gives either is rejected, and one that gives neither isn't.
+- `create`, `set` and `save` don't check a number against its text. If a save has stored both, `load` and
+  `assume_stored` are rejected if they give either, and not otherwise.
 - A new record may bring its own key to a table that generates them.
 - A reference or a plain field of a unique set that's left out of a new record is null, and is written so.
   Any other field is left out of the insert, so it gets the database's default.
@@ -52,9 +52,9 @@
   field to the same value, since that now means the replacement.
 - Such a record can be loaded, to delete it, after the replacement has been given one with the same key.
   The two have different `Record`s, and `find` gives the new one.
-- A reference stays behind from any delete that came after it was given, even a new record's, and even if an
-  earlier delete of the same record was reverted. Deleting a row that was loaded under its replacement
-  doesn't count.
+- A reference to a profile is left behind by any later delete of its user, even if that user was new, or had
+  been deleted and reverted before. In a longer chain of keys, deleting an old row that was only loaded after
+  its replacement had been created leaves nothing behind.
 - If a replacement leaves some references behind, the `Record` that `target` gave for its key stays with
   them, and the others lead to the one that `create` returns.
 - A reference that was left behind can be set again in a new record's key too, unless the old record was

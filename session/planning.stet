@@ -9,10 +9,10 @@ pub data Member { record: Record, name: Text, field: Text }
 pub data Clash { records: (Record, Record), names: (Text, Text), fields: List<Text> }
 
 // Why the session can't be written as it stands. A dangling reference comes with its target's name.
-// One that meant a replacement has to be set again, since a revert has called that off.
-// In a loop, each member refers to the next, and the last to the first. If there's no order, the
-// members' references and unique fields keep each other waiting, and keep any named records from
-// being replaced.
+// One that meant a replacement has to be set again, since a revert has called that off. In a loop,
+// each member refers to the next, and the last to the first. If there's no order, the members'
+// references and unique fields keep each other waiting, and keep any named records from being
+// replaced.
 pub type Refusal =
   | empty_reference(Member)
   | dangling_reference(Member, Text)
