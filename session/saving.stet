@@ -47,6 +47,7 @@ pub fn Session.save<E>(self, perform: fn(Write<Value>) -> Value? fails E) -> Ses
     // A written record's key only leads to records that were there before it, so it has a value.
     invariant every earlier in steps[..at] {
       key_is_reached(saved.entries, steps[..at], earlier.record)
+        and saved.entries[earlier.record].key is not none
     }
 
     prove saved.can_write(step) by { can_write_in_turn(saved, steps[..at], step) }
