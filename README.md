@@ -307,5 +307,4 @@ constraints after every write. They have generated, supplied, composite and shar
 loaded in part or known only by their keys, rows that change between loads, replaced records, reused
 keys, unique sets, reverts, references that are set again, rejected calls and failed saves.
 Another 1,500 small plans, and 3,000 small sessions with random unique sets, are compared with a search
-of every series of writes. None of these tests uses a real database. A review ran random sessions on
-SQLite once (REVIEWS.md).
+of every series of writes. None of these tests uses a real database.
