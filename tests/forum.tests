@@ -27,6 +27,11 @@ pub fn forum() -> Session {
       key: :generated("id"),
       references: [Reference.required("profile", "profile")],
     },
+    Table {
+      name: "employee",
+      key: :generated("id"),
+      references: [Reference.required("boss", "employee")],
+    },
   ]))
 }
 

@@ -1,6 +1,7 @@
 import unitofwork { Rejected }
 
-import ./shop { load_customer, load_order, shop }
+import ./forum { create_user, forum }
+import ./shop { load_customer, load_order, planned, shop }
 
 test "a loaded record can be found and read" {
   var session = shop()
@@ -41,6 +42,23 @@ test "loading again takes the new values, and keeps the fields that it leaves ou
   _ = session.load("customer", [("id", :int(7)), ("age", :int(30)), ("last_order", :int(1))])
   expect session.get(ann, "name") == :text("Ann") and session.get(ann, "age") == :int(30)
   expect session.get(ann, "last_order") == :int(1) and session.status(ann) == :unchanged
+}
+
+test "setting a field to what it is isn't an edit, so the next load changes it" {
+  var session = forum()
+  customer = session.load("customer", [("id", :int(7)), ("email", :text("a"))])
+  session.set(customer, "email", :text("a"))
+  _ = session.load("customer", [("id", :int(7)), ("email", :text("b"))])
+  expect session.get(customer, "email") == :text("b") and planned(session) == []
+}
+
+test "a key that was seen in a reference stays stored when that row is loaded with another" {
+  var session = forum()
+  _ = session.load("post", [("id", :int(1)), ("user", :text("ann"))])
+  _ = session.load("post", [("id", :int(1)), ("user", :text("bo"))])
+  expect create_user(edit session, "ann") fails Rejected { reason: :duplicate_key, .. }
+  ann = session.find("user", [:text("ann")]) else panic("she counts as stored")
+  expect session.status(ann) == :not_loaded and planned(session) == []
 }
 
 test "a row that the database couldn't hold is rejected, and leaves nothing behind" {

@@ -5,7 +5,7 @@ import unitofwork { Field, Record, Reference, Rejected, Schema, Session, Table, 
 
 import ./database { key_names }
 import ./forum { forum }
-import ./shop { refusal }
+import ./shop { planned, refusal }
 
 fn load_customer(edit session: Session, id: Value) -> Record fails Rejected {
   session.load("customer", [("id", id), ("email", :null)])
@@ -38,6 +38,24 @@ test "nor the number after the text, though other look-alikes pass" {
     and e.subject == "customer.id (7 and '7')"
   expect session.assume_stored("customer", [:int(8)])
     != session.assume_stored("customer", [:text("08")])
+}
+
+test "a reference can be set to a number's text, which then means another record" {
+  var session = forum()
+  _ = load_customer(edit session, :int(7))
+  order = session.load("order", [("id", :int(1)), ("customer", :null)])
+  session.set(order, "customer", :text("7"))
+  expect refusal(session)
+    == "order 1 refers by customer to customer '7', which is deleted or isn't in the session"
+
+  session.set(order, "customer", :int(7))
+  expect planned(session) == ["update order (id = 1) set customer = 7"]
+}
+
+test "a plain field of a composite key may be both a number and its text" {
+  var session = forum()
+  expect session.load("tag", [("user", :text("ann")), ("word", :int(7))])
+    != session.load("tag", [("user", :text("ann")), ("word", :text("7"))])
 }
 
 // Each number and its plain text, and then some values that have no such twin.

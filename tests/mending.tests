@@ -80,6 +80,23 @@ test "a key that never meant a replacement can't be moved to another record" {
   expect session.link(tag, "user", other) fails Rejected { reason: :fixed_key, .. }
 }
 
+test "nor can one that led to a reverted new record, so its own record has to be created again" {
+  var session = forum()
+  key: List<Field> = [("user", :text("cy")), ("word", :text("x"))]
+  cy = create_user(edit session, "cy")
+  tag = session.create("tag", key)
+  session.revert(cy)
+  other = create_user(edit session, "cy")
+  expect session.set(tag, "user", :text("cy")) fails Rejected { reason: :fixed_key, .. }
+  expect session.link(tag, "user", other) fails Rejected { reason: :fixed_key, .. }
+  expect refusal(session)
+    == "tag 'cy', 'x' refers by user to user 'cy', which is deleted or isn't in the session"
+
+  session.revert(tag)
+  _ = session.create("tag", key)
+  expect planned(session) == ["insert user (name = 'cy')", "insert tag (user = 'cy', word = 'x')"]
+}
+
 test "a dropped replacement is just a missing record until something has been reverted" {
   var session = forum()
   ann = load_user(edit session, "ann")

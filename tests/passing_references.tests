@@ -43,7 +43,25 @@ test "a reference from before the delete stays with the old profile, until it's 
   expect planned(session) == five_writes
 }
 
-test "one from after the delete means the new profile" {
+test "it stays behind even if the deleted user was new" {
+  var session = forum()
+  cy = create_user(edit session, "cy")
+  badge = create_badge(edit session, "cy")
+  session.delete(cy)
+  _ = create_user(edit session, "cy")
+  _ = create_profile(edit session, "cy")
+  expect session.plan() fails :dangling_reference(member, _)
+    and (member.record, member.field) == (badge, "profile")
+
+  session.set(badge, "profile", :text("cy"))
+  expect planned(session) == [
+    "insert user (name = 'cy')",
+    "insert profile (user = 'cy')",
+    "insert badge (profile = 'cy') -> id",
+  ]
+}
+
+test "a reference from after the delete means the new profile" {
   var session = forum()
   session.delete(load_user(edit session, "bo"))
   _ = create_badge(edit session)

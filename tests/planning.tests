@@ -1,5 +1,6 @@
 import unitofwork { Member, Value }
 
+import ./forum { forum }
 import ./shop { load_customer, load_order, planned, refusal, shop }
 
 test "only net changes are written" {
@@ -83,6 +84,13 @@ test "a loop of required references is refused, and its members are named" {
   expect planned(session).size == 3
 }
 
+test "a new record can't require itself, even if it brings its own key" {
+  var session = forum()
+  _ = session.create("employee", [("id", :int(1)), ("boss", :int(1))])
+  expect refusal(session)
+    == "new records require each other in a loop: employee 1 (boss) -> employee 1"
+}
+
 test "a loop of required references can't be deleted either" {
   var session = shop()
   session.delete(session.load("ring", [("id", :int(1)), ("next", :int(2))]))
@@ -111,6 +119,17 @@ test "a record that's known only by its key still keeps that key's target from b
   _ = session.assume_stored("wallet", [:int(7)])
   session.delete(load_customer(edit session, 7, "Ann"))
   expect session.plan() fails :dangling_reference(Member { name: "wallet 7", .. }, "customer 7")
+}
+
+test "its other references only do so once it's loaded" {
+  var session = forum()
+  customer = session.load("customer", [("id", :int(7)), ("email", :null)])
+  _ = session.assume_stored("order", [:int(2)])
+  session.delete(customer)
+  expect planned(session) == ["delete customer (id = 7)"]
+  _ = load_order(edit session, 2, 7)
+  expect session.plan() fails :dangling_reference(member, _)
+    and (member.name, member.field) == ("order 2", "customer")
 }
 
 test "an update and a delete name their row by its whole key" {

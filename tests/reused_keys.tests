@@ -4,6 +4,7 @@ import unitofwork {
   BadGeneratedKey, Field, Record, Reference, Rejected, Schema, Session, Table, Value,
 }
 
+import ./forum { create_user, forum, load_user }
 import ./shop { planned, refusal }
 
 // A session that has loaded the users 'ann' and 'bo'.
@@ -223,6 +224,32 @@ test "a refusal names all that stands in the way of an order" {
   expect session.save(_ => panic("no write is handed out")) fails :no_order([_, _], [_, _])
   expect refusal(session)
     == "required references leave no order in which to replace user 'ann' and user 'bo': document 2 (owner), document 1 (owner)"
+}
+
+test "a replacement that has no order is refused in the same words when lines swap too" {
+  var session = forum()
+  ann = load_user(edit session, "ann")
+  post = session.load("post", [("id", :int(1)), ("user", :text("ann"))])
+  session.delete(ann)
+  session.link(post, "user", create_user(edit session, "ann"))
+  refused = "required references leave no order in which to replace user 'ann': post 1 (user)"
+  expect refusal(session) == refused
+
+  for id in 1..=2 {
+    line = session.load("line", [("id", :int(id)), ("order", :int(1)), ("pos", :int(id))])
+    session.set(line, "pos", :int(3 - id))
+  }
+
+  expect refusal(session) == refused
+  session.delete(post)
+  expect planned(session) == [
+    "delete post (id = 1)",
+    "delete user (name = 'ann')",
+    "insert user (name = 'ann')",
+    "update line (id = 1) set pos = -1",
+    "update line (id = 2) set pos = 1",
+    "update line (id = 1) set pos = 2",
+  ]
 }
 
 data Down {}

@@ -28,6 +28,14 @@ test "a key, a reference or a unique field is rejected in another case, and othe
   expect planned(session) == ["update order (id = 1) set Note = 'rush'"]
 }
 
+test "two spellings of a name that isn't declared are two fields" {
+  var session = forum()
+  customer = session.load("customer", [("id", :int(7)), ("email", :text("b"))])
+  session.set(customer, "Note", :text("x"))
+  session.set(customer, "note", :text("y"))
+  expect planned(session) == ["update customer (id = 7) set Note = 'x', note = 'y'"]
+}
+
 test "a table can't spell one field in two ways" {
   expect Schema([
     Table { name: "order", key: :generated("id") },
