@@ -4,6 +4,7 @@
 part session/keys, session/loading, session/editing, session/planning, session/saving, session/rules
 part session/replacements, session/sets, session/twins, session/write_rules
 
+import ./history { History }
 import ./ordering { Hop, Link, Links }
 import ./planner { Need, Step, Wait }
 import ./schema { Schema, Table }
@@ -50,7 +51,7 @@ pub type Session {
   // deleted record and its replacement are both among them until the save. An entry that only
   // reserves the key is always the last, so a deleted record that's reverted gets its key back.
   holders: Map<Size, List<Size>>,
-  history: History = History {},
+  history: History = History(),
   // The tables in which a key has been a whole number's text. No other has twins to look for.
   with_numerals: Set<Size> = Set(),
 }

@@ -54,7 +54,7 @@ pub fn Session.create(
     edit entry = @entries[index]
     entry.wanted = image
     entry.state = :editable
-    if @is_replacement(index) { @history.replacements.add(index) }
+    if @is_replacement(index) { @history.note_replacement(index) }
   }
 
   for slot in 0..@table_of(index).references.size { @note_link(Hop { record: index, slot }) }
@@ -163,7 +163,7 @@ pub fn Session.revert(edit self, record: Record) fails Rejected {
       }
 
       @entries[record.index].restore()
-      @history.restored.add(@entries[record.index].first)
+      @history.note_restored(@entries[record.index].first)
     }
     :absent => fail Rejected { subject: @name(record), reason: :no_such_record }
   }

@@ -6,41 +6,23 @@
 
 part of session
 
-// What has happened since the last save. Time is counted in deletes.
-type History {
-  now: Size = 0,
-  // For a key's first entry, when the record that it meant was last deleted.
-  deleted_at: Map<Size, Size> = Map(),
-  // For a reserved entry whose key is a reference, the links that were given it and when, oldest
-  // first. Some may lead elsewhere by now.
-  waiting: Map<Size, List<(Hop, Size)>> = Map(),
-  // The records that were created as replacements, even if they're gone.
-  replacements: Set<Size> = Set(),
-  // The first entry of each key whose record a revert has brought back.
-  restored: Set<Size> = Set(),
-  // The reserved entries that kept their earlier referrers when a replacement took their key.
-  passed_over: Set<Size> = Set(),
-}
-
 // Has to be called whenever a wanted link is given a target, even the one that it had.
 fn Session.note_link(edit self, hop: Hop) {
-  target = @wanted_target(hop) else return
+  target = wanted_target(@entries, hop) else return
   entry = @entries[target]
-  if entry.is_reserved() and entry.key is some([:key_of(_)]) {
-    @history.waiting.get_or_insert(target, []).push((hop, @history.now))
-  }
+  if entry.is_reserved() and entry.key is some([:key_of(_)]) { @history.note_waiting(hop, target) }
 }
 
 // Has to be called just before a record is deleted.
 fn Session.note_delete(edit self, index: Size) {
   // A row that's loaded under its replacement isn't what any edit has meant by that key.
-  if @history.waiting.is_empty() or @holder(index, :wanted) != index { return }
-  @history.now += 1
-  @history.deleted_at[@entries[index].first] = @history.now
+  if @history.has_waiting_links() and @holder(index, :wanted) == index {
+    @history.note_delete(@entries[index].first)
+  }
 }
 
-fn Session.wanted_target(self, hop: Hop) -> Size? {
-  (try @entries[hop.record].wanted).links[hop.slot].target
+fn wanted_target(entries: [Entry], hop: Hop) -> Size? {
+  (try entries[hop.record].wanted).links[hop.slot].target
 }
 
 // Returns the entry for a new record whose key is reserved. That's the reserved one, unless a link
@@ -59,24 +41,11 @@ fn Session.entry_to_create(edit self, reserved: Size, edit image: Image) -> Size
     result >= (old @entries).size
   }
 
-  var waiting = @history.waiting.swap_remove(reserved) else return reserved
-  since =
-    @unsaved_above(reserved, image).filter_map(key => @history.deleted_at.get(key)).max() else 0
+  if not @history.is_awaited(reserved) { return reserved }
+  above = @unsaved_above(reserved, image)
+  moving = @history.pass_over(reserved, above, hop => wanted_target(@entries, hop) == reserved)
+    else return reserved
 
-  // This stops at the first link that stays, so no create looks at those twice.
-  var moving = Set<Hop>()
-  while waiting.last() is some((hop, given_at)) {
-    if @wanted_target(hop) == reserved and not moving.has(hop) {
-      if given_at < since { break }
-      moving.add(hop)
-    }
-
-    _ = waiting.pop()
-  }
-
-  if waiting.is_empty() { return reserved }
-  @history.waiting[reserved] = waiting
-  @history.passed_over.add(reserved)
   fresh = @reserve_before(reserved)
   @relink(moving, reserved, fresh)
   for edit link in image.links {
@@ -95,7 +64,7 @@ fn Session.relink(edit self, hops: Set<Hop>, from: Size, to: Size) {
   for hop in hops {
     invariant are_relinked(old @entries, @entries, from, to)
 
-    if @wanted_target(hop) == from {
+    if wanted_target(@entries, hop) == from {
       @wanted_image(Record { index: hop.record }).links[hop.slot].target = to
     }
   }
@@ -148,7 +117,7 @@ fn Session.is_called_off(self, index: Size) -> Bool {
   if entry.stored is not none or entry.wanted is not none { return false }
   holder = @holder(index, :wanted) else return false
   if not entry.is_gone() { return @entries[holder].stored is not none }
-  @history.replacements.has(index)
+  @history.was_replacement(index)
     and @was_restored(index)
     and @entries[holder].wanted is not none
     and not @is_replacement(holder)
@@ -157,7 +126,7 @@ fn Session.is_called_off(self, index: Size) -> Bool {
 // Whether a revert has brought back a record with this one's key, or one that its key comes from.
 fn Session.was_restored(self, index: Size) -> Bool {
   var first = @entries[index].first
-  while not @history.restored.has(first) {
+  while not @history.was_restored(first) {
     some([:key_of(above)]) = @entries[first].key else return false
     first = above
   }
@@ -173,7 +142,7 @@ fn Session.check_key_reference(self, record: Record, field: Str, target: Size) f
   if target == current { return }
   can_move = @entries[record.index].stored is none
     and @entries[target].wanted is not none
-    and (@is_called_off(current) or @history.passed_over.has(current))
+    and (@is_called_off(current) or @history.was_passed_over(current))
   if not can_move or @holder(current, :wanted) != target {
     fail rejected_field(@table_of(record.index), field, :fixed_key)
   }

@@ -56,7 +56,7 @@ pub fn Session.save<E>(self, perform: fn(Write<Value>) -> Value? fails E) -> Ses
     if saved.entries[step.record].key is none { saved.accept_key(step.record, reported, removed) }
   }
 
-  saved.history = History {}
+  saved.history = History()
   spec keyed = saved
   for done, step in steps {
     invariant saved.entries.size == keyed.entries.size and every index, each in saved.entries {
