@@ -1,8 +1,10 @@
 // A session keeps two images of each record: what the database holds, and what the caller wants it
 // to hold. It keeps no log of edits, so the writes that it plans are always the net ones.
 
-part session/keys, session/loading, session/editing, session/planning, session/saving, session/rules
-part session/replacements, session/sets, session/twins, session/write_rules
+part session/keys, session/twins, session/loading
+part session/creating, session/editing, session/changes, session/replacements
+part session/planning, session/sets, session/saving
+part session/rules, session/write_rules
 
 import ./history { History }
 import ./ordering { Hop, Link, Links }

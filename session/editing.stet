@@ -1,70 +1,7 @@
-// Creates, changes, deletes and reverts records. References may be broken along the way, and are
+// Changes, deletes and reverts records. References may be broken along the way, and are
 // only checked when the writes are planned.
 
 part of session
-
-// Adds a new record. A reference is given either among the fields, as its target's key, or among
-// the links, as the target itself. One that's left out is null, and so is a plain field of a unique
-// set. A generated key may be left out or null.
-//
-// A deleted record's key is free for a new one, which takes nothing over from it. Given as a
-// reference, here or to `set`, such a key means the new record, even if that's created later.
-pub fn Session.create(
-  edit self,
-  table_name: Str,
-  fields: [Field],
-  links: [(Text, Record)] = [],
-) -> Record fails Rejected {
-  claim if fails { @only_reserves(old self) }
-  claim if succeeds {
-    @only_creates(old self, result)
-      and @entries[result.index].wanted is not none
-      and @entries[result.index].stored is none
-  }
-
-  // It never overwrites a record that exists, or that has been deleted.
-  claim if succeeds and (old @entries).get(result.index) is some(was) {
-    was.wanted is none and was.state is not :deleted
-  }
-
-  table = @table_named(table_name)
-  var image = @image_of(table, fields, :wanted)
-  declared = @schema.tables.value_at(table)
-  for (field, target) in links {
-    slot = @slot_for_link(table, field, target)
-    if image.links[slot].target is not none or fields.any(((name, _)) => name == field) {
-      fail rejected_field(declared, field, :repeated_field)
-    }
-
-    image.links[slot].target = target.index
-  }
-
-  // The database's default isn't known here, and might clash.
-  for field in @schema.plain_unique[table] { _ = image.values.get_or_insert(field, :null) }
-  var index = @entries.size
-  if needs_generated_key(declared, fields) {
-    @entries.push(Entry { table, key: none, first: index, wanted: image, state: :editable })
-  } else {
-    reserved = @entry_for(table, @key_from(table, fields, image.links), :wanted)
-    if @entries[reserved].wanted is not none {
-      fail Rejected { subject: @name(Record { index: reserved }), reason: :duplicate_key }
-    }
-
-    index = @entry_to_create(reserved, edit image)
-    edit entry = @entries[index]
-    entry.wanted = image
-    entry.state = :editable
-    if @is_replacement(index) { @history.note_replacement(index) }
-  }
-
-  for slot in 0..@table_of(index).references.size { @note_link(Hop { record: index, slot }) }
-  Record { index }
-}
-
-fn needs_generated_key(table: Table, fields: [Field]) -> Bool {
-  :generated(key_field) = table.key else return false
-  fields.all(((field, value)) => field != key_field or value is :null)
-}
 
 // Sets a field. If it's a reference, the value is its target's key, or null.
 pub fn Session.set(edit self, record: Record, field: Str, value: Value) fails Rejected {
@@ -86,11 +23,10 @@ pub fn Session.set(edit self, record: Record, field: Str, value: Value) fails Re
 
   if table.slot_of(field) is some(slot) {
     target = @target_of_value(@entries[record.index].table, field, value, :wanted)
-    @wanted_image(record).links[slot].target = target
-    @note_link(Hop { record: record.index, slot })
+    @set_link(Hop { record: record.index, slot }, target)
   } else {
     @check_spelling(@entries[record.index].table, field)
-    @wanted_image(record).values[field] = value
+    @wanted_image(record.index).values[field] = value
   }
 }
 
@@ -108,8 +44,7 @@ pub fn Session.link(edit self, record: Record, field: Str, target: Record) fails
     @check_key_reference(record, field, target.index)
   }
 
-  @wanted_image(record).links[slot].target = target.index
-  @note_link(Hop { record: record.index, slot })
+  @set_link(Hop { record: record.index, slot }, target.index)
 }
 
 // Deletes a record. Whatever refers to it has to be deleted or changed before the writes are
@@ -124,10 +59,7 @@ pub fn Session.delete(edit self, record: Record) fails Rejected {
   claim if fails { identical(self, old self) }
 
   @check_editable(record)
-  @note_delete(record.index)
-  edit entry = @entries[record.index]
-  entry.wanted = none
-  entry.state = :deleted
+  @remove_record(record.index)
 }
 
 // Drops a record's pending changes, and no other record's. A stored one is again as it was last
@@ -156,22 +88,16 @@ pub fn Session.revert(edit self, record: Record) fails Rejected {
   match @status(record) {
     :unchanged | :not_loaded => {}
     :new => @delete(record)
-    :changed => @entries[record.index].restore()
+    :changed => @restore_record(record.index)
     :deleted => {
       if @is_key_taken(record.index) {
         fail Rejected { subject: @name(record), reason: :duplicate_key }
       }
 
-      @entries[record.index].restore()
-      @history.note_restored(@entries[record.index].first)
+      @restore_record(record.index)
     }
     :absent => fail Rejected { subject: @name(record), reason: :no_such_record }
   }
-}
-
-fn Entry.restore(edit self) {
-  @wanted = @stored
-  @state = :editable
 }
 
 // Until a record is loaded its references are unknown, so its writes couldn't be ordered.
@@ -184,10 +110,6 @@ fn Session.check_editable(self, record: Record) fails Rejected {
   if entry.state is :key_alone {
     fail Rejected { subject: @name(record), reason: :not_loaded }
   }
-}
-
-fn Session.wanted_image(self, record: Record) -> edit Image {
-  @entries[record.index].wanted else panic("the record was checked to be editable")
 }
 
 // The slot of a reference, which has to be one that can lead to this target.

@@ -6,29 +6,10 @@
 
 part of session
 
-// Has to be called whenever a wanted link is given a target, even the one that it had.
-fn Session.note_link(edit self, hop: Hop) {
-  target = wanted_target(@entries, hop) else return
-  entry = @entries[target]
-  if entry.is_reserved() and entry.key is some([:key_of(_)]) { @history.note_waiting(hop, target) }
-}
-
-// Has to be called just before a record is deleted.
-fn Session.note_delete(edit self, index: Size) {
-  // A row that's loaded under its replacement isn't what any edit has meant by that key.
-  if @history.has_waiting_links() and @holder(index, :wanted) == index {
-    @history.note_delete(@entries[index].first)
-  }
-}
-
-fn wanted_target(entries: [Entry], hop: Hop) -> Size? {
-  (try entries[hop.record].wanted).links[hop.slot].target
-}
-
 // Returns the entry for a new record whose key is reserved. That's the reserved one, unless a link
 // to it dates from before the delete of a record that the key comes from. Such links then keep it,
 // for the old record to be loaded into, and the others are moved to a fresh entry.
-fn Session.entry_to_create(edit self, reserved: Size, edit image: Image) -> Size {
+fn Session.leave_earlier_links_behind(edit self, reserved: Size, edit image: Image) -> Size {
   proved require reserved < @entries.size
     and @entries[reserved].is_reserved()
     and @entries[reserved].key is not none
@@ -65,7 +46,7 @@ fn Session.relink(edit self, hops: Set<Hop>, from: Size, to: Size) {
     invariant are_relinked(old @entries, @entries, from, to)
 
     if wanted_target(@entries, hop) == from {
-      @wanted_image(Record { index: hop.record }).links[hop.slot].target = to
+      @wanted_image(hop.record).links[hop.slot].target = to
     }
   }
 }
@@ -103,6 +84,7 @@ fn Session.unsaved_above(self, index: Size, image: Image?) -> List<Size> {
 fn Session.is_replacement(self, index: Size) -> Bool {
   entry = @entries[index]
   entry.stored is none
+    and entry.key is not none
     and (@is_key_stored(index) or @unsaved_above(index, entry.wanted).any(at => @is_key_stored(at)))
 }
 

@@ -437,3 +437,21 @@ spec fn Session.only_sets(self, earlier: Session, record: Record, field: Str) ->
       link == before.links[slot] or @table_of(record.index).slot_of(field) == slot
     }
 }
+
+// The entry has no record yet, and the image fits its table and any key that it has.
+spec fn Session.can_add(self, index: Size, image: Image) -> Bool {
+  index < @entries.size
+    and @entries[index].is_reserved()
+    and has_links_of(@table_of(index), image)
+    and if @entries[index].key is some(key) { links_to_key(@entries, @table_of(index), key, image) }
+}
+
+// If a link is part of its record's key, this target has the same key as the one that it has now.
+spec fn Session.keeps_own_key(self, hop: Hop, target: Size?) -> Bool {
+  table = @table_of(hop.record)
+  table.key_position(table.references[hop.slot].field) is none
+    or (target is some(next)
+      and @entries[hop.record].wanted is some(image)
+      and image.links[hop.slot].target is some(current)
+      and have_same_key(@entries, current, next))
+}
