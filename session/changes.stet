@@ -50,7 +50,7 @@ fn Session.restore_record(edit self, index: Size) {
 fn Session.note_link(edit self, hop: Hop) {
   target = wanted_target(@entries, hop) else return
   entry = @entries[target]
-  if entry.is_reserved() and entry.key is some([:key_of(_)]) { @history.note_waiting(hop, target) }
+  if entry.is_reserved() and entry.key_above() is not none { @history.note_waiting(hop, target) }
 }
 
 fn Session.wanted_image(self, index: Size) -> edit Image {

@@ -103,6 +103,24 @@ fn Session.is_key_taken(self, index: Size) -> Bool {
   @holders_of(index).any(holder => holder != index and @entries[holder].wanted is not none)
 }
 
+// The key that an entry's own comes from, as its first entry, if its own is just a reference.
+fn Entry.key_above(self) -> Size? {
+  if @key is some([:key_of(first)]) { first } else { none }
+}
+
+// All the keys that an entry's own comes from, nearest first. For a theme whose key is its profile,
+// those are the keys of that profile and of its user. They end, since a schema has no loop of keys.
+fn Session.keys_above(self, index: Size) -> KeysAbove { KeysAbove { entries: @entries, at: index } }
+
+type KeysAbove { entries: [Entry], at: Size }
+
+KeysAbove is Iterator {
+  fn next(edit self) -> Size? {
+    @at = try @entries[@at].key_above()
+    @at
+  }
+}
+
 // Returns the entry that a key means, and reserves one if there's none.
 fn Session.entry_for(edit self, table: Size, take key: Key, side: Side) -> Size {
   proved require table < @schema.tables.size

@@ -66,18 +66,26 @@ fn Session.reserve_before(edit self, reserved: Size) -> Size {
   index
 }
 
-// The keys that a record's own comes from, each as its first entry, as far as they mean records
-// that aren't stored. For a theme, those are the keys of its profile and of that profile's user.
-// With no image, a key leads to whatever it means now.
-// allow(may-not-terminate): each level is another table, since a schema has no loop of keys.
+// The keys above a record's own, as far as they mean records that aren't stored. A key means the
+// record that the one below it links to, or whatever it means now if there's no record below.
 fn Session.unsaved_above(self, index: Size, image: Image?) -> List<Size> {
-  some([:key_of(first)]) = @entries[index].key else return []
+  var keys = List<Size>(), linked = @target_of_key(index, image)
+  for key in @keys_above(index) {
+    meant = linked else @holder(key, :wanted)
+    if meant is some(at) and @entries[at].stored is not none { break }
+    keys.push(key)
+    linked = if meant is some(at) { @target_of_key(at, @entries[at].wanted) } else { none }
+  }
+
+  keys
+}
+
+// Where an image's key leads, if its entry's key is just a reference.
+fn Session.target_of_key(self, index: Size, image: Image?) -> Size? {
+  if @entries[index].key_above() is none { return none }
+  links = (try image).links
   table = @table_of(index)
-  slot = table.slot_of(table.key_fields()[0]) else panic("the key is a reference")
-  meant = if image is some(own) { own.links[slot].target } else { @holder(first, :wanted) }
-  target = meant else return [first] + @unsaved_above(first, none)
-  if @entries[target].stored is not none { return [] }
-  [first] + @unsaved_above(target, @entries[target].wanted)
+  links[table.slot_of(table.key_fields()[0]) else panic("the key is a reference")].target
 }
 
 // Whether a record is new, and a stored one has its key or one that its key comes from.
@@ -98,22 +106,29 @@ fn Session.is_called_off(self, index: Size) -> Bool {
   entry = @entries[index]
   if entry.stored is not none or entry.wanted is not none { return false }
   holder = @holder(index, :wanted) else return false
+
+  // The entry was reserved while its key was free, for a replacement that was never created. Only a
+  // revert can have put a stored record ahead of it.
   if not entry.is_gone() { return @entries[holder].stored is not none }
-  @history.was_replacement(index)
-    and @was_restored(index)
-    and @entries[holder].wanted is not none
-    and not @is_replacement(holder)
+
+  // Any other new record that was dropped is just missing, whatever has its key now.
+  if not @history.was_replacement(index) { return false }
+
+  // So is a replacement until there's been a revert, though a row with its key may have been
+  // loaded.
+  if not @was_restored(index) { return false }
+
+  // If the key is only reserved, setting a reference again wouldn't give it a target.
+  if @entries[holder].wanted is none { return false }
+
+  // If another replacement has the key, the old record is still being replaced.
+  not @is_replacement(holder)
 }
 
 // Whether a revert has brought back a record with this one's key, or one that its key comes from.
 fn Session.was_restored(self, index: Size) -> Bool {
-  var first = @entries[index].first
-  while not @history.was_restored(first) {
-    some([:key_of(above)]) = @entries[first].key else return false
-    first = above
-  }
-
-  true
+  @history.was_restored(@entries[index].first)
+    or @keys_above(index).any(key => @history.was_restored(key))
 }
 
 // A reference in a key stays with its target. Only a new record's can move, if it meant a

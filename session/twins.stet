@@ -47,10 +47,8 @@ fn Session.clashing_twins(self, index: Size, row: Size, links: Links) -> Text? {
   "{@planned_value(part)} and {@planned_value(twin)}"
 }
 
-// The first entry with the key that this one's comes from, if its key is just a reference, and
-// otherwise with its own. A record is only stored if one with that key is.
+// The first entry with the key at the top of this one's chain, which may be its own. A record is
+// only stored if one with that key is.
 fn Session.key_origin(self, index: Size) -> Size {
-  var origin = @entries[index].first
-  while @entries[origin].key is some([:key_of(first)]) { origin = first }
-  origin
+  @keys_above(index).last() else @entries[index].first
 }
