@@ -7,6 +7,7 @@ part session/planning, session/sets, session/saving
 part session/rules, session/write_rules
 
 import ./history { History }
+import ./key_index { Key, KeyIndex, KeyPart }
 import ./ordering { Hop, Link, Links }
 import ./planner { Need, Step, Wait }
 import ./schema { Schema, Table }
@@ -47,15 +48,12 @@ type Entry {
 pub type Session {
   schema: Schema,
   entries: List<Entry>,
-  // The first entry that had each key.
-  by_key: Map<(Size, Key), Size>,
+  by_key: KeyIndex,
   // For the first entry of a key that has been reused, the entries that the key may mean now. A
   // deleted record and its replacement are both among them until the save. An entry that only
   // reserves the key is always the last, so a deleted record that's reverted gets its key back.
   holders: Map<Size, List<Size>>,
   history: History = History(),
-  // The tables in which a key has been a whole number's text. No other has twins to look for.
-  with_numerals: Set<Size> = Set(),
 }
   // No stored record refers to one that isn't stored, which is what the planner starts from.
   claim every entry in @entries {
@@ -78,7 +76,7 @@ pub type Session {
     }
   }
 
-  claim every place, index in @by_key {
+  claim every place, index in @by_key.firsts {
     index < @entries.size
       and @entries[index].table == place.0
       and @entries[index].key == place.1
@@ -138,7 +136,7 @@ fn rejected_field(table: Table, field: Str, reason: Reason) -> Rejected {
 }
 
 pub fn Session.new(take schema: Schema) -> Session {
-  Session { schema, entries: [], by_key: Map(), holders: Map() }
+  Session { schema, entries: [], by_key: KeyIndex(), holders: Map() }
 }
 
 // A field's value, with the session's edits. It's none if the record doesn't exist, the field was

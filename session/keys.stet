@@ -2,29 +2,10 @@
 
 part of session
 
-// A key field that's a reference holds the first entry with its target's key, and not a value. So
-// the key stays the same when the target's is generated, and whichever record has the target's key.
-type KeyPart = bool(Bool) | int(Int) | text(Text) | bytes(List<u8>) | key_of(Size)
-type Key = List<KeyPart>
-
 // Whether a key is given for what the database holds, or for what the caller wants it to hold. A
 // deleted record keeps its key on the first side until it's saved, and loses it on the other at
 // once.
 type Side = stored | wanted
-
-// Null identifies nothing, and databases disagree about which floats are equal.
-fn KeyPart.of_value(value: Value) -> KeyPart? {
-  claim (result is none) == (value is :null | :float(_))
-  claim if result is some(part) { part.plain_value() == value }
-
-  match value {
-    :bool(flag) => :bool(flag)
-    :int(number) => :int(number)
-    :text(text) => :text(text)
-    :bytes(bytes) => :bytes(bytes)
-    :null | :float(_) => none
-  }
-}
 
 // Returns the record that has this key, unless the session doesn't know of it or it was deleted.
 pub fn Session.find(self, table_name: Str, key: [Value]) -> Record? fails Rejected {
@@ -55,7 +36,7 @@ fn Session.find_first(self, table: Size, values: [Value]) -> Size? {
     )
   }
 
-  @by_key.get((table, key))
+  @by_key.firsts.get((table, key))
 }
 
 // The entry that another's key means now, if it means any.
@@ -131,13 +112,12 @@ fn Session.entry_for(edit self, table: Size, take key: Key, side: Side) -> Size 
     and @entries[result].key == old key
 
   index = @entries.size
-  first = copy @by_key.get_or_insert((table, key), index)
+  first = @by_key.get_or_add(table, key, index)
   if first != index {
     if @holder(first, side) is some(holder) { return holder }
     @holders[first] = @holders_of(first).filter(holder => not @entries[holder].is_gone()) + [index]
   }
 
-  if is_numeral(key) { @with_numerals.add(table) }
   @entries.push(Entry { table, key, first })
   index
 }

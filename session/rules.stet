@@ -2,17 +2,6 @@
 
 part of session
 
-// The value that a part holds, unless it's a reference.
-spec fn KeyPart.plain_value(self) -> Value? {
-  match self {
-    :bool(flag) => :bool(flag)
-    :int(number) => :int(number)
-    :text(text) => :text(text)
-    :bytes(bytes) => :bytes(bytes)
-    :key_of(_) => none
-  }
-}
-
 // Whether a plain field has a pending change. Floats are the same only if their bits are.
 spec fn is_edited(stored: Image, wanted: Image, field: Text) -> Bool {
   wanted.values.has(field) and not identical(wanted.values.get(field), stored.values.get(field))

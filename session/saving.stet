@@ -129,15 +129,15 @@ fn Session.accept_key(edit self, index: Size, reported: Value?, removed: Set<Siz
 
   claim if succeeds and @entries[index].key is some(accepted) {
     place = (@entries[index].table, accepted)
-    @by_key.get(place) == index
-      and if (old @by_key).get(place) is some(first) {
+    @by_key.firsts.get(place) == index
+      and if (old @by_key.firsts).get(place) is some(first) {
         every other in 0..@entries.size { not keeps_key(@entries, other, first, removed) }
       }
   }
 
   // Any other key is accepted.
   claim if fails and reported is some(given) and given is not (:null | :float(_)) {
-    any (table, taken), first in @by_key {
+    any (table, taken), first in @by_key.firsts {
       taken is [part]
         and part.plain_value() == given
         and table == @entries[index].table
@@ -150,14 +150,13 @@ fn Session.accept_key(edit self, index: Size, reported: Value?, removed: Set<Siz
   table = @entries[index].table
 
   // A database may reuse the key of a row that has been deleted, by an earlier save or by this one.
-  if @by_key.get((table, key)) is some(first) and @holders_of(first).any(holder => {
+  if @by_key.firsts.get((table, key)) is some(first) and @holders_of(first).any(holder => {
     @status(Record { index: holder }) is not :absent and not removed.has(holder)
   }) {
     fail @bad_key(index, :in_use)
   }
 
-  if is_numeral(key) { @with_numerals.add(table) }
-  @by_key[(table, key)] = index
+  @by_key.put(table, key, index)
   @entries[index].key = key
 }
 

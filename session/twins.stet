@@ -3,23 +3,6 @@
 
 part of session
 
-// A whole number's plain decimal text, or the number that a text is that of.
-fn KeyPart.twin(self) -> KeyPart? {
-  match self {
-    :int(number) => :text("{number}")
-    :text(text) => {
-      number = try text.to_int()
-      if "{number}" == text { :int(number) } else { none }
-    }
-    :bool(_) | :bytes(_) | :key_of(_) => none
-  }
-}
-
-// Whether a key is just a whole number's plain decimal text.
-fn is_numeral(key: Key) -> Bool {
-  key is [part] and part is :text(_) and part.twin() is not none
-}
-
 // Checks each key that's about to count as stored: an entry's own, and those of its links' targets.
 fn Session.check_twins(self, index: Size, links: Links) fails Rejected {
   table = @table_of(index)
@@ -36,15 +19,12 @@ fn Session.check_twins(self, index: Size, links: Links) fails Rejected {
 
 // Shows an entry's key and its twin, if the twin is stored or comes in this row or its links.
 fn Session.clashing_twins(self, index: Size, row: Size, links: Links) -> Text? {
-  origin = @entries[@key_origin(index)]
-  if not @with_numerals.has(origin.table) { return none }
-  some([part]) = origin.key else return none
-  twin = try part.twin()
-  first = try @by_key.get((origin.table, [twin]))
+  origin = @key_origin(index)
+  twin = try @by_key.find_twin(@entries[origin].table, try @entries[origin].key)
   is_given =
-    ([row] + links.filter_map(link => link.target)).any(other => @key_origin(other) == first)
-  if not is_given and not @is_key_stored(first) { return none }
-  "{@planned_value(part)} and {@planned_value(twin)}"
+    ([row] + links.filter_map(link => link.target)).any(other => @key_origin(other) == twin)
+  if not is_given and not @is_key_stored(twin) { return none }
+  "{@planned_value(:key_of(origin))} and {@planned_value(:key_of(twin))}"
 }
 
 // The first entry with the key at the top of this one's chain, which may be its own. A record is
