@@ -1,8 +1,19 @@
 // Works out the steps that take the database from its stored records to the wanted ones, with every
 // reference valid after each step. It sees only links, and which records share a key or the values
 // of a unique set. It knows nothing of tables, or of what those values are.
+//
+// It has two ways to order a save, and `must_schedule` chooses between them.
+// - Usually the replacements go first (replacing.stet), and then all the other inserts, updates and
+//   deletes. One sort settles each order before anything is written, and that's proved.
+// - If unique sets could hold a write up, what a record can give up early depends on what has been
+//   written so far, so no sort will do. The schedule then searches for an order (scheduling.stet).
+//   That isn't proved, so its answer is audited on every call.
+//
+// If the schedule ordered every save, what's proved of the first way would only be checked, and
+// writes would come in another order. So both stay. They share what records need of each other
+// (needs.stet), and the obstacle that a loop of those makes.
 
-part planner/replacing, planner/scheduling, planner/splitting, planner/auditing
+part planner/needs, planner/replacing, planner/scheduling, planner/splitting, planner/auditing
 part planner/auditing_sets
 part planner/rules, planner/replacing_rules, planner/set_rules
 
@@ -28,16 +39,14 @@ pub data Step {
 }
 
 // Why no steps can do it. The hops of a deleted loop are stored links, and those of a new loop or a
-// broken link wanted ones. If there's no order, each record waits for the next, and the last for
-// the first. If they're stuck, each need's giver has the next need, and the last's has the first.
-// If there's no spare number left, it's for a record's column.
+// broken link wanted ones. If there's no order, each need's giver has the next need, and the
+// last's has the first. If there's no spare number left, it's for a record's column.
 pub type Obstacle =
   | broken_link(Hop)
   | new_loop(List<Hop>)
   | deleted_loop(List<Hop>)
-  | no_order(List<Wait>)
+  | no_order(List<Need>)
   | clash(Seat, Seat)
-  | stuck(List<Need>)
   | no_spare(Size, Size)
 
 // Returns any replacements with the steps that they wait for, and then the other inserts, updates
@@ -94,16 +103,17 @@ pub fn plan(
   claim if fails :broken_link(hop) { is_broken(wanted, hop) }
   claim if fails :new_loop(hops) { is_loop_in(wanted, stored, hops) }
   claim if fails :deleted_loop(hops) { is_loop_in(stored, wanted, hops) and hops.size > 1 }
-  claim if fails :no_order(waits) {
-    is_deadlock(stored, wanted, keys, waits) and not replaces_nothing(stored, wanted, keys)
+
+  // Unless the schedule may have run, there's only no order if replacements make a deadlock.
+  spec may_schedule = not uniques.holdings.is_empty()
+    and (uniques.hands_over() or not replaces_nothing(stored, wanted, keys))
+
+  claim if fails :no_order(needs) {
+    (is_deadlock(stored, wanted, keys, needs) and not replaces_nothing(stored, wanted, keys))
+      or (may_schedule and is_firm_loop(stored, wanted, keys, uniques, needs))
   }
 
-  claim if fails :stuck(_) or fails :no_spare(_, _) {
-    not uniques.holdings.is_empty()
-      and (uniques.hands_over() or not replaces_nothing(stored, wanted, keys))
-  }
-
-  claim if fails :stuck(needs) { is_firm_loop(stored, wanted, keys, uniques, needs) }
+  claim if fails :no_spare(_, _) { may_schedule }
   claim if fails :clash(first, second) { uniques.is_clash(first, second) }
   claim if succeeds { uniques.ends_without_clash() }
   claim if succeeds {
@@ -130,7 +140,7 @@ pub fn plan(
   steps = if must_schedule(stored, wanted, keys, uniques) {
     replaced = replaced_records(stored, wanted, keys)
     scheduled = schedule(stored, wanted, has_new_values, replaced, uniques) catch obstacle {
-      if obstacle is :stuck(needs) { audit_loop(stored, wanted, keys, uniques, needs) }
+      if obstacle is :no_order(needs) { audit_loop(stored, wanted, keys, uniques, needs) }
       fail obstacle
     }
 
@@ -178,7 +188,7 @@ fn in_stages(
 
   claim if replaces_nothing(stored, wanted, keys) { succeeds and is_staged(result) }
   claim if fails {
-    fails :no_order(waits) and is_deadlock(stored, wanted, keys, waits)
+    fails :no_order(needs) and is_deadlock(stored, wanted, keys, needs)
   }
 
   var script = Script { stored, wanted, has_new_values, keys, rows: copy stored }

@@ -66,8 +66,8 @@ test "a link can move from a record to its replacement only if it's optional" {
   expect shown([bare(), needs(0), none], [none, needs(2), bare()], replacing: [
     (2, 0),
   ]) fails :no_order([
-    Wait { record: 0, hop: some(Hop { record: 1, slot: 0 }) },
-    Wait { record: 2, hop: none },
+    Need { waiter: 0, giver: 2, gift: :target(Hop { record: 1, slot: 0 }) },
+    Need { waiter: 2, giver: 0, gift: :key },
   ])
 }
 

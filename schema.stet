@@ -158,6 +158,12 @@ pub fn Schema.new(tables: [Table]) -> Schema fails BadSchema {
   Schema { tables: declared, plain_unique, spellings }
 }
 
+pub fn Schema.has_sets(self) -> Bool {
+  claim result == any _, table in @tables { not table.unique.is_empty() }
+
+  @tables.any((_, table) => not table.unique.is_empty())
+}
+
 // Whether a name differs only in the case of A to Z from one that a table declares. A database may
 // take it for that field, while the session would check nothing about it.
 pub fn Schema.is_respelling(self, table: Size, field: Str) -> Bool {

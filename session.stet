@@ -9,7 +9,7 @@ part session/rules, session/write_rules
 import ./history { History }
 import ./key_index { Key, KeyIndex, KeyPart }
 import ./ordering { Hop, Link, Links }
-import ./planner { Need, Step, Wait }
+import ./planner { Need, Step }
 import ./schema { Schema, Table }
 import ./uniques { Holding, Layout, Seat, Spares, Spot, Stage, Stages, Uniques }
 import ./value { Field, Value }

@@ -136,8 +136,10 @@ fn audit_loop(stored: [Row], wanted: [Row], keys: [Size], uniques: Uniques, need
 
     (waiter, giver) = (need.waiter, need.giver)
     is_real = match need.gift {
-      :target(slot) => stored[giver] is none and has_required(wanted[waiter], slot, giver)
-      :unlink(slot) => wanted[waiter] is none and has_required(stored[giver], slot, waiter)
+      :target(hop) =>
+        hop.record == waiter and stored[giver] is none and is_required(wanted, hop, giver)
+      :unlink(hop) =>
+        hop.record == giver and wanted[waiter] is none and is_required(stored, hop, waiter)
       :values(set) => {
         layout = uniques.layout(giver)
         uniques.holdings[waiter][set].taken() is some(value)
@@ -156,6 +158,6 @@ fn audit_loop(stored: [Row], wanted: [Row], keys: [Size], uniques: Uniques, need
   }
 }
 
-fn has_required(row: Row, slot: Size, target: Size) -> Bool {
-  row is some(links) and links[slot] == Link { target, is_required: true }
+fn is_required(rows: [Row], hop: Hop, target: Size) -> Bool {
+  rows[hop.record] is some(links) and links[hop.slot] == Link { target, is_required: true }
 }

@@ -3,10 +3,6 @@
 
 part of planner
 
-// A record whose insert or delete has to wait for another's, and the required link that makes it.
-// There's no link if it's a replacement that waits for its key.
-pub data Wait { record: Size, hop: Hop? }
-
 // Inserts each replacement, after just the writes that it waits for.
 fn Script.insert_replacements(edit self) fails Obstacle {
   proved require @is_valid(), @rows == @stored, @steps.is_empty()
@@ -14,7 +10,7 @@ fn Script.insert_replacements(edit self) fails Obstacle {
   claim if @is_plain() { succeeds and @steps.is_empty() }
   claim @stored == old @stored and @wanted == old @wanted and @keys == old @keys
   claim if fails {
-    fails :no_order(waits) and is_deadlock(@stored, @wanted, @keys, waits)
+    fails :no_order(needs) and is_deadlock(@stored, @wanted, @keys, needs)
   }
 
   replaced = replaced_records(@stored, @wanted, @keys)
@@ -42,13 +38,17 @@ fn Script.insert_replacements(edit self) fails Obstacle {
     if @wanted[record] is some(links) and @stored[record] is none {
       prove every slot, link in links { not link.is_required or holds(@rows, link) } by {
         prove if link.is_required and link.target is some(target) and @stored[target] is none {
-          waits_for(@stored, @wanted, @keys, Wait { record, hop: Hop { record, slot } }, target)
+          must_wait(@stored, @wanted, @keys, Need {
+            waiter: record,
+            giver: target,
+            gift: :target(Hop { record, slot }),
+          })
         }
       }
 
       prove every other, row in @rows { row is none or @keys[other] != @keys[record] } by {
         prove if replaces(@stored, @wanted, @keys, record, other) {
-          waits_for(@stored, @wanted, @keys, Wait { record, hop: none }, other)
+          must_wait(@stored, @wanted, @keys, Need { waiter: record, giver: other, gift: :key })
         }
       }
 
@@ -72,113 +72,89 @@ fn Script.order_of_writes(
       and are_referrers(@stored, @wanted, record, referrers[record])
   }
 
-  claim if succeeds { meets_waits(@stored, @wanted, @keys, result) }
+  claim if succeeds { meets_needs(@stored, @wanted, @keys, result) }
   claim if fails {
-    fails :no_order(waits) and is_deadlock(@stored, @wanted, @keys, waits)
+    fails :no_order(needs) and is_deadlock(@stored, @wanted, @keys, needs)
   }
 
-  waits =
-    List.filled_by(@stored.size, record => @waits_of(record, referrers[record], replaced[record]))
-  match ordering.sort(waits, :are_loops, urgent: replacements) {
+  // Each record's needs are together, from its start, and it has a link for each in the same order.
+  var needs = List<Need>(), starts = List<Size>(), links = List<Links>()
+  for record in 0..@stored.size {
+    invariant links.size == record and @are_links_for(needs, starts, links)
+    invariant every need: Need {
+      if need.waiter < record and must_wait(@stored, @wanted, @keys, need) {
+        links[need.waiter].has(Link { target: need.giver, is_required: true })
+      }
+    }
+
+    start = needs.size
+    @add_needs(edit needs, record, referrers[record], replaced[record])
+    starts.push(start)
+    links.push(@as_links(needs[start..]))
+  }
+
+  match ordering.sort(links, :are_loops, urgent: replacements) {
     :order(order) => order
-    :loop(hops) => {
-      prove every hop in hops {
-        every other: Size {
-          if ordering.leads_to(waits, :are_loops, hop, other) {
-            waits_for(@stored, @wanted, @keys, @explain(hop, referrers[hop.record]), other)
-          }
-        }
-      }
-
-      fail :no_order(hops.map(hop => @explain(hop, referrers[hop.record])))
-    }
+    :loop(hops) => fail :no_order(hops.map(hop => needs[starts[hop.record] + hop.slot]))
   }
 }
 
-// For each record, the deleted one that it replaces, if any.
-fn replaced_records(stored: [Row], wanted: [Row], keys: [Size]) -> List<Size?> {
-  proved require stored.size == keys.size, wanted.size == keys.size
-  claim has_unique_keys(stored, keys) and has_unique_keys(wanted, keys)
-  claim result.size == keys.size and every record, earlier in result {
-    is_what_it_replaces(stored, wanted, keys, earlier, record)
-  }
-
-  before = holders_of_keys(stored, keys)
-  after = holders_of_keys(wanted, keys)
-  List.filled_by(keys.size, record => {
-    key = keys[record]
-    if after[key] == record and before[key] != record { before[key] } else { none }
-  })
+// The sort takes each need for a link to its giver, which is required if the need is binding.
+fn Script.as_links(self, needs: [Need]) -> Links {
+  needs.map(need => Link { target: need.giver, is_required: @is_binding(need) })
 }
 
-// For each key, the record that has it, if any.
-fn holders_of_keys(rows: [Row], keys: [Size]) -> List<Size?> {
-  proved require rows.size == keys.size
-  claim result.size == keys.size and are_holders(result, rows, keys)
-
-  var holders = List<Size?>.filled(keys.size, none)
-  for record, row in rows {
-    if row is none { continue }
-    if holders[keys[record]] is not none { panic("two records that exist never share a key") }
-    holders[keys[record]] = record
+// Adds the needs whose givers should be written before a record is. A replacement's need for its
+// key is its last, so that the delete comes right before the insert if it can.
+fn Script.add_needs(self, edit needs: List<Need>, waiter: Size, referrers: [Hop], replaced: Size?) {
+  proved require @is_valid(), waiter < @stored.size
+  proved require are_referrers(@stored, @wanted, waiter, referrers)
+  proved require is_what_it_replaces(@stored, @wanted, @keys, replaced, waiter)
+  spec start = (old needs).size
+  claim (old needs).is_prefix_of(needs) and every need in needs[start..] {
+    need.waiter == waiter
+      and (is_link_need(@stored, @wanted, need) or must_wait(@stored, @wanted, @keys, need))
   }
 
-  holders
-}
-
-// For each deleted record, the stored links that lead to it from other records.
-fn referrers_of_deleted(stored: [Row], wanted: [Row]) -> List<List<Hop>> {
-  proved require stored.size == wanted.size, is_sound(stored)
-  claim result.size == stored.size
-    and every record, hops in result { are_referrers(stored, wanted, record, hops) }
-
-  var referrers = List.filled(stored.size, List<Hop>())
-  for record, row in stored {
-    links = row else continue
-    for slot, link in links {
-      invariant lists_referrers(stored, wanted, referrers, record, slot)
-
-      if link.target is some(target) and target != record and wanted[target] is none {
-        referrers[target].push(Hop { record, slot })
-      }
+  claim start <= needs.size and every need: Need {
+    if need.waiter == waiter and must_wait(@stored, @wanted, @keys, need) {
+      needs[start..].has(need)
     }
   }
 
-  referrers
+  needs.append(referrers.filter_map(hop => @need_to_let_go(waiter, hop)))
+  add_link_needs(edit needs, @stored, @wanted, waiter, referrers)
+  if replaced is some(giver) { needs.push(Need { waiter, giver, gift: :key }) }
 }
 
-// Links to the records whose writes should come before this one's. A wait that's optional can be
-// broken, at the cost of another update. A replacement's wait for its key is its last, so that the
-// delete comes right before the insert if it can.
-fn Script.waits_of(self, record: Size, referrers: [Hop], replaced: Size?) -> Links {
-  links = @wanted[record]
-    else return referrers.map(hop => Link { target: @needed_to_let_go(hop), is_required: true })
-      + referrers.map(hop => Link { target: hop.record, is_required: false })
-
-  // A stored record can be updated in parts, so it never has to wait for all its targets.
-  is_new = @stored[record] is none
-  links.map(link => Link { target: @new_target(link), is_required: is_new and link.is_required })
-    + [Link { target: replaced, is_required: true }]
-}
-
-// The record that has to be written before a stored link can leave its target. A required link
-// can't be emptied, so it either goes with its own record or moves straight to its wanted target.
-fn Script.needed_to_let_go(self, hop: Hop) -> Size? {
+// What has to be written before a stored link can leave a deleted record. A required link can't be
+// emptied, so it either goes with its own record or moves straight to its wanted target.
+fn Script.need_to_let_go(self, waiter: Size, hop: Hop) -> Need? {
   if not (try @stored[hop.record])[hop.slot].is_required { return none }
-  links = @wanted[hop.record] else return hop.record
-  @new_target(links[hop.slot])
+  links = @wanted[hop.record] else return Need { waiter, giver: hop.record, gift: :unlink(hop) }
+  giver = try links[hop.slot].target
+  if @stored[giver] is none { Need { waiter, giver, gift: :target(hop) } } else { none }
 }
 
-fn Script.new_target(self, link: Link) -> Size? {
-  target = try link.target
-  if @stored[target] is none { target } else { none }
-}
+// Whether the waiter has to come after the giver. Any other need can be met out of order, at the
+// cost of another update.
+fn Script.is_binding(self, need: Need) -> Bool {
+  claim if is_link_need(@stored, @wanted, need) or must_wait(@stored, @wanted, @keys, need) {
+    result == must_wait(@stored, @wanted, @keys, need)
+  }
 
-// Finds the link behind one of the required waits that `waits_of` lists.
-fn Script.explain(self, wait: Hop, referrers: [Hop]) -> Wait {
-  record = wait.record
-  links = @wanted[record] else return Wait { record, hop: referrers[wait.slot] }
-  Wait { record, hop: if wait.slot < links.size { wait } else { none } }
+  match need.gift {
+    // A stored record can be updated in parts, so it never has to wait for all its targets.
+    :target(hop) if hop.record == need.waiter => @stored[hop.record] is none
+      and @wanted[hop.record] is some(links)
+      and links[hop.slot].is_required
+
+    // An optional link can be emptied early, and a kept record's link can be moved early.
+    :unlink(hop) => @wanted[hop.record] is none
+      and @stored[hop.record] is some(links)
+      and links[hop.slot].is_required
+    :target(_) | :values(_) | :key => true
+  }
 }
 
 // Deletes a record, once any links that still lead to it have been moved or emptied.
@@ -186,7 +162,7 @@ fn Script.delete_early(edit self, order: Order, record: Size, referrers: [Hop]) 
   proved require @is_valid(), not @is_plain(), has_unique_keys(@rows, @keys)
   proved require is_only_in(@stored, @wanted, record),
     are_referrers(@stored, @wanted, record, referrers)
-  proved require meets_waits(@stored, @wanted, @keys, order),
+  proved require meets_needs(@stored, @wanted, @keys, order),
     @has_got_to(order, order.positions[record])
   claim @continues(old self) and has_unique_keys(@rows, @keys)
   claim @has_got_to(order, order.positions[record] + 1)
@@ -230,7 +206,7 @@ fn Script.delete_early(edit self, order: Order, record: Size, referrers: [Hop]) 
 fn Script.next_link(self, order: Order, hop: Hop, link: Link) -> Link {
   proved require @is_valid(),
     link_at(@rows, hop) == link,
-    meets_waits(@stored, @wanted, @keys, order)
+    meets_needs(@stored, @wanted, @keys, order)
   claim holds(@rows, result) and result.is_required == link.is_required
   claim result == link or result.target is none or result == link_at(@wanted, hop)
 
@@ -243,7 +219,8 @@ fn Script.next_link(self, order: Order, hop: Hop, link: Link) -> Link {
   target = link.target else return link
   goes_first = @wanted[target] is none and order.positions[target] < order.positions[awaited]
   prove if goes_first and link.is_required {
-    waits_for(@stored, @wanted, @keys, Wait { record: target, hop }, awaited)
+    gift: Gift = if @wanted[hop.record] is none { :unlink(hop) } else { :target(hop) }
+    must_wait(@stored, @wanted, @keys, Need { waiter: target, giver: awaited, gift })
   }
 
   if goes_first { Link { ..link, target: none } } else { link }

@@ -18,22 +18,31 @@ pub spec fn replaces_nothing(stored: [Row], wanted: [Row], keys: [Size]) -> Bool
   }
 }
 
-// Why a record can't be inserted or deleted until another has been. A new one waits for its key to
-// be free, and for the new records that it requires. A deleted one waits for each required link to
-// it to go with its own record, or to have a new target to move to.
-pub spec fn waits_for(stored: [Row], wanted: [Row], keys: [Size], wait: Wait, other: Size) -> Bool {
-  hop = wait.hop else return replaces(stored, wanted, keys, wait.record, other)
-  if hop.record == wait.record {
-    return requires(wanted, stored, hop, other) and is_only_in(wanted, stored, other)
+// Whether the waiter can't be inserted or deleted until the giver has been. A new record waits for
+// its key to be free, and for the new records that it requires. A deleted one waits for each
+// required link to it to go with its own record, or to have a new target to move to.
+pub spec fn must_wait(stored: [Row], wanted: [Row], keys: [Size], need: Need) -> Bool {
+  (waiter, giver) = (need.waiter, need.giver)
+  match need.gift {
+    :key => replaces(stored, wanted, keys, waiter, giver)
+    :target(hop) if hop.record == waiter =>
+      requires(wanted, stored, hop, giver) and is_only_in(wanted, stored, giver)
+    :target(hop) => pins(stored, wanted, hop, waiter)
+      and link_at(wanted, hop) is some(link)
+      and link.target == giver
+      and is_only_in(wanted, stored, giver)
+    :unlink(hop) => pins(stored, wanted, hop, waiter)
+      and hop.record == giver
+      and is_only_in(stored, wanted, giver)
+    :values(_) => false
   }
+}
 
-  is_only_in(stored, wanted, wait.record)
-    and link_at(stored, hop) == Link { target: wait.record, is_required: true }
-    and if link_at(wanted, hop) is some(link) {
-      link.target == other and is_only_in(wanted, stored, other)
-    } else {
-      other == hop.record and is_only_in(stored, wanted, other)
-    }
+// The hop is another record's stored link to a deleted one, and is required.
+pub spec fn pins(stored: [Row], wanted: [Row], hop: Hop, record: Size) -> Bool {
+  is_only_in(stored, wanted, record)
+    and hop.record != record
+    and link_at(stored, hop) == Link { target: record, is_required: true }
 }
 
 pub spec fn link_at(rows: [Row], hop: Hop) -> Link? {
@@ -42,13 +51,9 @@ pub spec fn link_at(rows: [Row], hop: Hop) -> Link? {
   if hop.slot < links.size { links[hop.slot] } else { none }
 }
 
-// Each record waits for the next, and the last for the first.
-pub spec fn is_deadlock(stored: [Row], wanted: [Row], keys: [Size], waits: [Wait]) -> Bool {
-  waits.size > 0
-    and waits_for(stored, wanted, keys, waits[waits.size - 1], waits[0].record)
-    and every at in 1..waits.size {
-      waits_for(stored, wanted, keys, waits[at - 1], waits[at].record)
-    }
+// The needs form a loop of inserts and deletes, each of which has to wait for the next.
+pub spec fn is_deadlock(stored: [Row], wanted: [Row], keys: [Size], needs: [Need]) -> Bool {
+  form_a_loop(needs) and every need in needs { must_wait(stored, wanted, keys, need) }
 }
 
 // The hops are just the stored links that lead to a deleted record from others.
@@ -64,6 +69,31 @@ spec fn holds_back(stored: [Row], wanted: [Row], hop: Hop, record: Size) -> Bool
     and link.target == record
 }
 
+// The need is a record's for a new target of its own link, or a deleted one's for a referrer to let
+// go of it.
+spec fn is_link_need(stored: [Row], wanted: [Row], need: Need) -> Bool {
+  match need.gift {
+    :target(hop) => hop.record == need.waiter
+      and link_at(wanted, hop) is some(link)
+      and link.target == need.giver
+      and is_only_in(wanted, stored, need.giver)
+    :unlink(hop) => hop.record == need.giver and holds_back(stored, wanted, hop, need.waiter)
+    :values(_) | :key => false
+  }
+}
+
+// Each of a record's links stands for one of its needs, and is required just if it must wait.
+spec fn Script.are_links_for(self, needs: [Need], starts: [Size], links: [Links]) -> Bool {
+  starts.size == links.size and every waiter, own in links {
+    every slot, link in own {
+      needs.get(starts[waiter] + slot) is some(need)
+        and need.waiter == waiter
+        and link.target == need.giver
+        and link.is_required == must_wait(@stored, @wanted, @keys, need)
+    }
+  }
+}
+
 // Of the new and the deleted records, just those before this position have been written.
 spec fn Script.has_got_to(self, order: Order, position: Int) -> Bool {
   every record, row in @rows {
@@ -76,13 +106,11 @@ spec fn Script.has_got_to(self, order: Order, position: Int) -> Bool {
   }
 }
 
-// Each record comes after all that it waits for.
-spec fn meets_waits(stored: [Row], wanted: [Row], keys: [Size], order: Order) -> Bool {
-  has_each_once(order, stored.size) and every wait: Wait {
-    every other: Size {
-      not waits_for(stored, wanted, keys, wait, other)
-        or order.positions[other] < order.positions[wait.record]
-    }
+// Each record comes after all that it has to wait for.
+spec fn meets_needs(stored: [Row], wanted: [Row], keys: [Size], order: Order) -> Bool {
+  has_each_once(order, stored.size) and every need: Need {
+    not must_wait(stored, wanted, keys, need)
+      or order.positions[need.giver] < order.positions[need.waiter]
   }
 }
 

@@ -179,6 +179,13 @@ spec fn has_each_once(order: Order, size: Int) -> Bool {
     }
 }
 
+// Each need's giver has the next need, and the last's has the first.
+pub spec fn form_a_loop(needs: [Need]) -> Bool {
+  needs.size > 0 and every at, need in needs {
+    need.giver == needs[if at + 1 < needs.size { at + 1 } else { 0 }].waiter
+  }
+}
+
 // The hops are a loop of required links, among records that are in `rows` and not in `others`.
 pub spec fn is_loop_in(rows: [Row], others: [Row], hops: [Hop]) -> Bool {
   hops.size > 0

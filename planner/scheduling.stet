@@ -4,38 +4,16 @@
 
 part of planner
 
-// What one record has to do before another, the waiter, can be written as it's wanted.
-pub data Need { waiter: Size, giver: Size, gift: Gift }
-
-pub type Gift =
-  | target(Size)  // Be inserted, since the waiter's link at this slot leads to it.
-  | unlink(Size)  // Take its link at this slot off the waiter, which is deleted.
-  | values(Size)  // Give up its values in this set.
-  | key           // Be deleted, since the waiter replaces it.
-
 // A replacement's need for its key is its last, so that the delete comes right before the insert if
 // it can.
 fn needs_of(stored: [Row], wanted: [Row], replaced: [Size?], uniques: Uniques) -> List<Need> {
-  proved require stored.size == wanted.size, is_sound(stored)
+  proved require stored.size == wanted.size, is_sound(stored), is_sound(wanted)
 
   referrers = referrers_of_deleted(stored, wanted)
   holders = uniques.stored_holders()
   var needs = List<Need>()
-  for waiter, row in wanted {
-    links = row else {
-      for hop in referrers[waiter] {
-        needs.push(Need { waiter, giver: hop.record, gift: :unlink(hop.slot) })
-      }
-
-      continue
-    }
-
-    for slot, link in links {
-      if link.target is some(giver) and stored[giver] is none {
-        needs.push(Need { waiter, giver, gift: :target(slot) })
-      }
-    }
-
+  for waiter in 0..wanted.size {
+    add_link_needs(edit needs, stored, wanted, waiter, referrers[waiter])
     for set, holding in uniques.holdings[waiter] {
       value = holding.taken() else continue
       for giver in holders[value] { needs.push(Need { waiter, giver, gift: :values(set) }) }
@@ -79,11 +57,11 @@ fn schedule(
   replaced: [Size?],
   uniques: Uniques,
 ) -> List<Step> fails Obstacle {
-  proved require stored.size == wanted.size, is_sound(stored)
-  claim if fails { fails :stuck(_) or fails :no_spare(_, _) }
+  proved require stored.size == wanted.size, is_sound(stored), is_sound(wanted)
+  claim if fails { fails :no_order(_) or fails :no_spare(_, _) }
 
   needs = needs_of(stored, wanted, replaced, uniques)
-  var plan = Schedule(stored, wanted, uniques, needs)
+  var plan = Schedule(stored, wanted, replaced, uniques, needs)
   waits = graph.Graph.of(plan.tasks, (edit edges, task) => {
     for at in task.needs { edges.add(needs[at].giver) }
   })
@@ -132,6 +110,7 @@ type NeedState = waiting | in_loop | met
 type Schedule {
   stored: [Row],
   wanted: [Row],
+  replaced: [Size?],
   uniques: read Uniques,
   needs: [Need],
   states: List<NeedState>,
@@ -145,7 +124,13 @@ type Schedule {
   steps: List<Step> = [],
 }
 
-fn Schedule.new(stored: [Row], wanted: [Row], uniques: Uniques, needs: [Need]) -> Schedule {
+fn Schedule.new(
+  stored: [Row],
+  wanted: [Row],
+  replaced: [Size?],
+  uniques: Uniques,
+  needs: [Need],
+) -> Schedule {
   var tasks = stored.map(row => Task { row }), holders = List<Size>.filled(uniques.value_count, 0)
   for at, need in needs {
     tasks[need.waiter].needs.push(at)
@@ -155,7 +140,7 @@ fn Schedule.new(stored: [Row], wanted: [Row], uniques: Uniques, needs: [Need]) -
   }
 
   states = List.filled(needs.size, NeedState.waiting)
-  Schedule { stored, wanted, uniques, needs, states, tasks, holders }
+  Schedule { stored, wanted, replaced, uniques, needs, states, tasks, holders }
 }
 
 // The number of the values that a need is for, if it's for any.
@@ -196,7 +181,7 @@ fn Schedule.untie(edit self, members: [u32]) fails Obstacle {
   }
 
   for record in members {
-    if @owed_in_loop(record).first() is some(at) { fail :stuck(@loop_from(at)) }
+    if @owed_in_loop(record).first() is some(at) { fail :no_order(@loop_from(at)) }
   }
 }
 

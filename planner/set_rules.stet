@@ -90,7 +90,7 @@ proof fn only_early_steps_leave_stages(steps: [Step]) {
   if steps.size > 0 { only_early_steps_leave_stages(steps[..steps.size - 1]) }
 }
 
-// Each need's giver has the next need, and the last's has the first.
+// The needs form a loop that no emptying or parking can break.
 pub spec fn is_firm_loop(
   stored: [Row],
   wanted: [Row],
@@ -98,10 +98,7 @@ pub spec fn is_firm_loop(
   uniques: Uniques,
   needs: [Need],
 ) -> Bool {
-  needs.size > 0 and every at, need in needs {
-    is_firm(stored, wanted, keys, uniques, need)
-      and need.giver == needs[if at + 1 < needs.size { at + 1 } else { 0 }].waiter
-  }
+  form_a_loop(needs) and every need in needs { is_firm(stored, wanted, keys, uniques, need) }
 }
 
 // The need is for a required link, a key, or the values of a set in which nothing can be parked.
@@ -114,10 +111,12 @@ pub spec fn is_firm(
 ) -> Bool {
   (waiter, giver) = (need.waiter, need.giver)
   match need.gift {
-    :target(slot) => stored.get(giver) is some(none)
-      and link_at(wanted, Hop { record: waiter, slot }) == Link { target: giver, is_required: true }
-    :unlink(slot) => wanted.get(waiter) is some(none)
-      and link_at(stored, Hop { record: giver, slot }) == Link { target: waiter, is_required: true }
+    :target(hop) => hop.record == waiter
+      and stored.get(giver) is some(none)
+      and link_at(wanted, hop) == Link { target: giver, is_required: true }
+    :unlink(hop) => hop.record == giver
+      and wanted.get(waiter) is some(none)
+      and link_at(stored, hop) == Link { target: waiter, is_required: true }
     :values(set) => {
       taker = uniques.holding(Seat { record: waiter, set })
       taker.wanted is some(value)

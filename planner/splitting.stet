@@ -39,7 +39,7 @@ fn Schedule.gives(self, record: Size, stages: Stages, gift: Gift) -> Bool {
 // The columns of which one has to change for a stored record to give something.
 fn Schedule.columns_of(self, record: Size, gift: Gift) -> List<Size> {
   match gift {
-    :unlink(slot) => [slot]
+    :unlink(hop) => [hop.slot]
     :values(set) => @uniques.layout(record).sets[set]
     :target(_) | :key => []
   }
@@ -75,8 +75,7 @@ fn Schedule.attempt(self, record: Size, stages: Stages, gift: Gift) -> Attempt {
 
 // A new record can go in without the optional links whose targets aren't there yet.
 fn Schedule.early_insert(self, record: Size) -> Attempt {
-  task = @tasks[record]
-  if task.needs.last() is some(at) and @needs[at].gift is :key and @states[at] is not :met {
+  if @replaced[record] is some(earlier) and not @tasks[earlier].is_done {
     return :blocked(Gift.key)
   }
 
@@ -129,7 +128,9 @@ fn Schedule.settled(self, record: Size, take stages: Stages, may_park: Bool) -> 
   }
 
   for slot, link in @wanted[record] else [] {
-    if stages[slot] is :wanted and not @has_target(link) { return :blocked(Gift.target(slot)) }
+    if stages[slot] is :wanted and not @has_target(link) {
+      return :blocked(Gift.target(Hop { record, slot }))
+    }
   }
 
   :made(stages)

@@ -116,11 +116,10 @@ fn Session.steps(self) -> List<Step> fails Refusal {
     }
   }
 
-  claim if fails :no_order(members, _)
-      and @schema.tables.all((_, table) => table.unique.is_empty()) {
-    not planner.replaces_nothing(before, after, keys) and any waits: List<Wait> {
-      planner.is_deadlock(before, after, keys, waits)
-        and @names_hops(members, waits.filter_map(wait => wait.hop))
+  claim if fails :no_order(members, _) and not @schema.has_sets() {
+    not planner.replaces_nothing(before, after, keys) and any needs: List<Need> {
+      planner.is_deadlock(before, after, keys, needs)
+        and @names_hops(members, needs.filter_map(need => need.hop()))
     }
   }
 
@@ -169,8 +168,7 @@ fn Session.steps(self) -> List<Step> fails Refusal {
       :broken_link(hop) => @refusal_of_link(hop)
       :new_loop(hops) => Refusal.new_loop(hops.map(hop => @member(hop)))
       :deleted_loop(hops) => Refusal.deleted_loop(hops.map(hop => @member(hop)))
-      :no_order(waits) => @refusal_of_waits(waits)
-      :stuck(needs) => @refusal_of_needs(needs)
+      :no_order(needs) => @refusal_of_needs(needs)
       :no_spare(index, column) =>
         Refusal.no_order([@member_at(index, @columns(@entries[index].table)[column])], [])
       :clash(first, second) => Refusal.clash(@clash(first, second))
@@ -185,27 +183,29 @@ fn Session.refusal_of_link(self, hop: Hop) -> Refusal {
   :dangling_reference(member, @name(target))
 }
 
-fn Session.refusal_of_waits(self, waits: [Wait]) -> Refusal {
-  members = waits.filter_map(wait => wait.hop).map(hop => @member(hop))
-  replacements = waits.filter(wait => wait.hop is none)
-  :no_order(members, replacements.map(wait => @name(Record { index: wait.record })))
-}
-
 fn Session.refusal_of_needs(self, needs: [Need]) -> Refusal {
-  var places = Set<(Size, Text)>(), replaced = List<Text>()
-  for need in needs {
+  claim result is :no_order(members, _)
+    and if not @schema.has_sets() { @names_hops(members, needs.filter_map(need => need.hop())) }
+
+  var places = List<(Size, Str)>(), replaced = List<Text>()
+  for at, need in needs {
+    invariant @schema.has_sets()
+      or @are_places_of(places, needs[..at].filter_map(each => each.hop()))
+
     match need.gift {
-      :target(slot) => places.add((need.waiter, @table_of(need.waiter).references[slot].field))
-      :unlink(slot) => places.add((need.giver, @table_of(need.giver).references[slot].field))
+      :target(hop) | :unlink(hop) =>
+        places.push((hop.record, @table_of(hop.record).references[hop.slot].field))
       :values(set) => {
         for index in [need.waiter, need.giver] {
-          for field in @table_of(index).unique[set] { places.add((index, field)) }
+          for field in @table_of(index).unique[set] { places.push((index, field)) }
         }
       }
       :key => replaced.push(@name(Record { index: need.waiter }))
     }
   }
 
+  // Only a loop that the schedule found can come to a field twice, and that takes a unique set.
+  if @schema.has_sets() { places = Set.of(places).keys() }
   :no_order(places.map(((index, field)) => @member_at(index, field)), replaced)
 }
 

@@ -337,6 +337,15 @@ spec fn Session.names_hops(self, members: [Member], hops: [Hop]) -> Bool {
   }
 }
 
+spec fn Session.are_places_of(self, places: [(Size, Str)], hops: [Hop]) -> Bool {
+  places.size == hops.size and every at, hop in hops {
+    hop.record < @entries.size
+      and places[at].0 == hop.record
+      and @table_of(hop.record).references.get(hop.slot) is some(reference)
+      and places[at].1 == reference.field
+  }
+}
+
 // The clash has these two records, and the fields of the first one's set.
 spec fn Session.names_clash(self, clash: Clash, first: Seat, second: Seat) -> Bool {
   clash.records == (Record { index: first.record }, Record { index: second.record })

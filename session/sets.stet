@@ -10,7 +10,7 @@ type Cell = exact(KeyPart) | float(u64)
 type Numbering = Map<(Size, Size, List<Cell>), Size>
 
 fn Session.uniques(self) -> Uniques {
-  if @schema.tables.all((_, table) => table.unique.is_empty()) { return Uniques {} }
+  if not @schema.has_sets() { return Uniques {} }
   var numbers = Numbering()
   holdings = @entries.map(entry => {
     table = @schema.tables.value_at(entry.table)
