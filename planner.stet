@@ -96,7 +96,7 @@ pub fn plan(
   }
 
   claim if succeeds and replaces_nothing(stored, wanted, keys) and not uniques.hands_over() {
-    is_staged(result)
+    is_phased(result)
   }
 
   // Each refusal is true, and no loop of new records gets through.
@@ -148,7 +148,7 @@ pub fn plan(
     audit_stages(wanted, scheduled)
     scheduled
   } else {
-    in_stages(stored, wanted, has_new_values, keys, new_order, deleted_order)
+    in_phases(stored, wanted, has_new_values, keys, new_order, deleted_order)
   }
 
   if not uniques.holdings.is_empty() { audit_sets(stored, wanted, uniques, steps) }
@@ -164,7 +164,7 @@ pub fn plan(
 }
 
 // The steps of a save in which no unique set holds anything up.
-fn in_stages(
+fn in_phases(
   stored: [Row],
   wanted: [Row],
   has_new_values: [Bool],
@@ -186,7 +186,7 @@ fn in_stages(
     }
   }
 
-  claim if replaces_nothing(stored, wanted, keys) { succeeds and is_staged(result) }
+  claim if replaces_nothing(stored, wanted, keys) { succeeds and is_phased(result) }
   claim if fails {
     fails :no_order(needs) and is_deadlock(stored, wanted, keys, needs)
   }
@@ -264,7 +264,7 @@ spec fn Script.is_valid(self) -> Bool {
     and @rows == replay(@stored, @steps)
     and is_safe(@stored, @steps)
     and keeps_keys_unique(@stored, @keys, @steps)
-    and (not @is_plain() or is_staged(@steps))
+    and (not @is_plain() or is_phased(@steps))
     and (every step in @steps { step.found.is_empty() and step.left is none })
     and (every step in @steps { step.before != step.after or @has_new_values[step.record] })
     and every step in @steps { is_called_for(step, @stored, @wanted, @has_new_values) }
@@ -322,7 +322,7 @@ fn Script.insert(edit self, record: Size, links: Links) {
   proved require has_unique_keys(@rows, @keys)
   proved require every other, row in @rows { row is none or @keys[other] != @keys[record] }
   proved require not @is_plain()
-    or every step in @steps { stage_of(step) == 0 and step.record != record }
+    or every step in @steps { phase_of(step) == 0 and step.record != record }
 
   claim @continues(old self) and has_unique_keys(@rows, @keys)
   claim @rows[record] is not none and @rows == (old @rows).with_item_at(record, @rows[record])
@@ -335,13 +335,13 @@ fn Script.insert_new(edit self, order: Order) {
   proved require @is_valid(), @has_room(), puts_targets_first(order, @wanted, @stored, false)
   proved require not @is_plain() or @steps.is_empty()
   claim @continues(old self) and has_unique_keys(@rows, @keys)
-  claim not @is_plain() or every step in @steps { stage_of(step) == 0 }
+  claim not @is_plain() or every step in @steps { phase_of(step) == 0 }
   claim every record, row in @rows { row is not none or @wanted[record] is none }
 
   for at, record in order.records {
     invariant @continues(old self) and @has_room()
     invariant not @is_plain()
-      or every step in @steps { stage_of(step) == 0 and order.positions[step.record] < at }
+      or every step in @steps { phase_of(step) == 0 and order.positions[step.record] < at }
 
     invariant every other, row in @rows {
       row is not none or @wanted[other] is none or order.positions[other] >= at
@@ -353,11 +353,11 @@ fn Script.insert_new(edit self, order: Order) {
 
 fn Script.update_kept(edit self) {
   proved require @is_valid(), has_unique_keys(@rows, @keys)
-  proved require not @is_plain() or every step in @steps { stage_of(step) == 0 }
+  proved require not @is_plain() or every step in @steps { phase_of(step) == 0 }
   proved require every record, row in @rows { row is not none or @wanted[record] is none }
   claim @continues(old self) and has_unique_keys(@rows, @keys)
   claim not @is_plain()
-    or every step in @steps { stage_of(step) < 2 and @wanted[step.record] is not none }
+    or every step in @steps { phase_of(step) < 2 and @wanted[step.record] is not none }
 
   claim every record, row in @wanted { row is none or @rows[record] == row }
   claim every record, row in @wanted {
@@ -370,7 +370,7 @@ fn Script.update_kept(edit self) {
     invariant @continues(old self) and has_unique_keys(@rows, @keys)
     invariant not @is_plain() or every step in @steps {
       @wanted[step.record] is not none
-        and (stage_of(step) == 0 or (stage_of(step) == 1 and step.record < record))
+        and (phase_of(step) == 0 or (phase_of(step) == 1 and step.record < record))
     }
 
     // The records so far are as they're wanted, except that the deleted ones may still be there.
@@ -393,16 +393,16 @@ fn Script.unlink_deleted(edit self, order: Order) {
   proved require puts_targets_first(order, @stored, @wanted, true)
   proved require every record, row in @wanted { row is none or @rows[record] == row }
   proved require not @is_plain()
-    or every step in @steps { stage_of(step) < 2 and @wanted[step.record] is not none }
+    or every step in @steps { phase_of(step) < 2 and @wanted[step.record] is not none }
 
   claim @continues(old self) and has_unique_keys(@rows, @keys)
-  claim not @is_plain() or every step in @steps { stage_of(step) < 2 }
+  claim not @is_plain() or every step in @steps { phase_of(step) < 2 }
   claim every record in 0..@rows.size { @is_ready(order, record) }
 
   for record in 0..@rows.size {
     invariant @continues(old self) and has_unique_keys(@rows, @keys)
     invariant not @is_plain() or every step in @steps {
-      stage_of(step) < 2 and (@wanted[step.record] is not none or step.record < record)
+      phase_of(step) < 2 and (@wanted[step.record] is not none or step.record < record)
     }
 
     invariant every other in 0..record { @is_ready(order, other) }
@@ -430,13 +430,13 @@ fn Script.delete(edit self, order: Order) {
   proved require @is_valid(), puts_targets_first(order, @stored, @wanted, true)
   proved require every record in 0..@rows.size { @is_ready(order, record) }
   proved require has_unique_keys(@rows, @keys)
-  proved require not @is_plain() or every step in @steps { stage_of(step) < 2 }
+  proved require not @is_plain() or every step in @steps { phase_of(step) < 2 }
   claim @continues(old self) and @rows == @wanted
 
   for at, record in reverse order.records {
     invariant @continues(old self) and has_unique_keys(@rows, @keys)
     invariant not @is_plain()
-      or every step in @steps { stage_of(step) < 2 or @rows[step.record] is none }
+      or every step in @steps { phase_of(step) < 2 or @rows[step.record] is none }
 
     invariant every other in 0..@rows.size {
       @is_ready(order, other) and if order.positions[other] >= at { @rows[other] == @wanted[other] }

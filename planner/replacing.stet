@@ -1,5 +1,5 @@
 // A new record that has a deleted one's key is a replacement, and can't be inserted until that one
-// has gone. That doesn't fit the planner's stages, so these writes are ordered one by one.
+// has gone. That doesn't fit the planner's phases, so these writes are ordered one by one.
 
 part of planner
 

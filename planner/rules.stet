@@ -62,20 +62,21 @@ pub spec fn comes_after_its_targets(start: [Row], done: [Step], step: Step) -> B
     }
 }
 
-pub spec fn stage_of(step: Step) -> Int {
+// The phases of a save are its inserts, its updates and its deletes, which are 0, 1 and 2.
+pub spec fn phase_of(step: Step) -> Int {
   if step.before is none { 0 } else if step.after is not none { 1 } else { 2 }
 }
 
 // Inserts come first, then updates, then deletes, and no record has two of a kind.
-pub spec fn is_staged(steps: [Step]) -> Bool {
+pub spec fn is_phased(steps: [Step]) -> Bool {
   every later in 0..steps.size {
     every earlier in 0..later { may_precede(steps[earlier], steps[later]) }
   }
 }
 
 pub spec fn may_precede(earlier: Step, later: Step) -> Bool {
-  stage_of(earlier) < stage_of(later)
-    or (stage_of(earlier) == stage_of(later) and earlier.record != later.record)
+  phase_of(earlier) < phase_of(later)
+    or (phase_of(earlier) == phase_of(later) and earlier.record != later.record)
 }
 
 // A step touches only a record that has changed, inserts it only if it's new, deletes it only if

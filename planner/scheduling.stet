@@ -25,7 +25,7 @@ fn needs_of(stored: [Row], wanted: [Row], replaced: [Size?], uniques: Uniques) -
   needs
 }
 
-// Whether the planner's stages could break a unique set. They take no notice of who has which
+// Whether the planner's phases could break a unique set. They take no notice of who has which
 // values, and around a replacement they move a record's links apart from its other fields.
 fn must_schedule(stored: [Row], wanted: [Row], keys: [Size], uniques: Uniques) -> Bool {
   proved require stored.size == keys.size, wanted.size == keys.size

@@ -90,7 +90,7 @@ fn Session.steps(self) -> List<Step> fails Refusal {
   claim if succeeds and @uniques() returns sets {
     sets.ends_without_clash()
       and if planner.replaces_nothing(before, after, keys) and not sets.hands_over() {
-        planner.is_staged(result)
+        planner.is_phased(result)
       }
   }
 

@@ -159,7 +159,7 @@ pub fn confirm_writes(model: Model, writes: [Write<Value>]) -> List<Text> {
     return confirm_handing_over(model, writes)
   }
 
-  if replaces { confirm_replacing(model, writes) } else { confirm_staged(model, writes) }
+  if replaces { confirm_replacing(model, writes) } else { confirm_phased(model, writes) }
 }
 
 // A field is only written with its new value, or parked by an update that isn't its record's last.
@@ -224,7 +224,7 @@ fn confirm_replacing(model: Model, writes: [Write<Value>]) -> List<Text> {
   kinds
 }
 
-fn confirm_staged(model: Model, writes: [Write<Value>]) -> List<Text> {
+fn confirm_phased(model: Model, writes: [Write<Value>]) -> List<Text> {
   var kinds = List<Text>()
   expect writes
     .map(write => match write {

@@ -617,8 +617,8 @@ fn World.expect_all_alike(edit self) {
   for at in 0..@model.things.size { expect_alike(edit @model, @session, at) }
 }
 
-// Usually deletes the record that a refusal names and tries again, so that the run can carry on.
-fn World.mend(edit self, refusal: Refusal) {
+// Usually deletes the record that a refusal names and saves again, so that the run can carry on.
+fn World.delete_culprit(edit self, refusal: Refusal) {
   member = match refusal {
     :empty_reference(member) | :dangling_reference(member, _) | :meant_replacement(member) => member
     :new_loop(members) => members[0]
@@ -710,7 +710,7 @@ fn World.save(edit self) {
         _ = @session.plan() catch planned {
           expect "{planned}" == "{refusal}"
           @outcomes.push(confirm(@model, refusal))
-          return @mend(refusal)
+          return @delete_culprit(refusal)
         }
 
         panic("the plan wasn't refused")
