@@ -180,7 +180,8 @@ test "a set's standing is read off a step's links and stages" {
     (needs(2), [:stored, :same], :mixed),
     (needs(1), [:wanted, :same], :mixed),
     (needs(3), [:wanted, :same], :mixed),
-    (needs(2), [:stored, :parked(-1)], :parked),
+    (needs(2), [:stored, :parked(:spare(-1))], :parked),
+    (needs(2), [:stored, :parked(:unchosen)], :mixed),
     (likes(none), [:wanted, :same], :parked),
   ]
 

@@ -30,10 +30,13 @@ pub fn Spares.next(self, last: Int?) -> Int? {
   number
 }
 
-// What a column holds partway through a save. It's the `same` if it has no change to write, and is
-// parked either at a number or at null.
-pub type Stage = same | stored | wanted | parked(Int?)
+// What a column holds partway through a save. It's the `same` if it has no change to write.
+pub type Stage = same | stored | wanted | parked(StandIn)
 pub type Stages = List<Stage>
+
+// What a parked column holds. The schedule tries out writes that it may never make, so a spare
+// number is `unchosen` until its write is made, and no step has that.
+pub type StandIn = null | spare(Int) | unchosen
 
 // Everything is empty if no table has a set.
 pub data Uniques {

@@ -71,11 +71,12 @@ pub fn standing(stored: [Row], wanted: [Row], uniques: Uniques, step: Step, set:
   if was is not none and is_stored { :as_stored } else { :mixed }
 }
 
-// The stage that a step leaves a column at. There's none for a link that was made up.
+// The stage that a step leaves a column at. There's none for a link that was made up, or for a
+// spare number that wasn't chosen.
 fn stage_left(step: Step, was: Row, goal: Row, edits: [Bool], column: Size) -> Stage? {
   links = try step.after
   if links.get(column) is some(link) {
-    if link.target is none and not link.is_required { return :parked(none) }
+    if link.target is none and not link.is_required { return :parked(:null) }
     is_stored = was is some(before) and before.get(column) == link
     is_wanted = goal is some(after) and after.get(column) == link
     if is_stored {
@@ -95,7 +96,10 @@ fn stage_left(step: Step, was: Row, goal: Row, edits: [Bool], column: Size) -> S
     :stored
   }
 
-  if stage is :parked(_) { return stage }
+  if stage is :parked(stand_in) {
+    return if stand_in is :unchosen { none } else { stage }
+  }
+
   if not (try edits.get(plain)) { :same } else if stage is :wanted { :wanted } else { :stored }
 }
 

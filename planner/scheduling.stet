@@ -199,15 +199,14 @@ fn Schedule.frees_a_waiter(self, record: Size, stages: Stages) -> Bool {
   met.any((waiter, count) => count == @tasks[waiter].unmet)
 }
 
-// Gives each newly parked column the next of its spare numbers, if it has them, and writes the
-// record.
+// Chooses the spare numbers that a record is to be parked at, and writes it.
 fn Schedule.write_early(edit self, record: Size, take stages: Stages) fails Obstacle {
   for column, spot in @uniques.layout(record).spots {
-    if spot is some(:spares(spares)) and stages[column] is :parked(none) {
+    if spot is some(:spares(spares)) and stages[column] is :parked(:unchosen) {
       place = (@uniques.tables[record], column)
       number = spares.next(@spares.get(place)) else fail :no_spare(record, column)
       @spares[place] = number
-      stages[column] = :parked(number)
+      stages[column] = :parked(:spare(number))
     }
   }
 

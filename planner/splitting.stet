@@ -81,7 +81,7 @@ fn Schedule.early_insert(self, record: Size) -> Attempt {
 
   var stages = @stages_of(record).map(_ => Stage.wanted)
   for slot, link in @wanted[record] else [] {
-    if not link.is_required and not @has_target(link) { stages[slot] = :parked(none) }
+    if not link.is_required and not @has_target(link) { stages[slot] = :parked(:null) }
   }
 
   @settled(record, stages, may_park: false)
@@ -105,12 +105,12 @@ fn advanced(take stages: Stages, columns: [Size]) -> Stages {
   stages
 }
 
-// Parks the first of some columns that can be parked, if there is one. It gets any spare number
-// when it's written.
+// Parks the first of some columns that can be parked, if there is one.
 fn Schedule.parked(self, record: Size, stages: Stages, columns: [Size]) -> Stages? {
-  column = try columns.first_where(each => @uniques.layout(record).spots[each] is not none)
+  spots = @uniques.layout(record).spots
+  column = try columns.first_where(each => spots[each] is not none)
   var next = copy stages
-  next[column] = :parked(none)
+  next[column] = :parked(if spots[column] is some(:null) { :null } else { :unchosen })
   next
 }
 

@@ -315,6 +315,8 @@ fn Session.value_at(self, index: Size, stages: Stages, field: Str) -> Value? {
   match column.map(at => stages[at]) else Stage.stored {
     :same | :stored => (try entry.stored).values.get(field)
     :wanted => (try entry.wanted).values.get(field)
-    :parked(spare) => spare.map(number => Value.int(number)) else Value.null
+    :parked(:null) => Value.null
+    :parked(:spare(number)) => Value.int(number)
+    :parked(:unchosen) => panic("a spare number is chosen before its step is made")
   }
 }

@@ -95,8 +95,8 @@ spec fn Session.staged_value(self, index: Size, stages: Stages, field: Str) -> V
   entry = try @entries.get(index)
   if @schema.plain_unique[entry.table].find(field) is some(column) and column < stages.size {
     if stages[column] is :wanted { return (try entry.wanted).values.get(field) }
-    if stages[column] is :parked(some(number)) { return :int(number) }
-    if stages[column] is :parked(none) { return :null }
+    if stages[column] is :parked(:spare(number)) { return :int(number) }
+    if stages[column] is :parked(:null) { return :null }
   }
 
   (try entry.stored).values.get(field)
