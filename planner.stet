@@ -4,7 +4,7 @@
 //
 // It has two ways to order a save, and `must_schedule` chooses between them.
 // - Usually the replacements go first (replacing.stet), and then all the other inserts, updates and
-//   deletes. One sort settles each order before anything is written, and that's proved.
+//   deletes (phases.stet). A sort settles each order before anything is written, and that's proved.
 // - If unique sets could hold a write up, what a record can give up early depends on what has been
 //   written so far, so no sort will do. The schedule then searches for an order (scheduling.stet).
 //   That isn't proved, so its answer is audited on every call.
@@ -13,8 +13,8 @@
 // writes would come in another order. So both stay. They share what records need of each other
 // (needs.stet), and the obstacle that a loop of those makes.
 
-part planner/needs, planner/replacing, planner/scheduling, planner/splitting, planner/auditing
-part planner/auditing_sets
+part planner/needs, planner/script, planner/phases, planner/replacing
+part planner/scheduling, planner/splitting, planner/auditing, planner/auditing_sets
 part planner/rules, planner/replacing_rules, planner/set_rules
 
 import graph
@@ -163,57 +163,6 @@ pub fn plan(
   steps
 }
 
-// The steps of a save in which no unique set holds anything up.
-fn in_phases(
-  stored: [Row],
-  wanted: [Row],
-  has_new_values: [Bool],
-  keys: [Size],
-  new_order: Order,
-  deleted_order: Order,
-) -> List<Step> fails Obstacle {
-  proved require have_same_slots(stored, wanted), is_sound(stored), is_sound(wanted)
-  proved require has_new_values.size == stored.size, keys.size == stored.size
-  proved require puts_targets_first(new_order, wanted, stored, false)
-  proved require puts_targets_first(deleted_order, stored, wanted, true)
-  claim if succeeds { is_safe(stored, result) and replay(stored, result) == wanted }
-  claim if succeeds { keeps_keys_unique(stored, keys, result) }
-  claim if succeeds { completes_changes(stored, wanted, has_new_values, result) }
-  claim if succeeds { clears_stages(wanted, result) }
-  claim if succeeds {
-    every step in result {
-      is_called_for(step, stored, wanted, has_new_values) and is_of_use(step, has_new_values)
-    }
-  }
-
-  claim if replaces_nothing(stored, wanted, keys) { succeeds and is_phased(result) }
-  claim if fails {
-    fails :no_order(needs) and is_deadlock(stored, wanted, keys, needs)
-  }
-
-  var script = Script { stored, wanted, has_new_values, keys, rows: copy stored }
-  script.insert_replacements()
-  script.insert_new(new_order)
-  script.update_kept()
-  script.unlink_deleted(deleted_order)
-  script.delete(deleted_order)
-  prove every record in 0..stored.size {
-    wanted[record] == stored[record]
-      or any step in script.steps { step.record == record and step.after == wanted[record] }
-  } by {
-    only_steps_change_rows(stored, script.steps, record)
-  }
-
-  prove every at, step in script.steps {
-    stages_after(script.steps[..at], step.record).is_empty()
-  } by {
-    only_early_steps_leave_stages(script.steps[..at])
-  }
-
-  proof only_early_steps_leave_stages(script.steps)
-  script.steps
-}
-
 // Finds a link that leads to a missing record, or is required and has no target.
 fn find_broken_link(rows: [Row]) -> Hop? {
   claim if result is some(hop) { is_broken(rows, hop) } else { is_sound(rows) }
@@ -239,219 +188,5 @@ fn find_broken_link(rows: [Row]) -> Hop? {
 fn only_in(rows: [Row], others: [Row]) -> List<Links> {
   List.filled_by(rows.size, record => {
     if rows[record] is some(links) and others[record] is none { links } else { Links() }
-  })
-}
-
-// The steps so far, and the database as they leave it in `rows`.
-type Script {
-  stored: [Row],
-  wanted: [Row],
-  has_new_values: [Bool],
-  keys: [Size],
-  rows: List<Row>,
-  steps: List<Step> = [],
-}
-
-spec fn Script.is_valid(self) -> Bool {
-  have_same_slots(@stored, @wanted)
-    and @has_new_values.size == @stored.size
-    and @keys.size == @stored.size
-    and @rows.size == @stored.size
-    and is_sound(@stored)
-    and is_sound(@wanted)
-    and is_sound(@rows)
-    and (every record in 0..@rows.size { @is_under_way(record) })
-    and @rows == replay(@stored, @steps)
-    and is_safe(@stored, @steps)
-    and keeps_keys_unique(@stored, @keys, @steps)
-    and (not @is_plain() or is_phased(@steps))
-    and (every step in @steps { step.found.is_empty() and step.left is none })
-    and (every step in @steps { step.before != step.after or @has_new_values[step.record] })
-    and every step in @steps { is_called_for(step, @stored, @wanted, @has_new_values) }
-}
-
-spec fn Script.is_plain(self) -> Bool { replaces_nothing(@stored, @wanted, @keys) }
-
-// A record is somewhere on the way from how it's stored to how it's wanted.
-spec fn Script.is_under_way(self, record: Int) -> Bool {
-  if @stored[record] == @wanted[record] { return @rows[record] == @stored[record] }
-  links = @rows[record] else return @stored[record] is none or @wanted[record] is none
-  is_between(@stored[record], @wanted[record], links)
-}
-
-spec fn Script.continues(self, earlier: Script) -> Bool {
-  @is_valid()
-    and @stored == earlier.stored
-    and @wanted == earlier.wanted
-    and @has_new_values == earlier.has_new_values
-    and @keys == earlier.keys
-    and earlier.steps.is_prefix_of(@steps)
-}
-
-// No two rows share a key, and nor will they once any more of the wanted records are inserted.
-spec fn Script.has_room(self) -> Bool {
-  has_unique_keys(@rows, @keys)
-    and has_unique_keys(@wanted, @keys)
-    and every record in 0..@rows.size {
-      every other in 0..@rows.size {
-        @rows[other] is none or not replaces(@stored, @wanted, @keys, record, other)
-      }
-    }
-}
-
-fn Script.write(edit self, record: Size, take after: Row) {
-  proved require @is_valid(), record < @rows.size
-  proved require can_refer(@rows, after), is_sound(@rows.with_item_at(record, after))
-  proved require has_unique_keys(@rows.with_item_at(record, after), @keys)
-  proved require @stored[record] != @wanted[record] or after == @wanted[record]
-  proved require @rows[record] != after or @has_new_values[record]
-  spec step = Step { record, before: (old @rows)[record], after: old after }
-  proved require is_called_for(step, @stored, @wanted, @has_new_values)
-  proved require not @is_plain() or every earlier in @steps { may_precede(earlier, step) }
-  claim @continues(old self) and @rows == (old @rows).with_item_at(record, old after)
-  claim @steps == old @steps + [step]
-
-  before = replace(edit @rows[record], after)
-  @steps.push(Step { record, before, after })
-}
-
-// A link to a record that isn't there yet is left empty, for `update_kept` to fill.
-fn Script.insert(edit self, record: Size, links: Links) {
-  proved require @is_valid(), record < @rows.size, @wanted[record] == links, @rows[record] is none
-  proved require every link in links { not link.is_required or holds(@rows, link) }
-  proved require has_unique_keys(@rows, @keys)
-  proved require every other, row in @rows { row is none or @keys[other] != @keys[record] }
-  proved require not @is_plain()
-    or every step in @steps { phase_of(step) == 0 and step.record != record }
-
-  claim @continues(old self) and has_unique_keys(@rows, @keys)
-  claim @rows[record] is not none and @rows == (old @rows).with_item_at(record, @rows[record])
-  claim @steps == old @steps + [Step { record, before: none, after: @rows[record] }]
-
-  @write(record, emptied(links, target => @rows[target] is none))
-}
-
-fn Script.insert_new(edit self, order: Order) {
-  proved require @is_valid(), @has_room(), puts_targets_first(order, @wanted, @stored, false)
-  proved require not @is_plain() or @steps.is_empty()
-  claim @continues(old self) and has_unique_keys(@rows, @keys)
-  claim not @is_plain() or every step in @steps { phase_of(step) == 0 }
-  claim every record, row in @rows { row is not none or @wanted[record] is none }
-
-  for at, record in order.records {
-    invariant @continues(old self) and @has_room()
-    invariant not @is_plain()
-      or every step in @steps { phase_of(step) == 0 and order.positions[step.record] < at }
-
-    invariant every other, row in @rows {
-      row is not none or @wanted[other] is none or order.positions[other] >= at
-    }
-
-    if @wanted[record] is some(links) and @rows[record] is none { @insert(record, links) }
-  }
-}
-
-fn Script.update_kept(edit self) {
-  proved require @is_valid(), has_unique_keys(@rows, @keys)
-  proved require not @is_plain() or every step in @steps { phase_of(step) == 0 }
-  proved require every record, row in @rows { row is not none or @wanted[record] is none }
-  claim @continues(old self) and has_unique_keys(@rows, @keys)
-  claim not @is_plain()
-    or every step in @steps { phase_of(step) < 2 and @wanted[step.record] is not none }
-
-  claim every record, row in @wanted { row is none or @rows[record] == row }
-  claim every record, row in @wanted {
-    if row is not none and @has_new_values[record] and @stored[record] == row {
-      any step in @steps { step.record == record and step.after == row }
-    }
-  }
-
-  for record in 0..@rows.size {
-    invariant @continues(old self) and has_unique_keys(@rows, @keys)
-    invariant not @is_plain() or every step in @steps {
-      @wanted[step.record] is not none
-        and (phase_of(step) == 0 or (phase_of(step) == 1 and step.record < record))
-    }
-
-    // The records so far are as they're wanted, except that the deleted ones may still be there.
-    invariant every other, row in @rows {
-      row
-        == if other < record { @wanted[other] else (old @rows)[other] } else { (old @rows)[other] }
-    }
-
-    // New values go with the update that completes a record's links, which may have been made
-    // already.
-    row = @wanted[record]
-    needs_values = @has_new_values[record] and @stored[record] == row
-    if row is not none and (@rows[record] != row or needs_values) { @write(record, row) }
-  }
-}
-
-// Empties the links whose targets will be deleted before the records that hold them.
-fn Script.unlink_deleted(edit self, order: Order) {
-  proved require @is_valid(), has_unique_keys(@rows, @keys)
-  proved require puts_targets_first(order, @stored, @wanted, true)
-  proved require every record, row in @wanted { row is none or @rows[record] == row }
-  proved require not @is_plain()
-    or every step in @steps { phase_of(step) < 2 and @wanted[step.record] is not none }
-
-  claim @continues(old self) and has_unique_keys(@rows, @keys)
-  claim not @is_plain() or every step in @steps { phase_of(step) < 2 }
-  claim every record in 0..@rows.size { @is_ready(order, record) }
-
-  for record in 0..@rows.size {
-    invariant @continues(old self) and has_unique_keys(@rows, @keys)
-    invariant not @is_plain() or every step in @steps {
-      phase_of(step) < 2 and (@wanted[step.record] is not none or step.record < record)
-    }
-
-    invariant every other in 0..record { @is_ready(order, other) }
-    invariant every other in record..@rows.size { @rows[other] == (old @rows)[other] }
-
-    if @wanted[record] is none and @rows[record] is some(links) {
-      unlinked = emptied(links, target => order.positions[target] > order.positions[record])
-      if unlinked != links { @write(record, unlinked) }
-    }
-  }
-}
-
-// Whether a record is as it's wanted, or else refers to nothing that's deleted before it is.
-spec fn Script.is_ready(self, order: Order, record: Int) -> Bool {
-  links = @rows[record] else return @wanted[record] is none
-  if @wanted[record] is not none { return @rows[record] == @wanted[record] }
-  @stored[record] is not none and every link in links {
-    if link.target is some(target) {
-      target < order.positions.size and order.positions[target] <= order.positions[record]
-    }
-  }
-}
-
-fn Script.delete(edit self, order: Order) {
-  proved require @is_valid(), puts_targets_first(order, @stored, @wanted, true)
-  proved require every record in 0..@rows.size { @is_ready(order, record) }
-  proved require has_unique_keys(@rows, @keys)
-  proved require not @is_plain() or every step in @steps { phase_of(step) < 2 }
-  claim @continues(old self) and @rows == @wanted
-
-  for at, record in reverse order.records {
-    invariant @continues(old self) and has_unique_keys(@rows, @keys)
-    invariant not @is_plain()
-      or every step in @steps { phase_of(step) < 2 or @rows[step.record] is none }
-
-    invariant every other in 0..@rows.size {
-      @is_ready(order, other) and if order.positions[other] >= at { @rows[other] == @wanted[other] }
-    }
-
-    if @wanted[record] is none and @rows[record] is not none { @write(record, none) }
-  }
-}
-
-fn emptied(links: Links, should_empty: fn(Size) -> Bool) -> Links {
-  links.map(link => {
-    if link.target is some(target) and should_empty(target) {
-      Link { ..link, target: none }
-    } else {
-      link
-    }
   })
 }
