@@ -3,13 +3,13 @@
 
 part session/keys, session/twins, session/loading
 part session/creating, session/editing, session/changes, session/replacements
-part session/planning, session/sets, session/saving
+part session/planning, session/sets, session/refusals, session/writes, session/saving
 part session/rules, session/write_rules
 
 import ./history { History }
 import ./key_index { Key, KeyIndex, KeyPart }
 import ./ordering { Hop, Link, Links }
-import ./planner { Need, Step }
+import ./planner { Need, Obstacle, Step }
 import ./schema { Schema, Table }
 import ./uniques { Holding, Layout, Seat, Spares, Spot, Stage, Stages, Uniques }
 import ./value { Field, Value }

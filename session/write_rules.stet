@@ -1,4 +1,4 @@
-// What a write has to say, for the claims in planning.stet and saving.stet. None of this is
+// What a write has to say, for the claims in writes.stet and saving.stet. None of this is
 // compiled.
 
 part of session
