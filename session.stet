@@ -4,7 +4,8 @@
 part session/keys, session/twins, session/loading
 part session/creating, session/editing, session/changes, session/replacements
 part session/planning, session/sets, session/refusals, session/writes, session/saving
-part session/rules, session/write_rules
+part session/entry_rules, session/load_rules, session/edit_rules
+part session/plan_rules, session/write_rules, session/save_rules
 
 import ./history { History }
 import ./key_index { Key, KeyIndex, KeyPart }

@@ -6,6 +6,9 @@ part of session
 // Has a new record take a reserved entry.
 fn Session.add_record(edit self, index: Size, take image: Image) {
   proved require @can_add(index, image)
+  spec added = Entry { ..(old @entries)[index], wanted: old image, state: :editable }
+  claim identical(@schema, old @schema)
+  claim identical(@entries, (old @entries).with_item_at(index, added))
 
   edit entry = @entries[index]
   entry.wanted = image

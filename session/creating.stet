@@ -59,7 +59,8 @@ fn Session.new_image(edit self, table: Size, fields: [Field], links: [(Text, Rec
 fn Session.entry_for_new(edit self, table: Size, fields: [Field], edit image: Image) -> Size
     fails Rejected {
   proved require table < @schema.tables.size, has_links_of(@schema.tables.value_at(table), image)
-  claim if succeeds { @can_add(result, image) } else { @only_reserves(old self) }
+  claim if succeeds { @can_add(result, image) }
+  claim @only_reserves(old self) or (succeeds and @passes_over(old self, result))
 
   if needs_generated_key(@schema.tables.value_at(table), fields) {
     index = @entries.size
