@@ -1,6 +1,7 @@
 import unitofwork { Rejected }
 
-import ./shop { load_customer, load_order, planned, shop }
+import ./support/common { planned }
+import ./support/shop { load_customer, load_order, shop }
 
 test "a record is changed only while it differs from what was loaded" {
   var session = shop()

@@ -1,7 +1,8 @@
 import unitofwork { Rejected }
 
-import ./forum { create_user, forum }
-import ./shop { load_customer, load_order, planned, shop }
+import ./support/common { planned }
+import ./support/forum { create_user, forum }
+import ./support/shop { load_customer, load_order, shop }
 
 test "a loaded record can be found and read" {
   var session = shop()

@@ -4,8 +4,8 @@ import random
 import unitofwork { Field, Record, Reference, Rejected, Schema, Session, Table, Value }
 
 import ./database { key_names }
-import ./forum { forum }
-import ./shop { planned, refusal }
+import ./support/common { planned, refusal }
+import ./support/forum { forum }
 
 fn load_customer(edit session: Session, id: Value) -> Record fails Rejected {
   session.load("customer", [("id", id), ("email", :null)])

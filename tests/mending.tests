@@ -2,8 +2,8 @@
 
 import unitofwork { Field, Record, Rejected, Session }
 
-import ./forum { create_user, forum, load_user }
-import ./shop { planned, refusal }
+import ./support/common { planned, refusal }
+import ./support/forum { create_user, forum, load_user }
 
 const tag_key: List<Field> = [("user", :text("ann")), ("word", :text("x"))]
 

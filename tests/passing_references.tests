@@ -3,8 +3,8 @@
 import random
 import unitofwork { Record, Reference, Rejected, Schema, Session, Table }
 
-import ./forum { create_user, forum, load_user }
-import ./shop { planned, refusal }
+import ./support/common { planned, refusal }
+import ./support/forum { create_user, forum, load_user }
 
 fn create_badge(edit session: Session, user: Str = "bo") -> Record {
   session.create("badge", [("profile", :text(user))])

@@ -1,7 +1,8 @@
 import unitofwork { Member, Value }
 
-import ./forum { forum }
-import ./shop { load_customer, load_order, planned, refusal, shop }
+import ./support/common { planned, refusal }
+import ./support/forum { forum }
+import ./support/shop { load_customer, load_order, shop }
 
 test "only net changes are written" {
   var session = shop()

@@ -2,7 +2,7 @@
 
 import random
 import unitofwork {
-  BadGeneratedKey, KeyFault, Field, Parking, Reason, Record, Rejected, Reference, Refusal, Schema,
+  BadGeneratedKey, Field, KeyFault, Parking, Reason, Record, Reference, Refusal, Rejected, Schema,
   Session, Table, Value, Write,
 }
 
@@ -11,6 +11,7 @@ import ./judge {
   bind, columns, confirm, confirm_plan, confirm_writes, expect_alike, position_of, record_of,
 }
 import ./model { Datum, Fields, Model, reference_at }
+import ./support/common { Down }
 
 // Two tables that are full of loops, of both required and optional references.
 fn tangle() -> List<Table> {
@@ -639,8 +640,6 @@ fn World.delete_culprit(edit self, refusal: Refusal) {
   @delete(at)
   @save()
 }
-
-data Down {}
 
 // One try at saving, which works on copies so that it can be rolled back.
 type Transaction {

@@ -4,8 +4,8 @@ import unitofwork {
   BadGeneratedKey, Field, Record, Reference, Rejected, Schema, Session, Table, Value,
 }
 
-import ./forum { create_user, forum, load_user }
-import ./shop { planned, refusal }
+import ./support/common { Log, fail_to_save, planned, refusal }
+import ./support/forum { create_user, forum, load_user }
 
 // A session that has loaded the users 'ann' and 'bo'.
 fn office() -> Session {
@@ -252,27 +252,15 @@ test "a replacement that has no order is refused in the same words when lines sw
   ]
 }
 
-data Down {}
-
 test "a generated key may be one that the same save has freed" {
   var session = office()
   first = load_document(edit session, 1, "ann")
   session.delete(first)
   second = session.create("document", [], links: [("owner", replace_user(edit session, "ann"))])
-  var writes = List<Text>()
-  expect session.save(write => {
-    if writes.size == 2 { fail Down {} }
-    writes.push("{write}")
-    none
-  }) fails Down {}
-
-  writes.clear()
-  session = session.save(write => {
-    writes.push("{write}")
-    Value.int(1)
-  })
-
-  expect writes == [
+  fail_to_save(session, after_writes: 2)
+  var log = Log { next_key: 1 }
+  session = log.save(session)
+  expect log.writes == [
     "delete document (id = 1)",
     "delete user (login = 'ann')",
     "insert user (login = 'ann')",

@@ -2,7 +2,7 @@
 
 import unitofwork { Parking, Record, Reference, Rejected, Schema, Session, Table, Value }
 
-import ./shop { planned, refusal }
+import ./support/common { Log, fail_to_save, planned, refusal, row }
 
 // A session that has loaded two customers, and the first one's order and its two lines.
 fn store() -> Session {
@@ -34,10 +34,6 @@ fn store() -> Session {
 
 fn load_customer(edit session: Session, id: Int, email: Str) -> Record {
   session.load("customer", [("id", :int(id)), ("email", :text(email))])
-}
-
-fn row(session: Session, table: Str, id: Int) -> Record {
-  session.find(table, [:int(id)]) else panic("{table} {id} is loaded")
 }
 
 test "a changed record gets back its values and references, and the others keep their edits" {
@@ -136,27 +132,15 @@ test "what has been saved isn't undone" {
   expect planned(session) == []
 }
 
-data Down {}
-
 test "a delete can still be reverted after a save that failed" {
-  var session = store(), writes = List<Text>()
+  var session = store(), log = Log {}
   line = row(session, "line", 2)
   session.set(row(session, "customer", 2), "email", :text("bo@y"))
   session.delete(line)
-  expect session.save(write => {
-    if writes.size == 1 { fail Down {} }
-    writes.push("{write}")
-    none
-  }) fails Down {}
-
-  writes.clear()
+  fail_to_save(session, after_writes: 1)
   session.revert(line)
-  _ = session.save(write => {
-    writes.push("{write}")
-    none
-  })
-
-  expect writes == ["update customer (id = 2) set email = 'bo@y'"]
+  _ = log.save(session)
+  expect log.writes == ["update customer (id = 2) set email = 'bo@y'"]
 }
 
 test "reverting does nothing to a record that has no changes, or is known only by its key" {

@@ -1,16 +1,7 @@
-import unitofwork { BadGeneratedKey, Rejected, Session, Value, Write }
+import unitofwork { BadGeneratedKey, Rejected, Session, Value }
 
-import ./shop { load_customer, planned, shop }
-
-// Notes each write, and generates keys from 100 up.
-type Log { lines: List<Text> = [], next_key: Int = 100 }
-
-fn Log.perform(edit self, write: Write<Value>) -> Value? {
-  @lines.push("{write}")
-  if write is not :insert(_) { return none }
-  @next_key += 1
-  :int(@next_key - 1)
-}
+import ./support/common { Log, fail_to_save, planned }
+import ./support/shop { load_customer, shop }
 
 fn with_a_loop() -> Session {
   var session = shop()
@@ -24,8 +15,8 @@ fn with_a_loop() -> Session {
 
 test "generated keys go into the later writes, and into the saved session" {
   var log = Log {}
-  saved = with_a_loop().save(write => log.perform(write))
-  expect log.lines == [
+  saved = log.save(with_a_loop())
+  expect log.writes == [
     "insert customer (last_order = null) -> id",
     "insert order (customer = 100) -> id",
     "insert product (code = 'tea')",
@@ -41,7 +32,7 @@ test "generated keys go into the later writes, and into the saved session" {
 test "a saved session carries on with the same records" {
   var session = shop(), log = Log {}
   ann = session.create("customer", [("name", :text("Ann"))])
-  session = session.save(write => log.perform(write))
+  session = log.save(session)
   expect load_customer(edit session, 100, "Ann") == ann
   session.set(ann, "name", :text("Anne"))
   expect planned(session) == ["update customer (id = 100) set name = 'Anne'"]
@@ -60,26 +51,17 @@ test "a refused session hands out no write at all" {
   var session = with_a_loop(), log = Log {}
   ring = session.create("ring", [])
   session.link(ring, "next", ring)
-  expect session.save(write => log.perform(write)) fails :new_loop([_])
-  expect log.lines == []
+  expect log.save(session) fails :new_loop([_])
+  expect log.writes == []
 }
-
-data Down {}
 
 test "a write's failure stops the save, which can be tried again from the start" {
   session = with_a_loop()
-  limit = each(0..5)
-  var log = Log {}
-  expect session.save(write => if log.lines.size == limit {
-    fail Down {}
-  } else {
-    log.perform(write)
-  }) fails Down {}
-
+  fail_to_save(session, after_writes: each(0..5))
   var retry = Log { next_key: 200 }
-  _ = session.save(write => retry.perform(write))
-  expect retry.lines.size == 5
-    and retry.lines[4] == "update customer (id = 200) set last_order = 201"
+  _ = retry.save(session)
+  expect retry.writes.size == 5
+    and retry.writes[4] == "update customer (id = 200) set last_order = 201"
 }
 
 test "a generated key has to be reported, and has to be a new key" {

@@ -3,8 +3,8 @@
 import random
 import unitofwork { Parking, Record, Schema, Session, Table, Value }
 
-import ./forum { forum }
-import ./shop { planned }
+import ./support/common { planned }
+import ./support/forum { forum }
 
 fn load_line(edit session: Session, id: Int, pos: Value) -> Record {
   session.load("line", [("id", :int(id)), ("order", :int(1)), ("pos", pos)])

@@ -3,8 +3,8 @@
 import random
 import unitofwork { BadSchema, Field, Reference, Rejected, Schema, Session, Table, Value }
 
-import ./forum { forum }
-import ./shop { planned }
+import ./support/common { planned }
+import ./support/forum { forum }
 
 test "a key, a reference or a unique field is rejected in another case, and other names aren't" {
   var session = forum()

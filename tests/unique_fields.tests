@@ -2,7 +2,7 @@
 
 import unitofwork { Parking, Record, Reference, Rejected, Schema, Session, Table, Value }
 
-import ./shop { planned, refusal }
+import ./support/common { Log, fail_to_save, planned, refusal, row }
 
 // A session that has loaded two customers, and the first one's profile, order and three lines.
 fn store(can_park_email: Bool = false) -> Session {
@@ -39,10 +39,6 @@ fn load_customer(edit session: Session, id: Int, email: Str) -> Record {
 
 fn load_line(edit session: Session, id: Int, order: Int, pos: Int) -> Record {
   session.load("line", [("id", :int(id)), ("order", :int(order)), ("pos", :int(pos))])
-}
-
-fn row(session: Session, table: Str, id: Int) -> Record {
-  session.find(table, [:int(id)]) else panic("{table} {id} is loaded")
 }
 
 fn set_email(edit session: Session, id: Int, email: Str) {
@@ -217,26 +213,14 @@ test "and so is a loop that runs through such values and required references" {
     == "unique fields leave no order for the writes: new customer {ann} (email), customer 1 (email), profile 1 (customer)"
 }
 
-data Down {}
-
 test "a swap parks one line, and a save that fails does so again" {
   var session = store()
   move_line(edit session, 1, 2)
   move_line(edit session, 2, 1)
-  var writes = List<Text>()
-  expect session.save(write => {
-    if writes.size == 1 { fail Down {} }
-    writes.push("{write}")
-    none
-  }) fails Down {}
-
-  writes.clear()
-  saved = session.save(write => {
-    writes.push("{write}")
-    none
-  })
-
-  expect writes == [
+  fail_to_save(session, after_writes: 1)
+  var log = Log {}
+  saved = log.save(session)
+  expect log.writes == [
     "update line (id = 1) set pos = -1",
     "update line (id = 2) set pos = 1",
     "update line (id = 1) set pos = 2",
@@ -289,11 +273,7 @@ test "a deleted record is parked until its referrers have moved to the one that 
     "delete customer (id = 1)",
   ]
 
-  var written = List<Text>()
-  _ = session.save(write => {
-    written.push("{write}")
-    Value.int(9)
-  })
-
-  expect written == planned(session).map(write => write.replace("{ann}", "9"))
+  var log = Log { next_key: 9 }
+  _ = log.save(session)
+  expect log.writes == planned(session).map(write => write.replace("{ann}", "9"))
 }

@@ -2,7 +2,7 @@
 
 import unitofwork { Parking, Record, Reference, Schema, Session, Table, Value }
 
-import ./shop { planned, refusal }
+import ./support/common { planned, refusal }
 
 // A session that has loaded the users 1, 2 and 3.
 fn office(unique: List<List<Text>>, parking: List<Parking> = []) -> Session {

@@ -1,4 +1,4 @@
-// The schema that the other tests share.
+// A schema with every kind of key, loops of references, and no unique sets.
 
 import unitofwork { Record, Reference, Rejected, Schema, Session, Table }
 
@@ -41,11 +41,4 @@ pub fn load_customer(edit session: Session, id: Int, name: Str) -> Record fails 
 
 pub fn load_order(edit session: Session, id: Int, customer: Int) -> Record fails Rejected {
   session.load("order", [("id", :int(id)), ("customer", :int(customer))])
-}
-
-pub fn planned(session: Session) -> List<Text> { session.plan().map(write => "{write}") }
-
-pub fn refusal(session: Session) -> Text {
-  _ = session.plan() catch e { return "{e}" }
-  "accepted"
 }
