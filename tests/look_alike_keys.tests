@@ -6,35 +6,32 @@ import unitofwork { Field, Record, Reference, Rejected, Schema, Session, Table, 
 import ./database { key_names }
 import ./support/common { planned, refusal }
 import ./support/forum { forum }
+import ./support/store { load_customer }
 
-fn load_customer(edit session: Session, id: Value) -> Record fails Rejected {
-  session.load("customer", [("id", id), ("email", :null)])
-}
-
-fn load_order(edit session: Session, customer: Value) -> Record fails Rejected {
+fn load_order_for(edit session: Session, customer: Value) -> Record fails Rejected {
   session.load("order", [("id", :int(2)), ("customer", customer)])
 }
 
 test "a reference can't be loaded as text if its target's key is that number" {
   var session = forum()
-  customer = load_customer(edit session, :int(7))
-  expect load_order(edit session, :text("7")) fails Rejected(e)
+  customer = load_customer(edit session, 7, "ann@x")
+  expect load_order_for(edit session, :text("7")) fails Rejected(e)
     and e.subject == "order.customer ('7' and 7)"
   expect session.find("order", [:int(2)]) is none
   expect session.assume_stored("customer", [:text("7")]) fails Rejected(e)
     and e.subject == "customer.id ('7' and 7)"
 
   session.delete(customer)
-  expect load_order(edit session, :text("7")) fails Rejected { reason: :number_and_text, .. }
-  _ = load_order(edit session, :int(7))
+  expect load_order_for(edit session, :text("7")) fails Rejected { reason: :number_and_text, .. }
+  _ = load_order_for(edit session, :int(7))
   expect refusal(session)
     == "order 2 refers by customer to customer 7, which is deleted or isn't in the session"
 }
 
 test "nor the number after the text, though other look-alikes pass" {
   var session = forum()
-  _ = load_order(edit session, :text("7"))
-  expect load_customer(edit session, :int(7)) fails Rejected(e)
+  _ = load_order_for(edit session, :text("7"))
+  expect load_customer(edit session, 7, "ann@x") fails Rejected(e)
     and e.subject == "customer.id (7 and '7')"
   expect session.assume_stored("customer", [:int(8)])
     != session.assume_stored("customer", [:text("08")])
@@ -42,7 +39,7 @@ test "nor the number after the text, though other look-alikes pass" {
 
 test "a reference can be set to a number's text, which then means another record" {
   var session = forum()
-  _ = load_customer(edit session, :int(7))
+  _ = load_customer(edit session, 7, "ann@x")
   order = session.load("order", [("id", :int(1)), ("customer", :null)])
   session.set(order, "customer", :text("7"))
   expect refusal(session)
@@ -171,21 +168,21 @@ test "a key counts as stored from when its insert is saved until its delete is" 
   (id, twin) = each((Value.int(7), Value.text("7")), (Value.text("7"), Value.int(7)))
   customer = session.create("customer", if each(false, true) { [("id", id)] } else { [] })
   var unsaved = copy session
-  expect unsaved.status(load_order(edit unsaved, twin)) == :unchanged
+  expect unsaved.status(load_order_for(edit unsaved, twin)) == :unchanged
 
   session = session.save(_ => id)
-  expect load_order(edit session, twin) fails Rejected { reason: :number_and_text, .. }
+  expect load_order_for(edit session, twin) fails Rejected { reason: :number_and_text, .. }
   session.delete(customer)
   session = session.save(_ => none)
-  expect session.status(load_order(edit session, twin)) == :unchanged
+  expect session.status(load_order_for(edit session, twin)) == :unchanged
 }
 
 test "if a save has stored both, neither can be loaded, and other keys still can" {
   var session = forum()
-  _ = load_customer(edit session, :int(7))
+  _ = load_customer(edit session, 7, "ann@x")
   _ = session.create("customer", [("id", :text("7"))])
   session = session.save(_ => none)
-  expect load_order(edit session, each(:int(7), :text("7"))) fails Rejected(e)
+  expect load_order_for(edit session, each(:int(7), :text("7"))) fails Rejected(e)
     and e.reason == :number_and_text
-  expect session.status(load_order(edit session, :int(8))) == :unchanged
+  expect session.status(load_order_for(edit session, :int(8))) == :unchanged
 }

@@ -1,54 +1,11 @@
 // A Record stands for one record for good, whatever takes its key later.
 
-import unitofwork {
-  BadGeneratedKey, Field, Record, Reference, Rejected, Schema, Session, Table, Value,
-}
+import unitofwork { BadGeneratedKey, Field, Rejected, Value }
 
 import ./support/common { Log, fail_to_save, planned, refusal }
 import ./support/forum { create_user, forum, load_user }
-
-// A session that has loaded the users 'ann' and 'bo'.
-fn office() -> Session {
-  var session = Session(Schema([
-    Table { name: "user", key: :supplied(["login"]) },
-    Table {
-      name: "document",
-      key: :generated("id"),
-      references: [Reference.required("owner", "user"), Reference.optional("reviewer", "user")],
-    },
-    Table {
-      name: "tag",
-      key: :supplied(["user", "word"]),
-      references: [Reference.required("user", "user")],
-    },
-  ]))
-
-  _ = load_ann(edit session)
-  _ = session.load("user", [("login", :text("bo"))])
-  session
-}
-
-fn load_ann(edit session: Session) -> Record {
-  session.load("user", [
-    ("login", :text("ann")),
-    ("name", :text("Ann")),
-    ("state", :text("locked")),
-  ])
-}
-
-fn load_document(edit session: Session, id: Int, owner: Str) -> Record {
-  session.load("document", [("id", :int(id)), ("owner", :text(owner)), ("reviewer", :null)])
-}
-
-fn user(session: Session, login: Str) -> Record {
-  session.find("user", [:text(login)]) else panic("{login} is a user")
-}
-
-// Deletes a user, and creates one with the same login.
-fn replace_user(edit session: Session, login: Str) -> Record {
-  session.delete(user(session, login))
-  session.create("user", [("login", :text(login))])
-}
+import ./support/office { load_ann, load_document, office, replace_user, user }
+import ./support/store { load_line }
 
 test "a deleted record doesn't come back when the database gives its key to another" {
   var session = office()
@@ -236,8 +193,7 @@ test "a replacement that has no order is refused in the same words when lines sw
   expect refusal(session) == refused
 
   for id in 1..=2 {
-    line = session.load("line", [("id", :int(id)), ("order", :int(1)), ("pos", :int(id))])
-    session.set(line, "pos", :int(3 - id))
+    session.set(load_line(edit session, id, pos: :int(id)), "pos", :int(3 - id))
   }
 
   expect refusal(session) == refused

@@ -1,40 +1,9 @@
 // Dropping one record's pending changes.
 
-import unitofwork { Parking, Record, Reference, Rejected, Schema, Session, Table, Value }
+import unitofwork { Rejected, Value }
 
 import ./support/common { Log, fail_to_save, planned, refusal, row }
-
-// A session that has loaded two customers, and the first one's order and its two lines.
-fn store() -> Session {
-  var session = Session(Schema([
-    Table { name: "customer", key: :generated("id"), unique: [["email"]] },
-    Table {
-      name: "order",
-      key: :generated("id"),
-      references: [Reference.required("customer", "customer")],
-    },
-    Table {
-      name: "line",
-      key: :generated("id"),
-      references: [Reference.required("order", "order")],
-      unique: [["order", "pos"]],
-      parking: [Parking.at_spares("pos", from: -1)],
-    },
-  ]))
-
-  _ = load_customer(edit session, 1, "ann@x")
-  _ = load_customer(edit session, 2, "bo@x")
-  _ = session.load("order", [("id", :int(1)), ("customer", :int(1))])
-  for id in 1..=2 {
-    _ = session.load("line", [("id", :int(id)), ("order", :int(1)), ("pos", :int(id))])
-  }
-
-  session
-}
-
-fn load_customer(edit session: Session, id: Int, email: Str) -> Record {
-  session.load("customer", [("id", :int(id)), ("email", :text(email))])
-}
+import ./support/store { load_customer, store }
 
 test "a changed record gets back its values and references, and the others keep their edits" {
   var session = store()

@@ -1,14 +1,11 @@
 // A database compares 1 and 1.0 as numbers, so a spare number has to avoid both.
 
 import random
-import unitofwork { Parking, Record, Schema, Session, Table, Value }
+import unitofwork { Parking, Schema, Session, Table, Value }
 
 import ./support/common { planned }
 import ./support/forum { forum }
-
-fn load_line(edit session: Session, id: Int, pos: Value) -> Record {
-  session.load("line", [("id", :int(id)), ("order", :int(1)), ("pos", pos)])
-}
+import ./support/store { load_line }
 
 test "a line isn't parked at a number that another has as a float" {
   var session = forum()

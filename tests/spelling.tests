@@ -5,6 +5,7 @@ import unitofwork { BadSchema, Field, Reference, Rejected, Schema, Session, Tabl
 
 import ./support/common { planned }
 import ./support/forum { forum }
+import ./support/store { load_customer }
 
 test "a key, a reference or a unique field is rejected in another case, and other names aren't" {
   var session = forum()
@@ -30,7 +31,7 @@ test "a key, a reference or a unique field is rejected in another case, and othe
 
 test "two spellings of a name that isn't declared are two fields" {
   var session = forum()
-  customer = session.load("customer", [("id", :int(7)), ("email", :text("b"))])
+  customer = load_customer(edit session, 7, "b")
   session.set(customer, "Note", :text("x"))
   session.set(customer, "note", :text("y"))
   expect planned(session) == ["update customer (id = 7) set Note = 'x', note = 'y'"]

@@ -1,52 +1,12 @@
 // Unique sets, and the saves that hand their values from one record to another.
 
-import unitofwork { Parking, Record, Reference, Rejected, Schema, Session, Table, Value }
+import unitofwork { Record, Rejected, Schema, Session, Table, Value }
 
 import ./support/common { Log, fail_to_save, planned, refusal, row }
-
-// A session that has loaded two customers, and the first one's profile, order and three lines.
-fn store(can_park_email: Bool = false) -> Session {
-  references: List<Reference> = [Reference.required("customer", "customer")]
-  var session = Session(Schema([
-    Table {
-      name: "customer",
-      key: :generated("id"),
-      unique: [["email"]],
-      parking: if can_park_email { [Parking.at_null("email")] } else { [] },
-    },
-    Table { name: "profile", key: :generated("id"), references, unique: [["customer"]] },
-    Table { name: "order", key: :generated("id"), references },
-    Table {
-      name: "line",
-      key: :generated("id"),
-      references: [Reference.required("order", "order")],
-      unique: [["order", "pos"]],
-      parking: [Parking.at_spares("pos", from: -1)],
-    },
-  ]))
-
-  _ = load_customer(edit session, 1, "ann@x")
-  _ = load_customer(edit session, 2, "bo@x")
-  _ = session.load("profile", [("id", :int(1)), ("customer", :int(1))])
-  _ = session.load("order", [("id", :int(1)), ("customer", :int(1))])
-  for id in 1..=3 { _ = load_line(edit session, id, order: 1, pos: id) }
-  session
-}
-
-fn load_customer(edit session: Session, id: Int, email: Str) -> Record {
-  session.load("customer", [("id", :int(id)), ("email", :text(email))])
-}
-
-fn load_line(edit session: Session, id: Int, order: Int, pos: Int) -> Record {
-  session.load("line", [("id", :int(id)), ("order", :int(order)), ("pos", :int(pos))])
-}
+import ./support/store { load_customer, load_line, move_line, store }
 
 fn set_email(edit session: Session, id: Int, email: Str) {
   session.set(row(session, "customer", id), "email", :text(email))
-}
-
-fn move_line(edit session: Session, id: Int, pos: Int) {
-  session.set(row(session, "line", id), "pos", :int(pos))
 }
 
 // Deletes customer 1, and gives her email, profile and order to a new one.
@@ -242,7 +202,7 @@ test "a swap parks one line, and a save that fails does so again" {
 test "a field with no change of its own is parked while the rest of its set moves" {
   var session = store()
   _ = session.load("order", [("id", :int(2)), ("customer", :int(2))])
-  session.set(load_line(edit session, 4, order: 2, pos: 1), "order", :int(1))
+  session.set(load_line(edit session, 4, pos: :int(1), order: 2), "order", :int(1))
   session.set(row(session, "line", 1), "order", :int(2))
   expect planned(session) == [
     "update line (id = 1) set pos = -1",

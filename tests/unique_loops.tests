@@ -1,42 +1,12 @@
 // Loops of waits that run through several sets, or through sets and references.
 
-import unitofwork { Parking, Record, Reference, Schema, Session, Table, Value }
+import unitofwork { Parking, Reference, Schema, Session, Table }
 
-import ./support/common { planned, refusal }
-
-// A session that has loaded the users 1, 2 and 3.
-fn office(unique: List<List<Text>>, parking: List<Parking> = []) -> Session {
-  references: List<Reference> = [
-    Reference.required("owner", "user"),
-    Reference.optional("guest", "user"),
-  ]
-  var session = Session(Schema([
-    Table { name: "user", key: :supplied(["id"]) },
-    Table { name: "desk", key: :generated("id"), references, unique, parking },
-  ]))
-
-  for id in 1..=3 { _ = session.load("user", [("id", :int(id))]) }
-  session
-}
-
-// Every field of the desk starts as its id.
-fn load_desk(edit session: Session, id: Int) -> Record {
-  fields: List<Text> = ["id", "owner", "guest", "x", "y"]
-  session.load("desk", fields.map(field => (copy field, Value.int(id))))
-}
-
-fn edit_desk(edit session: Session, id: Int, fields: [(Text, Int)]) {
-  desk = load_desk(edit session, id)
-  for (field, number) in fields { session.set(desk, field, :int(number)) }
-}
-
-fn replace_user(edit session: Session, id: Int) {
-  session.delete(session.load("user", [("id", :int(id))]))
-  _ = session.create("user", [("id", :int(id))])
-}
+import ./support/common { planned, refusal, row }
+import ./support/desks { desks, edit_desk, load_desk, swap_desks }
 
 test "an optional reference is parked at null without being declared so" {
-  var session = office([["guest"]])
+  var session = desks([["guest"]])
   edit_desk(edit session, 1, [("guest", 2)])
   edit_desk(edit session, 2, [("guest", 1)])
   expect planned(session) == [
@@ -47,14 +17,14 @@ test "an optional reference is parked at null without being declared so" {
 }
 
 test "even if it has no change of its own" {
-  var session = office([["guest", "x"]])
+  var session = desks([["guest", "x"]])
   _ = session.load("desk", [
     ("id", :int(2)),
     ("owner", :int(2)),
     ("guest", :int(1)),
     ("x", :int(2)),
   ])
-  session.set(session.find("desk", [:int(2)]) else panic("it's loaded"), "x", :int(1))
+  session.set(row(session, "desk", 2), "x", :int(1))
   edit_desk(edit session, 1, [("x", 2), ("y", 7)])
   expect planned(session) == [
     "update desk (id = 2) set guest = null",
@@ -65,7 +35,7 @@ test "even if it has no change of its own" {
 
 test "a record's sets may go in different writes, unless they share a changed field" {
   is_tied = each(false, true)
-  var session = office(if is_tied { [["x"], ["y"], ["x", "y"]] } else { [["x"], ["y"]] })
+  var session = desks(if is_tied { [["x"], ["y"], ["x", "y"]] } else { [["x"], ["y"]] })
   edit_desk(edit session, 1, [("x", 5), ("y", 2), ("z", 0)])
   edit_desk(edit session, 2, [("x", 1), ("y", 5)])
   if is_tied {
@@ -82,9 +52,10 @@ test "a record's sets may go in different writes, unless they share a changed fi
 }
 
 test "a set's changed fields stay together when a replacement splits its record's update" {
-  var session = office([["owner", "x"]])
+  var session = desks([["owner", "x"]])
   _ = load_desk(edit session, 1)
-  replace_user(edit session, 1)
+  session.delete(row(session, "user", 1))
+  _ = session.create("user", [("id", :int(1))])
   edit_desk(edit session, 1, [("owner", 2), ("guest", 1), ("x", 5), ("y", 5)])
   expect planned(session) == [
     "update desk (id = 1) set x = 5, owner = 2, guest = null",
@@ -114,21 +85,13 @@ test "a loop of new records is still broken at its optional reference" {
   ]
 }
 
-// Has each pair of desks swap the values of a field.
-fn swap_desks(edit session: Session, field: Str, pairs: [(Int, Int)]) {
-  for (a, b) in pairs {
-    edit_desk(edit session, a, [(field, b)])
-    edit_desk(edit session, b, [(field, a)])
-  }
-}
-
 fn parkings(session: Session) -> List<Text> {
   planned(session).filter(write => write.contains("x = -") or write.contains("y = -"))
 }
 
 test "each parking of a field takes its next spare number, and each save starts again" {
   var session =
-    office([["x"], ["y"]], [Parking.at_spares("x", from: -1), Parking.at_spares("y", from: -2)])
+    desks([["x"], ["y"]], [Parking.at_spares("x", from: -1), Parking.at_spares("y", from: -2)])
   session.delete(load_desk(edit session, -2))
   edit_desk(edit session, -3, [("x", 9), ("y", 9)])
   swap_desks(edit session, "x", [(1, 2), (3, 4)])
@@ -146,7 +109,7 @@ test "each parking of a field takes its next spare number, and each save starts 
 }
 
 test "a save that runs out of spare numbers is refused" {
-  var session = office([["x"]], [Parking.at_spares("x", from: Int.min_value())])
+  var session = desks([["x"]], [Parking.at_spares("x", from: Int.min_value())])
   swap_desks(edit session, "x", [(1, 2)])
   expect planned(session).size == 3
   swap_desks(edit session, "x", [(3, 4)])
@@ -154,7 +117,7 @@ test "a save that runs out of spare numbers is refused" {
 }
 
 test "one update parks all that a loop needs" {
-  var session = office([["x"], ["y"]], [Parking.at_spares("x", from: -1), Parking.at_null("y")])
+  var session = desks([["x"], ["y"]], [Parking.at_spares("x", from: -1), Parking.at_null("y")])
   for field in ["x", "y"] { swap_desks(edit session, field, [(1, 2)]) }
   expect planned(session) == [
     "update desk (id = 1) set x = -1, y = null",
@@ -164,7 +127,7 @@ test "one update parks all that a loop needs" {
 }
 
 test "a loop is broken at the record that can give up all that's needed of it" {
-  var session = office([["x"], ["y"]], [Parking.at_spares("x", from: -1)])
+  var session = desks([["x"], ["y"]], [Parking.at_spares("x", from: -1)])
   swap_desks(edit session, "x", [(1, 2)])
   edit_desk(edit session, 1, [("y", 3)])
   edit_desk(edit session, 2, [("y", 1)])
@@ -174,7 +137,7 @@ test "a loop is broken at the record that can give up all that's needed of it" {
 
 test "two loops that share a record cost no more than one update each" {
   var session =
-    office([["x"], ["y"]], [Parking.at_spares("x", from: -1), Parking.at_spares("y", from: -1)])
+    desks([["x"], ["y"]], [Parking.at_spares("x", from: -1), Parking.at_spares("y", from: -1)])
   for id in 1..=9 { edit_desk(edit session, id, [("x", id % 9 + 1)]) }
   for id in 9..=17 { edit_desk(edit session, id, [("y", (id - 8) % 9 + 9)]) }
   expect planned(session).size <= 17 + 2

@@ -1,23 +1,12 @@
-// A second schema for tests to share, which has unique sets, and keys that refer to supplied ones.
+// A schema with keys that refer to supplied ones, beside the store's customers, orders and lines.
 
-import unitofwork { Parking, Record, Reference, Schema, Session, Table }
+import unitofwork { Record, Reference, Schema, Session, Table }
+
+import ./store { sales_tables }
 
 pub fn forum() -> Session {
   of_user: List<Reference> = [Reference.required("user", "user")]
-  Session(Schema([
-    Table { name: "customer", key: :generated("id"), unique: [["email"]] },
-    Table {
-      name: "order",
-      key: :generated("id"),
-      references: [Reference.optional("customer", "customer")],
-    },
-    Table {
-      name: "line",
-      key: :generated("id"),
-      references: [Reference.required("order", "order")],
-      unique: [["order", "pos"]],
-      parking: [Parking.at_spares("pos", from: -1)],
-    },
+  tables: List<Table> = [
     Table { name: "user", key: :supplied(["name"]) },
     Table { name: "post", key: :generated("id"), references: of_user },
     Table { name: "profile", key: :supplied(["user"]), references: of_user },
@@ -32,7 +21,9 @@ pub fn forum() -> Session {
       key: :generated("id"),
       references: [Reference.required("boss", "employee")],
     },
-  ]))
+  ]
+
+  Session(Schema(sales_tables(Reference.optional("customer", "customer")) + tables))
 }
 
 pub fn load_user(edit session: Session, name: Str) -> Record {
