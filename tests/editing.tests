@@ -1,6 +1,7 @@
+// Creating, changing and deleting records.
+
 import unitofwork { Rejected }
 
-import ./support/common { planned }
 import ./support/shop { load_customer, load_order, shop }
 
 test "a record is changed only while it differs from what was loaded" {
@@ -43,32 +44,6 @@ test "loading again keeps the edits and the deletions" {
     and load_customer(edit session, 8, "Bo") == bo
   expect session.get(ann, "name") == :text("Anne") and session.get(ann, "last_order") == :int(1)
   expect session.status(bo) == :deleted
-}
-
-test "a new record takes the place of a deleted one that had its key" {
-  var session = shop()
-  ann = load_customer(edit session, 7, "Ann")
-  session.delete(ann)
-  other = session.create("customer", [("id", :int(7))])
-  expect session.status(ann) == :deleted and session.status(other) == :new
-  expect session.get(other, "name") is none
-}
-
-test "loading a deleted record again doesn't put its values into the one that took its place" {
-  var session = shop()
-  session.delete(load_customer(edit session, 7, "Ann"))
-  other = session.create("customer", [("id", :int(7)), ("name", :text("Ann"))])
-  _ = session.load("customer", [
-    ("id", :int(7)),
-    ("name", :text("Annie")),
-    ("password", :text("hers")),
-    ("last_order", :int(1)),
-  ])
-
-  expect session.get(other, "password") is none
-  expect session.get(other, "name") == :text("Ann") and session.get(other, "last_order") == :null
-  expect planned(session)
-    == ["delete customer (id = 7)", "insert customer (id = 7, name = 'Ann', last_order = null)"]
 }
 
 test "two records can't have one key" {

@@ -1,3 +1,5 @@
+// Loading rows, and vouching for them.
+
 import unitofwork { Rejected }
 
 import ./support/common { planned }

@@ -4,6 +4,7 @@ import unitofwork { Field, Record, Rejected, Session }
 
 import ./support/common { planned, refusal }
 import ./support/forum { create_user, forum, load_user }
+import ./support/office { load_document, office, user }
 
 const tag_key: List<Field> = [("user", :text("ann")), ("word", :text("x"))]
 
@@ -13,6 +14,22 @@ fn create_red_tag(edit session: Session) -> Record {
 
 fn needs_setting(name: Str, field: Str) -> Text {
   "{name} can't be saved: its {field} meant a replacement and has to be set again"
+}
+
+test "a reference that meant a replacement doesn't move to the record that's reverted" {
+  var session = office()
+  ann = user(session, "ann")
+  document = load_document(edit session, 1, "bo")
+  session.delete(ann)
+  session.set(document, "owner", :text("ann"))
+  session.revert(ann)
+  expect user(session, "ann") == ann and session.target(document, "owner") != ann
+  expect session.plan() fails :meant_replacement(member) and member.record == document
+  expect session.create("user", [("login", :text("ann"))]) fails Rejected(e)
+    and e.reason == :duplicate_key
+
+  session.set(document, "owner", :text("ann"))
+  expect planned(session) == ["update document (id = 1) set owner = 'ann'"]
 }
 
 test "the refusal says to set it again, and that works in a new record's key too" {

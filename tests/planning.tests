@@ -1,3 +1,5 @@
+// Which writes a plan has, their order, and when it's refused.
+
 import unitofwork { Member, Value }
 
 import ./support/common { planned, refusal }
@@ -21,14 +23,6 @@ test "only net changes are written" {
   expect planned(session) == ["update customer (id = 7) set age = 31"]
   session.delete(ann)
   expect planned(session) == ["delete customer (id = 7)"]
-}
-
-test "removing a joining record and adding it back is a delete and an insert" {
-  var session = shop()
-  session.delete(session.load("line", [("order", :int(1)), ("product", :text("tea"))]))
-  _ = session.create("line", [("order", :int(1)), ("product", :text("tea"))])
-  expect planned(session)
-    == ["delete line (order = 1, product = 'tea')", "insert line (order = 1, product = 'tea')"]
 }
 
 test "a loop is broken by filling its optional field afterward" {

@@ -1,8 +1,9 @@
 // Dropping one record's pending changes.
 
-import unitofwork { Rejected, Value }
+import unitofwork { Field, Rejected, Value }
 
 import ./support/common { Log, fail_to_save, planned, refusal, row }
+import ./support/office { office, replace_user, user }
 import ./support/store { load_customer, store }
 
 test "a changed record gets back its values and references, and the others keep their edits" {
@@ -118,5 +119,38 @@ test "reverting does nothing to a record that has no changes, or is known only b
   vouched = session.assume_stored("customer", [:int(9)])
   for record in [vouched, bo, bo] { session.revert(record) }
   expect session.status(vouched) == :not_loaded and session.status(bo) == :unchanged
+  expect planned(session) == []
+}
+
+test "a replaced record can only be reverted once its replacement has been dropped" {
+  var session = office()
+  ann = user(session, "ann")
+  annika = replace_user(edit session, "ann")
+  expect session.revert(ann) fails Rejected { subject: "user 'ann'", reason: :duplicate_key }
+  expect user(session, "ann") == annika
+  expect planned(session) == ["delete user (login = 'ann')", "insert user (login = 'ann')"]
+
+  session.revert(annika)
+  expect planned(session) == ["delete user (login = 'ann')"]
+  session.revert(ann)
+  expect user(session, "ann") == ann and planned(session) == []
+  expect session.get(ann, "state") == Value.text("locked") and session.status(annika) == :absent
+}
+
+test "a reverted record whose key refers to a replaced one still leads to the old one" {
+  var session = office()
+  ann = user(session, "ann")
+  fields: List<Field> = [("user", :text("ann")), ("word", :text("x"))]
+  tag = session.load("tag", fields)
+  session.delete(tag)
+  annika = replace_user(edit session, "ann")
+  hers = session.create("tag", fields)
+  expect session.revert(tag) fails Rejected { reason: :duplicate_key, .. }
+
+  for record in [hers, tag] { session.revert(record) }
+  expect session.find("tag", [:text("ann"), :text("x")]) == tag
+  expect session.target(tag, "user") == ann
+  expect session.plan() fails :dangling_reference(member, _) and member.record == tag
+  for record in [annika, ann] { session.revert(record) }
   expect planned(session) == []
 }

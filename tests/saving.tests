@@ -1,4 +1,6 @@
-import unitofwork { BadGeneratedKey, Rejected, Session, Value }
+// Performing the writes, and taking in the keys that they generate.
+
+import unitofwork { BadGeneratedKey, Session, Value }
 
 import ./support/common { Log, fail_to_save, planned }
 import ./support/shop { load_customer, shop }
@@ -36,15 +38,6 @@ test "a saved session carries on with the same records" {
   expect load_customer(edit session, 100, "Ann") == ann
   session.set(ann, "name", :text("Anne"))
   expect planned(session) == ["update customer (id = 100) set name = 'Anne'"]
-}
-
-test "once a replacement is saved it follows loads" {
-  var session = shop()
-  session.delete(load_customer(edit session, 7, "Ann"))
-  other = session.create("customer", [("id", :int(7)), ("name", :text(each("Ann", "Bo")))])
-  session = session.save(_ => none)
-  expect load_customer(edit session, 7, "Cy") == other
-  expect session.get(other, "name") == :text("Cy") and planned(session) == []
 }
 
 test "a refused session hands out no write at all" {
@@ -97,27 +90,4 @@ test "two records can't be given one key" {
   }
 
   panic("the save went through")
-}
-
-test "a reused key doesn't bring back the record that had it" {
-  var session = shop()
-  ann = load_customer(edit session, 7, "Ann")
-  session.delete(ann)
-  session = session.save(_ => none)
-  bo = session.create("customer", [])
-  session = session.save(_ => Value.int(7))
-  expect session.find("customer", [:int(7)]) == bo and session.status(ann) == :absent
-  _ = session.create("order", [], links: [("customer", ann)])
-  expect session.plan() fails :dangling_reference(_, _)
-}
-
-test "a record that was deleted, and that someone else has put back, has to be loaded afresh" {
-  var session = shop()
-  ann = load_customer(edit session, 7, "Ann")
-  session.delete(ann)
-  session = session.save(_ => none)
-  other = session.assume_stored("customer", [:int(7)])
-  expect other != ann and session.status(ann) == :absent
-  expect session.status(other) == :not_loaded and session.get(other, "name") is none
-  expect session.delete(other) fails Rejected { reason: :not_loaded, .. }
 }

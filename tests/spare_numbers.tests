@@ -1,12 +1,71 @@
-// A database compares 1 and 1.0 as numbers, so a spare number has to avoid both.
+// Choosing the spare number that a field is parked at.
 
 import random
 import unitofwork { Parking, Schema, Session, Table, Value }
 
-import ./support/common { planned }
+import ./support/common { Log, fail_to_save, planned, refusal, row }
+import ./support/desks { desks, edit_desk, load_desk, swap_desks }
 import ./support/forum { forum }
-import ./support/store { load_line }
+import ./support/store { load_line, move_line, store }
 
+test "a swap parks one line, and a save that fails does so again" {
+  var session = store()
+  move_line(edit session, 1, 2)
+  move_line(edit session, 2, 1)
+  fail_to_save(session, after_writes: 1)
+  var log = Log {}
+  saved = log.save(session)
+  expect log.writes == [
+    "update line (id = 1) set pos = -1",
+    "update line (id = 2) set pos = 1",
+    "update line (id = 1) set pos = 2",
+  ]
+
+  expect saved.get(row(saved, "line", 1), "pos") == :int(2)
+  expect saved.get(row(saved, "line", 2), "pos") == :int(1)
+  expect planned(saved) == []
+
+  move_line(edit session, 3, -1)
+  expect planned(session) == [
+    "update line (id = 1) set pos = -2",
+    "update line (id = 2) set pos = 1",
+    "update line (id = 1) set pos = 2",
+    "update line (id = 3) set pos = -1",
+  ]
+}
+
+fn parkings(session: Session) -> List<Text> {
+  planned(session).filter(write => write.contains("x = -") or write.contains("y = -"))
+}
+
+test "each parking of a field takes its next spare number, and each save starts again" {
+  var session =
+    desks([["x"], ["y"]], [Parking.at_spares("x", from: -1), Parking.at_spares("y", from: -2)])
+  session.delete(load_desk(edit session, -2))
+  edit_desk(edit session, -3, [("x", 9), ("y", 9)])
+  swap_desks(edit session, "x", [(1, 2), (3, 4)])
+  swap_desks(edit session, "y", [(5, 6)])
+  expect parkings(session) == [
+    "update desk (id = 1) set x = -1",
+    "update desk (id = 3) set x = -4",
+    "update desk (id = 5) set y = -4",
+  ]
+
+  session = session.save(_ => none)
+  swap_desks(edit session, "x", [(11, 12), (13, 14)])
+  expect parkings(session)
+    == ["update desk (id = 11) set x = -1", "update desk (id = 13) set x = -2"]
+}
+
+test "a save that runs out of spare numbers is refused" {
+  var session = desks([["x"]], [Parking.at_spares("x", from: Int.min_value())])
+  swap_desks(edit session, "x", [(1, 2)])
+  expect planned(session).size == 3
+  swap_desks(edit session, "x", [(3, 4)])
+  expect refusal(session) == "unique fields leave no order for the writes: desk 3 (x)"
+}
+
+// A database compares 1 and 1.0 as numbers, so a spare number has to avoid both.
 test "a line isn't parked at a number that another has as a float" {
   var session = forum()
   (third, spare) = each((-1.0, -2), (-1.5, -1))

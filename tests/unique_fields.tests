@@ -2,7 +2,7 @@
 
 import unitofwork { Record, Rejected, Schema, Session, Table, Value }
 
-import ./support/common { Log, fail_to_save, planned, refusal, row }
+import ./support/common { Log, planned, refusal, row }
 import ./support/store { load_customer, load_line, move_line, store }
 
 fn set_email(edit session: Session, id: Int, email: Str) {
@@ -171,32 +171,6 @@ test "and so is a loop that runs through such values and required references" {
   ann = renew_ann(edit session)
   expect refusal(session)
     == "unique fields leave no order for the writes: new customer {ann} (email), customer 1 (email), profile 1 (customer)"
-}
-
-test "a swap parks one line, and a save that fails does so again" {
-  var session = store()
-  move_line(edit session, 1, 2)
-  move_line(edit session, 2, 1)
-  fail_to_save(session, after_writes: 1)
-  var log = Log {}
-  saved = log.save(session)
-  expect log.writes == [
-    "update line (id = 1) set pos = -1",
-    "update line (id = 2) set pos = 1",
-    "update line (id = 1) set pos = 2",
-  ]
-
-  expect saved.get(row(saved, "line", 1), "pos") == :int(2)
-  expect saved.get(row(saved, "line", 2), "pos") == :int(1)
-  expect planned(saved) == []
-
-  move_line(edit session, 3, -1)
-  expect planned(session) == [
-    "update line (id = 1) set pos = -2",
-    "update line (id = 2) set pos = 1",
-    "update line (id = 1) set pos = 2",
-    "update line (id = 3) set pos = -1",
-  ]
 }
 
 test "a field with no change of its own is parked while the rest of its set moves" {

@@ -85,37 +85,6 @@ test "a loop of new records is still broken at its optional reference" {
   ]
 }
 
-fn parkings(session: Session) -> List<Text> {
-  planned(session).filter(write => write.contains("x = -") or write.contains("y = -"))
-}
-
-test "each parking of a field takes its next spare number, and each save starts again" {
-  var session =
-    desks([["x"], ["y"]], [Parking.at_spares("x", from: -1), Parking.at_spares("y", from: -2)])
-  session.delete(load_desk(edit session, -2))
-  edit_desk(edit session, -3, [("x", 9), ("y", 9)])
-  swap_desks(edit session, "x", [(1, 2), (3, 4)])
-  swap_desks(edit session, "y", [(5, 6)])
-  expect parkings(session) == [
-    "update desk (id = 1) set x = -1",
-    "update desk (id = 3) set x = -4",
-    "update desk (id = 5) set y = -4",
-  ]
-
-  session = session.save(_ => none)
-  swap_desks(edit session, "x", [(11, 12), (13, 14)])
-  expect parkings(session)
-    == ["update desk (id = 11) set x = -1", "update desk (id = 13) set x = -2"]
-}
-
-test "a save that runs out of spare numbers is refused" {
-  var session = desks([["x"]], [Parking.at_spares("x", from: Int.min_value())])
-  swap_desks(edit session, "x", [(1, 2)])
-  expect planned(session).size == 3
-  swap_desks(edit session, "x", [(3, 4)])
-  expect refusal(session) == "unique fields leave no order for the writes: desk 3 (x)"
-}
-
 test "one update parks all that a loop needs" {
   var session = desks([["x"], ["y"]], [Parking.at_spares("x", from: -1), Parking.at_null("y")])
   for field in ["x", "y"] { swap_desks(edit session, field, [(1, 2)]) }
