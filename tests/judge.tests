@@ -4,6 +4,7 @@ import unitofwork { Member, Planned, Record, Refusal, Session, Status, Value, Wr
 
 import ./database { Cell }
 import ./model { Datum, Model, reference_at }
+import ./outcomes { Outcome }
 
 // The plain fields that the random sessions use.
 pub const columns: List<Text> = ["n", "x"]
@@ -82,30 +83,30 @@ fn expect_loop(model: Model, members: [Member], status: Status) {
 }
 
 // Expects that what a refusal says is so, and returns its kind.
-pub fn confirm(model: Model, refusal: Refusal) -> Text {
+pub fn confirm(model: Model, refusal: Refusal) -> Outcome {
   match refusal {
     :empty_reference(member) => {
       at = position_named(model, member)
       expect is_required(model, at, member.field)
       expect model.things[at].now(member.field) == Datum.plain(:null)
-      "empty"
+      :empty_reference
     }
     :dangling_reference(member, name) => {
       target = missing_target(model, member)
       expect name == name_of(model, target) and not model.is_called_off(target)
-      "dangling"
+      :dangling_reference
     }
     :meant_replacement(member) => {
       expect model.is_called_off(missing_target(model, member))
-      "meant a replacement"
+      :meant_replacement
     }
     :new_loop(members) => {
       expect_loop(model, members, :new)
-      "new loop"
+      :new_loop
     }
     :deleted_loop(members) => {
       expect_loop(model, members, :deleted)
-      "deleted loop"
+      :deleted_loop
     }
     // unique_puzzles.tests checks that such a refusal was the only way.
     :no_order(members, _) if model.has_handover() or model.edits_a_set() => {
@@ -116,7 +117,7 @@ pub fn confirm(model: Model, refusal: Refusal) -> Text {
         expect is_in_set or is_required(model, position_of(model, member.record), member.field)
       }
 
-      if model.has_order(may_split: true) { "no order for sets" } else { "no order" }
+      if model.has_order(may_split: true) { :no_order_for_sets } else { :no_order }
     }
     :no_order(members, replaced) => {
       expect not model.has_order(may_split: true) and members.size > 0 and replaced.size > 0
@@ -129,7 +130,7 @@ pub fn confirm(model: Model, refusal: Refusal) -> Text {
 
       rivals = model.positions(thing => thing.is_deleted).filter_map(at => model.rival(at))
       expect replaced.all(name => rivals.any(at => name_of(model, at) == name))
-      "no order"
+      :no_order
     }
     :clash(clash) => {
       (a, b) = (position_of(model, clash.records.0), position_of(model, clash.records.1))
@@ -138,7 +139,7 @@ pub fn confirm(model: Model, refusal: Refusal) -> Text {
       expect first.table.unique.has(clash.fields)
       expect first.takes_from(second, clash.fields, :change)
         or second.takes_from(first, clash.fields, :change)
-      "clash"
+      :clash
     }
   }
 }
@@ -152,7 +153,7 @@ pub fn record_of(write: Write<Value>) -> Record {
 }
 
 // Expects that these are just the writes that the model calls for, and returns their kinds.
-pub fn confirm_writes(model: Model, writes: [Write<Value>]) -> List<Text> {
+pub fn confirm_writes(model: Model, writes: [Write<Value>]) -> List<Outcome> {
   for write in writes { _ = position_of(model, record_of(write)) }
   replaces = model.positions(_ => true).any(at => model.rival(at) is not none)
   if model.has_handover() or (replaces and model.edits_a_set()) {
@@ -164,12 +165,12 @@ pub fn confirm_writes(model: Model, writes: [Write<Value>]) -> List<Text> {
 
 // A field is only written with its new value, or parked by an update that isn't its record's last.
 // The database checks that no rows clash.
-fn confirm_handing_over(model: Model, writes: [Write<Value>]) -> List<Text> {
-  var kinds: List<Text> = ["handed over"]
+fn confirm_handing_over(model: Model, writes: [Write<Value>]) -> List<Outcome> {
+  var kinds: List<Outcome> = [:handed_over]
   for thing in model.things {
     own = writes.filter(write => record_of(write) == thing.record)
     expect own.is_empty() == (thing.status() is :unchanged | :not_loaded | :absent)
-    if own.size > 1 { kinds.push("split a {thing.status()} record") }
+    if own.size > 1 { kinds.push(:split(thing.status())) }
     for at, write in own {
       :update(update) = write else continue
       for (field, value) in update.fields {
@@ -184,7 +185,7 @@ fn confirm_handing_over(model: Model, writes: [Write<Value>]) -> List<Text> {
         parking = thing.table.parking.first_where(each => each.field == field)
           else panic("{field} was made up")
         expect if parking.first_spare is none { value is :null } else { value is :int(n) and n < 0 }
-        kinds.push("parked")
+        kinds.push(:parked)
       }
     }
   }
@@ -193,8 +194,8 @@ fn confirm_handing_over(model: Model, writes: [Write<Value>]) -> List<Text> {
 }
 
 // A record may take several updates, but only if no order does without them.
-fn confirm_replacing(model: Model, writes: [Write<Value>]) -> List<Text> {
-  var kinds: List<Text> = ["replaced"]
+fn confirm_replacing(model: Model, writes: [Write<Value>]) -> List<Outcome> {
+  var kinds: List<Outcome> = [:replaced]
   is_direct = model.has_order(may_split: false)
   for at, thing in model.things {
     own = writes.filter(write => record_of(write) == thing.record)
@@ -208,7 +209,7 @@ fn confirm_replacing(model: Model, writes: [Write<Value>]) -> List<Text> {
     }
 
     expect own.size <= 1 or not is_direct
-    if own.size > 1 { kinds.push("split a {thing.status()} record") }
+    if own.size > 1 { kinds.push(:split(thing.status())) }
 
     // A field is given its new value once. Before that it can only be emptied, if it's a reference.
     var done = Set<Text>()
@@ -224,8 +225,8 @@ fn confirm_replacing(model: Model, writes: [Write<Value>]) -> List<Text> {
   kinds
 }
 
-fn confirm_phased(model: Model, writes: [Write<Value>]) -> List<Text> {
-  var kinds = List<Text>()
+fn confirm_phased(model: Model, writes: [Write<Value>]) -> List<Outcome> {
+  var kinds = List<Outcome>()
   expect writes
     .map(write => match write {
       :insert(_) => 0
@@ -236,7 +237,7 @@ fn confirm_phased(model: Model, writes: [Write<Value>]) -> List<Text> {
   for at, thing in model.things {
     status = thing.status()
     expect not model.leads(at, at, status, true) or status is not (:new | :deleted)
-    if thing.key.size > 1 and status is :changed | :deleted { kinds.push("composite key") }
+    if thing.key.size > 1 and status is :changed | :deleted { kinds.push(:composite_key) }
     match (status, writes.filter(write => record_of(write) == thing.record)[..]) {
       (:new, [:insert(_)]) | (:deleted, [:delete(_)]) => {}
       (:new, [:insert(_), :update(update)]) | (:deleted, [:update(update), :delete(_)]) => {
@@ -247,7 +248,7 @@ fn confirm_phased(model: Model, writes: [Write<Value>]) -> List<Text> {
           expect target == at or model.leads(target, at, status, false)
         }
 
-        kinds.push(if thing.exists { "filled" } else { "emptied" })
+        kinds.push(if thing.exists { :filled } else { :emptied })
       }
       (:changed, [:update(update)]) => {
         expect update.fields.map(((field, _)) => copy field).sorted() == thing.edits.keys().sorted()

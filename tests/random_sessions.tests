@@ -11,6 +11,7 @@ import ./judge {
   bind, columns, confirm, confirm_plan, confirm_writes, expect_alike, position_of, record_of,
 }
 import ./model { Datum, Fields, Model, reference_at }
+import ./outcomes { Outcome }
 import ./support/common { Down }
 
 // Two tables that are full of loops, of both required and optional references.
@@ -105,8 +106,7 @@ type World {
   session: Session,
   db: Database,
   model: Model,
-  // The kinds of thing that have happened.
-  outcomes: List<Text> = [],
+  outcomes: List<Outcome> = [],
 }
 
 // A few rows of each table, which refer to each other in any way that the constraints allow.
@@ -211,8 +211,8 @@ fn World.load(edit self, id: RowId, needed: Str = "") -> Int {
   var fields = fields_of(row)
   @rng.shuffle(edit fields)
   at = @model.load(id, row)
-  if @model.rival(at) is not none { @outcomes.push("loaded under a replacement") }
-  if @model.follows_another(at) { @outcomes.push("loaded with a gone record's key") }
+  if @model.rival(at) is not none { @outcomes.push(:loaded_under_replacement) }
+  if @model.follows_another(at) { @outcomes.push(:loaded_with_gone_key) }
   bind(edit @model, at, @session.load(id.0, fields))
   at
 }
@@ -234,8 +234,8 @@ fn World.change_elsewhere(edit self, id: RowId) {
   at = @model.thing_with_id(id, :row)
   thing = @model.things[at]
   if not thing.is_loaded { return }
-  if thing.edits.has(field) { @outcomes.push("changed under an edit") }
-  if not thing.exists and not columns.has(field) { @outcomes.push("relinked under a delete") }
+  if thing.edits.has(field) { @outcomes.push(:changed_under_edit) }
+  if not thing.exists and not columns.has(field) { @outcomes.push(:relinked_under_delete) }
   _ = @load(id, field)
 }
 
@@ -344,7 +344,7 @@ fn World.create(edit self, table: Table, key: Fields) {
     is_known = @model.things[@model.thing_with_id(id, :row)].is_stored
     if not is_known and @model.key_of(id, :row) == key { return }
   } else if @model.follows_another(at) {
-    @outcomes.push("created with a gone record's key")
+    @outcomes.push(:created_with_gone_key)
   }
 
   var others = Fields(), fields = List<Field>(), links = List<(Text, Record)>()
@@ -363,7 +363,7 @@ fn World.create(edit self, table: Table, key: Fields) {
 
   @rng.shuffle(edit fields)
   created = @model.create(at, key, others)
-  if created != at { @outcomes.push("left a reference behind") }
+  if created != at { @outcomes.push(:left_reference_behind) }
   bind(edit @model, created, @session.create(table.name, fields, links))
 }
 
@@ -420,10 +420,10 @@ fn World.revert_one(edit self, at: Int) {
   status = @model.things[at].status()
   if @model.revert(at) is some(reason) {
     expect @session.revert(@record(at)) fails Rejected(e) and e.reason == reason
-    @outcomes.push("couldn't revert: {reason.name}")
+    @outcomes.push(:not_reverted(reason))
   } else {
     @session.revert(@record(at))
-    @outcomes.push("reverted: {status.name}")
+    @outcomes.push(:reverted(status))
     if status is :deleted {
       (table, key) = @model.id_of(at) else panic("it's stored")
       expect @session.find(table, key.map(cell => cell.value())) == @record(at)
@@ -449,10 +449,10 @@ fn World.set_again(edit self, at: Int, field: Str) {
   given = @given(:thing(target))
   if @model.set_key_again(at, field, target) is some(reason) {
     expect @give(at, field, given) fails Rejected(e) and e.reason == reason
-    @outcomes.push("couldn't set again: {reason.name}")
+    @outcomes.push(:not_set_again(reason))
   } else {
     @give(at, field, given)
-    if target != current { @outcomes.push("moved a key's reference") }
+    if target != current { @outcomes.push(:moved_key_reference) }
   }
 }
 
@@ -560,7 +560,7 @@ fn World.expect_no_load(edit self, table: Table, fields: [Field], reason: Reason
 fn World.try_blunder(edit self) {
   at = @rng.choice(@model.positions(_ => true)) else return
   reason = @blunder(at) else return
-  @outcomes.push(reason.name)
+  @outcomes.push(:rejected(reason))
   @expect_all_alike()
 }
 
@@ -636,7 +636,7 @@ fn World.delete_culprit(edit self, refusal: Refusal) {
 
   if @one_in(10) { return }
   at = position_of(@model, member.record)
-  if not @model.things[at].is_loaded { @outcomes.push("held by a key alone") }
+  if not @model.things[at].is_loaded { @outcomes.push(:held_by_key_alone) }
   @delete(at)
   @save()
 }
@@ -716,9 +716,9 @@ fn World.save(edit self) {
       }
       BadGeneratedKey(bad) => {
         expect transaction.fault == (bad.record, bad.fault)
-        @outcomes.push(bad.fault.name)
+        @outcomes.push(:bad_generated_key(bad.fault))
       }
-      Down(_) => @outcomes.push("write failed")
+      Down(_) => @outcomes.push(:write_failed)
     }
 
     return
@@ -728,14 +728,14 @@ fn World.save(edit self) {
   expect fault is none and db.rows == model.applied_to(@db.rows) and saved.plan().is_empty()
   confirm_plan(model, @session.plan(), writes)
   @outcomes.append(confirm_writes(@model, writes))
-  if @one_in(10) { return @outcomes.push("commit failed") }
+  if @one_in(10) { return @outcomes.push(:commit_failed) }
 
   has_reused = model
     .positions(thing => thing.lost_key_to is not none and thing.record is not none)
     .any(at => @model.things[at].lost_key_to is none)
-  @outcomes.push(if has_reused { "key reused" } else { "saved" })
+  @outcomes.push(if has_reused { :key_reused } else { :saved })
   if model.things.any(thing => thing.is_stored and thing.lost_key_to is not none) {
-    @outcomes.push("key freed by the same save")
+    @outcomes.push(:key_freed_by_same_save)
   }
 
   @db = db
@@ -746,7 +746,7 @@ fn World.save(edit self) {
 }
 
 // Returns the kinds of outcome that it had.
-fn play(tables: List<Table>, seed: Int, reverts: Bool = false) -> List<Text> {
+fn play(tables: List<Table>, seed: Int, reverts: Bool = false) -> List<Outcome> {
   var world = World(tables, seed)
   for _ in 0..8 {
     for _ in 0..world.rng.below(16) {
@@ -761,7 +761,7 @@ fn play(tables: List<Table>, seed: Int, reverts: Bool = false) -> List<Text> {
 }
 
 // The same for a session in which the records with one user's key come and go.
-fn play_with_key(seed: Int) -> List<Text> {
+fn play_with_key(seed: Int) -> List<Outcome> {
   var world = World(chain(), seed, most_rows: if seed % 3 == 0 { 2 } else { 1 })
   user = world.db.rows.keys()[0]
   for _ in 0..2 {
@@ -788,69 +788,69 @@ fn play_with_key(seed: Int) -> List<Text> {
   world.outcomes
 }
 
-const common_outcomes: List<Text> = [
-  "saved",
-  "filled",
-  "emptied",
-  "empty",
-  "dangling",
-  "replaced",
-  "no order",
-  "split a new record",
-  "split a changed record",
-  "split a deleted record",
-  "loaded under a replacement",
-  "created with a gone record's key",
-  "loaded with a gone record's key",
-  "changed under an edit",
-  "relinked under a delete",
-  "key reused",
-  "write failed",
-  "commit failed",
-  "not_reported",
-  "not_a_key",
-  "in_use",
-  "not_loaded",
-  "no_such_record",
-  "duplicate_key",
-  "missing_field",
-  "bad_key",
-  "repeated_field",
-  "fixed_key",
-  "wrong_table",
+const common_outcomes: List<Outcome> = [
+  :saved,
+  :filled,
+  :emptied,
+  :empty_reference,
+  :dangling_reference,
+  :replaced,
+  :no_order,
+  :split(:new),
+  :split(:changed),
+  :split(:deleted),
+  :loaded_under_replacement,
+  :created_with_gone_key,
+  :loaded_with_gone_key,
+  :changed_under_edit,
+  :relinked_under_delete,
+  :key_reused,
+  :write_failed,
+  :commit_failed,
+  :bad_generated_key(:not_reported),
+  :bad_generated_key(:not_a_key),
+  :bad_generated_key(:in_use),
+  :rejected(:not_loaded),
+  :rejected(:no_such_record),
+  :rejected(:duplicate_key),
+  :rejected(:missing_field),
+  :rejected(:bad_key),
+  :rejected(:repeated_field),
+  :rejected(:fixed_key),
+  :rejected(:wrong_table),
 ]
 
-const revert_outcomes: List<Text> = [
-  "saved",
-  "dangling",
-  "replaced",
-  "reverted: new",
-  "reverted: changed",
-  "reverted: deleted",
-  "reverted: unchanged",
-  "reverted: not_loaded",
-  "couldn't revert: no_such_record",
-  "couldn't revert: duplicate_key",
+const revert_outcomes: List<Outcome> = [
+  :saved,
+  :dangling_reference,
+  :replaced,
+  :reverted(:new),
+  :reverted(:changed),
+  :reverted(:deleted),
+  :reverted(:unchanged),
+  :reverted(:not_loaded),
+  :not_reverted(:no_such_record),
+  :not_reverted(:duplicate_key),
 ]
 
-// The runs are only worth having if they reach each case.
-fn expect_to_reach(tables: List<Table>, runs: Int, cases: [Text], reverts: Bool = false) {
+fn expect_to_reach(tables: List<Table>, runs: Int, cases: [Outcome], reverts: Bool = false) {
   expect_outcomes(runs, cases, seed => play(tables, seed, reverts))
 }
 
-fn expect_outcomes(runs: Int, cases: [Text], run: fn(Int) -> List<Text>) {
-  var outcomes = Map<Text, Int>()
+// Each case has to come up often, and not just by luck.
+fn expect_outcomes(runs: Int, cases: [Outcome], run: fn(Int) -> List<Outcome>) {
+  var outcomes = Map<Outcome, Int>()
   for seed in 0..runs {
     for outcome in run(seed) { outcomes.increment(outcome) }
   }
 
-  rare = cases.map(outcome => (copy outcome, outcomes.get(outcome) else 0))
+  rare = cases.map(outcome => (outcome, outcomes.get(outcome) else 0))
   expect rare.filter(((_, count)) => count < 50) == []
 }
 
 test "every save leaves the database as the model says, or is refused for a true reason" {
   set_time_limit(120s)
-  expect_to_reach(tangle(), 1800, common_outcomes + ["new loop", "deleted loop"])
+  expect_to_reach(tangle(), 1800, common_outcomes + [:new_loop, :deleted_loop])
 }
 
 test "and so with composite and shared keys" {
@@ -858,7 +858,7 @@ test "and so with composite and shared keys" {
   expect_to_reach(
     market(),
     1000,
-    common_outcomes + ["composite key", "held by a key alone", "key freed by the same save"],
+    common_outcomes + [:composite_key, :held_by_key_alone, :key_freed_by_same_save],
   )
 }
 
@@ -867,7 +867,7 @@ test "and so with unique sets" {
   expect_to_reach(
     library(),
     1000,
-    common_outcomes + ["clash", "handed over", "parked", "no order for sets"],
+    common_outcomes + [:clash, :handed_over, :parked, :no_order_for_sets],
   )
 }
 
@@ -878,15 +878,15 @@ test "and so with reverts" {
 
 test "and so as one key's records come and go, and references to them are set again" {
   set_time_limit(120s)
-  cases: List<Text> = [
-    "saved",
-    "replaced",
-    "dangling",
-    "meant a replacement",
-    "left a reference behind",
-    "moved a key's reference",
-    "couldn't set again: fixed_key",
-    "couldn't set again: duplicate_key",
+  cases: List<Outcome> = [
+    :saved,
+    :replaced,
+    :dangling_reference,
+    :meant_replacement,
+    :left_reference_behind,
+    :moved_key_reference,
+    :not_set_again(:fixed_key),
+    :not_set_again(:duplicate_key),
   ]
   expect_outcomes(1500, cases, seed => play_with_key(seed))
 }
