@@ -469,23 +469,26 @@ fn World.create_several(edit self) {
   }
 }
 
+// The mistakes that can be made with a record that's loaded or new.
+type Blunder =
+  | create_twice
+  | load_new_record
+  | leave_out_field
+  | give_float_key
+  | repeat_field
+  | change_key
+  | link_to_wrong_table
+
 // Makes a call that should be rejected, and returns why. It returns none if it can't make this one.
 fn World.blunder(edit self, at: Int) -> Reason? {
   thing = copy @model.things[at]
   table = thing.table
   record = try thing.record
-  if not thing.exists or not thing.is_loaded {
-    reason: Reason = if thing.exists { :not_loaded } else { :no_such_record }
-    field = @one_of(editable_fields(table))
-    expect @session.set(record, field, :null) fails Rejected(e) and e.reason == reason
-    expect @session.link(record, field, record) fails Rejected(e) and e.reason == reason
-    expect @session.delete(record) fails Rejected(e) and e.reason == reason
-    return reason
-  }
+  if not thing.exists { return @expect_no_edit(record, table, :no_such_record) }
+  if not thing.is_loaded { return @expect_no_edit(record, table, :not_loaded) }
 
   // A row with this record's key, whose other fields mustn't be taken in.
-  id = try @model.id_of(at)
-  var row = @any_row(id)
+  var row = @any_row(try @model.id_of(at))
   key_field = @one_of(key_names(table))
   reference = try @rng.choice(table.references)
   if not @model.owns_key(at)
@@ -493,58 +496,65 @@ fn World.blunder(edit self, at: Int) -> Reason? {
     return none
   }
 
-  match @rng.below(7) {
-    0 => {
-      expect @session.create(table.name, fields_of(row)) fails Rejected {
-        reason: :duplicate_key,
-        ..,
-      }
-
-      :duplicate_key
-    }
-    1 => {
-      // The database can't hold a record that's new, or a reference to one, though it may hold the
-      // one that's replaced.
-      if thing.is_stored {
-        target = try @model.things.find_where(
-          other => other.table.name == reference.to and other.status() is :new
-        )
-        if thing.key.has(reference.field) or not @is_meant_by_rows(target) { return none }
-        row[reference.field] = try @model.cell_of(:thing(target))
-      } else {
-        if not @is_meant_by_rows(at) { return none }
-        key = id.1.map(cell => cell.value())
-        expect @session.assume_stored(table.name, key) fails Rejected { reason: :duplicate_key, .. }
-      }
-
-      @expect_no_load(table, fields_of(row), :duplicate_key)
-    }
-    2 => {
+  match @one_of(Blunder.all) {
+    :create_twice => @expect_no_create(table, row, :duplicate_key)
+    :load_new_record => @load_new_record(at, row, reference)
+    :leave_out_field => {
       _ = row.swap_remove(if @one_in(2) { key_field } else { reference.field })
       @expect_no_load(table, fields_of(row), :missing_field)
     }
-    3 => {
+    :give_float_key => {
       row[if @one_in(2) { key_field } else { reference.field }] = :float(0)
-      expect @session.create(table.name, fields_of(row)) fails Rejected { reason: :bad_key, .. }
+      _ = @expect_no_create(table, row, :bad_key)
       @expect_no_load(table, fields_of(row), :bad_key)
     }
-    4 => @expect_no_load(table, fields_of(row) + [(key_field, :null)], :repeated_field)
-    5 => {
+    :repeat_field => @expect_no_load(table, fields_of(row) + [(key_field, :null)], :repeated_field)
+    :change_key => {
       expect @session.set(record, key_field, :int(-1)) fails Rejected { reason: :fixed_key, .. }
       :fixed_key
     }
-    else => {
+    :link_to_wrong_table => {
       other = @one_of(copy @model.things)
       if other.table.name == reference.to { return none }
       target = try other.record
-      expect @session.link(record, reference.field, target) fails Rejected {
-        reason: :wrong_table,
-        ..,
-      }
-
+      expect @session.link(record, reference.field, target) fails Rejected(e)
+        and e.reason == :wrong_table
       :wrong_table
     }
   }
+}
+
+// The database can't hold a record that's new, or a reference to one, though it may hold the one
+// that's replaced.
+fn World.load_new_record(edit self, at: Int, take row: Row, reference: Reference) -> Reason? {
+  thing = copy @model.things[at]
+  if thing.is_stored {
+    target = try @model.things.find_where(
+      other => other.table.name == reference.to and other.status() is :new
+    )
+    if thing.key.has(reference.field) or not @is_meant_by_rows(target) { return none }
+    row[reference.field] = try @model.cell_of(:thing(target))
+  } else {
+    if not @is_meant_by_rows(at) { return none }
+    key = (try @model.id_of(at)).1.map(cell => cell.value())
+    expect @session.assume_stored(thing.table.name, key) fails Rejected(e)
+      and e.reason == :duplicate_key
+  }
+
+  @expect_no_load(thing.table, fields_of(row), :duplicate_key)
+}
+
+fn World.expect_no_edit(edit self, record: Record, table: Table, reason: Reason) -> Reason {
+  field = @one_of(editable_fields(table))
+  expect @session.set(record, field, :null) fails Rejected(e) and e.reason == reason
+  expect @session.link(record, field, record) fails Rejected(e) and e.reason == reason
+  expect @session.delete(record) fails Rejected(e) and e.reason == reason
+  reason
+}
+
+fn World.expect_no_create(edit self, table: Table, row: Row, reason: Reason) -> Reason {
+  expect @session.create(table.name, fields_of(row)) fails Rejected(e) and e.reason == reason
+  reason
 }
 
 fn World.is_meant_by_rows(edit self, at: Int) -> Bool {
