@@ -3,7 +3,7 @@
 import random
 import unitofwork { Field, Record, Reference, Rejected, Schema, Session, Table, Value }
 
-import ./database { key_names }
+import ./support/database { key_names }
 import ./support/common { planned, refusal }
 import ./support/forum { forum }
 import ./support/store { load_customer }

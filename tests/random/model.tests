@@ -3,7 +3,7 @@
 
 import unitofwork { KeyFault, Reason, Record, Reference, Status, Table }
 
-import ./database { Cell, Row, RowId, key_names }
+import ../support/database { Cell, Row, RowId, key_names }
 
 // What a field holds. A reference that isn't null is a position in the list of things.
 pub type Datum = plain(Cell) | thing(Int)

@@ -2,7 +2,7 @@
 
 import unitofwork { Member, Planned, Record, Refusal, Session, Status, Value, Write }
 
-import ./database { Cell }
+import ../support/database { Cell }
 import ./model { Datum, Model, reference_at }
 import ./outcomes { Outcome }
 
