@@ -30,13 +30,8 @@
 
 ## Other rules that a user would notice
 
-### Keys and loads
-- A key can't be null or a float, and can't be changed.
-- A new record may bring its own key to a table that generates them.
-- A reference that's left out of a new record is null, and is written so. A plain field that's left out,
-  and is in no unique set, is left out of the insert, so it gets the database's default.
-- Loading a record again refreshes the fields that don't have a pending change, and keeps the others.
-- A record that's only known by its key has to be loaded before it's edited or deleted.
+### Creating and loading
+- A reference that's left out of a new record is written as null, whatever the database's default.
 - `save` doesn't check a number against its text. If it has stored both, `load` and `assume_stored` are
   rejected if they give either, and not otherwise.
 
@@ -74,9 +69,7 @@
   come before the one that takes them.
 - If a stored record takes several updates, its plain fields go in the last, apart from those of a unique
   set that has to move or be parked sooner.
-- Floats are compared by their bits, so a NaN that stays a NaN isn't a change, and 0 to -0 is one.
-- A save stops if a generated key isn't reported, or belongs to another record in the session, even one
-  that the save would delete later. What `perform` returns for any other write is ignored.
+- A NaN that stays a NaN isn't a change, and 0 to -0 is one.
 - If several things are wrong, a refusal names one of them.
 - The numbers in names like `new customer #3` can skip, since each key that a call mentions takes one,
   even if the call is rejected.
